@@ -1,0 +1,25 @@
+# Notes
+
+## Open questions
+SPEC.md is a short brief, so these were decided without the owner.
+
+1. **How long does a calibration take?** The brief gives no lengths, so an observation, an exposure
+   and a change are each one instant, and a session has no capacity. A session may therefore hold
+   more than fits in it. Its jobs come most urgent first, and what's left is on the next list.
+2. **May an ordinary calibration use twilight when nothing else is left?** It's never planned there.
+   Its observation is listed as at risk, and the operator decides. If it's taken then, it counts.
+3. **When is twilight?** While the Sun is between the horizon and 12° below it, at dusk and at dawn.
+   It's worked out from the site's position.
+4. **Does an edited rule apply to earlier observations?** Yes. Needs are always derived from today's
+   rules, so mending a rule mends the work list, and it also changes what old nights show.
+5. **Which side of a change is its own instant on?** The later side.
+
+## Rules that must always hold
+1. A calibration never covers an observation on the other side of an instrument change.
+2. A need closes only when its full count of matching exposures exists.
+3. Rejecting an exposure reopens exactly the needs left short without it.
+4. Twilight is planned only for calibrations that require it, and those are planned at no other time.
+5. Nothing owed is forgotten: a need that's still open is in a session that ends before it expires,
+   or else its observation is listed as at risk.
+6. The work list never sends me to more sessions than it has to.
+7. Only a scientist changes the rules, and no logged exposure is ever lost or rewritten.
