@@ -1,0 +1,20 @@
+// Who may do what. Everyone who is signed in works at the one observatory, and may read it all.
+import json { Json }
+import server/http
+import server/verbs
+
+const scientist_level = 1
+pub const admin_level = 2
+
+// Each role may do all that the lower ones may. The accounts store the level.
+pub table Role | level: Int {
+  operator     | 0
+  scientist    | scientist_level
+  admin        | admin_level
+}
+
+pub Role is Json
+
+// A handler's first parameter is one of these.
+pub type Operator = http.SignedIn<Text>
+pub type Scientist = verbs.HasRole<Text, scientist_level>
