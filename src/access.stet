@@ -15,6 +15,11 @@ pub table Role | level: Int {
 
 pub Role is Json
 
+pub fn Role.at_level(level: Int) -> Role {
+  Role.all.first_where(role => role.level == level) else panic("accounts only get a Role's level")
+}
+
 // A handler's first parameter is one of these.
 pub type Operator = http.SignedIn<Text>
 pub type Scientist = verbs.HasRole<Text, scientist_level>
+pub type Admin = http.Staff<Text>

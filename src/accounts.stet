@@ -1,15 +1,23 @@
-// Logging in and out. Nobody signs up by themselves.
-import server/http { Anyone, NoLimit, Request, Response }
+// The observatory's staff. Nobody signs up by themselves: an admin adds and removes them.
+import json { Json }
+import server/account
+import server/http { Anyone, Created, NoLimit, Reply, Request, Response }
 import server/members
 import server/verbs { Verbs }
-import ./access { Operator }
+import ./access { Admin, Operator, Role }
 import ./state { database }
 
 pub fn add_routes(edit router: http.Router<Text>) {
   router.write("POST /logout", log_out)
+  router.read("GET /members", list)
+  router.write("DELETE /members/:id", remove)
 
   // Hashing a password needs a longer time limit.
-  router.with(members.slow, group => { group.write("POST /login", log_in) })
+  router.with(members.slow, group => {
+    group.write("POST /login", log_in)
+    group.write("POST /password", change_password)
+    group.write("POST /members", add)
+  })
 }
 
 // server/members limits guessing itself.
@@ -19,4 +27,48 @@ fn log_in(_: Anyone<NoLimit>, request: Request) -> Response {
 
 fn log_out(caller: Operator, request: Request) -> Response {
   members.log_out(request, caller, database)
+}
+
+data MemberReply is Json { id: Text, name: Text, role: Role }
+
+fn MemberReply.of(member: members.Member) -> MemberReply {
+  MemberReply { id: member.id, name: member.name, role: Role.at_level(member.role) }
+}
+
+data NewPassword is Json { password: account.Password, new_password: account.Password }
+
+fn change_password(caller: Operator, request: Request, change: NewPassword) -> Response {
+  members.new_password(
+    request,
+    caller,
+    change.password,
+    change.new_password,
+    database,
+    (_, member) => { http.json_of(200, MemberReply.of(member)) },
+  )
+}
+
+data MembersReply is Json { members: List<MemberReply> }
+
+fn list(_: Admin) -> MembersReply {
+  MembersReply { members: database.members().list().items.map(MemberReply.of) }
+}
+
+data NewMember is Json { name: Text, password: Text, role: Role }
+
+fn add(admin: Admin, request: Request, new: NewMember) -> Response {
+  password = members.hash_password(new.password, database)
+  database.write(request, admin, (_, tx) => {
+    member = members.add_account(edit tx, new.name, password, database)
+    members.set_role(edit tx, member.id, new.role.level, members.as_staff(admin), database)
+    Created(MemberReply { id: member.id, name: member.name, role: new.role }).respond()
+  })
+}
+
+// What they logged belongs to the observatory, and stays. No admin can remove an admin.
+fn remove(admin: Admin, request: Request, id: Str) -> Response {
+  database.write(request, admin, (_, tx) => {
+    members.remove_account(edit tx, id, members.as_staff(admin), database)
+    http.empty(204)
+  })
 }

@@ -1,4 +1,5 @@
 // These tests run the real server on a simulated network, disk and clock.
+import json
 import server/scenarios { TestClient, anonymous, as_user, kill, start }
 
 with scenarios
@@ -22,5 +23,43 @@ test "an instrument is added once, and survives a crash" {
     kill()
     start([])
     expect admin.put("/instruments/FORS2", "").status() == 200
+  })
+}
+
+fn new_member(name: Str, role: Str) -> Text {
+  json.object().put("name", name).put("password", "{name} password").put("role", role).finish()
+}
+
+// Has the admin add a member, and logs them in.
+fn hire(name: Str, role: Str) -> TestClient {
+  expect log_in("admin").post("/members", new_member(name, role)).status() == 201
+  log_in(name)
+}
+
+test "an admin adds and removes staff, and each role does only its own work" {
+  with_server(() => {
+    (admin, scientist, operator) =
+      (log_in("admin"), hire("sara", "scientist"), hire("omar", "operator"))
+    expect operator.put("/instruments/FORS2", "").status() == 403
+    expect scientist.put("/instruments/FORS2", "").status() == 201
+    expect scientist.post("/members", new_member("eve", "admin")).status() == 403
+    expect admin.post("/members", new_member("sara", "operator")).status() == 409
+
+    listed = admin.get("/members")
+    expect listed.text_at("members.1.name") == "sara"
+    expect listed.text_at("members.1.role") == "scientist"
+    expect admin.delete("/members/{listed.text_at("members.0.id")}").status() == 403
+    expect admin.delete("/members/{listed.text_at("members.1.id")}").status() == 204
+    expect scientist.put("/instruments/UVES", "").status() == 401
+  })
+}
+
+test "a member changes the password that the admin gave them" {
+  with_server(() => {
+    operator = hire("omar", "operator")
+    change = `{"password":"omar password","new_password":"only mine now"}`
+    expect operator.post("/password", change).status() == 200
+    expect anonymous().post("/login", `{"name":"omar","password":"omar password"}`).status() == 401
+    expect anonymous().post("/login", `{"name":"omar","password":"only mine now"}`).status() == 200
   })
 }
