@@ -63,3 +63,34 @@ test "a member changes the password that the admin gave them" {
     expect anonymous().post("/login", `{"name":"omar","password":"only mine now"}`).status() == 200
   })
 }
+
+const bias_rule = `{"matching":["binning"],"count":3,"from_minutes":-720,"until_minutes":720}`
+
+test "a scientist sets, replaces and removes a rule, and an operator only reads it" {
+  with_server(() => {
+    (scientist, operator) = (hire("sara", "scientist"), hire("omar", "operator"))
+    path = "/instruments/FORS2/rules/bias"
+    expect scientist.put(path, bias_rule).status() == 404
+    expect scientist.put("/instruments/FORS2", "").status() == 201
+    expect operator.put(path, bias_rule).status() == 403
+    expect scientist.put(path, bias_rule).status() == 201
+    expect scientist.put(path, bias_rule.replace(":3,", ":5,")).status() == 200
+    expect operator.get("/instruments").int_at("instruments.0.rules.bias.count") == 5
+
+    expect operator.delete(path).status() == 403
+    expect scientist.delete(path).status() == 204
+    expect scientist.delete(path).status() == 404
+    expect operator.get("/instruments").json_at("instruments.0.rules") == `{}`
+  })
+}
+
+test "a rule that asks for nothing, or leaves no time, is refused" {
+  with_server(() => {
+    admin = log_in("admin")
+    expect admin.put("/instruments/FORS2", "").status() == 201
+    for (good, bad) in [(":3,", ":0,"), ("-720", "720"), ("-720", "-44641"), ("binning", "")] {
+      expect admin.put("/instruments/FORS2/rules/bias", bias_rule.replace(good, bad)).status()
+        == 400
+    }
+  })
+}

@@ -15,3 +15,20 @@ test "only a scientist defines an instrument" {
   expect is_allowed(:scientist, state => state.instruments.insert("UVES", Instrument {}))
   expect not is_allowed(:operator, state => state.instruments.insert("UVES", Instrument {}))
 }
+
+fn add_rules(edit state: State, count: Int) {
+  for i in 0..count {
+    rule = Rule { matching: [], count: 1, from_minutes: 0, until_minutes: 1 }
+    state.calibration_rules.put(("FORS2", "kind{i}"), rule)
+  }
+}
+
+test "only a scientist defines a rule" {
+  expect is_allowed(:scientist, state => add_rules(edit state, 1))
+  expect not is_allowed(:operator, state => add_rules(edit state, 1))
+}
+
+test "an instrument has at most 50 rules" {
+  expect is_allowed(:scientist, state => add_rules(edit state, 50))
+  expect not is_allowed(:scientist, state => add_rules(edit state, 51))
+}

@@ -1,0 +1,33 @@
+// What scientists define and operators log. Needs and sessions are derived from these, and are
+// never stored.
+import json { Json }
+import ./names { Name }
+
+const max_settings = 32
+
+type Value = Text where 1 <= it.size <= 100
+
+// How an instrument was set up, such as its filter and binning. Values are compared exactly.
+pub type Settings = Map<Name, Value> where it.size <= max_settings
+
+type SettingNames = List<Name> where it.size <= max_settings
+
+pub type Count = Int where 1 <= it <= 1_000
+
+// How far a time limit may be from its observation.
+pub const max_minutes = 31 * 24 * 60
+
+// Minutes after an observation, or before it if negative.
+type Minutes = Int where -max_minutes <= it <= max_minutes
+
+// What an observation is owed of one kind of calibration.
+pub data Rule {
+  only_when: Settings = Map(),  // It applies only to observations that have all of these.
+  matching: SettingNames,       // An exposure must have the observation's values for these.
+  count: Count,
+  from_minutes: Minutes,
+  until_minutes: Minutes,
+  twilight: Bool = false,  // Only exposures that were taken in twilight count.
+} where from_minutes < until_minutes, "from_minutes must be less than until_minutes"
+
+pub Rule is Json
