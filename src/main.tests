@@ -4,8 +4,11 @@ import server/scenarios { TestClient, anonymous, as_user, kill, start }
 
 with scenarios
 
+const admin_name = "ADMIN_NAME=admin"
+const admin_password = "ADMIN_PASSWORD=admin password"
+
 fn with_server(scene: fn()) {
-  scenarios.run(main, settings: ["ADMIN_NAME=admin", "ADMIN_PASSWORD=admin password"], scene)
+  scenarios.run(main, settings: [admin_name, admin_password], scene)
 }
 
 fn log_in(name: Str) -> TestClient {
@@ -93,4 +96,26 @@ test "a rule that asks for nothing, or leaves no time, is refused" {
         == 400
     }
   })
+}
+
+test "a night's twilights are those of the site" {
+  with_server(() => {
+    admin = log_in("admin")
+    night = admin.get("/nights/2027-03-01")
+    expect night.text_at("from") == "2027-03-01T16:00:00.000Z"
+    expect night.text_at("dusk.from") == "2027-03-01T23:12:00.000Z"
+    expect night.text_at("dawn.until") == "2027-03-02T10:37:00.000Z"
+    for bad in ["2027-02-30", "9999-12-31"] { expect admin.get("/nights/{bad}").status() == 404 }
+  })
+}
+
+test "the site can be moved to Santiago" {
+  scenarios.run(
+    main,
+    settings: [admin_name, admin_password, "LATITUDE=-33.45", "LONGITUDE=-70.67"],
+    () => {
+      expect log_in("admin").get("/nights/2027-03-01").text_at("dusk.from")
+        == "2027-03-01T23:19:00.000Z"
+    },
+  )
 }

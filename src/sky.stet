@@ -1,0 +1,75 @@
+// Nights and their twilights, from where the Sun is.
+import time { Date }
+import ./spans { Span }
+
+// The Sun's altitudes in degrees between which it's twilight. At the first its upper edge touches
+// the horizon, allowing for refraction.
+const horizon = -0.833
+const darkness = -12.0
+
+// Noon in Chile's standard time. Summer time is ignored, so every night is 24 hours long.
+const noon_after_utc_midnight = 16h
+
+// The Sun's formula is good for these years.
+pub type NightDate = Date where 2000 <= it.year < 2200
+
+// Where the telescope is, in degrees north and east. Within these bounds the Sun is up at every
+// noon, and it's dark at every midnight.
+pub data Site { latitude: F64, longitude: F64 }
+  where -50.0 <= latitude <= -17.0 and -76.0 <= longitude <= -66.0
+
+pub const paranal = Site { latitude: -24.6272, longitude: -70.4042 }
+
+// A night is named for the date of its evening, and runs from that day's noon to the next.
+pub fn night_span(date: Date) -> Span {
+  noon = date.start_of_day() + noon_after_utc_midnight
+  Span { from: noon, until: noon + 24h }
+}
+
+pub fn night_of(moment: Moment) -> Date { time.date(moment - noon_after_utc_midnight) }
+
+pub data Twilights { dusk: Span, dawn: Span }
+
+pub fn Site.twilights(self, date: Date) -> Twilights {
+  night = night_span(date)
+
+  // The Sun is lowest about then, since Chile's clocks are ahead.
+  midnight = night.from + 12h + 40m
+  evening = Span { from: night.from, until: midnight }
+  morning = Span { from: midnight, until: night.until }
+  Twilights {
+    dusk: Span { from: @crossing(evening, horizon), until: @crossing(evening, darkness) },
+    dawn: Span { from: @crossing(morning, darkness), until: @crossing(morning, horizon) },
+  }
+}
+
+// Returns the first whole minute at which the Sun has passed an altitude. It has to pass it just
+// once during `search`.
+fn Site.crossing(self, search: Span, altitude: F64) -> Moment {
+  starts_above = @sun_altitude(search.from) > altitude
+  var early = search.from, late = search.until
+  while late - early > 1m {
+    middle = (early + (late - early) / 2).round_down(1m)
+    if (@sun_altitude(middle) > altitude) == starts_above { early = middle } else { late = middle }
+  }
+
+  late
+}
+
+// In degrees, by the Astronomical Almanac's low-precision formula.
+fn Site.sun_altitude(self, moment: Moment) -> F64 {
+  days = F64(moment.seconds() - 946_728_000) / 86_400.0  // since noon UTC on 1 January 2000
+  anomaly = (357.528 + 0.9856003 * days).to_radians()
+  mean_longitude = 280.460 + 0.9856474 * days
+  along_ecliptic =
+    (mean_longitude + 1.915 * anomaly.sin() + 0.020 * (2.0 * anomaly).sin()).to_radians()
+  tilt = (23.439 - 0.0000004 * days).to_radians()
+  declination = (tilt.sin() * along_ecliptic.sin()).asin()
+  right_ascension = (tilt.cos() * along_ecliptic.sin()).atan2(along_ecliptic.cos())
+
+  sidereal_time = (280.46061837 + 360.98564736629 * days + @longitude).to_radians()
+  hour_angle = sidereal_time - right_ascension
+  north = @latitude.to_radians()
+  sine = north.sin() * declination.sin() + north.cos() * declination.cos() * hour_angle.cos()
+  sine.atan2((1.0 - sine * sine).abs().sqrt()).to_degrees()  // `sine` may round to just over 1.
+}
