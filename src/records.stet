@@ -31,3 +31,21 @@ pub data Rule {
 } where from_minutes < until_minutes, "from_minutes must be less than until_minutes"
 
 pub Rule is Json
+
+pub fn Rule.applies_to(self, observation: Observation) -> Bool {
+  claim result == every name, value in @only_when { observation.settings.get(name) == some(value) }
+
+  @only_when.all((name, value) => observation.settings.get(name) == some(value))
+}
+
+pub data Observation { at: Moment, settings: Settings }
+
+pub type Remark = Text where 1 <= it.size <= 1_000
+
+pub data Exposure {
+  kind: Name,
+  at: Moment,
+  settings: Settings,
+  in_twilight: Bool,
+  rejected_for: Remark? = none,
+}

@@ -1,0 +1,148 @@
+// What an observation is owed under one rule, and how much of that has been taken.
+import ./records { Exposure, Observation, Rule, Settings }
+import ./spans { Span }
+
+// An instrument change lies between two times. Its own instant is on the later side.
+spec fn is_split(changes: [Moment], one: Moment, other: Moment) -> Bool {
+  any change in changes { one < change <= other or other < change <= one }
+}
+
+spec fn is_in_time(rule: Rule, observed: Moment, taken: Moment) -> Bool {
+  observed + 1m * rule.from_minutes <= taken < observed + 1m * rule.until_minutes
+}
+
+// Returns when an exposure may be taken for an observation. The changes may be in any order.
+pub fn window(rule: Rule, observed: Moment, changes: [Moment]) -> Span {
+  claim every taken: Moment {
+    result.has(taken)
+      == (is_in_time(rule, observed, taken) and not is_split(changes, observed, taken))
+  }
+
+  var from = observed + 1m * rule.from_minutes, until = observed + 1m * rule.until_minutes
+  for done, change in changes {
+    invariant every taken: Moment {
+      (from <= taken < until)
+        == (is_in_time(rule, observed, taken) and not is_split(changes[..done], observed, taken))
+    }
+
+    if change <= observed { from = max(from, change) } else { until = min(until, change) }
+  }
+
+  Span { from, until }
+}
+
+// Whether an exposure counts toward an observation's need of this kind.
+pub spec fn covers(
+  exposure: Exposure,
+  observation: Observation,
+  kind: Str,
+  rule: Rule,
+  changes: [Moment],
+) -> Bool {
+  exposure.kind == kind
+    and exposure.rejected_for is none
+    and (exposure.in_twilight or not rule.twilight)
+    and is_in_time(rule, observation.at, exposure.at)
+    and not is_split(changes, observation.at, exposure.at)
+    and every name in rule.matching {
+      observation.settings.get(name) is some(value)
+        and exposure.settings.get(name) is some(same)
+        and same == value
+    }
+}
+
+// The values of the settings that a rule matches, in the rule's order.
+type Setup = List<Text?>
+
+fn setup_of(rule: Rule, settings: Settings) -> Setup {
+  rule.matching.map(name => if settings.get(name) is some(value) { some(value) } else { none })
+}
+
+// Whether an exposure can count toward any need of this kind.
+fn is_usable(exposure: Exposure, kind: Str, rule: Rule) -> Bool {
+  exposure.kind == kind
+    and exposure.rejected_for is none
+    and (exposure.in_twilight or not rule.twilight)
+    and rule.matching.all(name => exposure.settings.has(name))
+}
+
+pub data Need {
+  window: Span,
+  missing: Int,  // How many more exposures it takes to close.
+}
+
+// An instrument's exposures of one kind, arranged so that each need is found by a binary search.
+pub type Coverage {
+  pub readonly kind: Text,
+  pub readonly rule: Rule,
+  changes: List<Moment>,
+  usable: Map<Setup, List<Exposure>>,
+  logged: ProofOnly<List<Exposure>>,
+}
+  // Each setup has just its own usable exposures, in order of time.
+  claim every _, alike in @usable { is_in_order(alike) }
+  claim every setup: Setup, span: Span {
+    count_with(@usable, setup, span) == @logged.count(
+      exposure => is_usable(exposure, @kind, @rule)
+        and setup_of(@rule, exposure.settings) == setup
+        and span.has(exposure.at)
+    )
+  }
+
+spec fn is_in_order(exposures: [Exposure]) -> Bool {
+  every i in 0..exposures.size {
+    every j in 0..i { exposures[j].at <= exposures[i].at }
+  }
+}
+
+spec fn count_with(usable: Map<Setup, List<Exposure>>, setup: Setup, span: Span) -> Int {
+  alike = usable.get(setup) else return 0
+  alike.count(exposure => span.has(exposure.at))
+}
+
+pub fn Coverage.new(kind: Str, rule: Rule, changes: [Moment], exposures: [Exposure]) -> Coverage {
+  claim result.kind == kind and identical(result.rule, rule)
+  claim result.changes == changes and identical(result.logged, exposures)
+
+  usable = exposures
+    .filter(exposure => is_usable(exposure, kind, rule))
+    .sorted_by(exposure => exposure.at)
+    .group_by(exposure => setup_of(rule, exposure.settings))
+  Coverage { kind, rule, changes: copy changes, usable, logged: proof_only(exposures) }
+}
+
+// How many of the logged exposures count toward an observation's need.
+pub spec fn Coverage.covering(self, observation: Observation) -> Int {
+  @logged.count(exposure => covers(exposure, observation, @kind, @rule, @changes))
+}
+
+// Returns none if the rule doesn't apply to this observation.
+pub fn Coverage.need_of(self, observation: Observation) -> Need? {
+  claim (result is not none) == @rule.applies_to(observation)
+  claim if result is some(need) { need.missing == max(@rule.count - @covering(observation), 0) }
+  claim if result is some(need) { need.window == window(@rule, observation.at, @changes) }
+
+  // Whatever the rule says, exposures that were rejected or are across a change can't close a need.
+  claim if result is some(need) and need.missing == 0 {
+    every change in @changes {
+      @logged.count(
+        exposure => exposure.rejected_for is none
+          and (exposure.at < change) == (observation.at < change)
+      ) >= @rule.count
+    }
+  }
+
+  if not @rule.applies_to(observation) { return none }
+  open = window(@rule, observation.at, @changes)
+  alike = @usable.get(setup_of(@rule, observation.settings))
+    else return Need { window: open, missing: @rule.count }
+  Need { window: open, missing: max(@rule.count - count_during(alike, open), 0) }
+}
+
+fn count_during(exposures: [Exposure], span: Span) -> Int {
+  proved require is_in_order(exposures)
+  claim result == exposures.count(exposure => span.has(exposure.at))
+
+  first = exposures.partition_point(exposure => exposure.at < span.from)
+  exposures[first..].partition_point(exposure => exposure.at < span.until)
+}
