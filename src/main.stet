@@ -11,6 +11,7 @@ import server/saved_state
 import ./access
 import ./accounts
 import ./instruments
+import ./logbook
 import ./nights
 import ./sky { Site }
 import ./state { database }
@@ -18,6 +19,7 @@ import ./state { database }
 fn add_routes(edit router: http.Router<Text>) {
   accounts.add_routes(edit router)
   instruments.add_routes(edit router)
+  logbook.add_routes(edit router)
   nights.add_routes(edit router)
   router.health("/healthz", () => true)
 }
@@ -41,7 +43,7 @@ fn main() {
   http_config = http.Config {
     max_body: 65_536,
     staff_role: access.admin_level,
-    logged_params: ["id", "instrument", "kind"],
+    logged_params: ["id", "instrument", "kind", "name"],
   }
 
   // Check the settings first, since opening the data may upgrade it, and that can't be undone.

@@ -1,6 +1,6 @@
 // These tests run the real server on a simulated network, disk and clock.
 import json
-import server/scenarios { TestClient, anonymous, as_user, kill, start }
+import server/scenarios { Reply, TestClient, anonymous, as_user, kill, start, wait }
 
 with scenarios
 
@@ -118,4 +118,81 @@ test "the site can be moved to Santiago" {
         == "2027-03-01T23:19:00.000Z"
     },
   )
+}
+
+// A scene starts just after 09:00 UTC on 1 March 2027, late in the night of 28 February.
+const tonight = "/instruments/FORS2/nights/2027-02-28"
+
+fn utc(clock: Str) -> Text { "2027-03-01T{clock}:00.000Z" }
+
+// Defines FORS2, which is owed three biases, and returns an operator.
+fn open_observatory() -> TestClient {
+  admin = log_in("admin")
+  expect admin.put("/instruments/FORS2", "").status() == 201
+  expect admin.put("/instruments/FORS2/rules/bias", bias_rule).status() == 201
+  hire("omar", "operator")
+}
+
+fn observe(client: TestClient, name: Str, clock: Str, binning: Str = "2x2") -> Reply {
+  setup = json.object().put("binning", binning).put("filter", "R")
+  body = json.object().put("name", name).put("at", utc(clock)).object("settings", setup)
+  client.post("/instruments/FORS2/observations", body.finish())
+}
+
+test "an observation is owed what the rules say, until its time runs out" {
+  with_server(() => {
+    operator = open_observatory()
+    expect observe(operator, "m83", "03:00").text_at("night") == "2027-02-28"
+    expect operator.get("{tonight}/observations").json_at("observations.0.needs")
+      == `[{"kind":"bias","settings":{"binning":"2x2"},"twilight":false,`
+        + `"from":"2027-02-28T15:00:00.000Z","until":"2027-03-01T15:00:00.000Z",`
+        + `"required":3,"missing":3,"status":"open"}]`
+
+    wait(6h)
+    expect operator.get("{tonight}/observations").text_at("observations.0.needs.0.status")
+      == "expired"
+  })
+}
+
+test "an observation is logged once, not ahead of time, and can be withdrawn" {
+  with_server(() => {
+    operator = open_observatory()
+    expect observe(operator, "m83", "09:30").text_at("error") == "in_future"
+    expect observe(operator, "m83", "03:00").status() == 201
+    expect observe(operator, "m83", "04:00").text_at("error") == "already_logged"
+    expect operator.delete("/instruments/FORS2/observations/m83").status() == 204
+    expect operator.delete("/instruments/FORS2/observations/m83").status() == 404
+    expect operator.get("{tonight}/observations").int_at("observations.size") == 0
+
+    ancient = `{"name":"m1","at":"0000-01-01T00:00:00Z","settings":{}}`
+    expect operator.post("/instruments/FORS2/observations", ancient).status() == 400
+    expect operator.post("/instruments/UVES/observations", ancient.replace("0000", "2020")).status()
+      == 404
+  })
+}
+
+test "a night's observations come in order of time, a page at a time" {
+  with_server(() => {
+    operator = open_observatory()
+    wait(8h)
+    for (name, clock) in [("a", "15:59"), ("b", "03:00"), ("next-night", "16:00")] {
+      expect observe(operator, name, clock).status() == 201
+    }
+
+    first = operator.get("{tonight}/observations?limit=1")
+    expect first.text_at("observations.0.name") == "b"
+    rest = operator.get("{tonight}/observations?cursor={first.text_at("next")}")
+    expect rest.int_at("observations.size") == 1 and rest.text_at("observations.0.name") == "a"
+  })
+}
+
+test "an edited rule applies to what's already logged, and shows a setting that's unknown" {
+  with_server(() => {
+    operator = open_observatory()
+    expect observe(operator, "m83", "03:00").status() == 201
+    by_speed = bias_rule.replace("binning", "speed")
+    expect log_in("admin").put("/instruments/FORS2/rules/bias", by_speed).status() == 200
+    expect operator.get("{tonight}/observations").json_at("observations.0.needs.0.settings")
+      == `{"speed":null}`
+  })
 }

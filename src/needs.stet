@@ -1,4 +1,5 @@
 // What an observation is owed under one rule, and how much of that has been taken.
+import json { Json }
 import ./records { Exposure, Observation, Rule, Settings }
 import ./spans { Span }
 
@@ -69,6 +70,16 @@ fn is_usable(exposure: Exposure, kind: Str, rule: Rule) -> Bool {
 pub data Need {
   window: Span,
   missing: Int,  // How many more exposures it takes to close.
+}
+
+// An expired need can still close, if exposures that were taken in time are logged late.
+pub type Status = open | closed | expired
+pub Status is Json
+
+pub fn Need.status(self, now: Moment) -> Status {
+  claim (result is :closed) == (@missing == 0)
+
+  if @missing == 0 { :closed } else if now < @window.until { :open } else { :expired }
 }
 
 // An instrument's exposures of one kind, arranged so that each need is found by a binary search.

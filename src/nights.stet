@@ -2,13 +2,19 @@
 import json { Json }
 import settings
 import time { Date }
-import server/http
+import server/http { Request }
 import server/verbs { Verbs }
 import ./access { Operator }
+import ./names { Name }
 import ./sky { NightDate, Site }
 import ./spans { Span }
+import ./state { database }
+import ./views { ObservationView }
 
-pub fn add_routes(edit router: http.Router<Text>) { router.read("GET /nights/:night", show_night) }
+pub fn add_routes(edit router: http.Router<Text>) {
+  router.read("GET /nights/:night", show_night)
+  router.read("GET /instruments/:instrument/nights/:night/observations", list_observations)
+}
 
 data NightReply is Json { night: Date, from: Moment, until: Moment, dusk: Span, dawn: Span }
 
@@ -16,4 +22,33 @@ fn show_night(_: Operator, night: NightDate) -> NightReply {
   Span { from, until } = sky.night_span(night)
   sky.Twilights { dusk, dawn } = settings.Given<Site>.get().twilights(night)
   NightReply { night, from, until, dusk, dawn }
+}
+
+type PageSize = Int where 1 <= it <= 200
+data Paging is http.Query { cursor: Text = "", limit: PageSize = 200 }
+
+data ObservationsReply is Json { observations: List<ObservationView>, next: Text? }
+
+fn list_observations(
+  _: Operator,
+  request: Request,
+  instrument: Name,
+  night: NightDate,
+  paging: Paging,
+) -> ObservationsReply {
+  now = Clock.now()
+  span = sky.night_span(night)
+  database.read(request, state => {
+    state.check_instrument(instrument)
+    coverages = state.coverages(instrument)
+    rows = state.observations
+      .all_by(it => it.time)
+      .from((instrument, span.from))
+      .before((instrument, span.until))
+    page = rows.page(paging.cursor, paging.limit, ((_, name), observation) => {
+      ObservationView.of(name, observation, coverages, now)
+    })
+
+    ObservationsReply { observations: page.items, next: page.next }
+  })
 }

@@ -13,6 +13,10 @@ const noon_after_utc_midnight = 16h
 // The Sun's formula is good for these years.
 pub type NightDate = Date where 2000 <= it.year < 2200
 
+// A time during one of those nights.
+pub type Time = Moment
+  where 946_742_400 <= it.seconds() < 7_258_176_000, "must be in the years 2000 to 2199"
+
 // Where the telescope is, in degrees north and east. Within these bounds the Sun is up at every
 // noon, and it's dark at every midnight.
 pub data Site { latitude: F64, longitude: F64 }

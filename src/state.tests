@@ -32,3 +32,10 @@ test "an instrument has at most 50 rules" {
   expect is_allowed(:scientist, state => add_rules(edit state, 50))
   expect not is_allowed(:scientist, state => add_rules(edit state, 51))
 }
+
+test "an observation can't be from the future" {
+  offset = each(0us, 1us)
+  observation = Observation { at: Moment.epoch() + offset, settings: Map() }
+  expect is_allowed(:operator, state => state.observations.insert(("FORS2", "a"), observation))
+    == (offset == 0us)
+}

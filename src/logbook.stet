@@ -1,0 +1,62 @@
+// The routes by which operators log what happened.
+import error
+import json { Json }
+import time { Date }
+import server/http { Created, Reply, Request, Response }
+import server/verbs { Verbs }
+import ./access { Operator }
+import ./names { Name }
+import ./records { Observation, Settings }
+import ./sky { Time }
+import ./state { database }
+
+pub fn add_routes(edit router: http.Router<Text>) {
+  router.write("POST /instruments/:instrument/observations", log_observation)
+  router.write("DELETE /instruments/:instrument/observations/:name", withdraw_observation)
+}
+
+fn check_not_in_future(at: Moment, now: Moment) {
+  if at > now {
+    fail error.new(422, "that time hasn't come yet", code: "in_future")
+  }
+}
+
+fn already_logged() -> error.Error {
+  error.conflict("that name has already been logged", code: "already_logged")
+}
+
+data NewObservation is Json { name: Name, at: Time, settings: Settings }
+data LoggedObservation is Json { name: Text, night: Date }
+
+fn log_observation(
+  caller: Operator,
+  request: Request,
+  instrument: Name,
+  new: NewObservation,
+) -> Response {
+  database.write(request, caller, (state, tx) => {
+    state.check_instrument(instrument)
+    check_not_in_future(new.at, tx.now)
+    if state.observations.has((instrument, new.name)) { fail already_logged() }
+    state.observations.insert((instrument, new.name), Observation {
+      at: new.at,
+      settings: new.settings,
+    })
+
+    Created(LoggedObservation { name: new.name, night: sky.night_of(new.at) }).respond()
+  })
+}
+
+// This is for one that was logged wrongly. Its name can then be used again.
+fn withdraw_observation(
+  caller: Operator,
+  request: Request,
+  instrument: Name,
+  name: Name,
+) -> Response {
+  database.write(request, caller, (state, _) => {
+    _ = error.found(state.observations.get((instrument, name)))
+    state.observations.remove((instrument, name))
+    http.empty(204)
+  })
+}

@@ -1,0 +1,54 @@
+// How needs are shown, in the replies of several routes.
+import json { Json }
+import ./names { Name }
+import ./needs { Coverage, Need, Status }
+import ./records { Observation }
+
+pub data NeedView is Json {
+  kind: Text,
+  settings: Map<Name, Text?>,  // A null is a setting that the observation was logged without.
+  twilight: Bool,
+  from: Moment,
+  until: Moment,
+  required: Int,
+  missing: Int,
+  status: Status,
+}
+
+pub fn NeedView.of(
+  need: Need,
+  coverage: Coverage,
+  observation: Observation,
+  now: Moment,
+) -> NeedView {
+  NeedView {
+    kind: coverage.kind,
+    settings: Map.of(coverage.rule.matching, name => (name, observation.settings.get(name))),
+    twilight: coverage.rule.twilight,
+    from: need.window.from,
+    until: need.window.until,
+    required: coverage.rule.count,
+    missing: need.missing,
+    status: need.status(now),
+  }
+}
+
+pub data ObservationView is Json {
+  name: Text,
+  at: Moment,
+  settings: records.Settings,
+  needs: List<NeedView>,
+}
+
+pub fn ObservationView.of(
+  name: Str,
+  observation: Observation,
+  coverages: [Coverage],
+  now: Moment,
+) -> ObservationView {
+  owed = coverages.filter_map(coverage => {
+    NeedView.of(try coverage.need_of(observation), coverage, observation, now)
+  })
+
+  ObservationView { name, at: observation.at, settings: observation.settings, needs: owed }
+}
