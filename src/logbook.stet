@@ -1,18 +1,21 @@
 // The routes by which operators log what happened.
 import error
 import json { Json }
+import settings
 import time { Date }
 import server/http { Created, Reply, Request, Response }
 import server/verbs { Verbs }
 import ./access { Operator }
 import ./names { Name }
-import ./records { Observation, Settings }
-import ./sky { Time }
+import ./records { Exposure, Observation, Settings }
+import ./sky { Site, Time }
 import ./state { database }
+import ./views { ExposureView }
 
 pub fn add_routes(edit router: http.Router<Text>) {
   router.write("POST /instruments/:instrument/observations", log_observation)
   router.write("DELETE /instruments/:instrument/observations/:name", withdraw_observation)
+  router.write("POST /instruments/:instrument/exposures", log_exposure)
 }
 
 fn check_not_in_future(at: Moment, now: Moment) {
@@ -58,5 +61,31 @@ fn withdraw_observation(
     _ = error.found(state.observations.get((instrument, name)))
     state.observations.remove((instrument, name))
     http.empty(204)
+  })
+}
+
+data NewExposure is Json { name: Name, kind: Name, at: Time, settings: Settings }
+
+// An exposure's name can't be used again, so one that could never count is refused.
+fn log_exposure(
+  caller: Operator,
+  request: Request,
+  instrument: Name,
+  new: NewExposure,
+) -> Response {
+  in_twilight = settings.Given<Site>.get().is_twilight(new.at)
+  database.write(request, caller, (state, tx) => {
+    state.check_instrument(instrument)
+    check_not_in_future(new.at, tx.now)
+    if state.exposures.has((instrument, new.name)) { fail already_logged() }
+    rule = state.calibration_rules.get((instrument, new.kind))
+      else fail error.new(422, "this instrument has no rule for that kind", code: "unknown_kind")
+    if not rule.can_match(new.settings) {
+      fail error.new(422, "a setting that the rule matches is missing", code: "missing_setting")
+    }
+
+    exposure = Exposure { kind: new.kind, at: new.at, settings: new.settings, in_twilight }
+    state.exposures.insert((instrument, new.name), exposure)
+    Created(ExposureView.of(new.name, exposure)).respond()
   })
 }

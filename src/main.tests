@@ -196,3 +196,88 @@ test "an edited rule applies to what's already logged, and shows a setting that'
       == `{"speed":null}`
   })
 }
+
+const flat_rule =
+  `{"matching":["filter"],"count":1,"from_minutes":-1440,"until_minutes":1440,"twilight":true}`
+
+fn expose(
+  client: TestClient,
+  name: Str,
+  clock: Str,
+  kind: Str = "bias",
+  binning: Str = "2x2",
+) -> Reply {
+  setup = json.object().put("binning", binning).put("filter", "R")
+  body = json.object()
+    .put("name", name)
+    .put("kind", kind)
+    .put("at", utc(clock))
+    .object("settings", setup)
+  client.post("/instruments/FORS2/exposures", body.finish())
+}
+
+// How many exposures each of tonight's observations lacks, under one of the instrument's rules.
+fn missing(client: TestClient, rule_number: Int = 0) -> List<Int> {
+  listed = client.get("{tonight}/observations")
+  List.filled_by(
+    listed.int_at("observations.size"),
+    i => listed.int_at("observations.{i}.needs.{rule_number}.missing"),
+  )
+}
+
+test "exposures are shared by the observations that they match, and close them at the full count" {
+  with_server(() => {
+    operator = open_observatory()
+    for (name, clock, binning) in [
+      ("a", "01:00", "2x2"),
+      ("b", "02:00", "1x1"),
+      ("c", "03:00", "2x2"),
+    ] {
+      expect observe(operator, name, clock, binning).status() == 201
+    }
+
+    for i in 1..=3 {
+      expect expose(operator, "bias{i}", "08:0{i}").status() == 201
+      expect missing(operator) == [3 - i, 3, 3 - i]
+    }
+
+    expect operator.get("{tonight}/observations").text_at("observations.0.needs.0.status")
+      == "closed"
+    expect operator.get("{tonight}/exposures").text_at("exposures.2.name") == "bias3"
+  })
+}
+
+test "an exposure doesn't count twice, ahead of time, or for another instrument" {
+  with_server(() => {
+    (operator, admin) = (open_observatory(), log_in("admin"))
+    expect observe(operator, "m83", "03:00").status() == 201
+    expect expose(operator, "bias1", "08:00").status() == 201
+    expect expose(operator, "bias1", "08:01").text_at("error") == "already_logged"
+    expect expose(operator, "bias2", "09:30").text_at("error") == "in_future"
+    expect expose(operator, "bias2", "08:00", kind: "bais").text_at("error") == "unknown_kind"
+    bare = `{"name":"bias2","kind":"bias","at":"2027-03-01T08:00:00Z","settings":{}}`
+    expect operator.post("/instruments/FORS2/exposures", bare).text_at("error") == "missing_setting"
+
+    expect admin.put("/instruments/UVES", "").status() == 201
+    expect admin.put("/instruments/UVES/rules/bias", bias_rule).status() == 201
+    alike = bare.replace(`{}`, `{"binning":"2x2"}`)
+    expect operator.post("/instruments/UVES/exposures", alike).status() == 201
+    expect missing(operator) == [2]
+  })
+}
+
+test "a sky flat counts only if it was taken in twilight" {
+  with_server(() => {
+    operator = open_observatory()
+    expect log_in("admin").put("/instruments/FORS2/rules/flat", flat_rule).status() == 201
+    expect observe(operator, "m83", "03:00").status() == 201
+    wait(2h)
+    for clock in ["09:46", "10:37"] {
+      expect expose(operator, "flat{clock}", clock, kind: "flat").json_at("in_twilight") == "false"
+    }
+
+    expect missing(operator, rule_number: 1) == [1]
+    expect expose(operator, "flat", "09:47", kind: "flat").json_at("in_twilight") == "true"
+    expect missing(operator, rule_number: 1) == [0]
+  })
+}

@@ -64,7 +64,7 @@ fn is_usable(exposure: Exposure, kind: Str, rule: Rule) -> Bool {
   exposure.kind == kind
     and exposure.rejected_for is none
     and (exposure.in_twilight or not rule.twilight)
-    and rule.matching.all(name => exposure.settings.has(name))
+    and rule.can_match(exposure.settings)
 }
 
 pub data Need {

@@ -9,11 +9,12 @@ import ./names { Name }
 import ./sky { NightDate, Site }
 import ./spans { Span }
 import ./state { database }
-import ./views { ObservationView }
+import ./views { ExposureView, ObservationView }
 
 pub fn add_routes(edit router: http.Router<Text>) {
   router.read("GET /nights/:night", show_night)
   router.read("GET /instruments/:instrument/nights/:night/observations", list_observations)
+  router.read("GET /instruments/:instrument/nights/:night/exposures", list_exposures)
 }
 
 data NightReply is Json { night: Date, from: Moment, until: Moment, dusk: Span, dawn: Span }
@@ -40,7 +41,7 @@ fn list_observations(
   span = sky.night_span(night)
   database.read(request, state => {
     state.check_instrument(instrument)
-    coverages = state.coverages(instrument)
+    coverages = state.coverages(instrument, span)
     rows = state.observations
       .all_by(it => it.time)
       .from((instrument, span.from))
@@ -50,5 +51,30 @@ fn list_observations(
     })
 
     ObservationsReply { observations: page.items, next: page.next }
+  })
+}
+
+data ExposuresReply is Json { exposures: List<ExposureView>, next: Text? }
+
+fn list_exposures(
+  _: Operator,
+  request: Request,
+  instrument: Name,
+  night: NightDate,
+  paging: Paging,
+) -> ExposuresReply {
+  span = sky.night_span(night)
+  database.read(request, state => {
+    state.check_instrument(instrument)
+    rows = state.exposures
+      .all_by(it => it.time)
+      .from((instrument, span.from))
+      .before((instrument, span.until))
+    page = rows.page(
+      paging.cursor,
+      paging.limit,
+      ((_, name), exposure) => ExposureView.of(name, exposure),
+    )
+    ExposuresReply { exposures: page.items, next: page.next }
   })
 }

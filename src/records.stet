@@ -38,6 +38,11 @@ pub fn Rule.applies_to(self, observation: Observation) -> Bool {
   @only_when.all((name, value) => observation.settings.get(name) == some(value))
 }
 
+// Whether these settings have a value for each that the rule matches.
+pub fn Rule.can_match(self, settings: Settings) -> Bool {
+  @matching.all(name => settings.has(name))
+}
+
 pub data Observation { at: Moment, settings: Settings }
 
 pub type Remark = Text where 1 <= it.size <= 1_000

@@ -47,6 +47,11 @@ pub fn Site.twilights(self, date: Date) -> Twilights {
   }
 }
 
+pub fn Site.is_twilight(self, moment: Moment) -> Bool {
+  Twilights { dusk, dawn } = @twilights(night_of(moment))
+  dusk.has(moment) or dawn.has(moment)
+}
+
 // Returns the first whole minute at which the Sun has passed an altitude. It has to pass it just
 // once during `search`.
 fn Site.crossing(self, search: Span, altitude: F64) -> Moment {

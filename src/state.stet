@@ -4,7 +4,8 @@ import server/saved_state { Tx }
 import server/store
 import ./access { Role }
 import ./needs { Coverage }
-import ./records { Observation, Rule }
+import ./records { Exposure, Observation, Rule }
+import ./spans { Span }
 
 const max_rules_per_instrument = 50
 
@@ -18,12 +19,25 @@ pub ObservationIndexes is store.Indexes<(Text, Text), Observation> {
   }
 }
 
-// Every other table's key begins with an instrument's name.
+pub data ExposureIndexes {
+  time: store.Index<(Text, Moment)>,
+  kind_and_time: store.Index<(Text, Text, Moment)>,
+}
+
+pub ExposureIndexes is store.Indexes<(Text, Text), Exposure> {
+  fn add_keys(edit self, key: (Text, Text), exposure: Exposure) {
+    @time.add((key.0, exposure.at))
+    @kind_and_time.add((key.0, exposure.kind, exposure.at))
+  }
+}
+
+// Every other table's key is an instrument's name, and then a rule's kind or a frame's name.
 pub type State {
   pub instruments: store.Table<Text, Instrument> = store.Table(),
-  pub calibration_rules: store.Table<(Text, Text), Rule> = store.Table(),  // by kind
-  // by name
+  pub calibration_rules: store.Table<(Text, Text), Rule> = store.Table(),
   pub observations: store.Table<(Text, Text), Observation, store.InMemory, ObservationIndexes> =
+    store.Table(),
+  pub exposures: store.Table<(Text, Text), Exposure, store.InMemory, ExposureIndexes> =
     store.Table(),
 }
 
@@ -40,9 +54,19 @@ pub fn State.rules_of(self, instrument: Str) -> Map<Text, Rule> {
   Map.of(@calibration_rules.all().under(instrument).to_list(), (((_, kind), rule)) => (kind, rule))
 }
 
-// Returns what it takes to derive the needs of an instrument's observations, for each of its rules.
-pub fn State.coverages(self, instrument: Str) -> List<Coverage> {
-  @rules_of(instrument).map((kind, rule) => Coverage.new(kind, rule, [], []))
+// Returns a Coverage for each of an instrument's rules, as `coverage` does.
+pub fn State.coverages(self, instrument: Str, observed: Span) -> List<Coverage> {
+  @rules_of(instrument).map((kind, rule) => @coverage(instrument, kind, rule, observed))
+}
+
+// The result is only right for observations during `observed`, since it has just the rows that
+// those can depend on.
+fn State.coverage(self, instrument: Str, kind: Str, rule: Rule, observed: Span) -> Coverage {
+  exposures = @exposures
+    .all_by(it => it.kind_and_time)
+    .from((instrument, kind, observed.from + 1m * rule.from_minutes))
+    .before((instrument, kind, observed.until + 1m * rule.until_minutes))
+  Coverage.new(kind, rule, [], exposures.values())
 }
 
 pub State is saved_state.Stored {
@@ -51,16 +75,24 @@ pub State is saved_state.Stored {
   // This runs after every change, whichever route made it. If a rule is broken, nothing is saved.
   fn rules(before: State, after: State, edit tx: Tx) {
     // A new table won't compile until it's listed here.
-    State { instruments, calibration_rules, observations } = after
+    State { instruments, calibration_rules, observations, exposures } = after
 
     is_scientist = tx.role >= Role.scientist.level
     by_scientist = instruments.all_changes(before.instruments, (_, _, _) => is_scientist)
       and calibration_rules.all_changes(before.calibration_rules, (_, _, _) => is_scientist)
     tx.guard_rule("only a scientist defines an instrument or a rule", by_scientist)
 
-    has_happened =
-      observations.all_new_values(before.observations, row => row.at, at => at <= tx.now)
+    has_happened = observations.all_new_values(
+      before.observations,
+      row => row.at,
+      at => at <= tx.now,
+    ) and exposures.all_new_values(before.exposures, row => row.at, at => at <= tx.now)
     tx.guard_rule("nothing is logged before it has been taken", has_happened)
+
+    tx.guard_rule(
+      "an exposure is never removed or edited",
+      exposures.all_old_rows(before.exposures, _ => false),
+    )
 
     within_quota = calibration_rules.all_changes(
       before.calibration_rules,

@@ -1,10 +1,15 @@
 // These tests break each rule in `State.rules` on purpose. The routes never do, so nothing else
 // would notice if a rule were weakened or removed.
 
+fn bias_at(at: Moment) -> Exposure {
+  Exposure { kind: "bias", at, settings: Map(), in_twilight: false }
+}
+
 // Returns whether the rules let someone in this role make the edit.
 fn is_allowed(role: Role, make_edit: fn(edit State)) -> Bool {
   var before = State {}
   before.instruments.insert("FORS2", Instrument {})
+  before.exposures.insert(("FORS2", "bias"), bias_at(Moment.epoch()))
   var after = copy before, tx = saved_state.fake_tx("ann", Moment.epoch(), role.level)
   make_edit(edit after)
   saved_state.run_rules(before, after, edit tx)
@@ -38,4 +43,19 @@ test "an observation can't be from the future" {
   observation = Observation { at: Moment.epoch() + offset, settings: Map() }
   expect is_allowed(:operator, state => state.observations.insert(("FORS2", "a"), observation))
     == (offset == 0us)
+}
+
+test "an exposure can't be from the future" {
+  offset = each(0us, 1us)
+  exposure = bias_at(Moment.epoch() + offset)
+  expect is_allowed(:operator, state => state.exposures.insert(("FORS2", "a"), exposure))
+    == (offset == 0us)
+}
+
+test "an exposure is never removed or edited" {
+  expect not is_allowed(:admin, state => state.exposures.remove(("FORS2", "bias")))
+  expect not is_allowed(
+    :admin,
+    state => state.exposures.put(("FORS2", "bias"), bias_at(Moment.epoch() - 1s)),
+  )
 }

@@ -1,8 +1,8 @@
-// How needs are shown, in the replies of several routes.
+// How needs and logged records are shown in replies.
 import json { Json }
 import ./names { Name }
 import ./needs { Coverage, Need, Status }
-import ./records { Observation }
+import ./records { Exposure, Observation, Settings }
 
 pub data NeedView is Json {
   kind: Text,
@@ -36,7 +36,7 @@ pub fn NeedView.of(
 pub data ObservationView is Json {
   name: Text,
   at: Moment,
-  settings: records.Settings,
+  settings: Settings,
   needs: List<NeedView>,
 }
 
@@ -51,4 +51,18 @@ pub fn ObservationView.of(
   })
 
   ObservationView { name, at: observation.at, settings: observation.settings, needs: owed }
+}
+
+pub data ExposureView is Json {
+  name: Text,
+  kind: Text,
+  at: Moment,
+  settings: Settings,
+  in_twilight: Bool,
+  rejected_for: Text?,
+}
+
+pub fn ExposureView.of(name: Str, exposure: Exposure) -> ExposureView {
+  Exposure { kind, at, settings, in_twilight, rejected_for } = exposure
+  ExposureView { name, kind, at, settings, in_twilight, rejected_for }
 }
