@@ -7,15 +7,17 @@ import server/http { Created, Reply, Request, Response }
 import server/verbs { Verbs }
 import ./access { Operator }
 import ./names { Name }
-import ./records { Exposure, Observation, Settings }
+import ./records { Change, Exposure, Observation, Remark, Settings }
 import ./sky { Site, Time }
 import ./state { database }
-import ./views { ExposureView }
+import ./views { ChangeView, ExposureView }
 
 pub fn add_routes(edit router: http.Router<Text>) {
   router.write("POST /instruments/:instrument/observations", log_observation)
   router.write("DELETE /instruments/:instrument/observations/:name", withdraw_observation)
   router.write("POST /instruments/:instrument/exposures", log_exposure)
+  router.write("POST /instruments/:instrument/changes", log_change)
+  router.write("DELETE /instruments/:instrument/changes/:id", withdraw_change)
 }
 
 fn check_not_in_future(at: Moment, now: Moment) {
@@ -87,5 +89,25 @@ fn log_exposure(
     exposure = Exposure { kind: new.kind, at: new.at, settings: new.settings, in_twilight }
     state.exposures.insert((instrument, new.name), exposure)
     Created(ExposureView.of(new.name, exposure)).respond()
+  })
+}
+
+data NewChange is Json { at: Time, description: Remark }
+
+fn log_change(caller: Operator, request: Request, instrument: Name, new: NewChange) -> Response {
+  database.write(request, caller, (state, tx) => {
+    state.check_instrument(instrument)
+    (id, change) = (tx.new_id(), Change { at: new.at, description: new.description })
+    state.changes.insert((instrument, id), change)
+    Created(ChangeView.of(id, change)).respond()
+  })
+}
+
+// This is for one that was logged wrongly, or was planned and then called off.
+fn withdraw_change(caller: Operator, request: Request, instrument: Name, id: Str) -> Response {
+  database.write(request, caller, (state, _) => {
+    _ = error.found(state.changes.get((instrument, id)))
+    state.changes.remove((instrument, id))
+    http.empty(204)
   })
 }

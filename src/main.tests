@@ -281,3 +281,44 @@ test "a sky flat counts only if it was taken in twilight" {
     expect missing(operator, rule_number: 1) == [0]
   })
 }
+
+// Logs an instrument change, and returns its id.
+fn change_instrument(client: TestClient, at: Str) -> Text {
+  body = json.object().put("at", at).put("description", "detector warm-up").finish()
+  client.post("/instruments/FORS2/changes", body).text_at("id")
+}
+
+test "a change that's logged late cuts off the exposures beyond it, until it's withdrawn" {
+  with_server(() => {
+    operator = open_observatory()
+    expect observe(operator, "before", "02:00").status() == 201
+    expect observe(operator, "after", "06:00").status() == 201
+    for clock in ["01:00", "07:00", "08:00"] {
+      expect expose(operator, clock, clock).status() == 201
+    }
+
+    expect missing(operator) == [0, 0]
+
+    id = change_instrument(operator, utc("04:00"))
+    expect missing(operator) == [2, 1]
+    listed = operator.get("{tonight}/observations")
+    expect listed.text_at("observations.0.needs.0.status") == "expired"
+    expect listed.text_at("observations.1.needs.0.status") == "open"
+
+    expect operator.delete("/instruments/FORS2/changes/{id}").status() == 204
+    expect operator.delete("/instruments/FORS2/changes/{id}").status() == 404
+    expect missing(operator) == [0, 0]
+  })
+}
+
+test "a planned change brings a deadline forward, and changes are listed latest first" {
+  with_server(() => {
+    operator = open_observatory()
+    expect observe(operator, "m83", "06:00").status() == 201
+    ids = [utc("13:00"), "2199-01-01T00:00:00Z"].map(at => change_instrument(operator, at))
+    expect operator.get("{tonight}/observations").text_at("observations.0.needs.0.until")
+      == utc("13:00")
+    listed = operator.get("/instruments/FORS2/changes")
+    expect [listed.text_at("changes.1.id"), listed.text_at("changes.0.id")] == ids
+  })
+}

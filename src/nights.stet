@@ -1,4 +1,4 @@
-// The routes that report on a night.
+// The routes that read the logbook back, mostly a night at a time.
 import json { Json }
 import settings
 import time { Date }
@@ -9,12 +9,13 @@ import ./names { Name }
 import ./sky { NightDate, Site }
 import ./spans { Span }
 import ./state { database }
-import ./views { ExposureView, ObservationView }
+import ./views { ChangeView, ExposureView, ObservationView }
 
 pub fn add_routes(edit router: http.Router<Text>) {
   router.read("GET /nights/:night", show_night)
   router.read("GET /instruments/:instrument/nights/:night/observations", list_observations)
   router.read("GET /instruments/:instrument/nights/:night/exposures", list_exposures)
+  router.read("GET /instruments/:instrument/changes", list_changes)
 }
 
 data NightReply is Json { night: Date, from: Moment, until: Moment, dusk: Span, dawn: Span }
@@ -76,5 +77,17 @@ fn list_exposures(
       ((_, name), exposure) => ExposureView.of(name, exposure),
     )
     ExposuresReply { exposures: page.items, next: page.next }
+  })
+}
+
+data ChangesReply is Json { changes: List<ChangeView>, next: Text? }
+
+// A change affects the nights around it, so this lists them all, latest first.
+fn list_changes(_: Operator, request: Request, instrument: Name, paging: Paging) -> ChangesReply {
+  database.read(request, state => {
+    state.check_instrument(instrument)
+    rows = state.changes.all_by(it => it.time).under(instrument).reversed()
+    page = rows.page(paging.cursor, paging.limit, ((_, id), change) => ChangeView.of(id, change))
+    ChangesReply { changes: page.items, next: page.next }
   })
 }

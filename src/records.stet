@@ -15,7 +15,7 @@ type SettingNames = List<Name> where it.size <= max_settings
 pub type Count = Int where 1 <= it <= 1_000
 
 // How far a time limit may be from its observation.
-pub const max_minutes = 31 * 24 * 60
+const max_minutes = 31 * 24 * 60
 
 // Minutes after an observation, or before it if negative.
 type Minutes = Int where -max_minutes <= it <= max_minutes
@@ -54,3 +54,6 @@ pub data Exposure {
   in_twilight: Bool,
   rejected_for: Remark? = none,
 }
+
+// Work on an instrument, such as a warm-up or a new lamp. It may be logged before it happens.
+pub data Change { at: Moment, description: Remark }

@@ -4,7 +4,7 @@ import server/saved_state { Tx }
 import server/store
 import ./access { Role }
 import ./needs { Coverage }
-import ./records { Exposure, Observation, Rule }
+import ./records { Change, Exposure, Observation, Rule }
 import ./spans { Span }
 
 const max_rules_per_instrument = 50
@@ -31,7 +31,13 @@ pub ExposureIndexes is store.Indexes<(Text, Text), Exposure> {
   }
 }
 
-// Every other table's key is an instrument's name, and then a rule's kind or a frame's name.
+pub data ChangeIndexes { time: store.Index<(Text, Moment)> }
+
+pub ChangeIndexes is store.Indexes<(Text, Text), Change> {
+  fn add_keys(edit self, key: (Text, Text), change: Change) { @time.add((key.0, change.at)) }
+}
+
+// Every other table's key is an instrument's name, and then a kind, a frame's name or an id.
 pub type State {
   pub instruments: store.Table<Text, Instrument> = store.Table(),
   pub calibration_rules: store.Table<(Text, Text), Rule> = store.Table(),
@@ -39,6 +45,7 @@ pub type State {
     store.Table(),
   pub exposures: store.Table<(Text, Text), Exposure, store.InMemory, ExposureIndexes> =
     store.Table(),
+  pub changes: store.Table<(Text, Text), Change, store.InMemory, ChangeIndexes> = store.Table(),
 }
 
 pub State is store.Tables
@@ -66,7 +73,13 @@ fn State.coverage(self, instrument: Str, kind: Str, rule: Rule, observed: Span) 
     .all_by(it => it.kind_and_time)
     .from((instrument, kind, observed.from + 1m * rule.from_minutes))
     .before((instrument, kind, observed.until + 1m * rule.until_minutes))
-  Coverage.new(kind, rule, [], exposures.values())
+
+  // A window may lie wholly to one side of its observation, and a change between them cuts it too.
+  changes = @changes
+    .all_by(it => it.time)
+    .from((instrument, observed.from + 1m * min(rule.from_minutes, 0)))
+    .before((instrument, observed.until + 1m * max(rule.until_minutes, 0)))
+  Coverage.new(kind, rule, changes.values().map(change => change.at), exposures.values())
 }
 
 pub State is saved_state.Stored {
@@ -75,7 +88,7 @@ pub State is saved_state.Stored {
   // This runs after every change, whichever route made it. If a rule is broken, nothing is saved.
   fn rules(before: State, after: State, edit tx: Tx) {
     // A new table won't compile until it's listed here.
-    State { instruments, calibration_rules, observations, exposures } = after
+    State { instruments, calibration_rules, observations, exposures, changes: _ } = after
 
     is_scientist = tx.role >= Role.scientist.level
     by_scientist = instruments.all_changes(before.instruments, (_, _, _) => is_scientist)

@@ -2,7 +2,7 @@
 import json { Json }
 import ./names { Name }
 import ./needs { Coverage, Need, Status }
-import ./records { Exposure, Observation, Settings }
+import ./records { Change, Exposure, Observation, Settings }
 
 pub data NeedView is Json {
   kind: Text,
@@ -65,4 +65,10 @@ pub data ExposureView is Json {
 pub fn ExposureView.of(name: Str, exposure: Exposure) -> ExposureView {
   Exposure { kind, at, settings, in_twilight, rejected_for } = exposure
   ExposureView { name, kind, at, settings, in_twilight, rejected_for }
+}
+
+pub data ChangeView is Json { id: Text, at: Moment, description: Text }
+
+pub fn ChangeView.of(id: Str, change: Change) -> ChangeView {
+  ChangeView { id, at: change.at, description: change.description }
 }
