@@ -13,6 +13,7 @@ import ./accounts
 import ./instruments
 import ./logbook
 import ./nights
+import ./rejections
 import ./sky { Site }
 import ./state { database }
 
@@ -20,6 +21,7 @@ fn add_routes(edit router: http.Router<Text>) {
   accounts.add_routes(edit router)
   instruments.add_routes(edit router)
   logbook.add_routes(edit router)
+  rejections.add_routes(edit router)
   nights.add_routes(edit router)
   router.health("/healthz", () => true)
 }

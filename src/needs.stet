@@ -1,6 +1,6 @@
 // What an observation is owed under one rule, and how much of that has been taken.
 import json { Json }
-import ./records { Exposure, Observation, Rule, Settings }
+import ./records { Exposure, Observation, Remark, Rule, Settings }
 import ./spans { Span }
 
 // An instrument change lies between two times. Its own instant is on the later side.
@@ -148,6 +148,50 @@ pub fn Coverage.need_of(self, observation: Observation) -> Need? {
   alike = @usable.get(setup_of(@rule, observation.settings))
     else return Need { window: open, missing: @rule.count }
   Need { window: open, missing: max(@rule.count - count_during(alike, open), 0) }
+}
+
+// Returns an observation's need if it's short, and one more exposure, `lost`, would close it. So on
+// the Coverage after a rejection, given the exposure as it was before, this finds what reopened.
+pub fn Coverage.reopened_need(self, observation: Observation, lost: Exposure) -> Need? {
+  claim (result is not none)
+    == (@rule.applies_to(observation)
+      and @covering(observation) == @rule.count - 1
+      and covers(lost, observation, @kind, @rule, @changes))
+  claim result is none or result == @need_of(observation)
+
+  need = try @need_of(observation)
+  did_count = is_usable(lost, @kind, @rule)
+    and need.window.has(lost.at)
+    and setup_of(@rule, lost.settings) == setup_of(@rule, observation.settings)
+  if need.missing == 1 and did_count { need } else { none }
+}
+
+// A rejection is reported to reopen just the needs that were closed and now aren't. It takes one
+// exposure from each need that it covered, and leaves all others as they were.
+pub proof fn rejection_is_exact(
+  before: Coverage,
+  after: Coverage,
+  position: Size,
+  reason: Remark,
+  observation: Observation,
+) {
+  require before.kind == after.kind,
+    identical(before.rule, after.rule),
+    before.changes == after.changes
+  require position < before.logged.size
+  require identical(after.logged, before.logged.with_item_at(position, Exposure {
+    ..before.logged[position],
+    rejected_for: reason,
+  }))
+
+  claim (after.reopened_need(observation, before.logged[position]) is not none)
+    == (before.need_of(observation) is some(was)
+      and was.missing == 0
+      and after.need_of(observation) is some(need)
+      and need.missing > 0)
+  claim after.covering(observation)
+    == before.covering(observation)
+      - Int(covers(before.logged[position], observation, before.kind, before.rule, before.changes))
 }
 
 fn count_during(exposures: [Exposure], span: Span) -> Int {

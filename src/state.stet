@@ -61,6 +61,16 @@ pub fn State.rules_of(self, instrument: Str) -> Map<Text, Rule> {
   Map.of(@calibration_rules.all().under(instrument).to_list(), (((_, kind), rule)) => (kind, rule))
 }
 
+// Returns an instrument's observations during a span with their names, in order of time.
+pub fn State.observed_during(self, instrument: Str, span: Span) -> List<(Text, Observation)> {
+  @observations
+    .all_by(it => it.time)
+    .from((instrument, span.from))
+    .before((instrument, span.until))
+    .to_list()
+    .map((((_, name), observation)) => (name, observation))
+}
+
 // Returns a Coverage for each of an instrument's rules, as `coverage` does.
 pub fn State.coverages(self, instrument: Str, observed: Span) -> List<Coverage> {
   @rules_of(instrument).map((kind, rule) => @coverage(instrument, kind, rule, observed))
@@ -68,7 +78,7 @@ pub fn State.coverages(self, instrument: Str, observed: Span) -> List<Coverage> 
 
 // The result is only right for observations during `observed`, since it has just the rows that
 // those can depend on.
-fn State.coverage(self, instrument: Str, kind: Str, rule: Rule, observed: Span) -> Coverage {
+pub fn State.coverage(self, instrument: Str, kind: Str, rule: Rule, observed: Span) -> Coverage {
   exposures = @exposures
     .all_by(it => it.kind_and_time)
     .from((instrument, kind, observed.from + 1m * rule.from_minutes))
@@ -102,10 +112,14 @@ pub State is saved_state.Stored {
     ) and exposures.all_new_values(before.exposures, row => row.at, at => at <= tx.now)
     tx.guard_rule("nothing is logged before it has been taken", has_happened)
 
-    tx.guard_rule(
-      "an exposure is never removed or edited",
-      exposures.all_old_rows(before.exposures, _ => false),
-    )
+    only_rejected = exposures.all_changes(before.exposures, (_, earlier, later) => {
+      was = earlier else return true
+      later is some(now)
+        and was.rejected_for is none
+        and Exposure { ..now, rejected_for: none } == was
+    })
+
+    tx.guard_rule("an exposure is never removed, and is only edited to reject it", only_rejected)
 
     within_quota = calibration_rules.all_changes(
       before.calibration_rules,

@@ -10,6 +10,11 @@ fn is_allowed(role: Role, make_edit: fn(edit State)) -> Bool {
   var before = State {}
   before.instruments.insert("FORS2", Instrument {})
   before.exposures.insert(("FORS2", "bias"), bias_at(Moment.epoch()))
+  before.exposures.insert(("FORS2", "bad"), Exposure {
+    ..bias_at(Moment.epoch()),
+    rejected_for: "noisy",
+  })
+
   var after = copy before, tx = saved_state.fake_tx("ann", Moment.epoch(), role.level)
   make_edit(edit after)
   saved_state.run_rules(before, after, edit tx)
@@ -52,10 +57,20 @@ test "an exposure can't be from the future" {
     == (offset == 0us)
 }
 
-test "an exposure is never removed or edited" {
+test "an exposure is never removed or moved" {
   expect not is_allowed(:admin, state => state.exposures.remove(("FORS2", "bias")))
   expect not is_allowed(
     :admin,
     state => state.exposures.put(("FORS2", "bias"), bias_at(Moment.epoch() - 1s)),
+  )
+}
+
+test "an exposure can be rejected, and that's final" {
+  good = bias_at(Moment.epoch())
+  rejected = Exposure { ..good, rejected_for: "light leak" }
+  expect is_allowed(:operator, state => state.exposures.put(("FORS2", "bias"), rejected))
+  expect not is_allowed(
+    :admin,
+    state => state.exposures.put(("FORS2", "bad"), each(good, rejected)),
   )
 }
