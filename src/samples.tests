@@ -1,6 +1,7 @@
 // Values that several modules' tests use.
 import time
 import ./records { Settings }
+import ./spans { Span }
 
 pub fn moment(text: Str) -> Moment { time.parse(text) else panic("that isn't a time") }
 
@@ -8,3 +9,5 @@ pub fn moment(text: Str) -> Moment { time.parse(text) else panic("that isn't a t
 pub fn minute(number: Int) -> Moment { moment("2027-03-02T00:00:00Z") + 1m * number }
 
 pub fn with_filter(filter: Str) -> Settings { Map.of_pairs([("filter", filter)]) }
+
+pub fn between(from: Int, until: Int) -> Span { Span { from: minute(from), until: minute(until) } }

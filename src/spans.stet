@@ -5,3 +5,17 @@ import json { Json }
 pub data Span is Json { from: Moment, until: Moment }
 
 pub fn Span.has(self, time: Moment) -> Bool { @from <= time < @until }
+
+pub fn Span.is_empty(self) -> Bool { @until <= @from }
+
+pub fn Span.overlap(self, other: Span) -> Span {
+  claim every time: Moment { result.has(time) == (@has(time) and other.has(time)) }
+
+  Span { from: max(@from, other.from), until: min(@until, other.until) }
+}
+
+pub fn Span.contains(self, other: Span) -> Bool { @from <= other.from and other.until <= @until }
+
+// Arithmetic on a Moment stops at the ends of its range.
+const longest = Duration.from_seconds(Int.max_value())
+pub const all_time = Span { from: Moment.epoch() - longest, until: Moment.epoch() + longest }
