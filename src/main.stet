@@ -16,6 +16,7 @@ import ./nights
 import ./rejections
 import ./sky { Site }
 import ./state { database }
+import ./work_list
 
 fn add_routes(edit router: http.Router<Text>) {
   accounts.add_routes(edit router)
@@ -23,6 +24,7 @@ fn add_routes(edit router: http.Router<Text>) {
   logbook.add_routes(edit router)
   rejections.add_routes(edit router)
   nights.add_routes(edit router)
+  work_list.add_routes(edit router)
   router.health("/healthz", () => true)
 }
 

@@ -393,3 +393,69 @@ test "when two people log the same exposure at once, it counts once" {
     expect missing(clients[0]) == [2]
   })
 }
+
+test "the work list has flats in twilight and biases after it, and doing it closes every need" {
+  with_server(() => {
+    operator = open_observatory()
+    expect log_in("admin").put("/instruments/FORS2/rules/flat", flat_rule).status() == 201
+    for (name, clock, binning) in [
+      ("a", "03:00", "2x2"),
+      ("b", "01:00", "1x1"),
+      ("c", "05:00", "2x2"),
+    ] {
+      expect observe(operator, name, clock, binning).status() == 201
+    }
+
+    list = operator.get("/work-list")
+    expect list.text_at("night") == "2027-02-28" and list.text_at("dawn.from") == utc("09:47")
+    expect list.json_at("sessions")
+      == `[{"instrument":"FORS2","twilight":true,`
+        + `"from":"2027-03-01T09:47:00.000Z","until":"2027-03-01T10:37:00.000Z","jobs":[`
+        + `{"kind":"flat","settings":{"filter":"R"},"count":1,`
+        + `"deadline":"2027-03-02T01:00:00.000Z","observations":["b","a","c"]}]},`
+        + `{"instrument":"FORS2","twilight":false,`
+        + `"from":"2027-03-01T10:37:00.000Z","until":"2027-03-01T13:00:00.000Z","jobs":[`
+        + `{"kind":"bias","settings":{"binning":"1x1"},"count":3,`
+        + `"deadline":"2027-03-01T13:00:00.000Z","observations":["b"]},`
+        + `{"kind":"bias","settings":{"binning":"2x2"},"count":3,`
+        + `"deadline":"2027-03-01T15:00:00.000Z","observations":["a","c"]}]}]`
+
+    wait(2h)
+    expect expose(operator, "flat", "10:00", kind: "flat").status() == 201
+    for binning in ["1x1", "2x2"] {
+      for i in 0..3 {
+        expect expose(operator, "{binning}-{i}", "10:4{i}", binning: binning).status() == 201
+      }
+    }
+
+    expect missing(operator) == [0, 0, 0] and missing(operator, rule_number: 1) == [0, 0, 0]
+    expect operator.get("/work-list").int_at("sessions.size") == 0
+
+    expect reopened(reject(operator, "1x1-0")) == ["b"]
+    expect operator.get("/work-list").int_at("sessions.0.jobs.0.count") == 1
+  })
+}
+
+test "a session moves into the dark when a planned change leaves no daylight" {
+  with_server(() => {
+    operator = open_observatory()
+    expect observe(operator, "m83", "03:00").status() == 201
+    _ = change_instrument(operator, utc("10:30"))
+    list = operator.get("/work-list")
+    expect list.text_at("sessions.0.from") == list.text_at("as_of")
+    expect list.text_at("sessions.0.until") == utc("09:47")
+  })
+}
+
+test "what's still open from an earlier night stays on the work list" {
+  with_server(() => {
+    operator = open_observatory()
+    weekly = bias_rule.replace("720", "10080")
+    expect log_in("admin").put("/instruments/FORS2/rules/bias", weekly).status() == 200
+    expect observe(operator, "m83", "03:00").status() == 201
+    wait(144h)
+    expect operator.get("/work-list").text_at("sessions.0.jobs.0.observations.0") == "m83"
+    wait(24h)
+    expect operator.get("/work-list").int_at("sessions.size") == 0
+  })
+}

@@ -43,6 +43,13 @@ pub fn Rule.can_match(self, settings: Settings) -> Bool {
   @matching.all(name => settings.has(name))
 }
 
+// Returns the settings that an observation's calibrations need, in the rule's order, or none if it
+// was logged without one of them.
+pub fn Rule.settings_for(self, observation: Observation) -> Settings? {
+  if not @can_match(observation.settings) { return none }
+  Map.of(@matching, name => (name, observation.settings[name]))
+}
+
 pub data Observation { at: Moment, settings: Settings }
 
 pub type Remark = Text where 1 <= it.size <= 1_000

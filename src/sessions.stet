@@ -169,9 +169,6 @@ fn place(span: Span, slots: [Span]) -> Span {
     and span.contains(result)
     and any slot in slots { slot.contains(result) }
 
-  slots
-      .map(slot => span.overlap(slot))
-      .filter(part => not part.is_empty())
-      .min_by(part => -min(part.until - part.from, workable))
+  span.parts_in(slots).min_by(part => -min(part.until - part.from, workable))
     else panic("the span overlaps a slot")
 }

@@ -52,6 +52,28 @@ pub fn Site.is_twilight(self, moment: Moment) -> Bool {
   dusk.has(moment) or dawn.has(moment)
 }
 
+// Each list is in order of time.
+pub data Periods { daylight: List<Span>, twilight: List<Span>, dark: List<Span> }
+
+// Divides up a span of time.
+pub fn Site.periods(self, span: Span) -> Periods {
+  var daylight = List<Span>(), twilight = List<Span>(), dark = List<Span>(), sunrise = span.from
+  for night in night_of(span.from).through(night_of(span.until)) {
+    Twilights { dusk, dawn } = @twilights(night)
+    daylight.push(Span { from: sunrise, until: dusk.from })
+    twilight.extend([dusk, dawn])
+    dark.push(Span { from: dusk.until, until: dawn.from })
+    sunrise = dawn.until
+  }
+
+  daylight.push(Span { from: sunrise, until: span.until })
+  Periods {
+    daylight: span.parts_in(daylight),
+    twilight: span.parts_in(twilight),
+    dark: span.parts_in(dark),
+  }
+}
+
 // Returns the first whole minute at which the Sun has passed an altitude. It has to pass it just
 // once during `search`.
 fn Site.crossing(self, search: Span, altitude: F64) -> Moment {

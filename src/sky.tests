@@ -34,3 +34,26 @@ test "a night runs from noon to noon in Chile" {
   expect night_of(moment("2027-03-01T12:00:00-04:00")) == date("2027-03-01")
   expect night_of(moment("2027-03-02T05:00:00-04:00")) == date("2027-03-01")
 }
+
+type Minutes = Int where 0 <= it <= 5_000
+
+test "each instant of a span is in just one period, which is twilight only when the sky is" (
+  start: Minutes,
+  length: Minutes,
+) {
+  from = moment("2027-03-01T00:00:00Z") + 1m * start
+  span = Span { from, until: from + 1m * length }
+  Periods { daylight, twilight, dark } = paranal.periods(span)
+  all = daylight + twilight + dark
+  expect all.sum(period => (period.until - period.from).micros()) == (1m * length).micros()
+  for period in all {
+    for edge in [period.from, period.until - 1us] {
+      expect span.has(edge) and all.count(other => other.has(edge)) == 1
+      expect twilight.has(period) == paranal.is_twilight(edge)
+    }
+
+    altitude = paranal.sun_altitude(period.from)
+    if daylight.has(period) { expect altitude > -1.0 }
+    if dark.has(period) { expect altitude < -11.0 }
+  }
+}

@@ -14,6 +14,11 @@ pub fn Span.overlap(self, other: Span) -> Span {
   Span { from: max(@from, other.from), until: min(@until, other.until) }
 }
 
+// Returns its overlap with each of the others, leaving out those that are empty.
+pub fn Span.parts_in(self, others: [Span]) -> List<Span> {
+  others.map(other => @overlap(other)).filter(part => not part.is_empty())
+}
+
 pub fn Span.contains(self, other: Span) -> Bool { @from <= other.from and other.until <= @until }
 
 // Arithmetic on a Moment stops at the ends of its range.
