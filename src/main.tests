@@ -459,3 +459,46 @@ test "what's still open from an earlier night stays on the work list" {
     expect operator.get("/work-list").int_at("sessions.size") == 0
   })
 }
+
+// Returns each entry as the observation, the kind and the risk.
+fn at_risk(client: TestClient, query: Str = "") -> List<Text> {
+  list = client.get("/work-list{query}")
+  List.filled_by(list.int_at("at_risk.size"), i => {
+    ["observation", "kind", "risk"].map(field => list.text_at("at_risk.{i}.{field}")).join(" ")
+  })
+}
+
+test "an observation is at risk if its last chance is within the notice" {
+  with_server(() => {
+    operator = open_observatory()
+    expect log_in("admin").put("/instruments/FORS2/rules/flat", flat_rule).status() == 201
+    expect observe(operator, "m83", "03:00").status() == 201
+    expect at_risk(operator) == ["m83 bias expires_soon", "m83 flat expires_soon"]
+    expect at_risk(operator, "?within_hours=5").is_empty()
+    expect at_risk(operator, "?within_hours=6") == ["m83 bias expires_soon"]
+
+    // The flat's window is open for 18 more hours, but its last twilight is over in about 15.
+    expect at_risk(operator, "?within_hours=16").has("m83 flat expires_soon")
+  })
+}
+
+test "a need that can't be planned is at risk whatever the notice, and says why" {
+  with_server(() => {
+    (operator, admin) = (open_observatory(), log_in("admin"))
+    expect observe(operator, "m83", "03:00").status() == 201
+    expect admin.put("/instruments/FORS2/rules/dark", bias_rule.replace("binning", "seconds"))
+        .status()
+      == 201
+    expect at_risk(operator, "?within_hours=0") == ["m83 dark unknown_setting"]
+    expect admin.delete("/instruments/FORS2/rules/dark").status() == 204
+
+    wait(1h)  // It's now twilight.
+    _ = change_instrument(operator, utc("10:30"))
+    expect at_risk(operator, "?within_hours=0") == ["m83 bias only_twilight_left"]
+    expect operator.get("/work-list").int_at("sessions.size") == 0
+
+    expect admin.put("/instruments/FORS2/rules/bias", bias_rule.replace("-720", "600")).status()
+      == 200
+    expect at_risk(operator, "?within_hours=0") == ["m83 bias no_time_left"]
+  })
+}

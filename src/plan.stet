@@ -8,7 +8,13 @@ import ./sky { Periods, Site }
 import ./spans { Span }
 import ./state { State }
 
-pub data WorkList is Json { as_of: Moment, night: Date, dawn: Span, sessions: List<Session> }
+pub data WorkList is Json {
+  as_of: Moment,
+  night: Date,
+  dawn: Span,
+  sessions: List<Session>,
+  at_risk: List<AtRisk>,
+}
 
 // All of its jobs can be done at any time from `from` to `until`. The most urgent is first.
 pub data Session is Json {
@@ -28,6 +34,19 @@ pub data Job is Json {
   observations: List<Text>,
 }
 
+// Only a need that `expires_soon` has a session. The others take a decision by a person.
+pub type Risk = expires_soon | only_twilight_left | no_time_left | unknown_setting
+
+// An observation that's about to lose its chance of one kind of calibration.
+pub data AtRisk is Json {
+  instrument: Text,
+  observation: Text,
+  kind: Text,
+  missing: Int,
+  risk: Risk,
+  deadline: Moment,
+}
+
 // A need that's open.
 data Owed {
   observation: Text,
@@ -37,21 +56,35 @@ data Owed {
   need: Need,
 }
 
-pub fn work_list(state: State, site: Site, now: Moment) -> WorkList {
-  var all_sessions = List<Session>()
+// A need is at risk if it can't be planned, or can't wait for as long as `notice`.
+pub fn work_list(state: State, site: Site, now: Moment, notice: Duration) -> WorkList {
+  var all_sessions = List<Session>(), at_risk = List<AtRisk>()
   for instrument in state.instruments.all().keys() {
     owed = open_needs(state, instrument, now)
     latest = owed.map(item => item.need.window.until).max() else continue
     periods = site.periods(Span { from: now, until: latest })
     for twilight in [true, false] {
       alike = owed.filter(item => item.twilight == twilight)
-      all_sessions.append(plan_sessions(instrument, twilight, alike, slots_for(twilight, periods)))
+      slots = slots_for(twilight, periods)
+      all_sessions.append(plan_sessions(instrument, twilight, alike, slots))
+      for item in alike {
+        risk = risk_of(item, slots, periods.twilight, now + notice) else continue
+        at_risk.push(AtRisk {
+          instrument,
+          observation: item.observation,
+          kind: item.kind,
+          missing: item.need.missing,
+          risk,
+          deadline: item.need.window.until,
+        })
+      }
     }
   }
 
   all_sessions.sort_by(session => session.from)
+  at_risk.sort_by(item => item.deadline)
   night = sky.night_of(now)
-  WorkList { as_of: now, night, dawn: site.twilights(night).dawn, sessions: all_sessions }
+  WorkList { as_of: now, night, dawn: site.twilights(night).dawn, sessions: all_sessions, at_risk }
 }
 
 // Twilight is only for what requires it. The rest would rather be in daylight, since the dark is
@@ -77,6 +110,23 @@ fn open_needs(state: State, instrument: Str, now: Moment) -> List<Owed> {
 
   owed.sort_by(item => item.need.window.until)
   owed
+}
+
+fn risk_of(owed: Owed, slots: [Span], twilights: [Span], soon: Moment) -> Risk? {
+  // A need is only left off the list if it can still be met at `soon` or later.
+  claim if result is none {
+    owed.settings is not none and any slot in slots {
+      max(max(slot.from, owed.need.window.from), soon) < min(slot.until, owed.need.window.until)
+    }
+  }
+
+  if owed.settings is none { return :unknown_setting }
+  window = owed.need.window
+  if sessions.last_chance(window, slots) is some(last) {
+    return if last < soon { :expires_soon } else { none }
+  }
+
+  if sessions.last_chance(window, twilights) is none { :no_time_left } else { :only_twilight_left }
 }
 
 fn plan_sessions(instrument: Str, twilight: Bool, owed: [Owed], slots: [Span]) -> List<Session> {

@@ -9,7 +9,12 @@ import ./state { database }
 
 pub fn add_routes(edit router: http.Router<Text>) { router.read("GET /work-list", show) }
 
-fn show(_: Operator, request: Request) -> WorkList {
+type Hours = Int where 0 <= it <= 1_000
+
+// By default, it warns of whatever can't wait for tomorrow's list.
+data Notice is http.Query { within_hours: Hours = 24 }
+
+fn show(_: Operator, request: Request, notice: Notice) -> WorkList {
   (site, now) = (settings.Given<Site>.get(), Clock.now())
-  database.read(request, state => plan.work_list(state, site, now))
+  database.read(request, state => plan.work_list(state, site, now, 1h * notice.within_hours))
 }
