@@ -23,3 +23,7 @@ SPEC.md is a short brief, so these were decided without the owner.
    or else its observation is listed as at risk.
 6. The work list never sends me to more sessions than it has to.
 7. Only a scientist changes the rules, and no logged exposure is ever lost or rewritten.
+
+## Other rules
+- A need that fits several sessions joins the earliest, even if a later one takes the same
+  exposures. So the number of sessions is the least possible, but the number of exposures may not be.
