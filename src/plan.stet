@@ -51,7 +51,6 @@ pub data AtRisk is Json {
 data Owed {
   observation: Text,
   kind: Text,
-  twilight: Bool,
   settings: Settings?,  // This is none if the observation lacks one that the rule matches.
   need: Need,
 }
@@ -60,24 +59,25 @@ data Owed {
 pub fn work_list(state: State, site: Site, now: Moment, notice: Duration) -> WorkList {
   var all_sessions = List<Session>(), at_risk = List<AtRisk>()
   for instrument in state.instruments.all().keys() {
-    owed = open_needs(state, instrument, now)
-    latest = owed.map(item => item.need.window.until).max() else continue
-    periods = site.periods(Span { from: now, until: latest })
     for twilight in [true, false] {
-      alike = owed.filter(item => item.twilight == twilight)
+      owed = open_needs(state, instrument, twilight, now)
+      latest = owed.last()?.need.window.until else continue
+      periods = site.periods(Span { from: now, until: latest })
       slots = slots_for(twilight, periods)
-      all_sessions.append(plan_sessions(instrument, twilight, alike, slots))
-      for item in alike {
+      for item in owed {
         risk = risk_of(item, slots, periods.twilight, now + notice) else continue
+        Owed { observation, kind, need, .. } = item
         at_risk.push(AtRisk {
           instrument,
-          observation: item.observation,
-          kind: item.kind,
-          missing: item.need.missing,
+          observation,
+          kind,
+          missing: need.missing,
           risk,
-          deadline: item.need.window.until,
+          deadline: need.window.until,
         })
       }
+
+      all_sessions.append(plan_sessions(instrument, twilight, owed, slots))
     }
   }
 
@@ -93,10 +93,13 @@ fn slots_for(twilight: Bool, periods: Periods) -> List<Span> {
   if twilight { periods.twilight } else { periods.daylight + periods.dark }
 }
 
-// Returns them from every night, with the earliest deadline first.
-fn open_needs(state: State, instrument: Str, now: Moment) -> List<Owed> {
+// Returns those that require twilight, or else the others, from every night. The earliest deadline
+// is first.
+fn open_needs(state: State, instrument: Str, twilight: Bool, now: Moment) -> List<Owed> {
   var owed = List<Owed>()
   for kind, rule in state.rules_of(instrument) {
+    if rule.twilight != twilight { continue }
+
     // This doesn't end at `now`, in case the clock has been set back.
     recent = Span { from: now - 1m * rule.until_minutes, until: spans.all_time.until }
     coverage = state.coverage(instrument, kind, rule, recent)
@@ -104,7 +107,7 @@ fn open_needs(state: State, instrument: Str, now: Moment) -> List<Owed> {
       need = coverage.need_of(observation) else continue
       if need.status(now) is not :open { continue }
       settings = rule.settings_for(observation)
-      owed.push(Owed { observation: name, kind, twilight: rule.twilight, settings, need })
+      owed.push(Owed { observation: name, kind, settings, need })
     }
   }
 
@@ -129,39 +132,36 @@ fn risk_of(owed: Owed, slots: [Span], twilights: [Span], soon: Moment) -> Risk? 
   if sessions.last_chance(window, twilights) is none { :no_time_left } else { :only_twilight_left }
 }
 
-fn plan_sessions(instrument: Str, twilight: Bool, owed: [Owed], slots: [Span]) -> List<Session> {
-  known = owed.filter(item => item.settings is not none)
-  schedule = sessions.schedule(known.map(item => item.need.window), slots)
-  var members = List.filled(schedule.sessions.size, List<Owed>())
-  for i, item in take known {
-    if schedule.session_of[i] is some(position) { members[position].push(item) }
+fn plan_sessions(
+  instrument: Str,
+  twilight: Bool,
+  take owed: List<Owed>,
+  slots: [Span],
+) -> List<Session> {
+  owed.retain(item => item.settings is not none)
+  schedule = sessions.schedule(owed.map(item => item.need.window), slots)
+  var jobs = List.filled(schedule.sessions.size, Jobs {})
+  for i, item in owed {
+    if schedule.session_of[i] is some(position) { jobs[position].add(item) }
   }
 
-  List.filled_by(members.size, position => {
+  List.filled_by(jobs.size, position => {
     Span { from, until } = schedule.sessions[position]
-    Session { instrument, twilight, from, until, jobs: jobs_for(members[position]) }
+    Session { instrument, twilight, from, until, jobs: jobs[position].by_setup.values() }
   })
 }
 
-// Needs with the same kind and settings share their exposures, so a job takes as many as the
-// shortest of them lacks. `owed` is in order of deadline, so a job's first need is its most urgent.
-fn jobs_for(owed: [Owed]) -> List<Job> {
-  var jobs = Map<(Text, List<Text>), Job>()
-  for item in owed {
-    settings = item.settings else panic("a need is only planned if its settings are known")
-    edit job = jobs.get_or_insert_by((item.kind, settings.values()), () => {
-      Job {
-        kind: item.kind,
-        settings,
-        count: 0,
-        deadline: item.need.window.until,
-        observations: [],
-      }
-    })
+// One session's jobs, by their kind and the values of their settings.
+type Jobs { by_setup: Map<(Text, List<Text>), Job> = Map() }
 
-    job.count = max(job.count, item.need.missing)
-    job.observations.push(item.observation)
-  }
+// Needs that are alike share their exposures, so a job takes as many as the shortest of them lacks.
+// Needs have to be added in order of deadline.
+fn Jobs.add(edit self, owed: Owed) {
+  settings = owed.settings else panic("a need is only planned if its settings are known")
+  edit job = @by_setup.get_or_insert_by((owed.kind, settings.values()), () => {
+    Job { kind: owed.kind, settings, count: 0, deadline: owed.need.window.until, observations: [] }
+  })
 
-  jobs.values()
+  job.count = max(job.count, owed.need.missing)
+  job.observations.push(owed.observation)
 }
