@@ -355,12 +355,12 @@ test "a rejection reopens only the needs that are left short" {
     expect missing(operator) == [0, 0, 3]
 
     first = reject(operator, "11:00")
-    expect reopened(first) == ["a"] and first.text_at("reopened.0.need.status") == "expired"
+    expect reopened(first) == ["a"] and first.text_at("reopened.0.status") == "expired"
     expect first.text_at("exposure.rejected_for") == "light leak"
     expect missing(operator) == [1, 0, 3]
 
     second = reject(operator, "11:30")
-    expect reopened(second) == ["b"] and second.text_at("reopened.0.need.status") == "open"
+    expect reopened(second) == ["b"] and second.text_at("reopened.0.status") == "open"
     expect reject(operator, "11:30").text_at("error") == "already_rejected"
     expect reject(operator, "other").status() == 404
     expect missing(operator) == [2, 1, 3]

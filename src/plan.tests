@@ -129,8 +129,8 @@ test "each rejection reports just the needs that were closed and now aren't" (se
   all = model_needs(state)
   for (instrument, name) in state.exposures.all().keys() {
     closed = all.filter(need => need.missing(state) == 0)
-    found = rejections.reject(edit state, instrument, name, "noisy", now).reopened
-    expect found.map(item => (instrument, item.observation, item.need.kind)).sorted()
+    found = rejections.reject(edit state, instrument, name, "noisy", now)
+    expect found.reopened.map(item => (instrument, item.observation, found.exposure.kind)).sorted()
       == closed
         .filter(need => need.missing(state) > 0)
         .map(need => (need.instrument, need.name, need.kind))

@@ -5,10 +5,11 @@ import server/http { Request, Response }
 import server/verbs { Verbs }
 import ./access { Operator }
 import ./names { Name }
+import ./needs { Status }
 import ./records { Exposure, Remark }
 import ./spans { Span }
 import ./state { database, State }
-import ./views { ExposureView, NeedView }
+import ./views { ExposureView }
 
 pub fn add_routes(edit router: http.Router<Text>) {
   router.write("POST /instruments/:instrument/exposures/:name/rejection", post_rejection)
@@ -16,7 +17,9 @@ pub fn add_routes(edit router: http.Router<Text>) {
 
 data NewRejection is Json { reason: Remark }
 
-pub data Reopened is Json { observation: Text, need: NeedView }
+// The need has the exposure's kind and settings, and is one short. There may be a month of these.
+pub data Reopened is Json { observation: Text, status: Status, deadline: Moment }
+
 pub data Rejection is Json { exposure: ExposureView, reopened: List<Reopened> }
 
 fn post_rejection(
@@ -63,6 +66,6 @@ fn reopened_by(state: State, instrument: Str, lost: Exposure, now: Moment) -> Li
   coverage = state.coverage(instrument, lost.kind, rule, in_reach)
   state.observed_during(instrument, in_reach).filter_map(((name, observation)) => {
     need = try coverage.reopened_need(observation, lost)
-    Reopened { observation: name, need: NeedView.of(need, coverage, observation, now) }
+    Reopened { observation: name, status: need.status(now), deadline: need.window.until }
   })
 }

@@ -15,12 +15,7 @@ pub data NeedView is Json {
   status: Status,
 }
 
-pub fn NeedView.of(
-  need: Need,
-  coverage: Coverage,
-  observation: Observation,
-  now: Moment,
-) -> NeedView {
+fn NeedView.of(need: Need, coverage: Coverage, observation: Observation, now: Moment) -> NeedView {
   NeedView {
     kind: coverage.kind,
     settings: Map.of(coverage.rule.matching, name => (name, observation.settings.get(name))),
