@@ -27,3 +27,4 @@ SPEC.md is a short brief, so these were decided without the owner.
 ## Other rules
 - A need that fits several sessions joins the earliest, even if a later one takes the same
   exposures. So the number of sessions is the least possible, but the number of exposures may not be.
+- An observation or an exposure may be stamped up to 5 seconds ahead of the server's clock.

@@ -21,7 +21,7 @@ pub fn add_routes(edit router: http.Router<Text>) {
 }
 
 fn check_not_in_future(at: Moment, now: Moment) {
-  if at > now {
+  if not records.has_happened(at, now) {
     fail error.new(422, "that time hasn't come yet", code: "in_future")
   }
 }

@@ -1,6 +1,7 @@
 // These tests run the real server on a simulated network, disk and clock.
 import json
 import tasks
+import time
 import server/access_test { Customer }
 import server/request_search
 import server/scenarios { Reply, TestClient, anonymous, as_user, kill, start, wait }
@@ -171,6 +172,20 @@ test "an observation is logged once, not ahead of time, and can be withdrawn" {
     expect operator.post("/instruments/FORS2/observations", ancient).status() == 400
     expect operator.post("/instruments/UVES/observations", ancient.replace("0000", "2020")).status()
       == 404
+  })
+}
+
+test "a client may stamp an observation with the time now, by a clock that's slightly ahead" {
+  with_server(() => {
+    operator = open_observatory()
+    now = time.parse(operator.get("/work-list").text_at("as_of")) else panic("that's a time")
+    for i, ahead in [500us, 4s] {
+      body = json.object()
+        .put("name", "m{i}")
+        .put("at", "{now + ahead}")
+        .object("settings", json.object())
+      expect operator.post("/instruments/FORS2/observations", body.finish()).status() == 201
+    }
   })
 }
 

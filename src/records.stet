@@ -50,6 +50,11 @@ pub fn Rule.settings_for(self, observation: Observation) -> Settings? {
   Map.of(@matching, name => (name, observation.settings[name]))
 }
 
+// A client's clock may be a little ahead, and a change's time is rounded down to a millisecond.
+const clock_allowance = 5s
+
+pub fn has_happened(at: Moment, now: Moment) -> Bool { at <= now + clock_allowance }
+
 pub data Observation { at: Moment, settings: Settings }
 
 pub type Remark = Text where 1 <= it.size <= 1_000

@@ -105,12 +105,17 @@ pub State is saved_state.Stored {
       and calibration_rules.all_changes(before.calibration_rules, (_, _, _) => is_scientist)
     tx.guard_rule("only a scientist defines an instrument or a rule", by_scientist)
 
-    has_happened = observations.all_new_values(
+    is_past = observations.all_new_values(
       before.observations,
       row => row.at,
-      at => at <= tx.now,
-    ) and exposures.all_new_values(before.exposures, row => row.at, at => at <= tx.now)
-    tx.guard_rule("nothing is logged before it has been taken", has_happened)
+      at => records.has_happened(at, tx.now),
+    )
+      and exposures.all_new_values(
+        before.exposures,
+        row => row.at,
+        at => records.has_happened(at, tx.now),
+      )
+    tx.guard_rule("nothing is logged before it has been taken", is_past)
 
     only_rejected = exposures.all_changes(before.exposures, (_, earlier, later) => {
       was = earlier else return true

@@ -44,17 +44,17 @@ test "an instrument has at most 50 rules" {
 }
 
 test "an observation can't be from the future" {
-  offset = each(0us, 1us)
+  offset = each(5s, 5s + 1us)
   observation = Observation { at: Moment.epoch() + offset, settings: Map() }
   expect is_allowed(:operator, state => state.observations.insert(("FORS2", "a"), observation))
-    == (offset == 0us)
+    == (offset == 5s)
 }
 
 test "an exposure can't be from the future" {
-  offset = each(0us, 1us)
+  offset = each(5s, 5s + 1us)
   exposure = bias_at(Moment.epoch() + offset)
   expect is_allowed(:operator, state => state.exposures.insert(("FORS2", "a"), exposure))
-    == (offset == 0us)
+    == (offset == 5s)
 }
 
 test "an exposure is never removed or moved" {

@@ -1,0 +1,112 @@
+// Runs the built server on the largest records, and on a month of observations, across a kill.
+// It starts in an empty folder, with the program's path in PROGRAM and its address in URL.
+import exec
+import json { Json }
+import settings
+import tasks
+import web
+
+const month = 31 * 24 * 60  // in minutes
+const observations_in_month = 31 * 300
+
+data Session is Json { token: Text }
+data Rule is Json { matching: List<Text>, count: Int, from_minutes: Int, until_minutes: Int }
+data Frame is Json { name: Text, kind: Text? = none, at: Moment, settings: Map<Text, Text> }
+
+// Starts the server, and waits until it says that it's ready.
+fn start() -> exec.Child {
+  program = settings.program("PROGRAM") else panic("PROGRAM isn't set")
+  admin: List<exec.Variable> = [
+    exec.Variable { name: "ADMIN_NAME", value: "admin" },
+    exec.Variable { name: "ADMIN_PASSWORD", value: "a long password" },
+  ]
+  options = exec.Start { output: :pipe, env: admin, overrides: exec.any_environment() }
+  :started(server) = exec.start(program, options) else panic("the server didn't start")
+  if Exec.stream(server, :output)?.next() is none { panic("the server didn't start") }
+  server
+}
+
+fn call(api: web.Client, method: Str, path: Url, body: Str = "") -> json.Doc {
+  request = web.Request {
+    method,
+    body: :bytes("application/json", copy body.bytes),
+    max_body: 200_000_000,
+  }
+
+  json.parse(api.request(path, request).body)
+}
+
+fn expect_size(what: Str, list: json.Node, size: Int) {
+  found = list.items().count()
+  if found != size { panic("there are {found} {what}, and not {size}") }
+}
+
+// 50 rules that each match 32 settings, with every name and value at its longest.
+fn try_largest_records(api: web.Client) {
+  names = List.filled_by(32, i => i.zero_pad(100))
+  rule = Rule { matching: names, count: 1_000, from_minutes: -month, until_minutes: month }
+  _ = call(api, "PUT", "/instruments/wide")
+  for i in 0..50 {
+    _ = call(api, "PUT", "/instruments/wide/rules/{i.zero_pad(100)}", json.encode(rule))
+  }
+
+  at = Clock.now() - 1h
+  var night = ""
+  for i in 0..200 {
+    frame = Frame {
+      name: i.zero_pad(100),
+      at,
+      settings: Map.of(names, name => (name, i.zero_pad(100))),
+    }
+
+    night =
+      call(api, "POST", "/instruments/wide/observations", json.encode(frame)).at("night").text()
+  }
+
+  page = call(api, "GET", "/instruments/wide/nights/{night}/observations")
+  expect_size("needs", page.at("observations").item(0).at("needs"), 50)
+  expect_size("jobs", call(api, "GET", "/work-list").at("sessions").item(0).at("jobs"), 200 * 50)
+  for i in 0..50 {
+    _ = api.request("/instruments/wide/rules/{i.zero_pad(100)}", web.Request { method: "DELETE" })
+  }
+}
+
+// One bias closes a whole month's needs.
+fn log_month(api: web.Client) {
+  rule = Rule { matching: ["binning"], count: 1, from_minutes: -month, until_minutes: month }
+  _ = call(api, "PUT", "/instruments/busy")
+  _ = call(api, "PUT", "/instruments/busy/rules/bias", json.encode(rule))
+  (now, setup) = (Clock.now(), Map.of_pairs<Text, Text>([("binning", "2x2")]))
+  _ = tasks.map_index(31, day => {
+    for i in 0..observations_in_month / 31 {
+      frame = Frame { name: "{day}-{i}", at: now - 24h * day - 2m * i, settings: copy setup }
+      _ = call(api, "POST", "/instruments/busy/observations", json.encode(frame))
+    }
+  })
+
+  bias = Frame { name: "only", kind: "bias", at: now, settings: setup }
+  _ = call(api, "POST", "/instruments/busy/exposures", json.encode(bias))
+}
+
+fn main() {
+  url = settings.url("URL") else panic("URL isn't set")
+  var api = web.Client { site: web.site(url) }, server = start()
+  token = api.post_json<Session>("/login", `{"name":"admin","password":"a long password"}`).token
+  api.auth = web.bearer_from_secret(copy token, url)
+  try_largest_records(api)
+  log_month(api)
+
+  _ = exec.stop(server, :kill, 0s)
+  server = start()
+  expect_size("sessions", call(api, "GET", "/work-list").at("sessions"), 0)
+  rejection = call(api, "POST", "/instruments/busy/exposures/only/rejection", `{"reason":"noisy"}`)
+  expect_size("reopened needs", rejection.at("reopened"), observations_in_month)
+  list = call(api, "GET", "/work-list")
+  expect_size(
+    "planned needs",
+    list.at("sessions").item(0).at("jobs").item(0).at("observations"),
+    observations_in_month,
+  )
+
+  if exec.stop(server, :term, 10s) is not :exited(0) { panic("the server didn't stop cleanly") }
+}
