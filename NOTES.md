@@ -28,3 +28,21 @@ SPEC.md is a short brief, so these were decided without the owner.
 - A need that fits several sessions joins the earliest, even if a later one takes the same
   exposures. So the number of sessions is the least possible, but the number of exposures may not be.
 - An observation or an exposure may be stamped up to 5 seconds ahead of the server's clock.
+- A session that doesn't require twilight goes in the first daylight that leaves it 15 minutes, or
+  else in the first darkness that does. One that requires twilight goes in the first that does.
+  Failing that, either takes the longest stretch there is.
+- Sessions on different instruments may be at the same time.
+- An instrument has one rule for each kind of calibration, and can't be removed.
+- Settings are text, and are compared exactly, so "300" isn't "300.0" and "R" isn't "r". A setting
+  that wasn't logged matches nothing.
+- An observation's or an exposure's name is used once on its instrument. A repeat gets 409.
+- An observation is accepted whatever settings it lacks. An exposure gets 422 if its kind has no
+  rule, or it lacks a setting that the rule matches.
+- A rejection is final. It reopens a need that has expired too, which then shows as `expired`.
+- An expired need leaves the work list. It still closes if exposures taken in time are logged late.
+- Withdrawing a change lets exposures count across its time again.
+- Whether an exposure was in twilight is settled when it's logged, even if the site is later moved.
+- No admin can remove an admin. What a removed member logged stays.
+- Sizes: a name has up to 100 letters, digits and `._:+-`, a setting's value 100 bytes, and a reason
+  or a description 1,000. A frame has up to 32 settings, and an instrument 50 rules. A rule asks for
+  up to 1,000 exposures, within 31 days of its observation. Times are in the years 2000 to 2199.

@@ -1,4 +1,104 @@
 # Calibrations Owed by Dawn
 
 An HTTP service that works out which calibration exposures a night's telescope observations are
-owed, and plans the fewest sessions that take them before they expire.
+owed, and plans the fewest sessions that take them before they expire. Scientists define the rules,
+and operators log observations, exposures and instrument changes. NOTES.md has the open questions.
+
+## Running it
+    stet build
+    ADMIN_NAME=admin ADMIN_PASSWORD='a long password' tmp/main
+
+It listens on `HOST` and `PORT` (127.0.0.1:8080), and keeps its data in the folder `DATA` (data/).
+Twilight is worked out for Paranal, unless `LATITUDE` and `LONGITUDE` name another site in Chile.
+
+In another shell, define a rule, log an observation, and ask what to do:
+
+    token=$(curl -s 127.0.0.1:8080/login --json '{"name": "admin", "password": "a long password"}' |
+      sed 's/.*"token":"\([^"]*\)".*/\1/')
+    api() { path=$1; shift; curl -s -w '\n' -H "Authorization: Bearer $token" "127.0.0.1:8080$path" "$@"; }
+    now=$(date -u +%FT%TZ)
+
+    api /instruments/FORS2 -X PUT
+    api /instruments/FORS2/rules/sky_flat -X PUT --json '{"matching": ["filter"], "count": 1,
+      "from_minutes": -1440, "until_minutes": 1440, "twilight": true}'
+    api /instruments/FORS2/rules/bias -X PUT --json '{"matching": ["binning"], "count": 1,
+      "from_minutes": -720, "until_minutes": 720}'
+    api /instruments/FORS2/observations --json '{"name": "m83", "at": "'$now'",
+      "settings": {"filter": "R", "binning": "2x2"}}'
+    api /work-list
+
+A bias closes one of its needs, and rejecting the bias reopens it:
+
+    api /instruments/FORS2/exposures --json '{"name": "bias-1", "kind": "bias", "at": "'$now'",
+      "settings": {"binning": "2x2"}}'
+    api /instruments/FORS2/exposures/bias-1/rejection --json '{"reason": "light leak"}'
+
+## Routes
+Bodies are JSON, and times are RFC 3339. A night is named for the date of its evening, and runs from
+16:00 UTC (noon in Chile's standard time) to the next. A span of time includes `from` but not
+`until`. A scientist may do all that an operator may, and an admin all that a scientist may.
+Below, `…` stands for `/instruments/:instrument`.
+
+| Route | Who | Body, or what it returns |
+|-|-|-|
+| `POST /login` | anyone | `name`, `password`. Returns a bearer `token` |
+| `POST /logout` | operator | |
+| `POST /password` | operator | `password`, `new_password`. Returns a new `token` |
+| `POST /members` | admin | `name`, `password`, `role` (`operator`, `scientist` or `admin`) |
+| `GET /members`, `DELETE /members/:id` | admin | |
+| `PUT …` | scientist | Adds an instrument |
+| `PUT …/rules/:kind`, `DELETE …/rules/:kind` | scientist | A rule, as below |
+| `GET /instruments` | operator | Each instrument, with its rules |
+| `POST …/observations` | operator | `name`, `at`, `settings` |
+| `POST …/exposures` | operator | `name`, `kind`, `at`, `settings` |
+| `POST …/exposures/:name/rejection` | operator | `reason`. Returns the needs that it `reopened` |
+| `POST …/changes` | operator | `at`, `description`. A planned change may be in the future |
+| `DELETE …/observations/:name`, `DELETE …/changes/:id` | operator | Withdraws a mistake |
+| `GET …/nights/:night/observations` | operator | Each one's needs, `open`, `closed` or `expired` |
+| `GET …/nights/:night/exposures`, `GET …/changes` | operator | What was logged |
+| `GET /nights/:night` | operator | The times of its `dusk` and `dawn` twilights |
+| `GET /work-list` | operator | `sessions` and `at_risk`, as below |
+| `GET /healthz` | anyone | |
+
+The lists of observations, exposures and changes come up to 200 at a time. If a reply has `next`,
+send that as `?cursor=` for the rest.
+
+**A rule** says that an observation needs `count` exposures of its kind, with the same values for
+the settings in `matching`, between `from_minutes` and `until_minutes` after the observation
+(negative is before it). With `twilight`, they must be taken in twilight. With `only_when`, as in
+`{"mode": "spectroscopy"}`, the rule applies only to observations that have those settings. One
+exposure counts toward every need that it matches.
+
+**The work list** covers all that's still open, from any night. Each session is for one instrument,
+and has a time span and jobs, each of which says how many exposures to take with which settings.
+`at_risk` has an entry for each need that's about to lose its chance:
+
+| `risk` | Meaning |
+|-|-|
+| `expires_soon` | It's planned, and its last chance is within 24 hours, or `?within_hours=` |
+| `only_twilight_left` | It doesn't require twilight, and has no other time left, so it isn't planned |
+| `no_time_left` | No suitable time remains before its deadline or a planned change |
+| `unknown_setting` | The observation was logged without a setting that the rule matches |
+
+## What's proved, and what isn't
+**Proved,** for any rule, exposures and changes that src/needs.stet is given:
+- An exposure never counts for an observation on the other side of a change.
+- A need lacks exactly its count, less the exposures that match it and haven't been rejected, and is
+  closed just when it lacks none.
+- A rejection takes one exposure from each need that it covered, and none from any other. A need is
+  reported as reopened just if it was closed before and isn't now.
+
+**Proved,** for any needs' windows and any allowed times that src/sessions.stet is given:
+- Each window that has an allowed time in it gets a session, which lies wholly inside both.
+- No plan that keeps to the allowed times could meet those windows with fewer sessions.
+
+**Only tested,** against a slow model on random logbooks: fetching the right rows for those
+functions, keeping twilight for the needs that require it, merging needs into jobs, and the list of
+what's at risk. The times of twilight are tested against another formula, to about a minute. Roles,
+concurrent requests, crashes and failing disks are tested in simulation.
+
+**Checked on every write:** only a scientist changes a rule, nothing is logged before it's taken,
+and an exposure is never removed, or edited other than to reject it once.
+
+With 62,000 observations, as many exposures and ten month-long rules on one instrument, and about
+300,000 needs open, the work list took 1.3 s and the server 330 MB.
