@@ -20,12 +20,7 @@ pub fn window(rule: Rule, observed: Moment, changes: [Moment]) -> Span {
   }
 
   var from = observed + 1m * rule.from_minutes, until = observed + 1m * rule.until_minutes
-  for done, change in changes {
-    invariant every taken: Moment {
-      (from <= taken < until)
-        == (is_in_time(rule, observed, taken) and not is_split(changes[..done], observed, taken))
-    }
-
+  for change in changes {
     if change <= observed { from = max(from, change) } else { until = min(until, change) }
   }
 

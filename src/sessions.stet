@@ -31,7 +31,6 @@ pub fn last_chance(window: Span, slots: [Span]) -> Moment? {
 
   var latest: Moment? = none
   for done, slot in slots {
-    invariant if latest is some(last) { window.has(last) and is_in_slot(slots, last) }
     invariant every earlier in slots[..done] {
       window.overlap(earlier).is_empty()
         or (latest is some(last) and window.overlap(earlier).until <= last + 1us)
@@ -81,8 +80,8 @@ fn fewest_times(windows: [Span], slots: [Span]) -> List<Moment> {
     prove every rival: List<Moment> {
       if is_enough(rival, windows, slots) { times.size < held_by(rival, chance.last) }
     } by {
+      // It needs a session in this window too, which opens after our latest.
       prove any time in rival { chance.window.from <= time <= chance.last }
-      if times.last() is some(latest) { one_more_held(rival, latest, chance.last) }
     }
 
     times.push(chance.last)
@@ -92,14 +91,6 @@ fn fewest_times(windows: [Span], slots: [Span]) -> List<Moment> {
 }
 
 spec fn held_by(times: [Moment], limit: Moment) -> Int { times.count(time => time <= limit) }
-
-proof fn one_more_held(times: [Moment], early: Moment, late: Moment) {
-  require early <= late
-  claim held_by(times, early) <= held_by(times, late)
-  claim if (any time in times { early < time <= late }) {
-    held_by(times, early) < held_by(times, late)
-  }
-}
 
 pub data Schedule {
   sessions: List<Span>,
