@@ -2,8 +2,9 @@
 import error
 import json { Json }
 import server/http { Request, Response }
+import server/saved_state { Tx }
 import server/verbs { Verbs }
-import ./access { Operator, Scientist }
+import ./access { Operator, Role, Scientist }
 import ./names { Name }
 import ./records { Rule }
 import ./state { database, Instrument, State }
@@ -32,8 +33,14 @@ fn list(_: Operator, request: Request) -> InstrumentsReply {
   })
 }
 
+// A `Scientist` has been checked already, but the proof of `State.rules` only sees the change.
+fn check_scientist(tx: Tx) {
+  if tx.role < Role.scientist.level { fail error.forbidden() }
+}
+
 fn add(scientist: Scientist, request: Request, instrument: Name) -> Response {
-  database.write(request, scientist.caller, (state, _) => {
+  database.write(request, scientist.caller, (state, tx) => {
+    check_scientist(tx)
     is_new = not state.instruments.has(instrument)
     if is_new { state.instruments.insert(instrument, Instrument {}) }
     http.json_of(if is_new { 201 } else { 200 }, describe(state, instrument))
@@ -47,7 +54,8 @@ fn set_rule(
   kind: Name,
   rule: Rule,
 ) -> Response {
-  database.write(request, scientist.caller, (state, _) => {
+  database.write(request, scientist.caller, (state, tx) => {
+    check_scientist(tx)
     state.check_instrument(instrument)
     is_new = not state.calibration_rules.has((instrument, kind))
     state.calibration_rules.put((instrument, kind), rule)
@@ -56,7 +64,8 @@ fn set_rule(
 }
 
 fn remove_rule(scientist: Scientist, request: Request, instrument: Name, kind: Name) -> Response {
-  database.write(request, scientist.caller, (state, _) => {
+  database.write(request, scientist.caller, (state, tx) => {
+    check_scientist(tx)
     _ = error.found(state.calibration_rules.get((instrument, kind)))
     state.calibration_rules.remove((instrument, kind))
     http.empty(204)

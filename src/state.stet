@@ -96,6 +96,7 @@ pub State is saved_state.Stored {
   keeps_members = true
 
   // This runs after every change, whichever route made it. If a rule is broken, nothing is saved.
+  // Each `proved require` shows that no route can break its rule.
   fn rules(before: State, after: State, edit tx: Tx) {
     // A new table won't compile until it's listed here.
     State { instruments, calibration_rules, observations, exposures, changes: _ } = after
@@ -103,7 +104,9 @@ pub State is saved_state.Stored {
     is_scientist = tx.role >= Role.scientist.level
     by_scientist = instruments.all_changes(before.instruments, (_, _, _) => is_scientist)
       and calibration_rules.all_changes(before.calibration_rules, (_, _, _) => is_scientist)
-    tx.guard_rule("only a scientist defines an instrument or a rule", by_scientist)
+    kept_by_scientist =
+      tx.keeps_rule("only a scientist defines an instrument or a rule", by_scientist)
+    proved require kept_by_scientist
 
     is_past = observations.all_new_values(
       before.observations,
@@ -115,7 +118,8 @@ pub State is saved_state.Stored {
         row => row.at,
         at => records.has_happened(at, tx.now),
       )
-    tx.guard_rule("nothing is logged before it has been taken", is_past)
+    kept_is_past = tx.keeps_rule("nothing is logged before it has been taken", is_past)
+    proved require kept_is_past
 
     only_rejected = exposures.all_changes(before.exposures, (_, earlier, later) => {
       was = earlier else return true
@@ -124,7 +128,9 @@ pub State is saved_state.Stored {
         and Exposure { ..now, rejected_for: none } == was
     })
 
-    tx.guard_rule("an exposure is never removed, and is only edited to reject it", only_rejected)
+    kept_only_rejected =
+      tx.keeps_rule("an exposure is never removed, and is only edited to reject it", only_rejected)
+    proved require kept_only_rejected
 
     within_quota = calibration_rules.all_changes(
       before.calibration_rules,

@@ -1,6 +1,8 @@
 // These tests break each rule in `State.rules` on purpose. The routes never do, so nothing else
 // would notice if a rule were weakened or removed.
 
+const one_bias = Rule { matching: [], count: 1, from_minutes: 0, until_minutes: 1 }
+
 fn bias_at(at: Moment) -> Exposure {
   Exposure { kind: "bias", at, settings: Map(), in_twilight: false }
 }
@@ -9,6 +11,7 @@ fn bias_at(at: Moment) -> Exposure {
 fn is_allowed(role: Role, make_edit: fn(edit State)) -> Bool {
   var before = State {}
   before.instruments.insert("FORS2", Instrument {})
+  before.calibration_rules.insert(("UVES", "bias"), one_bias)
   before.exposures.insert(("FORS2", "bias"), bias_at(Moment.epoch()))
   before.exposures.insert(("FORS2", "bad"), Exposure {
     ..bias_at(Moment.epoch()),
@@ -27,15 +30,20 @@ test "only a scientist defines an instrument" {
 }
 
 fn add_rules(edit state: State, count: Int) {
-  for i in 0..count {
-    rule = Rule { matching: [], count: 1, from_minutes: 0, until_minutes: 1 }
-    state.calibration_rules.put(("FORS2", "kind{i}"), rule)
-  }
+  for i in 0..count { state.calibration_rules.put(("FORS2", "kind{i}"), one_bias) }
 }
 
 test "only a scientist defines a rule" {
   expect is_allowed(:scientist, state => add_rules(edit state, 1))
   expect not is_allowed(:operator, state => add_rules(edit state, 1))
+}
+
+test "only a scientist edits or removes a rule" {
+  role = each(Role.all)
+  key = ("UVES", "bias")
+  expect is_allowed(role, state => state.calibration_rules.put(key, Rule { ..one_bias, count: 2 }))
+    == (role != :operator)
+  expect is_allowed(role, state => state.calibration_rules.remove(key)) == (role != :operator)
 }
 
 test "an instrument has at most 50 rules" {
@@ -73,4 +81,15 @@ test "an exposure can be rejected, and that's final" {
     :admin,
     state => state.exposures.put(("FORS2", "bad"), each(good, rejected)),
   )
+}
+
+test "a rejection can't rewrite anything else" {
+  rejected = Exposure { ..bias_at(Moment.epoch()), rejected_for: "light leak" }
+  rewritten = each(
+    Exposure { ..rejected, kind: "dark" },
+    Exposure { ..rejected, at: rejected.at - 1us },
+    Exposure { ..rejected, settings: Map.of_pairs([("binning", "2x2")]) },
+    Exposure { ..rejected, in_twilight: true },
+  )
+  expect not is_allowed(:admin, state => state.exposures.put(("FORS2", "bias"), rewritten))
 }
