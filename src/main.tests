@@ -1,10 +1,18 @@
 // These tests run the real server on a simulated network, disk and clock.
 import json
+import random
 import tasks
 import time
 import server/access_test { Customer }
 import server/request_search
 import server/scenarios { Reply, TestClient, anonymous, as_user, kill, start, wait }
+import ./logbooks { Edit, Grid }
+import ./plan
+import ./records { Settings }
+import ./samples { moment }
+import ./spans
+import ./state { Instrument, State }
+import ./views { ObservationView }
 
 with scenarios
 
@@ -543,6 +551,103 @@ test "whatever fails, what was acknowledged is kept, and a retry doesn't count t
 fn log_or_reject(operator: TestClient, step: Int) -> Reply {
   client = operator.with_header("idempotency-key", "key-{step}")
   if step == 0 { reject(client, "bad") } else { expose(client, "bias{step}", "08:00") }
+}
+
+data Frame is json.Json { name: Text, kind: Text? = none, at: Moment, settings: Settings }
+
+// Sends an edit to the server, and returns the status. `ids` has the server's id for each change.
+fn send(client: TestClient, step: Edit, edit ids: Map<Text, Text>) -> Int {
+  Edit { instrument, name, action } = step
+  base = "/instruments/{instrument}"
+  reply = match action {
+    :set_rule(rule) => client.put("{base}/rules/{name}", json.encode(rule))
+    :remove_rule => client.delete("{base}/rules/{name}")
+    :observe(observation) => {
+      frame = Frame { name, at: observation.at, settings: observation.settings }
+      client.post("{base}/observations", json.encode(frame))
+    }
+    :withdraw_observation => client.delete("{base}/observations/{name}")
+    :expose(exposure) => {
+      frame = Frame { name, kind: exposure.kind, at: exposure.at, settings: exposure.settings }
+      client.post("{base}/exposures", json.encode(frame))
+    }
+    :reject => client.post("{base}/exposures/{name}/rejection", `{"reason":"noisy"}`)
+    :log_change(change) => {
+      // As `Edit.apply_to` does, this replaces a change that has the same name.
+      if ids.get("{base}/{name}") is some(id) { _ = client.delete("{base}/changes/{id}") }
+      body = json.object().put("at", "{change.at}").put("description", change.description)
+      logged = client.post("{base}/changes", body.finish())
+      ids["{base}/{name}"] = logged.text_at("id")
+      logged
+    }
+    :withdraw_change => client.delete("{base}/changes/{ids.get("{base}/{name}") else "unknown"}")
+  }
+
+  reply.status()
+}
+
+fn expected_status(state: State, step: Edit) -> Int {
+  key = (step.instrument, step.name)
+  match step.action {
+    :set_rule(_) => if state.calibration_rules.has(key) { 200 } else { 201 }
+    :remove_rule => if state.calibration_rules.has(key) { 204 } else { 404 }
+    :observe(_) => if state.observations.has(key) { 409 } else { 201 }
+    :withdraw_observation => if state.observations.has(key) { 204 } else { 404 }
+    :expose(exposure) => {
+      if state.exposures.has(key) { return 409 }
+      rule = state.calibration_rules.get((step.instrument, exposure.kind)) else return 422
+      if rule.matching.all(name => exposure.settings.has(name)) { 201 } else { 422 }
+    }
+    :reject => {
+      exposure = state.exposures.get(key) else return 404
+      if exposure.rejected_for is none { 200 } else { 409 }
+    }
+    :log_change(_) => 201
+    :withdraw_change => if state.changes.has(key) { 204 } else { 404 }
+  }
+}
+
+// plan.tests checks what's derived from a State, so this only checks that the server has that one.
+fn expect_replies_from(client: TestClient, state: State) {
+  list = client.get("/work-list")
+  now = moment(list.text_at("as_of"))
+  expect list.body == json.encode(plan.work_list(state, sky.paranal, now, 24h))
+  for ((instrument, name), observation) in state.observations.all().to_list() {
+    coverages = state.coverages(instrument, spans.all_time)
+    night =
+      client.get("/instruments/{instrument}/nights/{sky.night_of(observation.at)}/observations")
+    expect night.body.contains(json.encode(ObservationView.of(name, observation, coverages, now)))
+  }
+}
+
+test "after any edits and withdrawals, and a crash, the replies follow from what's left" (
+  seed: u64,
+) {
+  with_server(() => {
+    var rng = random.new(seed), state = State {}, ids = Map<Text, Text>()
+    grid = Grid { now: moment(utc("09:00")), tick_minutes: [30, 1_440][rng.below(2)] }
+    admin = log_in("admin")
+    for instrument in logbooks.instruments {
+      expect admin.put("/instruments/{instrument}", "").status() == 201
+      state.instruments.insert(instrument, Instrument {})
+    }
+
+    for round in 0..4 {
+      for _ in 0..15 {
+        step = grid.random_edit(edit rng)
+        status = send(admin, step, edit ids)
+        expect status == expected_status(state, step)
+        if status < 300 { step.apply_to(edit state) }
+      }
+
+      if round == 2 {
+        kill()
+        start([])
+      }
+
+      expect_replies_from(admin, state)
+    }
+  })
 }
 
 // Adds staff in each role, and a night's work for the next two tests to start from.
