@@ -12,11 +12,20 @@ spec fn is_in_time(rule: Rule, observed: Moment, taken: Moment) -> Bool {
   observed + 1m * rule.from_minutes <= taken < observed + 1m * rule.until_minutes
 }
 
+// An observation's chance is over once its time limit is up, or the instrument has been changed.
+spec fn is_over(rule: Rule, observed: Moment, changes: [Moment], now: Moment) -> Bool {
+  observed + 1m * rule.until_minutes <= now or any change in changes { observed < change <= now }
+}
+
 // Returns when an exposure may be taken for an observation. The changes may be in any order.
 pub fn window(rule: Rule, observed: Moment, changes: [Moment]) -> Span {
   claim every taken: Moment {
     result.has(taken)
       == (is_in_time(rule, observed, taken) and not is_split(changes, observed, taken))
+  }
+
+  claim every now: Moment {
+    (result.until <= now) == is_over(rule, observed, changes, now)
   }
 
   var from = observed + 1m * rule.from_minutes, until = observed + 1m * rule.until_minutes
@@ -73,6 +82,7 @@ pub Status is Json
 
 pub fn Need.status(self, now: Moment) -> Status {
   claim (result is :closed) == (@missing == 0)
+  claim (result is :open) == (@missing != 0 and now < @window.until)
 
   if @missing == 0 { :closed } else if now < @window.until { :open } else { :expired }
 }
@@ -127,6 +137,15 @@ pub fn Coverage.need_of(self, observation: Observation) -> Need? {
   claim (result is not none) == @rule.applies_to(observation)
   claim if result is some(need) { need.missing == max(@rule.count - @covering(observation), 0) }
   claim if result is some(need) { need.window == window(@rule, observation.at, @changes) }
+
+  // It's open for just as long as it's short and its chance isn't over.
+  claim if result is some(need) {
+    every now: Moment {
+      (need.status(now) is :open)
+        == (@covering(observation) < @rule.count
+          and not is_over(@rule, observation.at, @changes, now))
+    }
+  }
 
   // Whatever the rule says, exposures that were rejected or are across a change can't close a need.
   claim if result is some(need) and need.missing == 0 {

@@ -67,3 +67,10 @@ test "a change before the window opens leaves no time at all" {
   expect missing([flat(30), flat(40)], rule: later) == 0
   expect missing([flat(15), flat(30), flat(40)], changes: [10], rule: later) == 2
 }
+
+test "a need that's short expires at its time limit or at the next change, and not before" {
+  (changes, deadline) = each((List<Int>(), 60), ([0, 61], 60), ([-5, 40, 20], 20))
+  need = Coverage.new("flat", two_flats, changes.map(minute), [flat(1)]).need_of(observed(0))
+  expect need?.status(minute(deadline) - 1us) == :open
+  expect need?.status(minute(deadline)) == :expired
+}
