@@ -13,20 +13,21 @@ spec fn is_in_time(rule: Rule, observed: Moment, taken: Moment) -> Bool {
 }
 
 // An observation's chance is over once its time limit is up, or the instrument has been changed.
-spec fn is_over(rule: Rule, observed: Moment, changes: [Moment], now: Moment) -> Bool {
+pub spec fn is_over(rule: Rule, observed: Moment, changes: [Moment], now: Moment) -> Bool {
   observed + 1m * rule.until_minutes <= now or any change in changes { observed < change <= now }
+}
+
+// A window has just the times at which an exposure would count, and ends when the chance is over.
+pub spec fn is_window(span: Span, rule: Rule, observed: Moment, changes: [Moment]) -> Bool {
+  (every taken: Moment {
+    span.has(taken)
+      == (is_in_time(rule, observed, taken) and not is_split(changes, observed, taken))
+  }) and every now: Moment { (span.until <= now) == is_over(rule, observed, changes, now) }
 }
 
 // Returns when an exposure may be taken for an observation. The changes may be in any order.
 pub fn window(rule: Rule, observed: Moment, changes: [Moment]) -> Span {
-  claim every taken: Moment {
-    result.has(taken)
-      == (is_in_time(rule, observed, taken) and not is_split(changes, observed, taken))
-  }
-
-  claim every now: Moment {
-    (result.until <= now) == is_over(rule, observed, changes, now)
-  }
+  claim is_window(result, rule, observed, changes)
 
   var from = observed + 1m * rule.from_minutes, until = observed + 1m * rule.until_minutes
   for change in changes {
@@ -91,9 +92,9 @@ pub fn Need.status(self, now: Moment) -> Status {
 pub type Coverage {
   pub readonly kind: Text,
   pub readonly rule: Rule,
-  changes: List<Moment>,
+  pub readonly changes: List<Moment>,
   usable: Map<Setup, List<Exposure>>,
-  logged: ProofOnly<List<Exposure>>,
+  pub readonly logged: ProofOnly<List<Exposure>>,
 }
   // Each setup has just its own usable exposures, in order of time.
   claim every _, alike in @usable { is_in_order(alike) }
@@ -137,6 +138,7 @@ pub fn Coverage.need_of(self, observation: Observation) -> Need? {
   claim (result is not none) == @rule.applies_to(observation)
   claim if result is some(need) { need.missing == max(@rule.count - @covering(observation), 0) }
   claim if result is some(need) { need.window == window(@rule, observation.at, @changes) }
+  claim if result is some(need) { is_window(need.window, @rule, observation.at, @changes) }
 
   // It's open for just as long as it's short and its chance isn't over.
   claim if result is some(need) {
@@ -214,4 +216,47 @@ fn count_during(exposures: [Exposure], span: Span) -> Int {
 
   first = exposures.partition_point(exposure => exposure.at < span.from)
   exposures[first..].partition_point(exposure => exposure.at < span.until)
+}
+
+// Two lists have the same changes near enough to an observation to matter.
+pub spec fn agree_near(
+  some_changes: [Moment],
+  all_changes: [Moment],
+  rule: Rule,
+  observed: Moment,
+) -> Bool {
+  (every change in some_changes { all_changes.has(change) }) and every change in all_changes {
+    if observed + 1m * rule.from_minutes <= change <= observed
+        or observed <= change < observed + 1m * rule.until_minutes {
+      some_changes.has(change)
+    }
+  }
+}
+
+pub proof fn far_changes_cut_nothing(
+  near: [Moment],
+  all: [Moment],
+  rule: Rule,
+  observation: Observation,
+  kind: Str,
+) {
+  require agree_near(near, all, rule, observation.at)
+  claim every span: Span {
+    if is_window(span, rule, observation.at, near) { is_window(span, rule, observation.at, all) }
+  }
+
+  claim every exposure: Exposure {
+    covers(exposure, observation, kind, rule, near)
+      == covers(exposure, observation, kind, rule, all)
+  }
+
+  prove every taken: Moment {
+    if is_in_time(rule, observation.at, taken) {
+      is_split(near, observation.at, taken) == is_split(all, observation.at, taken)
+    }
+  }
+
+  prove every now: Moment {
+    is_over(rule, observation.at, near, now) == is_over(rule, observation.at, all, now)
+  }
 }

@@ -1,9 +1,11 @@
 // The stored data, and the rules that every change to it follows.
+part fetching
+
 import error
 import server/saved_state { Tx }
 import server/store
 import ./access { Role }
-import ./needs { Coverage }
+import ./needs { Coverage, Need }
 import ./records { Change, Exposure, Observation, Rule }
 import ./spans { Span }
 
@@ -54,42 +56,6 @@ pub const database = saved_state.Database<State>.new()
 
 pub fn State.check_instrument(self, instrument: Str) {
   if not @instruments.has(instrument) { fail error.not_found("there's no such instrument") }
-}
-
-// Returns an instrument's rules by their kinds, in alphabetical order.
-pub fn State.rules_of(self, instrument: Str) -> Map<Text, Rule> {
-  Map.of(@calibration_rules.all().under(instrument).to_list(), (((_, kind), rule)) => (kind, rule))
-}
-
-// Returns an instrument's observations during a span with their names, in order of time.
-pub fn State.observed_during(self, instrument: Str, span: Span) -> List<(Text, Observation)> {
-  @observations
-    .all_by(it => it.time)
-    .from((instrument, span.from))
-    .before((instrument, span.until))
-    .to_list()
-    .map((((_, name), observation)) => (name, observation))
-}
-
-// Returns a Coverage for each of an instrument's rules, as `coverage` does.
-pub fn State.coverages(self, instrument: Str, observed: Span) -> List<Coverage> {
-  @rules_of(instrument).map((kind, rule) => @coverage(instrument, kind, rule, observed))
-}
-
-// The result is only right for observations during `observed`, since it has just the rows that
-// those can depend on.
-pub fn State.coverage(self, instrument: Str, kind: Str, rule: Rule, observed: Span) -> Coverage {
-  exposures = @exposures
-    .all_by(it => it.kind_and_time)
-    .from((instrument, kind, observed.from + 1m * rule.from_minutes))
-    .before((instrument, kind, observed.until + 1m * rule.until_minutes))
-
-  // A window may lie wholly to one side of its observation, and a change between them cuts it too.
-  changes = @changes
-    .all_by(it => it.time)
-    .from((instrument, observed.from + 1m * min(rule.from_minutes, 0)))
-    .before((instrument, observed.until + 1m * max(rule.until_minutes, 0)))
-  Coverage.new(kind, rule, changes.values().map(change => change.at), exposures.values())
 }
 
 pub State is saved_state.Stored {

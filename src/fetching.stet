@@ -1,0 +1,301 @@
+// Fetches the rows that a need depends on. The spec functions say what's owed by looking at every
+// row, and the claims show that the narrow ranges here give the same answers.
+part of state
+
+// When an instrument was changed, or will be.
+pub spec fn State.changes_of(self, instrument: Str) -> [Moment] {
+  opaque
+
+  claim every id: Text {
+    if @changes.row((instrument, id)) is some(change) { result.has(change.at) }
+  }
+
+  claim every at in result {
+    any id: Text {
+      @changes.row((instrument, id)) is some(change) and change.at == at
+    }
+  }
+
+  @changes.entries().filter(row => row.0.0 == instrument).map(row => row.1.at)
+}
+
+// How many of all the stored exposures count toward an observation's need.
+pub spec fn State.covering(
+  self,
+  instrument: Str,
+  kind: Str,
+  rule: Rule,
+  observation: Observation,
+) -> Int {
+  opaque
+  @exposures.entries().count(row => {
+    row.0.0 == instrument and needs.covers(row.1, observation, kind, rule, @changes_of(instrument))
+  })
+}
+
+// Whether a need is just what the stored rows say that it is.
+pub spec fn State.owes(
+  self,
+  instrument: Str,
+  kind: Str,
+  rule: Rule,
+  observation: Observation,
+  need: Need,
+) -> Bool {
+  need.missing == max(rule.count - @covering(instrument, kind, rule, observation), 0)
+    and needs.is_window(need.window, rule, observation.at, @changes_of(instrument))
+}
+
+// Returns an instrument's rules by their kinds, in alphabetical order.
+pub fn State.rules_of(self, instrument: Str) -> Map<Text, Rule> {
+  claim every kind: Text {
+    identical(result.get(kind), @calibration_rules.row((instrument, kind)))
+  }
+
+  Map.of(@calibration_rules.all().under(instrument).to_list(), (((_, kind), rule)) => (kind, rule))
+}
+
+// Returns an instrument's observations during a span with their names, in order of time.
+pub fn State.observed_during(self, instrument: Str, span: Span) -> List<(Text, Observation)> {
+  claim every (name, observation) in result {
+    span.has(observation.at) and identical(@observations.row((instrument, name)), some(observation))
+  }
+
+  claim every name: Text {
+    if @observations.row((instrument, name)) is some(observation) and span.has(observation.at) {
+      any (listed, _) in result { listed == name }
+    }
+  }
+
+  @observations
+    .all_by(it => it.time)
+    .from((instrument, span.from))
+    .before((instrument, span.until))
+    .to_list()
+    .map((((_, name), observation)) => (name, observation))
+}
+
+fn State.changed_during(self, instrument: Str, span: Span) -> List<Moment> {
+  claim every at in result { @changes_of(instrument).has(at) }
+  claim every at in @changes_of(instrument) {
+    if span.has(at) { result.has(at) }
+  }
+
+  times = @changes
+    .all_by(it => it.time)
+    .from((instrument, span.from))
+    .before((instrument, span.until))
+    .to_list()
+    .map(((_, change)) => change.at)
+  prove every id: Text {
+    if @changes.row((instrument, id)) is some(change) and span.has(change.at) {
+      times.has(change.at)
+    }
+  }
+
+  prove every at in times {
+    any id: Text {
+      @changes.row((instrument, id)) is some(change) and change.at == at
+    }
+  }
+
+  times
+}
+
+// This is a Map because a proof doesn't know that a walk by an index gives each row only once.
+fn State.exposed_during(
+  self,
+  instrument: Str,
+  kind: Str,
+  span: Span,
+) -> Map<(Text, Text), Exposure> {
+  claim every key, exposure in result {
+    key.0 == instrument and identical(@exposures.row(key), some(exposure))
+  }
+
+  claim every name: Text {
+    if @exposures.row((instrument, name)) is some(exposure)
+        and exposure.kind == kind
+        and span.has(exposure.at) {
+      result.has((instrument, name))
+    }
+  } by {
+    if @exposures.row((instrument, name)) is some(exposure) {
+      bounds_go_by_time(instrument, kind, span.from, exposure.at)
+      bounds_go_by_time(instrument, kind, span.until, exposure.at)
+    }
+  }
+
+  @exposures
+    .all_by(it => it.kind_and_time)
+    .under(instrument)
+    .from(bound(instrument, kind, span.from))
+    .before(bound(instrument, kind, span.until))
+    .to_map()
+}
+
+fn bound(instrument: Str, kind: Str, at: Moment) -> store.Prefix<(Text, Text, Moment)> {
+  (instrument, kind, at)
+}
+
+// Returns a Coverage for each of an instrument's rules, as `coverage` does.
+pub fn State.coverages(self, instrument: Str, observed: Span) -> List<Coverage> {
+  @rules_of(instrument).map((kind, rule) => @coverage(instrument, kind, rule, observed))
+}
+
+// Whether a Coverage has all of the rows that an observation's need depends on.
+pub spec fn State.agrees_with(
+  self,
+  coverage: Coverage,
+  instrument: Str,
+  observation: Observation,
+) -> Bool {
+  coverage.covering(observation) == @covering(instrument, coverage.kind, coverage.rule, observation)
+    and needs.agree_near(coverage.changes, @changes_of(instrument), coverage.rule, observation.at)
+}
+
+// The result is only right for observations during `observed`, since it has just the rows that
+// those can depend on.
+pub fn State.coverage(self, instrument: Str, kind: Str, rule: Rule, observed: Span) -> Coverage {
+  claim result.kind == kind and identical(result.rule, rule)
+  claim every observation: Observation {
+    if observed.has(observation.at) { @agrees_with(result, instrument, observation) }
+  }
+
+  exposures = @exposed_during(instrument, kind, Span {
+    from: observed.from + 1m * rule.from_minutes,
+    until: observed.until + 1m * rule.until_minutes,
+  })
+
+  // A window may lie wholly to one side of its observation, and a change between them cuts it too.
+  changes = @changed_during(instrument, Span {
+    from: observed.from + 1m * min(rule.from_minutes, 0),
+    until: observed.until + 1m * max(rule.until_minutes, 0),
+  })
+
+  coverage = Coverage.new(kind, rule, changes, exposures.values())
+  prove every observation: Observation {
+    if observed.has(observation.at) {
+      needs.agree_near(changes, @changes_of(instrument), rule, observation.at)
+    }
+  }
+
+  prove every observation: Observation {
+    if observed.has(observation.at) {
+      coverage.covering(observation) == @covering(instrument, kind, rule, observation)
+    }
+  } by {
+    needs.far_changes_cut_nothing(changes, @changes_of(instrument), rule, observation, kind)
+    same_covering(self, instrument, kind, rule, observation, exposures)
+    count_same(
+      exposures.values(),
+      exposure => needs.covers(exposure, observation, kind, rule, changes),
+      exposure => needs.covers(exposure, observation, kind, rule, @changes_of(instrument)),
+    )
+  }
+
+  coverage
+}
+
+// So the need that a Coverage finds is the one that's owed.
+pub proof fn found_need_is_owed(
+  state: State,
+  coverage: Coverage,
+  instrument: Str,
+  observation: Observation,
+) {
+  require state.agrees_with(coverage, instrument, observation)
+  claim if coverage.need_of(observation) returns some(need) {
+    state.owes(instrument, coverage.kind, coverage.rule, observation, need)
+  }
+
+  needs.far_changes_cut_nothing(
+    coverage.changes,
+    state.changes_of(instrument),
+    coverage.rule,
+    observation,
+    coverage.kind,
+  )
+}
+
+// Whatever a rule says, a need is only closed by that many good exposures of its own instrument and
+// kind, on its own side of any change that has been logged.
+pub proof fn nothing_else_closes_a_need(
+  state: State,
+  instrument: Str,
+  kind: Str,
+  rule: Rule,
+  observation: Observation,
+  need: Need,
+  id: Text,
+) {
+  require state.owes(instrument, kind, rule, observation, need), need.missing == 0
+  claim if state.changes.row((instrument, id)) is some(change) {
+    state.exposures.entries().count((((owner, _), exposure)) => {
+      owner == instrument
+        and exposure.kind == kind
+        and exposure.rejected_for is none
+        and (exposure.at < change.at) == (observation.at < change.at)
+    }) >= rule.count
+  }
+}
+
+proof fn bounds_go_by_time(instrument: Text, kind: Text, limit: Moment, at: Moment) {
+  claim bound(instrument, kind, limit).follows((instrument, kind, at)) == (at < limit)
+}
+
+proof fn same_covering(
+  state: State,
+  instrument: Str,
+  kind: Str,
+  rule: Rule,
+  observation: Observation,
+  fetched: Map<(Text, Text), Exposure>,
+) {
+  require every key, exposure in fetched {
+    key.0 == instrument and identical(state.exposures.row(key), some(exposure))
+  }
+
+  require every name: Text {
+    if state.exposures.row((instrument, name)) is some(exposure)
+        and needs.covers(exposure, observation, kind, rule, state.changes_of(instrument)) {
+      fetched.has((instrument, name))
+    }
+  }
+
+  claim fetched.values().count(
+    exposure => needs.covers(exposure, observation, kind, rule, state.changes_of(instrument))
+  ) == state.covering(instrument, kind, rule, observation)
+
+  spec changes = state.changes_of(instrument)
+  same_count(
+    state.exposures.entries(),
+    fetched,
+    instrument,
+    exposure => needs.covers(exposure, observation, kind, rule, changes),
+  )
+}
+
+// Each row that counts was fetched, and none twice.
+proof fn same_count(
+  rows: [((Text, Text), Exposure)],
+  fetched: Map<(Text, Text), Exposure>,
+  instrument: Str,
+  counts: fn(Exposure) -> Bool,
+) {
+  require rows.all_distinct(row => row.0)
+  require every key, exposure in fetched {
+    key.0 == instrument and any row in rows { row.0 == key and identical(row.1, exposure) }
+  }
+
+  require every row in rows {
+    if row.0.0 == instrument and counts(row.1) { identical(fetched.get(row.0), some(row.1)) }
+  }
+
+  claim fetched.values().count(counts) == rows.count(row => row.0.0 == instrument and counts(row.1))
+
+  spec ours = fetched.entry_list().filter(entry => counts(entry.value))
+  spec theirs = rows.filter(row => row.0.0 == instrument and counts(row.1))
+  pigeonhole(ours, entry => entry.key, theirs.map(row => row.0))
+  pigeonhole(theirs, row => row.0, ours.map(entry => entry.key))
+}
