@@ -46,6 +46,32 @@ pub spec fn State.owes(
     and needs.is_window(need.window, rule, observation.at, @changes_of(instrument))
 }
 
+// Names the need of one observation for one kind of calibration, if it has one.
+pub data NeedId { instrument: Text, kind: Text, observation: Text }
+
+// How many exposures a need lacks, which is 0 if there's no such need. This leaves out the very
+// last instant that a Moment can hold, which no span includes and no route accepts.
+pub spec fn State.lacks(self, id: NeedId) -> Int {
+  rule = @calibration_rules.row((id.instrument, id.kind)) else return 0
+  observation = @observations.row((id.instrument, id.observation)) else return 0
+  if not rule.applies_to(observation) or not spans.all_time.has(observation.at) { return 0 }
+  max(rule.count - @covering(id.instrument, id.kind, rule, observation), 0)
+}
+
+// Whether a need's time limit is up by `now`, or a change has cut it off.
+pub spec fn State.is_over(self, id: NeedId, now: Moment) -> Bool {
+  rule = @calibration_rules.row((id.instrument, id.kind)) else return true
+  observation = @observations.row((id.instrument, id.observation)) else return true
+  needs.is_over(rule, observation.at, @changes_of(id.instrument), now)
+}
+
+// Whether an exposure on a need's instrument counts toward it.
+pub spec fn State.counts_toward(self, exposure: Exposure, id: NeedId) -> Bool {
+  rule = @calibration_rules.row((id.instrument, id.kind)) else return false
+  observation = @observations.row((id.instrument, id.observation)) else return false
+  needs.covers(exposure, observation, id.kind, rule, @changes_of(id.instrument))
+}
+
 // Returns an instrument's rules by their kinds, in alphabetical order.
 pub fn State.rules_of(self, instrument: Str) -> Map<Text, Rule> {
   claim every kind: Text {
@@ -238,6 +264,30 @@ pub proof fn nothing_else_closes_a_need(
         and (exposure.at < change.at) == (observation.at < change.at)
     }) >= rule.count
   }
+}
+
+// Rejecting an exposure takes one from the count of each need that it covered, and from no other.
+pub proof fn rejection_takes_one(
+  before: State,
+  after: State,
+  key: (Text, Text),
+  lost: Exposure,
+  instrument: Str,
+  kind: Str,
+  rule: Rule,
+  observation: Observation,
+) {
+  require identical(after.changes, before.changes),
+    after.exposures.differs_only_at(before.exposures, key)
+  require identical(before.exposures.row(key), some(lost)),
+    after.exposures.row(key) is some(rejected) and rejected.rejected_for is not none
+  claim after.covering(instrument, kind, rule, observation)
+    == before.covering(instrument, kind, rule, observation) - Int(
+      key.0 == instrument
+        and needs.covers(lost, observation, kind, rule, after.changes_of(instrument))
+    )
+
+  prove identical(after.changes_of(instrument), before.changes_of(instrument))
 }
 
 proof fn bounds_go_by_time(instrument: Text, kind: Text, limit: Moment, at: Moment) {

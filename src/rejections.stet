@@ -8,7 +8,7 @@ import ./names { Name }
 import ./needs { Status }
 import ./records { Exposure, Remark }
 import ./spans { Span }
-import ./state { database, State }
+import ./state { database, found_need_is_owed, NeedId, rejection_takes_one, State }
 import ./views { ExposureView }
 
 pub fn add_routes(edit router: http.Router<Text>) {
@@ -41,6 +41,29 @@ pub fn reject(
   reason: Remark,
   now: Moment,
 ) -> Rejection {
+  claim succeeds
+    == ((old state).exposures.row((instrument, name)) is some(was) and was.rejected_for is none)
+
+  claim if succeeds {
+    state.exposures.row((instrument, name))?.rejected_for == reason
+      and state.exposures.differs_only_at((old state).exposures, (instrument, name))
+  }
+
+  // Of all needs, on any instrument, it reports just those that were closed and now aren't.
+  claim if succeeds {
+    every id: NeedId {
+      ((old state).lacks(id) == 0 and state.lacks(id) > 0)
+        == (id.instrument == instrument
+          and id.kind == result.exposure.kind
+          and result.reopened.any(item => item.observation == id.observation))
+    }
+  }
+
+  claim if succeeds {
+    every item in result.reopened { is_right(item, state, instrument, result.exposure.kind, now) }
+  }
+
+  spec before = state
   lost = error.found(state.exposures.get((instrument, name)))
   if lost.rejected_for is not none {
     fail error.conflict("that exposure has already been rejected", code: "already_rejected")
@@ -48,14 +71,60 @@ pub fn reject(
 
   rejected = Exposure { ..lost, rejected_for: reason }
   state.exposures.put((instrument, name), rejected)
+  prove every id: NeedId {
+    (before.lacks(id) == 0 and state.lacks(id) > 0)
+      == (id.instrument == instrument and is_left_short(state, id, lost))
+  } by {
+    if state.calibration_rules.row((id.instrument, id.kind)) is some(rule)
+        and state.observations.row((id.instrument, id.observation)) is some(observation) {
+      rejection_takes_one(
+        before,
+        state,
+        (instrument, name),
+        lost,
+        id.instrument,
+        id.kind,
+        rule,
+        observation,
+      )
+    }
+  }
+
   Rejection {
     exposure: ExposureView.of(name, rejected),
     reopened: reopened_by(state, instrument, lost, now),
   }
 }
 
+spec fn is_left_short(state: State, id: NeedId, lost: Exposure) -> Bool {
+  state.lacks(id) == 1 and state.counts_toward(lost, id)
+}
+
+// A reopened need is one short, and has the status and the deadline that the stored rows give it.
+spec fn is_right(item: Reopened, state: State, instrument: Str, kind: Str, now: Moment) -> Bool {
+  id = NeedId { instrument, kind, observation: item.observation }
+  state.lacks(id) == 1
+    and item.status == (if state.is_over(id, now) { Status.expired } else { Status.open })
+    and every time: Moment { state.is_over(id, time) == (item.deadline <= time) }
+}
+
 // `state` is from after the rejection, and `lost` is the exposure from before it.
 fn reopened_by(state: State, instrument: Str, lost: Exposure, now: Moment) -> List<Reopened> {
+  claim every item in result {
+    is_right(item, state, instrument, lost.kind, now)
+      and is_left_short(
+        state,
+        NeedId { instrument, kind: lost.kind, observation: item.observation },
+        lost,
+      )
+  }
+
+  claim every id: NeedId {
+    if id.instrument == instrument and is_left_short(state, id, lost) {
+      id.kind == lost.kind and result.any(item => item.observation == id.observation)
+    }
+  }
+
   // If its rule has been removed, no need depended on it.
   rule = state.calibration_rules.get((instrument, lost.kind)) else return []
   in_reach = Span {
@@ -64,8 +133,45 @@ fn reopened_by(state: State, instrument: Str, lost: Exposure, now: Moment) -> Li
   }
 
   coverage = state.coverage(instrument, lost.kind, rule, in_reach)
-  state.observed_during(instrument, in_reach).filter_map(((name, observation)) => {
-    need = try coverage.reopened_need(observation, lost)
-    Reopened { observation: name, status: need.status(now), deadline: need.window.until }
-  })
+  rows = state.observed_during(instrument, in_reach)
+  prove every id: NeedId {
+    if id.instrument == instrument and is_left_short(state, id, lost) {
+      id.kind == lost.kind and any (name, _) in rows { name == id.observation }
+    }
+  }
+
+  var reopened = List<Reopened>()
+  for done, (name, observation) in rows {
+    invariant every item in reopened {
+      is_right(item, state, instrument, lost.kind, now)
+        and is_left_short(
+          state,
+          NeedId { instrument, kind: lost.kind, observation: item.observation },
+          lost,
+        )
+    }
+
+    invariant every (earlier, _) in rows[..done] {
+      if is_left_short(state, NeedId { instrument, kind: lost.kind, observation: earlier }, lost) {
+        reopened.any(item => item.observation == earlier)
+      }
+    }
+
+    proof found_need_is_owed(state, coverage, instrument, observation)
+    proof needs.far_changes_cut_nothing(
+      coverage.changes,
+      state.changes_of(instrument),
+      rule,
+      observation,
+      lost.kind,
+    )
+    need = coverage.reopened_need(observation, lost) else continue
+    reopened.push(Reopened {
+      observation: name,
+      status: need.status(now),
+      deadline: need.window.until,
+    })
+  }
+
+  reopened
 }
