@@ -65,6 +65,19 @@ pub spec fn State.is_over(self, id: NeedId, now: Moment) -> Bool {
   needs.is_over(rule, observation.at, @changes_of(id.instrument), now)
 }
 
+// Whether a need is in this status at `now`, and its chance ends at this deadline.
+pub spec fn State.stands(
+  self,
+  id: NeedId,
+  now: Moment,
+  status: needs.Status,
+  deadline: Moment,
+) -> Bool {
+  (status is :closed) == (@lacks(id) == 0)
+    and (status is :open) == (@lacks(id) > 0 and not @is_over(id, now))
+    and every time: Moment { @is_over(id, time) == (deadline <= time) }
+}
+
 // Whether an exposure on a need's instrument counts toward it.
 pub spec fn State.counts_toward(self, exposure: Exposure, id: NeedId) -> Bool {
   rule = @calibration_rules.row((id.instrument, id.kind)) else return false
@@ -166,7 +179,30 @@ fn bound(instrument: Str, kind: Str, at: Moment) -> store.Prefix<(Text, Text, Mo
 
 // Returns a Coverage for each of an instrument's rules, as `coverage` does.
 pub fn State.coverages(self, instrument: Str, observed: Span) -> List<Coverage> {
-  @rules_of(instrument).map((kind, rule) => @coverage(instrument, kind, rule, observed))
+  claim @has_coverages(result, instrument, observed)
+
+  var all = List<Coverage>()
+  for kind, rule in @rules_of(instrument) { all.push(@coverage(instrument, kind, rule, observed)) }
+  all
+}
+
+pub spec fn State.has_coverages(
+  self,
+  coverages: [Coverage],
+  instrument: Str,
+  observed: Span,
+) -> Bool {
+  (every coverage in coverages {
+    identical(@calibration_rules.row((instrument, coverage.kind)), some(coverage.rule))
+      and every observation: Observation {
+        if observed.has(observation.at) { @agrees_with(coverage, instrument, observation) }
+      }
+  })
+    and every kind: Text {
+      if @calibration_rules.row((instrument, kind)) is not none {
+        coverages.any(coverage => coverage.kind == kind)
+      }
+    }
 }
 
 // Whether a Coverage has all of the rows that an observation's need depends on.

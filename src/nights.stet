@@ -6,9 +6,10 @@ import server/http { Request }
 import server/verbs { Verbs }
 import ./access { Operator }
 import ./names { Name }
+import ./records { Observation }
 import ./sky { NightDate, Site }
 import ./spans { Span }
-import ./state { database }
+import ./state { database, found_need_is_owed, NeedId, State }
 import ./views { ChangeView, ExposureView, ObservationView }
 
 pub fn add_routes(edit router: http.Router<Text>) {
@@ -53,6 +54,46 @@ fn list_observations(
 
     ObservationsReply { observations: page.items, next: page.next }
   })
+}
+
+// This is about each row of that page. A proof doesn't know which rows those are.
+pub proof fn listed_needs_are_right(
+  state: State,
+  instrument: Str,
+  span: Span,
+  name: Text,
+  observation: Observation,
+  now: Moment,
+) {
+  require identical(state.observations.row((instrument, name)), some(observation)),
+    span.has(observation.at)
+  claim if state.coverages(instrument, span) returns coverages
+      and ObservationView.of(name, observation, coverages, now) returns view {
+    is_right(view, state, instrument, now)
+  } by {
+    if state.coverages(instrument, span) returns coverages {
+      prove every coverage in coverages {
+        if coverage.need_of(observation) returns some(need) {
+          state.owes(instrument, coverage.kind, coverage.rule, observation, need)
+        }
+      } by {
+        found_need_is_owed(state, coverage, instrument, observation)
+      }
+    }
+  }
+}
+
+// Each need is shown as the stored rows have it, and none that's short is left out.
+spec fn is_right(view: ObservationView, state: State, instrument: Str, now: Moment) -> Bool {
+  (every need in view.needs {
+    id = NeedId { instrument, kind: need.kind, observation: view.name }
+    need.missing == state.lacks(id) and state.stands(id, now, need.status, need.until)
+  })
+    and every kind: Text {
+      if state.lacks(NeedId { instrument, kind, observation: view.name }) > 0 {
+        view.needs.any(need => need.kind == kind)
+      }
+    }
 }
 
 data ExposuresReply is Json { exposures: List<ExposureView>, next: Text? }

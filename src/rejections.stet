@@ -103,9 +103,7 @@ spec fn is_left_short(state: State, id: NeedId, lost: Exposure) -> Bool {
 // A reopened need is one short, and has the status and the deadline that the stored rows give it.
 spec fn is_right(item: Reopened, state: State, instrument: Str, kind: Str, now: Moment) -> Bool {
   id = NeedId { instrument, kind, observation: item.observation }
-  state.lacks(id) == 1
-    and item.status == (if state.is_over(id, now) { Status.expired } else { Status.open })
-    and every time: Moment { state.is_over(id, time) == (item.deadline <= time) }
+  state.lacks(id) == 1 and state.stands(id, now, item.status, item.deadline)
 }
 
 // `state` is from after the rejection, and `lost` is the exposure from before it.

@@ -28,6 +28,13 @@ fn NeedView.of(need: Need, coverage: Coverage, observation: Observation, now: Mo
   }
 }
 
+pub spec fn shows(view: NeedView, kind: Str, need: Need, now: Moment) -> Bool {
+  view.kind == kind
+    and view.missing == need.missing
+    and view.until == need.window.until
+    and view.status == need.status(now)
+}
+
 pub data ObservationView is Json {
   name: Text,
   at: Moment,
@@ -41,6 +48,19 @@ pub fn ObservationView.of(
   coverages: [Coverage],
   now: Moment,
 ) -> ObservationView {
+  claim result.name == name
+  claim every shown in result.needs {
+    any coverage in coverages {
+      coverage.need_of(observation) is some(need) and shows(shown, coverage.kind, need, now)
+    }
+  }
+
+  claim every coverage in coverages {
+    if coverage.rule.applies_to(observation) {
+      result.needs.any(shown => shown.kind == coverage.kind)
+    }
+  }
+
   owed = coverages.filter_map(coverage => {
     NeedView.of(try coverage.need_of(observation), coverage, observation, now)
   })
