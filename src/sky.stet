@@ -1,6 +1,6 @@
 // Nights and their twilights, from where the Sun is.
 import time { Date }
-import ./spans { Span }
+import ./spans { holds, Span }
 
 // The Sun's altitudes in degrees between which it's twilight. At the first its upper edge touches
 // the horizon, allowing for refraction.
@@ -35,6 +35,12 @@ pub fn night_of(moment: Moment) -> Date { time.date(moment - noon_after_utc_midn
 pub data Twilights { dusk: Span, dawn: Span }
 
 pub fn Site.twilights(self, date: Date) -> Twilights {
+  claim never panics
+  claim terminates
+  claim night_span(date).from <= min(result.dusk.from, result.dusk.until)
+  claim max(result.dusk.from, result.dusk.until) <= min(result.dawn.from, result.dawn.until)
+  claim max(result.dawn.from, result.dawn.until) <= night_span(date).until
+
   night = night_span(date)
 
   // The Sun is lowest about then, since Chile's clocks are ahead.
@@ -57,9 +63,56 @@ pub data Periods { daylight: List<Span>, twilight: List<Span>, dark: List<Span> 
 
 // Divides up a span of time.
 pub fn Site.periods(self, span: Span) -> Periods {
+  claim every time: Moment {
+    holds(result.twilight, time) == (span.has(time) and @is_twilight(time))
+  }
+
+  claim every time: Moment {
+    (holds(result.daylight, time) or holds(result.dark, time))
+      == (span.has(time) and not @is_twilight(time))
+  }
+
   var daylight = List<Span>(), twilight = List<Span>(), dark = List<Span>(), sunrise = span.from
-  for night in night_of(span.from).through(night_of(span.until)) {
+  for done, night in night_of(span.from).through(night_of(span.until)) {
+    // The lists are right, and have all that's before `sunrise`.
+    invariant every time: Moment {
+      if span.has(time) and holds(twilight, time) { @is_twilight(time) }
+    }
+
+    invariant every time: Moment {
+      if span.has(time) and (holds(daylight, time) or holds(dark, time)) { not @is_twilight(time) }
+    }
+
+    invariant every time: Moment {
+      if span.has(time) and time < sunrise {
+        holds(twilight, time) or holds(daylight, time) or holds(dark, time)
+      }
+    }
+
+    // No twilight lies between `sunrise` and this night.
+    invariant every time: Moment {
+      if span.has(time) {
+        if night_of(time).day_number() < night_of(span.from).day_number() + done {
+          time < sunrise or not @is_twilight(time)
+        } else {
+          sunrise <= time
+        }
+      }
+    }
+
     Twilights { dusk, dawn } = @twilights(night)
+    prove every time: Moment {
+      if span.has(time) {
+        (if night_of(time).day_number() < night.day_number() { time < night_span(night).from })
+          and (if night_of(time).day_number() > night.day_number() {
+            night_span(night).until <= time
+          })
+          and (if night_of(time).day_number() == night.day_number() {
+            @is_twilight(time) == (dusk.has(time) or dawn.has(time))
+          })
+      }
+    }
+
     daylight.push(Span { from: sunrise, until: dusk.from })
     twilight.extend([dusk, dawn])
     dark.push(Span { from: dusk.until, until: dawn.from })
@@ -77,9 +130,20 @@ pub fn Site.periods(self, span: Span) -> Periods {
 // Returns the first whole minute at which the Sun has passed an altitude. It has to pass it just
 // once during `search`.
 fn Site.crossing(self, search: Span, altitude: F64) -> Moment {
+  proved require search.from <= search.until
+    and search.from.round_down(1m) == search.from
+    and search.until.round_down(1m) == search.until
+  claim never panics
+  claim terminates
+  claim search.from <= result <= search.until
+
   starts_above = @sun_altitude(search.from) > altitude
   var early = search.from, late = search.until
   while late - early > 1m {
+    invariant search.from <= early <= late <= search.until
+    invariant early.round_down(1m) == early and late.round_down(1m) == late
+    decreases (late - early).micros()
+
     middle = (early + (late - early) / 2).round_down(1m)
     if (@sun_altitude(middle) > altitude) == starts_above { early = middle } else { late = middle }
   }

@@ -14,8 +14,15 @@ pub fn Span.overlap(self, other: Span) -> Span {
   Span { from: max(@from, other.from), until: min(@until, other.until) }
 }
 
+// Whether a time is in any of these.
+pub spec fn holds(spans: [Span], time: Moment) -> Bool {
+  any span in spans { span.has(time) }
+}
+
 // Returns its overlap with each of the others, leaving out those that are empty.
 pub fn Span.parts_in(self, others: [Span]) -> List<Span> {
+  claim every time: Moment { holds(result, time) == (@has(time) and holds(others, time)) }
+
   others.map(other => @overlap(other)).filter(part => not part.is_empty())
 }
 
