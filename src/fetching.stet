@@ -65,6 +65,10 @@ pub spec fn State.is_over(self, id: NeedId, now: Moment) -> Bool {
   needs.is_over(rule, observation.at, @changes_of(id.instrument), now)
 }
 
+pub spec fn State.is_open(self, id: NeedId, now: Moment) -> Bool {
+  @lacks(id) > 0 and not @is_over(id, now)
+}
+
 // Whether a need is in this status at `now`, and its chance ends at this deadline.
 pub spec fn State.stands(
   self,
@@ -74,8 +78,21 @@ pub spec fn State.stands(
   deadline: Moment,
 ) -> Bool {
   (status is :closed) == (@lacks(id) == 0)
-    and (status is :open) == (@lacks(id) > 0 and not @is_over(id, now))
+    and (status is :open) == @is_open(id, now)
     and every time: Moment { @is_over(id, time) == (deadline <= time) }
+}
+
+pub spec fn State.requires_twilight(self, id: NeedId) -> Bool {
+  @calibration_rules.row((id.instrument, id.kind)) is some(rule) and rule.twilight
+}
+
+// Whether some exposure at this time would count toward a need, if the sky were right.
+pub spec fn State.could_count(self, id: NeedId, time: Moment) -> Bool {
+  rule = @calibration_rules.row((id.instrument, id.kind)) else return false
+  observation = @observations.row((id.instrument, id.observation)) else return false
+  needs.is_in_time(rule, observation.at, time)
+    and not needs.is_split(@changes_of(id.instrument), observation.at, time)
+    and every name in rule.matching { observation.settings.has(name) }
 }
 
 // Whether an exposure on a need's instrument counts toward it.

@@ -4,11 +4,11 @@ import ./records { Exposure, Observation, Remark, Rule, Settings }
 import ./spans { Span }
 
 // An instrument change lies between two times. Its own instant is on the later side.
-spec fn is_split(changes: [Moment], one: Moment, other: Moment) -> Bool {
+pub spec fn is_split(changes: [Moment], one: Moment, other: Moment) -> Bool {
   any change in changes { one < change <= other or other < change <= one }
 }
 
-spec fn is_in_time(rule: Rule, observed: Moment, taken: Moment) -> Bool {
+pub spec fn is_in_time(rule: Rule, observed: Moment, taken: Moment) -> Bool {
   observed + 1m * rule.from_minutes <= taken < observed + 1m * rule.until_minutes
 }
 

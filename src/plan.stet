@@ -1,12 +1,14 @@
 // The dawn work list: the sessions that cover every open need, on every instrument.
+part plan_claims
+
 import json { Json }
 import time { Date }
 import ./needs { Need }
-import ./records { Settings }
+import ./records { Exposure, Observation, Rule, Settings }
 import ./sessions
 import ./sky { Periods, Site }
 import ./spans { Span }
-import ./state { State }
+import ./state { found_need_is_owed, NeedId, State }
 
 pub data WorkList is Json {
   as_of: Moment,
@@ -96,22 +98,82 @@ fn slots_for(twilight: Bool, periods: Periods) -> List<Span> {
 // Returns those that require twilight, or else the others, from every night. The earliest deadline
 // is first.
 fn open_needs(state: State, instrument: Str, twilight: Bool, now: Moment) -> List<Owed> {
-  var owed = List<Owed>()
-  for kind, rule in state.rules_of(instrument) {
-    if rule.twilight != twilight { continue }
+  claim every item in result { is_owed(item, state, instrument, twilight, now) }
+  claim every id: NeedId {
+    if id.instrument == instrument
+        and state.is_open(id, now)
+        and state.requires_twilight(id) == twilight {
+      is_listed(id, result)
+    }
+  }
 
-    // This doesn't end at `now`, in case the clock has been set back.
-    recent = Span { from: now - 1m * rule.until_minutes, until: spans.all_time.until }
-    coverage = state.coverage(instrument, kind, rule, recent)
-    for (name, observation) in state.observed_during(instrument, recent) {
-      need = coverage.need_of(observation) else continue
-      if need.status(now) is not :open { continue }
-      settings = rule.settings_for(observation)
-      owed.push(Owed { observation: name, kind, settings, need })
+  claim every item in result {
+    item.need.window.until <= result[result.size - 1].need.window.until
+  }
+
+  var owed = List<Owed>()
+  rules = state.rules_of(instrument)
+  for kind, rule in rules {
+    invariant every item in owed { is_owed(item, state, instrument, twilight, now) }
+    invariant every id: NeedId {
+      if id.instrument == instrument
+          and state.is_open(id, now)
+          and state.requires_twilight(id) == twilight
+          and not _rest.has(id.kind) {
+        is_listed(id, owed)
+      }
+    }
+
+    if rule.twilight == twilight {
+      owed.append(open_under_rule(state, instrument, kind, rule, now))
     }
   }
 
   owed.sort_by(item => item.need.window.until)
+  owed
+}
+
+fn open_under_rule(
+  state: State,
+  instrument: Str,
+  kind: Str,
+  rule: Rule,
+  now: Moment,
+) -> List<Owed> {
+  proved require identical(state.calibration_rules.row((instrument, kind)), some(rule))
+  claim every item in result { is_owed(item, state, instrument, rule.twilight, now) }
+  claim every id: NeedId {
+    if id.instrument == instrument and id.kind == kind and state.is_open(id, now) {
+      is_listed(id, result)
+    }
+  }
+
+  // This doesn't end at `now`, in case the clock has been set back.
+  recent = Span { from: now - 1m * rule.until_minutes, until: spans.all_time.until }
+  coverage = state.coverage(instrument, kind, rule, recent)
+  rows = state.observed_during(instrument, recent)
+  prove every id: NeedId {
+    if id.instrument == instrument and id.kind == kind and state.is_open(id, now) {
+      any (name, _) in rows { name == id.observation }
+    }
+  }
+
+  var owed = List<Owed>()
+  for done, (name, observation) in rows {
+    invariant every item in owed { is_owed(item, state, instrument, rule.twilight, now) }
+    invariant every (earlier, _) in rows[..done] {
+      id = NeedId { instrument, kind, observation: earlier }
+      if state.is_open(id, now) { is_listed(id, owed) }
+    }
+
+    proof found_need_is_owed(state, coverage, instrument, observation)
+    need = coverage.need_of(observation) else continue
+    if need.status(now) is not :open { continue }
+    item = Owed { observation: name, kind, settings: rule.settings_for(observation), need }
+    proof open_need_is_owed(item, state, instrument, rule, observation, now)
+    owed.push(item)
+  }
+
   owed
 }
 

@@ -46,6 +46,11 @@ pub fn Rule.can_match(self, settings: Settings) -> Bool {
 // Returns the settings that an observation's calibrations need, in the rule's order, or none if it
 // was logged without one of them.
 pub fn Rule.settings_for(self, observation: Observation) -> Settings? {
+  claim (result is not none) == every name in @matching { observation.settings.has(name) }
+  claim if result is some(settings) {
+    every name in @matching { settings.get(name) == observation.settings.get(name) }
+  }
+
   if not @can_match(observation.settings) { return none }
   Map.of(@matching, name => (name, observation.settings[name]))
 }
