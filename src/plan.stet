@@ -4,7 +4,7 @@ part plan_claims
 import json { Json }
 import time { Date }
 import ./needs { Need }
-import ./records { Exposure, Observation, Rule, Settings }
+import ./records { Exposure, Observation, Rule, SettingList, Settings }
 import ./sessions
 import ./sky { Periods, Site }
 import ./spans { Span }
@@ -200,30 +200,103 @@ fn plan_sessions(
   take owed: List<Owed>,
   slots: [Span],
 ) -> List<Session> {
+  claim every session in result {
+    session.instrument == instrument
+      and session.twilight == twilight
+      and is_within(session, slots)
+      and serves_only(session, old owed)
+  }
+
+  claim every item in old owed {
+    if item.settings is not none and sessions.can_be_met(item.need.window, slots) {
+      is_planned(item.id(instrument), result)
+    }
+  }
+
+  spec all = owed
   owed.retain(item => item.settings is not none)
   schedule = sessions.schedule(owed.map(item => item.need.window), slots)
   var jobs = List.filled(schedule.sessions.size, Jobs {})
-  for i, item in owed {
-    if schedule.session_of[i] is some(position) { jobs[position].add(item) }
+  for done, item in owed {
+    invariant jobs.size == schedule.sessions.size
+    invariant every position, held in jobs {
+      every added in held.added {
+        added.need.window.contains(schedule.sessions[position])
+          and any original in all { identical(original, added) }
+      }
+    }
+
+    invariant every i in 0..done {
+      if schedule.session_of[i] is some(position) {
+        any added in jobs[position].added { identical(added, owed[i]) }
+      }
+    }
+
+    if schedule.session_of[done] is some(position) { jobs[position].add(item) }
   }
 
-  List.filled_by(jobs.size, position => {
-    Span { from, until } = schedule.sessions[position]
-    Session { instrument, twilight, from, until, jobs: jobs[position].by_setup.values() }
-  })
+  var planned = List<Session>()
+  for done, span in schedule.sessions {
+    invariant planned.size == done
+    invariant every session in planned {
+      session.instrument == instrument
+        and session.twilight == twilight
+        and is_within(session, slots)
+        and serves_only(session, all)
+    }
+
+    invariant every position in 0..done {
+      every added in jobs[position].added { has_job_for(planned[position], added.id(instrument)) }
+    }
+
+    planned.push(jobs[done].session(instrument, twilight, span))
+  }
+
+  planned
 }
 
-// One session's jobs, by their kind and the values of their settings.
-type Jobs { by_setup: Map<(Text, List<Text>), Job> = Map() }
+// One session's jobs, by their kind and their settings.
+type Jobs {
+  by_setup: Map<(Text, SettingList), Job> = Map(),
+  added: ProofOnly<List<Owed>> = proof_only([]),
+}
+  claim every setup, job in @by_setup {
+    setup.0 == job.kind and setup.1 == job.settings.entry_list()
+  }
+  claim every _, job in @by_setup {
+    every name in job.observations {
+      any item in @added { item.observation == name and closes(job, item) }
+    }
+  }
+  claim every item in @added {
+    any _, job in @by_setup {
+      job.kind == item.kind and job.observations.has(item.observation)
+    }
+  }
 
 // Needs that are alike share their exposures, so a job takes as many as the shortest of them lacks.
 // Needs have to be added in order of deadline.
 fn Jobs.add(edit self, owed: Owed) {
+  claim identical(@added, old @added + [owed])
+
   settings = owed.settings else panic("a need is only planned if its settings are known")
-  edit job = @by_setup.get_or_insert_by((owed.kind, settings.values()), () => {
+  edit job = @by_setup.get_or_insert_by((owed.kind, settings.entry_list()), () => {
     Job { kind: owed.kind, settings, count: 0, deadline: owed.need.window.until, observations: [] }
   })
 
   job.count = max(job.count, owed.need.missing)
   job.observations.push(owed.observation)
+  @added = proof_only(@added + [owed])
+}
+
+fn Jobs.session(self, instrument: Str, twilight: Bool, span: Span) -> Session {
+  claim result.instrument == instrument and result.twilight == twilight and result.span() == span
+  claim every item in @added { has_job_for(result, item.id(instrument)) }
+  claim every job in result.jobs {
+    every name in job.observations {
+      any item in @added { item.observation == name and closes(job, item) }
+    }
+  }
+
+  Session { instrument, twilight, from: span.from, until: span.until, jobs: @by_setup.values() }
 }

@@ -37,6 +37,40 @@ spec fn is_owed(item: Owed, state: State, instrument: Str, twilight: Bool, now: 
     }
 }
 
+spec fn Session.span(self) -> Span { Span { from: @from, until: @until } }
+
+spec fn has_job_for(session: Session, id: NeedId) -> Bool {
+  session.instrument == id.instrument
+    and any job in session.jobs { job.kind == id.kind and job.observations.has(id.observation) }
+}
+
+spec fn is_planned(id: NeedId, planned: [Session]) -> Bool {
+  any session in planned { has_job_for(session, id) }
+}
+
+spec fn is_within(session: Session, slots: [Span]) -> Bool {
+  session.from < session.until and any slot in slots { slot.contains(session.span()) }
+}
+
+// A job takes the exposures that a need lacks.
+spec fn closes(job: Job, item: Owed) -> Bool {
+  job.kind == item.kind
+    and item.need.missing <= job.count
+    and item.settings is some(settings)
+    and settings.entry_list() == job.settings.entry_list()
+}
+
+// Each need that a session names is one of these, and can be closed at any time during it.
+spec fn serves_only(session: Session, owed: [Owed]) -> Bool {
+  every job in session.jobs {
+    every name in job.observations {
+      any item in owed {
+        item.observation == name and closes(job, item) and item.need.window.contains(session.span())
+      }
+    }
+  }
+}
+
 proof fn open_need_is_owed(
   item: Owed,
   state: State,

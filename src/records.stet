@@ -10,6 +10,9 @@ type Value = Text where 1 <= it.size <= 100
 // How an instrument was set up, such as its filter and binning. Values are compared exactly.
 pub type Settings = Map<Name, Value> where it.size <= max_settings
 
+// Settings in order, as a Map's key.
+pub type SettingList = List<MapEntry<Name, Value>>
+
 type SettingNames = List<Name> where it.size <= max_settings
 
 pub type Count = Int where 1 <= it <= 1_000

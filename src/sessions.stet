@@ -6,7 +6,7 @@ spec fn is_in_slot(slots: [Span], time: Moment) -> Bool {
   any slot in slots { slot.has(time) }
 }
 
-spec fn can_be_met(window: Span, slots: [Span]) -> Bool {
+pub spec fn can_be_met(window: Span, slots: [Span]) -> Bool {
   any slot in slots { max(slot.from, window.from) < min(slot.until, window.until) }
 }
 
