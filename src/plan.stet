@@ -7,7 +7,7 @@ import ./needs { Need }
 import ./records { Exposure, Observation, Rule, SettingList, Settings }
 import ./sessions
 import ./sky { Periods, Site }
-import ./spans { Span }
+import ./spans { holds, Span }
 import ./state { found_need_is_owed, NeedId, State }
 
 pub data WorkList is Json {
@@ -59,34 +59,108 @@ data Owed {
 
 // A need is at risk if it can't be planned, or can't wait for as long as `notice`.
 pub fn work_list(state: State, site: Site, now: Moment, notice: Duration) -> WorkList {
-  var all_sessions = List<Session>(), at_risk = List<AtRisk>()
-  for instrument in state.instruments.all().keys() {
-    for twilight in [true, false] {
-      owed = open_needs(state, instrument, twilight, now)
-      latest = owed.last()?.need.window.until else continue
-      periods = site.periods(Span { from: now, until: latest })
-      slots = slots_for(twilight, periods)
-      for item in owed {
-        risk = risk_of(item, slots, periods.twilight, now + notice) else continue
-        Owed { observation, kind, need, .. } = item
-        at_risk.push(AtRisk {
-          instrument,
-          observation,
-          kind,
-          missing: need.missing,
-          risk,
-          deadline: need.window.until,
-        })
-      }
-
-      all_sessions.append(plan_sessions(instrument, twilight, owed, slots))
+  // Nothing owed is forgotten. An open need is in a session if it has any chance left, and is
+  // listed as at risk unless it has one after the notice.
+  claim every id: NeedId {
+    if state.instruments.has(id.instrument) and state.is_open(id, now) {
+      is_handled(id, result.sessions, result.at_risk, state, site, now, now + notice)
     }
+  }
+
+  claim every session in result.sessions { is_worth_doing(session, state, site, now) }
+  claim every warning in result.at_risk { is_true(warning, state, site, now, now + notice) }
+
+  var all_sessions = List<Session>(), at_risk = List<AtRisk>()
+  instruments = state.instruments.all().keys()
+  for done, instrument in instruments {
+    invariant every session in all_sessions { is_worth_doing(session, state, site, now) }
+    invariant every warning in at_risk { is_true(warning, state, site, now, now + notice) }
+    invariant every id: NeedId {
+      if instruments[..done].has(id.instrument) and state.is_open(id, now) {
+        is_handled(id, all_sessions, at_risk, state, site, now, now + notice)
+      }
+    }
+
+    in_twilight = plan_part(state, site, instrument, true, now, now + notice)
+    others = plan_part(state, site, instrument, false, now, now + notice)
+    all_sessions.append(in_twilight.sessions)
+    all_sessions.append(others.sessions)
+    at_risk.append(in_twilight.at_risk)
+    at_risk.append(others.at_risk)
   }
 
   all_sessions.sort_by(session => session.from)
   at_risk.sort_by(item => item.deadline)
   night = sky.night_of(now)
   WorkList { as_of: now, night, dawn: site.twilights(night).dawn, sessions: all_sessions, at_risk }
+}
+
+data Part { sessions: List<Session> = [], at_risk: List<AtRisk> = [] }
+
+// Plans an instrument's needs that require twilight, or else its others.
+fn plan_part(
+  state: State,
+  site: Site,
+  instrument: Str,
+  twilight: Bool,
+  now: Moment,
+  soon: Moment,
+) -> Part {
+  claim every id: NeedId {
+    if id.instrument == instrument
+        and state.is_open(id, now)
+        and state.requires_twilight(id) == twilight {
+      is_handled(id, result.sessions, result.at_risk, state, site, now, soon)
+    }
+  }
+
+  claim every session in result.sessions { is_worth_doing(session, state, site, now) }
+  claim every warning in result.at_risk { is_true(warning, state, site, now, soon) }
+
+  owed = open_needs(state, instrument, twilight, now)
+  latest = owed.last()?.need.window.until else return Part {}
+  ahead = Span { from: now, until: latest }
+  periods = site.periods(ahead)
+  slots = slots_for(twilight, periods)
+  prove are_slots(slots, site, twilight, ahead) and are_slots(periods.twilight, site, true, ahead)
+
+  var at_risk = List<AtRisk>()
+  for done, item in owed {
+    invariant every warning in at_risk { is_true(warning, state, site, now, soon) }
+    invariant every earlier in owed[..done] {
+      id = earlier.id(instrument)
+      can_wait(id, state, site, now, soon) or is_warned(id, at_risk)
+    }
+
+    proof risk_is_true(
+      item, state, site, instrument, twilight, ahead, slots, periods.twilight, soon,
+    )
+    risk = risk_of(item, slots, periods.twilight, soon) else continue
+    Owed { observation, kind, need, .. } = item
+    at_risk.push(AtRisk {
+      instrument,
+      observation,
+      kind,
+      missing: need.missing,
+      risk,
+      deadline: need.window.until,
+    })
+  }
+
+  spec all = owed
+  planned = plan_sessions(instrument, twilight, owed, slots)
+  prove every session in planned { is_worth_doing(session, state, site, now) } by {
+    session_is_worth_doing(session, all, state, site, ahead, slots)
+  }
+
+  prove every item in all {
+    id = item.id(instrument)
+    if can_wait(id, state, site, now, now) { is_planned(id, planned) }
+  } by {
+    chances_are_slots(item, state, site, instrument, twilight, ahead, slots)
+  }
+
+  Part { sessions: planned, at_risk }
 }
 
 // Twilight is only for what requires it. The rest would rather be in daylight, since the dark is
@@ -184,6 +258,14 @@ fn risk_of(owed: Owed, slots: [Span], twilights: [Span], soon: Moment) -> Risk? 
       max(max(slot.from, owed.need.window.from), soon) < min(slot.until, owed.need.window.until)
     }
   }
+
+  claim (result is none) == (owed.settings is not none and fits_from(soon, owed.need.window, slots))
+  claim (result is none | some(:expires_soon))
+    == (owed.settings is not none and sessions.can_be_met(owed.need.window, slots))
+  claim (result is some(:only_twilight_left))
+    == (owed.settings is not none
+      and not sessions.can_be_met(owed.need.window, slots)
+      and sessions.can_be_met(owed.need.window, twilights))
 
   if owed.settings is none { return :unknown_setting }
   window = owed.need.window

@@ -1,6 +1,82 @@
 // The terms in which plan.stet's claims are written. None of this is built into the program.
 part of plan
 
+// A need could be met at this time, under the sky that it's to be planned for.
+spec fn is_chance(time: Moment, id: NeedId, state: State, site: Site, now: Moment) -> Bool {
+  now <= time
+    and state.could_count(id, time)
+    and site.is_twilight(time) == state.requires_twilight(id)
+}
+
+spec fn can_wait(id: NeedId, state: State, site: Site, now: Moment, until: Moment) -> Bool {
+  opaque
+  any time: Moment { until <= time and is_chance(time, id, state, site, now) }
+}
+
+spec fn is_warned(id: NeedId, at_risk: [AtRisk]) -> Bool {
+  any warning in at_risk { warning.id() == id }
+}
+
+spec fn AtRisk.id(self) -> NeedId {
+  NeedId { instrument: @instrument, kind: @kind, observation: @observation }
+}
+
+spec fn is_handled(
+  id: NeedId,
+  planned: [Session],
+  at_risk: [AtRisk],
+  state: State,
+  site: Site,
+  now: Moment,
+  soon: Moment,
+) -> Bool {
+  (is_planned(id, planned) or not can_wait(id, state, site, now, now))
+    and (is_warned(id, at_risk) or can_wait(id, state, site, now, soon))
+}
+
+// A session is still to come, and is wholly in twilight or wholly out of it. Each need that it
+// names is open and is for that sky, and would be closed by its job's exposures, whenever in the
+// session they were taken.
+spec fn is_worth_doing(session: Session, state: State, site: Site, now: Moment) -> Bool {
+  opaque
+  now <= session.from < session.until
+    and (every time: Moment {
+      if session.span().has(time) { site.is_twilight(time) == session.twilight }
+    })
+    and every job in session.jobs {
+      every observation in job.observations {
+        id = NeedId { instrument: session.instrument, kind: job.kind, observation }
+        state.is_open(id, now)
+          and state.requires_twilight(id) == session.twilight
+          and state.lacks(id) <= job.count
+          and not state.is_over(id, session.until - 1us)
+          and every exposure: Exposure {
+            if is_like(exposure, job.kind, job.settings)
+                and session.span().has(exposure.at)
+                and exposure.in_twilight == site.is_twilight(exposure.at) {
+              state.counts_toward(exposure, id)
+            }
+          }
+      }
+    }
+}
+
+// A warning is about an open need that can't wait, and says rightly whether it has any time left.
+spec fn is_true(warning: AtRisk, state: State, site: Site, now: Moment, soon: Moment) -> Bool {
+  opaque
+  id = warning.id()
+  has_chance = can_wait(id, state, site, now, now)
+  has_twilight = any time: Moment {
+    now <= time and state.could_count(id, time) and site.is_twilight(time)
+  }
+
+  state.stands(id, now, :open, warning.deadline)
+    and warning.missing == state.lacks(id)
+    and not can_wait(id, state, site, now, soon)
+    and (warning.risk is :expires_soon) == has_chance
+    and (warning.risk is :only_twilight_left) == (has_twilight and not has_chance)
+}
+
 spec fn Owed.id(self, instrument: Str) -> NeedId {
   NeedId { instrument, kind: @kind, observation: @observation }
 }
@@ -87,4 +163,132 @@ proof fn open_need_is_owed(
   require rule.settings_for(observation) returns _,
     identical(rule.settings_for(observation), item.settings)
   claim is_owed(item, state, instrument, rule.twilight, now)
+}
+
+// The slots are just the times of `ahead` that have this sky.
+spec fn are_slots(slots: [Span], site: Site, twilight: Bool, ahead: Span) -> Bool {
+  opaque
+  every time: Moment {
+    holds(slots, time) == (ahead.has(time) and site.is_twilight(time) == twilight)
+  }
+}
+
+spec fn fits_from(start: Moment, window: Span, slots: [Span]) -> Bool {
+  any slot in slots {
+    max(max(slot.from, window.from), start) < min(slot.until, window.until)
+  }
+}
+
+proof fn fits_at_some_time(start: Moment, window: Span, slots: [Span]) {
+  claim fits_from(start, window, slots)
+    == any time: Moment { start <= time and window.has(time) and holds(slots, time) }
+
+  if slots.first_where(
+    slot => max(max(slot.from, window.from), start) < min(slot.until, window.until)
+  ) is some(slot) {
+    spec first = max(max(slot.from, window.from), start)
+    prove window.has(first) and holds(slots, first)
+  }
+}
+
+proof fn met_at_some_time(window: Span, slots: [Span]) {
+  claim sessions.can_be_met(window, slots)
+    == any time: Moment { window.has(time) and holds(slots, time) }
+
+  fits_at_some_time(window.from, window, slots)
+}
+
+proof fn chances_are_slots(
+  item: Owed,
+  state: State,
+  site: Site,
+  instrument: Str,
+  twilight: Bool,
+  ahead: Span,
+  slots: [Span],
+) {
+  require is_owed(item, state, instrument, twilight, ahead.from),
+    are_slots(slots, site, twilight, ahead)
+  require item.need.window.until <= ahead.until
+  claim every time: Moment {
+    is_chance(time, item.id(instrument), state, site, ahead.from)
+      == (item.settings is not none and item.need.window.has(time) and holds(slots, time))
+  }
+
+  claim can_wait(item.id(instrument), state, site, ahead.from, ahead.from)
+    == (item.settings is not none and sessions.can_be_met(item.need.window, slots))
+
+  met_at_some_time(item.need.window, slots)
+}
+
+proof fn risk_is_true(
+  item: Owed,
+  state: State,
+  site: Site,
+  instrument: Str,
+  twilight: Bool,
+  ahead: Span,
+  slots: [Span],
+  twilights: [Span],
+  soon: Moment,
+) {
+  require is_owed(item, state, instrument, twilight, ahead.from),
+    are_slots(slots, site, twilight, ahead)
+  require are_slots(twilights, site, true, ahead), item.need.window.until <= ahead.until
+  claim if risk_of(item, slots, twilights, soon) returns found {
+    if found is some(risk) {
+      is_true(
+        AtRisk {
+          instrument,
+          observation: item.observation,
+          kind: item.kind,
+          missing: item.need.missing,
+          risk,
+          deadline: item.need.window.until,
+        },
+        state,
+        site,
+        ahead.from,
+        soon,
+      )
+    } else {
+      can_wait(item.id(instrument), state, site, ahead.from, soon)
+    }
+  }
+
+  chances_are_slots(item, state, site, instrument, twilight, ahead, slots)
+  fits_at_some_time(soon, item.need.window, slots)
+  met_at_some_time(item.need.window, twilights)
+  prove can_wait(item.id(instrument), state, site, ahead.from, soon)
+    == (item.settings is not none and fits_from(soon, item.need.window, slots))
+  prove (any time: Moment {
+    ahead.from <= time and state.could_count(item.id(instrument), time) and site.is_twilight(time)
+  }) == (item.settings is not none and sessions.can_be_met(item.need.window, twilights))
+}
+
+proof fn session_is_worth_doing(
+  session: Session,
+  owed: [Owed],
+  state: State,
+  site: Site,
+  ahead: Span,
+  slots: [Span],
+) {
+  require every item in owed {
+    is_owed(item, state, session.instrument, session.twilight, ahead.from)
+  }
+
+  require are_slots(slots, site, session.twilight, ahead),
+    is_within(session, slots),
+    serves_only(session, owed)
+  claim is_worth_doing(session, state, site, ahead.from)
+
+  prove every time: Moment {
+    if session.span().has(time) { holds(slots, time) }
+  }
+
+  prove holds(slots, session.from)
+  prove every time: Moment {
+    if session.span().has(time) { site.is_twilight(time) == session.twilight }
+  }
 }
