@@ -70,6 +70,11 @@ pub fn work_list(state: State, site: Site, now: Moment, notice: Duration) -> Wor
   claim every session in result.sessions { is_worth_doing(session, state, site, now) }
   claim every warning in result.at_risk { is_true(warning, state, site, now, now + notice) }
 
+  // There's no way to meet every need that can be met with fewer sessions.
+  claim every rival: List<Visit> {
+    if meets_all(rival, state, site, now) { result.sessions.size <= rival.size }
+  }
+
   var all_sessions = List<Session>(), at_risk = List<AtRisk>()
   instruments = state.instruments.all().keys()
   for done, instrument in instruments {
@@ -79,6 +84,21 @@ pub fn work_list(state: State, site: Site, now: Moment, notice: Duration) -> Wor
       if instruments[..done].has(id.instrument) and state.is_open(id, now) {
         is_handled(id, all_sessions, at_risk, state, site, now, now + notice)
       }
+    }
+
+    invariant every rival: List<Visit> {
+      if meets_all(rival, state, site, now) {
+        all_sessions.size <= visits_to(instruments[..done], rival)
+      }
+    }
+
+    prove every rival: List<Visit> {
+      visits_to(instruments[..done + 1], rival)
+        == visits_to(instruments[..done], rival)
+          + visits_under(true, instrument, rival, site)
+          + visits_under(false, instrument, rival, site)
+    } by {
+      visits_add_up(instruments, done, rival, site)
     }
 
     in_twilight = plan_part(state, site, instrument, true, now, now + notice)
@@ -116,6 +136,11 @@ fn plan_part(
 
   claim every session in result.sessions { is_worth_doing(session, state, site, now) }
   claim every warning in result.at_risk { is_true(warning, state, site, now, soon) }
+  claim every rival: List<Visit> {
+    if meets_all(rival, state, site, now) {
+      result.sessions.size <= visits_under(twilight, instrument, rival, site)
+    }
+  }
 
   owed = open_needs(state, instrument, twilight, now)
   latest = owed.last()?.need.window.until else return Part {}
@@ -158,6 +183,14 @@ fn plan_part(
     if can_wait(id, state, site, now, now) { is_planned(id, planned) }
   } by {
     chances_are_slots(item, state, site, instrument, twilight, ahead, slots)
+  }
+
+  prove every rival: List<Visit> {
+    if meets_all(rival, state, site, now) {
+      planned.size <= visits_under(twilight, instrument, rival, site)
+    }
+  } by {
+    rival_is_enough(rival, all, state, site, instrument, twilight, ahead, slots)
   }
 
   Part { sessions: planned, at_risk }
@@ -295,9 +328,19 @@ fn plan_sessions(
     }
   }
 
+  claim every times: List<Moment> {
+    if is_enough_for(times, old owed, slots) { result.size <= times.size }
+  }
+
   spec all = owed
   owed.retain(item => item.settings is not none)
   schedule = sessions.schedule(owed.map(item => item.need.window), slots)
+  prove every times: List<Moment> {
+    if is_enough_for(times, all, slots) { schedule.sessions.size <= times.size }
+  } by {
+    prove sessions.is_enough(times, owed.map(item => item.need.window), slots)
+  }
+
   var jobs = List.filled(schedule.sessions.size, Jobs {})
   for done, item in owed {
     invariant jobs.size == schedule.sessions.size

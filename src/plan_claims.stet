@@ -77,6 +77,20 @@ spec fn is_true(warning: AtRisk, state: State, site: Site, now: Moment, soon: Mo
     and (warning.risk is :only_twilight_left) == (has_twilight and not has_chance)
 }
 
+// A session in somebody else's plan.
+data Visit { instrument: Text, at: Moment }
+
+spec fn meets_all(plan: [Visit], state: State, site: Site, now: Moment) -> Bool {
+  opaque
+  every id: NeedId {
+    if state.is_open(id, now) and can_wait(id, state, site, now, now) {
+      any visit in plan {
+        visit.instrument == id.instrument and is_chance(visit.at, id, state, site, now)
+      }
+    }
+  }
+}
+
 spec fn Owed.id(self, instrument: Str) -> NeedId {
   NeedId { instrument, kind: @kind, observation: @observation }
 }
@@ -291,4 +305,73 @@ proof fn session_is_worth_doing(
   prove every time: Moment {
     if session.span().has(time) { site.is_twilight(time) == session.twilight }
   }
+}
+
+spec fn visits_to(instruments: [Text], plan: [Visit]) -> Int {
+  plan.count(visit => instruments.has(visit.instrument))
+}
+
+spec fn visits_under(twilight: Bool, instrument: Str, plan: [Visit], site: Site) -> Int {
+  plan.count(visit => visit.instrument == instrument and site.is_twilight(visit.at) == twilight)
+}
+
+proof fn visits_add_up(instruments: [Text], next: Int, plan: [Visit], site: Site) {
+  require instruments.all_distinct(name => name), 0 <= next < instruments.size
+  claim visits_to(instruments[..next + 1], plan)
+    == visits_to(instruments[..next], plan)
+      + visits_under(true, instruments[next], plan, site)
+      + visits_under(false, instruments[next], plan, site)
+
+  prove not instruments[..next].has(instruments[next])
+  prove every visit in plan {
+    instruments[..next + 1].has(visit.instrument)
+      == (instruments[..next].has(visit.instrument) or visit.instrument == instruments[next])
+  }
+}
+
+spec fn is_enough_for(times: [Moment], owed: [Owed], slots: [Span]) -> Bool {
+  (every time in times { holds(slots, time) }) and every item in owed {
+    if item.settings is not none and sessions.can_be_met(item.need.window, slots) {
+      any time in times { item.need.window.has(time) }
+    }
+  }
+}
+
+proof fn rival_is_enough(
+  rival: List<Visit>,
+  owed: [Owed],
+  state: State,
+  site: Site,
+  instrument: Str,
+  twilight: Bool,
+  ahead: Span,
+  slots: [Span],
+) {
+  require every item in owed {
+    is_owed(item, state, instrument, twilight, ahead.from) and item.need.window.until <= ahead.until
+  }
+
+  require are_slots(slots, site, twilight, ahead), meets_all(rival, state, site, ahead.from)
+  claim any times: List<Moment> {
+    is_enough_for(times, owed, slots)
+      and times.size <= visits_under(twilight, instrument, rival, site)
+  }
+
+  spec times = rival
+    .filter(visit => visit.instrument == instrument and holds(slots, visit.at))
+    .map(visit => visit.at)
+  prove times.size <= visits_under(twilight, instrument, rival, site)
+  prove every item in owed {
+    if item.settings is not none and sessions.can_be_met(item.need.window, slots) {
+      any time in times { item.need.window.has(time) }
+    }
+  } by {
+    chances_are_slots(item, state, site, instrument, twilight, ahead, slots)
+    prove any visit in rival {
+      visit.instrument == instrument
+        and is_chance(visit.at, item.id(instrument), state, site, ahead.from)
+    }
+  }
+
+  prove is_enough_for(times, owed, slots)
 }

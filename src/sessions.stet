@@ -2,7 +2,7 @@
 // the stretches of time in which a session may be held.
 import ./spans { Span }
 
-spec fn is_in_slot(slots: [Span], time: Moment) -> Bool {
+pub spec fn is_in_slot(slots: [Span], time: Moment) -> Bool {
   any slot in slots { slot.has(time) }
 }
 
@@ -11,7 +11,7 @@ pub spec fn can_be_met(window: Span, slots: [Span]) -> Bool {
 }
 
 // Sessions at these times keep to the slots, and meet every window that can be met.
-spec fn is_enough(times: [Moment], windows: [Span], slots: [Span]) -> Bool {
+pub spec fn is_enough(times: [Moment], windows: [Span], slots: [Span]) -> Bool {
   (every time in times { is_in_slot(slots, time) }) and every window in windows {
     if can_be_met(window, slots) {
       any time in times { window.has(time) }
