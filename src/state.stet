@@ -74,6 +74,16 @@ pub State is saved_state.Stored {
       tx.keeps_rule("only a scientist defines an instrument or a rule", by_scientist)
     proved require kept_by_scientist
 
+    // The work list goes through the instruments, so it would miss a rule that had none.
+    has_instrument = instruments.all_changes(before.instruments, (_, _, later) => later is not none)
+      and calibration_rules.all_changes(before.calibration_rules, ((instrument, _), _, later) => {
+        later is none or instruments.has(instrument)
+      })
+
+    kept_has_instrument =
+      tx.keeps_rule("a rule has an instrument, which is never removed", has_instrument)
+    proved require kept_has_instrument
+
     is_past = observations.all_new_values(
       before.observations,
       row => row.at,

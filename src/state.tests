@@ -11,7 +11,8 @@ fn bias_at(at: Moment) -> Exposure {
 fn is_allowed(role: Role, make_edit: fn(edit State)) -> Bool {
   var before = State {}
   before.instruments.insert("FORS2", Instrument {})
-  before.calibration_rules.insert(("UVES", "bias"), one_bias)
+  before.instruments.insert("MUSE", Instrument {})
+  before.calibration_rules.insert(("MUSE", "bias"), one_bias)
   before.exposures.insert(("FORS2", "bias"), bias_at(Moment.epoch()))
   before.exposures.insert(("FORS2", "bad"), Exposure {
     ..bias_at(Moment.epoch()),
@@ -40,10 +41,15 @@ test "only a scientist defines a rule" {
 
 test "only a scientist edits or removes a rule" {
   role = each(Role.all)
-  key = ("UVES", "bias")
+  key = ("MUSE", "bias")
   expect is_allowed(role, state => state.calibration_rules.put(key, Rule { ..one_bias, count: 2 }))
     == (role != :operator)
   expect is_allowed(role, state => state.calibration_rules.remove(key)) == (role != :operator)
+}
+
+test "a rule is never left without its instrument" {
+  expect not is_allowed(:admin, state => state.instruments.remove("MUSE"))
+  expect not is_allowed(:admin, state => state.calibration_rules.put(("UVES", "bias"), one_bias))
 }
 
 test "an instrument has at most 50 rules" {
