@@ -253,11 +253,6 @@ pub fn State.coverage(self, instrument: Str, kind: Str, rule: Rule, observed: Sp
   })
 
   coverage = Coverage.new(kind, rule, changes, exposures.values())
-  prove every observation: Observation {
-    if observed.has(observation.at) {
-      needs.agree_near(changes, @changes_of(instrument), rule, observation.at)
-    }
-  }
 
   prove every observation: Observation {
     if observed.has(observation.at) {
@@ -266,11 +261,6 @@ pub fn State.coverage(self, instrument: Str, kind: Str, rule: Rule, observed: Sp
   } by {
     needs.far_changes_cut_nothing(changes, @changes_of(instrument), rule, observation, kind)
     same_covering(self, instrument, kind, rule, observation, exposures)
-    count_same(
-      exposures.values(),
-      exposure => needs.covers(exposure, observation, kind, rule, changes),
-      exposure => needs.covers(exposure, observation, kind, rule, @changes_of(instrument)),
-    )
   }
 
   coverage
@@ -287,14 +277,6 @@ pub proof fn found_need_is_owed(
   claim if coverage.need_of(observation) returns some(need) {
     state.owes(instrument, coverage.kind, coverage.rule, observation, need)
   }
-
-  needs.far_changes_cut_nothing(
-    coverage.changes,
-    state.changes_of(instrument),
-    coverage.rule,
-    observation,
-    coverage.kind,
-  )
 }
 
 // Whatever a rule says, a need is only closed by that many good exposures of its own instrument and

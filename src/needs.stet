@@ -249,14 +249,4 @@ pub proof fn far_changes_cut_nothing(
     covers(exposure, observation, kind, rule, near)
       == covers(exposure, observation, kind, rule, all)
   }
-
-  prove every taken: Moment {
-    if is_in_time(rule, observation.at, taken) {
-      is_split(near, observation.at, taken) == is_split(all, observation.at, taken)
-    }
-  }
-
-  prove every now: Moment {
-    is_over(rule, observation.at, near, now) == is_over(rule, observation.at, all, now)
-  }
 }

@@ -92,15 +92,6 @@ pub fn work_list(state: State, site: Site, now: Moment, notice: Duration) -> Wor
       }
     }
 
-    prove every rival: List<Visit> {
-      visits_to(instruments[..done + 1], rival)
-        == visits_to(instruments[..done], rival)
-          + visits_under(true, instrument, rival, site)
-          + visits_under(false, instrument, rival, site)
-    } by {
-      visits_add_up(instruments, done, rival, site)
-    }
-
     in_twilight = plan_part(state, site, instrument, true, now, now + notice)
     others = plan_part(state, site, instrument, false, now, now + notice)
     all_sessions.append(in_twilight.sessions)
@@ -147,11 +138,9 @@ fn plan_part(
   ahead = Span { from: now, until: latest }
   periods = site.periods(ahead)
   slots = slots_for(twilight, periods)
-  prove are_slots(slots, site, twilight, ahead) and are_slots(periods.twilight, site, true, ahead)
 
   var at_risk = List<AtRisk>()
   for done, item in owed {
-    invariant every warning in at_risk { is_true(warning, state, site, now, soon) }
     invariant every earlier in owed[..done] {
       id = earlier.id(instrument)
       can_wait(id, state, site, now, soon) or is_warned(id, at_risk)
@@ -221,7 +210,6 @@ fn open_needs(state: State, instrument: Str, twilight: Bool, now: Moment) -> Lis
   var owed = List<Owed>()
   rules = state.rules_of(instrument)
   for kind, rule in rules {
-    invariant every item in owed { is_owed(item, state, instrument, twilight, now) }
     invariant every id: NeedId {
       if id.instrument == instrument
           and state.is_open(id, now)
@@ -259,15 +247,9 @@ fn open_under_rule(
   recent = Span { from: now - 1m * rule.until_minutes, until: spans.all_time.until }
   coverage = state.coverage(instrument, kind, rule, recent)
   rows = state.observed_during(instrument, recent)
-  prove every id: NeedId {
-    if id.instrument == instrument and id.kind == kind and state.is_open(id, now) {
-      any (name, _) in rows { name == id.observation }
-    }
-  }
 
   var owed = List<Owed>()
   for done, (name, observation) in rows {
-    invariant every item in owed { is_owed(item, state, instrument, rule.twilight, now) }
     invariant every (earlier, _) in rows[..done] {
       id = NeedId { instrument, kind, observation: earlier }
       if state.is_open(id, now) { is_listed(id, owed) }
@@ -335,15 +317,9 @@ fn plan_sessions(
   spec all = owed
   owed.retain(item => item.settings is not none)
   schedule = sessions.schedule(owed.map(item => item.need.window), slots)
-  prove every times: List<Moment> {
-    if is_enough_for(times, all, slots) { schedule.sessions.size <= times.size }
-  } by {
-    prove sessions.is_enough(times, owed.map(item => item.need.window), slots)
-  }
 
   var jobs = List.filled(schedule.sessions.size, Jobs {})
   for done, item in owed {
-    invariant jobs.size == schedule.sessions.size
     invariant every position, held in jobs {
       every added in held.added {
         added.need.window.contains(schedule.sessions[position])

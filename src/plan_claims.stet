@@ -196,20 +196,11 @@ spec fn fits_from(start: Moment, window: Span, slots: [Span]) -> Bool {
 proof fn fits_at_some_time(start: Moment, window: Span, slots: [Span]) {
   claim fits_from(start, window, slots)
     == any time: Moment { start <= time and window.has(time) and holds(slots, time) }
-
-  if slots.first_where(
-    slot => max(max(slot.from, window.from), start) < min(slot.until, window.until)
-  ) is some(slot) {
-    spec first = max(max(slot.from, window.from), start)
-    prove window.has(first) and holds(slots, first)
-  }
 }
 
 proof fn met_at_some_time(window: Span, slots: [Span]) {
   claim sessions.can_be_met(window, slots)
     == any time: Moment { window.has(time) and holds(slots, time) }
-
-  fits_at_some_time(window.from, window, slots)
 }
 
 proof fn chances_are_slots(
@@ -231,8 +222,6 @@ proof fn chances_are_slots(
 
   claim can_wait(item.id(instrument), state, site, ahead.from, ahead.from)
     == (item.settings is not none and sessions.can_be_met(item.need.window, slots))
-
-  met_at_some_time(item.need.window, slots)
 }
 
 proof fn risk_is_true(
@@ -273,11 +262,6 @@ proof fn risk_is_true(
   chances_are_slots(item, state, site, instrument, twilight, ahead, slots)
   fits_at_some_time(soon, item.need.window, slots)
   met_at_some_time(item.need.window, twilights)
-  prove can_wait(item.id(instrument), state, site, ahead.from, soon)
-    == (item.settings is not none and fits_from(soon, item.need.window, slots))
-  prove (any time: Moment {
-    ahead.from <= time and state.could_count(item.id(instrument), time) and site.is_twilight(time)
-  }) == (item.settings is not none and sessions.can_be_met(item.need.window, twilights))
 }
 
 proof fn session_is_worth_doing(
@@ -296,15 +280,6 @@ proof fn session_is_worth_doing(
     is_within(session, slots),
     serves_only(session, owed)
   claim is_worth_doing(session, state, site, ahead.from)
-
-  prove every time: Moment {
-    if session.span().has(time) { holds(slots, time) }
-  }
-
-  prove holds(slots, session.from)
-  prove every time: Moment {
-    if session.span().has(time) { site.is_twilight(time) == session.twilight }
-  }
 }
 
 spec fn visits_to(instruments: [Text], plan: [Visit]) -> Int {
@@ -313,20 +288,6 @@ spec fn visits_to(instruments: [Text], plan: [Visit]) -> Int {
 
 spec fn visits_under(twilight: Bool, instrument: Str, plan: [Visit], site: Site) -> Int {
   plan.count(visit => visit.instrument == instrument and site.is_twilight(visit.at) == twilight)
-}
-
-proof fn visits_add_up(instruments: [Text], next: Int, plan: [Visit], site: Site) {
-  require instruments.all_distinct(name => name), 0 <= next < instruments.size
-  claim visits_to(instruments[..next + 1], plan)
-    == visits_to(instruments[..next], plan)
-      + visits_under(true, instruments[next], plan, site)
-      + visits_under(false, instruments[next], plan, site)
-
-  prove not instruments[..next].has(instruments[next])
-  prove every visit in plan {
-    instruments[..next + 1].has(visit.instrument)
-      == (instruments[..next].has(visit.instrument) or visit.instrument == instruments[next])
-  }
 }
 
 spec fn is_enough_for(times: [Moment], owed: [Owed], slots: [Span]) -> Bool {
@@ -360,7 +321,6 @@ proof fn rival_is_enough(
   spec times = rival
     .filter(visit => visit.instrument == instrument and holds(slots, visit.at))
     .map(visit => visit.at)
-  prove times.size <= visits_under(twilight, instrument, rival, site)
   prove every item in owed {
     if item.settings is not none and sessions.can_be_met(item.need.window, slots) {
       any time in times { item.need.window.has(time) }
@@ -372,6 +332,4 @@ proof fn rival_is_enough(
         and is_chance(visit.at, item.id(instrument), state, site, ahead.from)
     }
   }
-
-  prove is_enough_for(times, owed, slots)
 }

@@ -132,11 +132,6 @@ fn reopened_by(state: State, instrument: Str, lost: Exposure, now: Moment) -> Li
 
   coverage = state.coverage(instrument, lost.kind, rule, in_reach)
   rows = state.observed_during(instrument, in_reach)
-  prove every id: NeedId {
-    if id.instrument == instrument and is_left_short(state, id, lost) {
-      id.kind == lost.kind and any (name, _) in rows { name == id.observation }
-    }
-  }
 
   var reopened = List<Reopened>()
   for done, (name, observation) in rows {
@@ -156,13 +151,6 @@ fn reopened_by(state: State, instrument: Str, lost: Exposure, now: Moment) -> Li
     }
 
     proof found_need_is_owed(state, coverage, instrument, observation)
-    proof needs.far_changes_cut_nothing(
-      coverage.changes,
-      state.changes_of(instrument),
-      rule,
-      observation,
-      lost.kind,
-    )
     need = coverage.reopened_need(observation, lost) else continue
     reopened.push(Reopened {
       observation: name,
