@@ -1,4 +1,5 @@
-// The terms in which plan.stet's claims are written. None of this is built into the program.
+// The terms in which plan.stet's claims are written, and their lemmas. None of this is built into
+// the program. The terms that `work_list` uses come first.
 part of plan
 
 // A need could be met at this time, under the sky that it's to be planned for.
@@ -8,6 +9,7 @@ spec fn is_chance(time: Moment, id: NeedId, state: State, site: Site, now: Momen
     and site.is_twilight(time) == state.requires_twilight(id)
 }
 
+// A need has a chance at `until` or later.
 spec fn can_wait(id: NeedId, state: State, site: Site, now: Moment, until: Moment) -> Bool {
   opaque
   any time: Moment { until <= time and is_chance(time, id, state, site, now) }

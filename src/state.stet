@@ -1,5 +1,5 @@
 // The stored data, and the rules that every change to it follows.
-part fetching
+part fetching, state_claims
 
 import error
 import server/saved_state { Tx }
