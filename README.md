@@ -81,24 +81,47 @@ and has a time span and jobs, each of which says how many exposures to take with
 | `unknown_setting` | The observation was logged without a setting that the rule matches |
 
 ## What's proved, and what isn't
-**Proved,** for any rule, exposures and changes that src/needs.stet is given:
+**Proved of a need,** whatever is stored. src/state_claims.stet says what's owed by looking at every
+row, and the rows that the code fetches are proved to give the same answers.
 - An exposure never counts for an observation on the other side of a change.
-- A need lacks exactly its count, less the exposures that match it and haven't been rejected, and is
-  closed just when it lacks none.
-- A rejection takes one exposure from each need that it covered, and none from any other. A need is
-  reported as reopened just if it was closed before and isn't now.
+- A need lacks exactly its count, less the exposures that match it and haven't been rejected. It's
+  closed just when it lacks none. Otherwise it's open until its time limit or the next change,
+  whichever is first, and is expired from then on.
+- A rejection takes one exposure from each need that it covered, and none from any other. It reports
+  just the needs that were closed and now aren't, each with the right status and deadline. It's only
+  refused if there's no such exposure, or that has been rejected already.
 
-**Proved,** for any needs' windows and any allowed times that src/sessions.stet is given:
-- Each window that has an allowed time in it gets a session, which lies wholly inside both.
-- No plan that keeps to the allowed times could meet those windows with fewer sessions.
+**Proved of the work list,** for any stored rows, time and site:
+- An instrument's open need is in a session if it has any time left under the right sky. It's listed
+  as at risk just if it has no such time left once the notice is up. So none is left out.
+- A session is still to come, and is wholly in twilight or wholly out of it. Twilight goes only to
+  needs that require it, and those are planned at no other time.
+- Each need that a job names is open. The job's count is at least what it lacks, and an exposure of
+  the job's kind and settings counts toward it at any time in the session.
+- An entry in `at_risk` has the right shortfall and deadline, and is `expires_soon` or
+  `only_twilight_left` just when the table above says so.
+- No plan that keeps twilight in the same way could meet those needs in fewer sessions.
 
-**Only tested,** against a slow model on random logbooks: fetching the right rows for those
-functions, keeping twilight for the needs that require it, merging needs into jobs, and the list of
-what's at risk. The times of twilight are tested against another formula, to about a minute. Roles,
-concurrent requests, crashes and failing disks are tested in simulation.
+**Proved of every route's changes,** and also checked on each write: only a scientist or an admin
+changes an instrument or a rule, a rule always has its instrument, nothing is logged more than 5
+seconds before it's taken, and an exposure is never removed, or edited other than to reject it once.
+The limit of 50 rules is only checked on each write.
 
-**Checked on every write:** only a scientist changes a rule, nothing is logged before it's taken,
-and an exposure is never removed, or edited other than to reject it once.
+**Where the proofs stop.** They're about calls that return, so they don't rule out a panic or running
+out of memory. They take the store's word for its tables and indexes, and sign-in's for a role. To
+them, twilight is whatever `Site.is_twilight` says it is.
+
+**Only tested:**
+- The routes: that they accept a valid request, save what was sent and whether it was in twilight,
+  and reply with what those proved functions give. That includes which observations are on a night's
+  page. Random edits and withdrawals are sent to the server, and compared with a copy of its tables.
+- Against a slow model, on random logbooks: that a job asks for no more than it has to and has the
+  right deadline, that nothing is listed twice, the order of the work list, and the choice between
+  `no_time_left` and `unknown_setting`. The model checks what's proved, too.
+- By examples: that a session prefers daylight, and the times of twilight, which agree with another
+  formula to about a minute.
+- In simulation: who may use each route, concurrent requests, and that what was acknowledged
+  outlasts crashes and failing disks.
 
 With 62,000 observations, as many exposures and ten month-long rules on one instrument, and about
 300,000 needs open, the work list took 1.3 s and the server 330 MB.
