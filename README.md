@@ -88,8 +88,8 @@ row, and the rows that the code fetches are proved to give the same answers.
   closed just when it lacks none. Otherwise it's open until its time limit or the next change,
   whichever is first, and is expired from then on.
 - A rejection takes one exposure from each need that it covered, and none from any other. It reports
-  just the needs that were closed and now aren't, each with the right status and deadline. It's only
-  refused if there's no such exposure, or that has been rejected already.
+  just the needs that were closed and now aren't, each with the right status and deadline. Any
+  exposure that's stored and hasn't been rejected can be.
 
 **Proved of the work list,** for any stored rows, time and site:
 - An instrument's open need is in a session if it has any time left under the right sky. It's listed

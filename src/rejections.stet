@@ -49,6 +49,8 @@ pub fn reject(
       and state.exposures.differs_only_at((old state).exposures, (instrument, name))
   }
 
+  claim identical(state, State { ..old state, exposures: state.exposures })
+
   // Of all needs, on any instrument, it reports just those that were closed and now aren't.
   claim if succeeds {
     every id: NeedId {
