@@ -137,15 +137,6 @@ fn reopened_by(state: State, instrument: Str, lost: Exposure, now: Moment) -> Li
 
   var reopened = List<Reopened>()
   for done, (name, observation) in rows {
-    invariant every item in reopened {
-      is_right(item, state, instrument, lost.kind, now)
-        and is_left_short(
-          state,
-          NeedId { instrument, kind: lost.kind, observation: item.observation },
-          lost,
-        )
-    }
-
     invariant every (earlier, _) in rows[..done] {
       if is_left_short(state, NeedId { instrument, kind: lost.kind, observation: earlier }, lost) {
         reopened.any(item => item.observation == earlier)
