@@ -4,6 +4,7 @@ import exec
 import json { Json }
 import settings
 import tasks
+import time
 import web
 
 const month = 31 * 24 * 60  // in minutes
@@ -71,6 +72,44 @@ fn try_largest_records(api: web.Client) {
   }
 }
 
+// A month of frames that each have 32 settings at their longest, which 12 rules match.
+fn try_month_of_largest_frames(api: web.Client) {
+  base: Url = "/instruments/detailed"
+  (kinds, frames) = (12, 31 * 400)
+  names = List.filled_by(32, i => i.zero_pad(100))
+  rule = Rule { matching: names, count: 1, from_minutes: -month, until_minutes: month }
+  _ = call(api, "PUT", base)
+  for kind in 0..kinds {
+    _ = call(api, "PUT", "{base}/rules/{kind}", json.encode(rule))
+  }
+
+  now = Clock.now()
+  setups = ["a", "b"].map(value => Map.of(names, name => (name, value.repeat(100))))
+  _ = tasks.map_index(31, day => {
+    for i in 0..frames / 31 {
+      (name, at) = ("{day}-{i}", now - 24h * day - 2m * i)
+      observation = Frame { name, at, settings: setups[0] }
+      unlike = Frame { name, kind: "0", at, settings: setups[1] }
+      _ = call(api, "POST", "{base}/observations", json.encode(observation))
+      _ = call(api, "POST", "{base}/exposures", json.encode(unlike))
+    }
+  })
+
+  alike = Frame { name: "only", kind: "0", at: now, settings: setups[0] }
+  _ = call(api, "POST", "{base}/exposures", json.encode(alike))
+  page = call(api, "GET", "{base}/nights/{time.date(now - 48h)}/observations")
+  expect_size("needs", page.at("observations").item(0).at("needs"), kinds)
+  rejection = call(api, "POST", "{base}/exposures/only/rejection", `{"reason":"noisy"}`)
+  expect_size("reopened needs", rejection.at("reopened"), frames)
+  list = call(api, "GET", "/work-list")
+  jobs = list.at("sessions").item(0).at("jobs")
+  expect_size("jobs", jobs, kinds)
+  for job in jobs.items() { expect_size("planned needs", job.at("observations"), frames) }
+  for kind in 0..kinds {
+    _ = api.request("{base}/rules/{kind}", web.Request { method: "DELETE" })
+  }
+}
+
 // One bias closes a whole month's needs.
 fn log_month(api: web.Client) {
   rule = Rule { matching: ["binning"], count: 1, from_minutes: -month, until_minutes: month }
@@ -94,6 +133,7 @@ fn main() {
   token = api.post_json<Session>("/login", `{"name":"admin","password":"a long password"}`).token
   api.auth = web.bearer_from_secret(copy token, url)
   try_largest_records(api)
+  try_month_of_largest_frames(api)
   log_month(api)
 
   _ = exec.stop(server, :kill, 0s)
