@@ -13,8 +13,8 @@ import ./state { Instrument, State }
 const frames = 1_000
 const kinds = ["arc", "bias"]
 
-// Has a frame each minute up to minute 0. Each arc closes a need or a few, and no bias is taken.
-fn logbook(matching: [Name], settings: Settings) -> State {
+// Has a frame each minute up to minute 0. The arcs have been taken, and the biases haven't.
+fn logbook(matching: [Name], settings: Frozen<Settings>) -> State {
   var state = State {}
   state.instruments.insert("UVES", Instrument {})
   rule = Rule { matching: copy matching, count: 1, from_minutes: -2_000, until_minutes: 2_000 }
@@ -54,7 +54,7 @@ test "a frame takes under 2 KB to answer for, whatever its settings" (
   matched: SettingCount,
 ) {
   names: List<Name> = List.filled_by(logged, i => i.zero_pad(100))
-  state = logbook(names.first_items(matched), Map.of(names, name => (name, name)))
+  state = logbook(names.first_items(matched), Frozen.of(Map.of(names, name => (name, name))))
   for question in Question.all {
     expect tasks.isolated(
       limits: tasks.Limits { memory: frames * 2_000 },

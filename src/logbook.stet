@@ -45,7 +45,7 @@ fn log_observation(
     if state.observations.has((instrument, new.name)) { fail already_logged() }
     state.observations.insert((instrument, new.name), Observation {
       at: new.at,
-      settings: new.settings,
+      settings: Frozen.of(new.settings),
     })
 
     Created(LoggedObservation { name: new.name, night: sky.night_of(new.at) }).respond()
@@ -86,7 +86,13 @@ fn log_exposure(
       fail error.new(422, "a setting that the rule matches is missing", code: "missing_setting")
     }
 
-    exposure = Exposure { kind: new.kind, at: new.at, settings: new.settings, in_twilight }
+    exposure = Exposure {
+      kind: new.kind,
+      at: new.at,
+      settings: Frozen.of(new.settings),
+      in_twilight,
+    }
+
     state.exposures.insert((instrument, new.name), exposure)
     Created(ExposureView.of(new.name, exposure)).respond()
   })

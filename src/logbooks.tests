@@ -70,7 +70,7 @@ fn Grid.rule(self, edit rng: Rng) -> Rule {
 
 fn Grid.observation(self, edit rng: Rng) -> Observation {
   age = rng.below(if rng.below(4) == 0 { 32 } else { 10 })
-  Observation { at: @time(edit rng, -age), settings: some_settings(edit rng) }
+  Observation { at: @time(edit rng, -age), settings: Frozen.of(some_settings(edit rng)) }
 }
 
 fn Grid.exposure(self, edit rng: Rng) -> Exposure {
@@ -82,7 +82,7 @@ fn Grid.exposure(self, edit rng: Rng) -> Exposure {
 }
 
 pub fn exposure_at(at: Moment, kind: Str, settings: Settings) -> Exposure {
-  Exposure { kind, at, settings, in_twilight: sky.paranal.is_twilight(at) }
+  Exposure { kind, at, settings: Frozen.of(settings), in_twilight: sky.paranal.is_twilight(at) }
 }
 
 fn Grid.change(self, edit rng: Rng) -> Change {

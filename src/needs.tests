@@ -2,10 +2,17 @@ import ./samples { minute, with_filter }
 
 const two_flats = Rule { matching: ["filter"], count: 2, from_minutes: -60, until_minutes: 60 }
 
-fn observed(at: Int) -> Observation { Observation { at: minute(at), settings: with_filter("R") } }
+fn observed(at: Int) -> Observation {
+  Observation { at: minute(at), settings: Frozen.of(with_filter("R")) }
+}
 
 fn flat(at: Int) -> Exposure {
-  Exposure { kind: "flat", at: minute(at), settings: with_filter("R"), in_twilight: false }
+  Exposure {
+    kind: "flat",
+    at: minute(at),
+    settings: Frozen.of(with_filter("R")),
+    in_twilight: false,
+  }
 }
 
 // What an observation at minute 0 still lacks.
@@ -27,11 +34,11 @@ test "a time limit includes its start and not its end" {
 
 test "only an exposure that matches counts" {
   expect missing([Exposure { ..flat(5), kind: "bias" }]) == 2
-  expect missing([Exposure { ..flat(5), settings: with_filter("r") }]) == 2
+  expect missing([Exposure { ..flat(5), settings: Frozen.of(with_filter("r")) }]) == 2
   expect missing([Exposure { ..flat(5), rejected_for: "saturated" }]) == 2
 
   var with_more = flat(5)
-  with_more.settings["lamp"] = "on"
+  with_more.settings.edit_value(settings => settings["lamp"] = "on")
   expect missing([with_more]) == 1
 }
 

@@ -49,11 +49,13 @@ pub data AtRisk is Json {
   deadline: Moment,
 }
 
-// A need that's open.
+// A need that's open. There may be a million of these, so they share their rules and settings.
 data Owed {
   observation: Text,
   kind: Text,
-  settings: Settings?,  // This is none if the observation lacks one that the rule matches.
+  rule: Frozen<Rule>,
+  logged: Observation,
+  is_known: Bool,  // Whether it was logged with every setting that the rule matches.
   need: Need,
 }
 
@@ -247,6 +249,7 @@ fn open_under_rule(
   recent = Span { from: now - 1m * rule.until_minutes, until: spans.all_time.until }
   coverage = state.coverage(instrument, kind, rule, recent)
   rows = state.observed_during(instrument, recent)
+  shared_rule = Frozen.of(rule)
 
   var owed = List<Owed>()
   for done, (name, observation) in rows {
@@ -258,7 +261,15 @@ fn open_under_rule(
     proof found_need_is_owed(state, coverage, instrument, observation)
     need = coverage.need_of(observation) else continue
     if need.status(now) is not :open { continue }
-    item = Owed { observation: name, kind, settings: rule.settings_for(observation), need }
+    item = Owed {
+      observation: name,
+      kind,
+      rule: shared_rule,
+      logged: observation,
+      is_known: rule.can_match(observation.settings),
+      need,
+    }
+
     proof open_need_is_owed(item, state, instrument, rule, observation, now)
     owed.push(item)
   }
@@ -269,20 +280,20 @@ fn open_under_rule(
 fn risk_of(owed: Owed, slots: [Span], twilights: [Span], soon: Moment) -> Risk? {
   // A need is only left off the list if it can still be met at `soon` or later.
   claim if result is none {
-    owed.settings is not none and any slot in slots {
+    owed.is_known and any slot in slots {
       max(max(slot.from, owed.need.window.from), soon) < min(slot.until, owed.need.window.until)
     }
   }
 
-  claim (result is none) == (owed.settings is not none and fits_from(soon, owed.need.window, slots))
+  claim (result is none) == (owed.is_known and fits_from(soon, owed.need.window, slots))
   claim (result is none | some(:expires_soon))
-    == (owed.settings is not none and sessions.can_be_met(owed.need.window, slots))
+    == (owed.is_known and sessions.can_be_met(owed.need.window, slots))
   claim (result is some(:only_twilight_left))
-    == (owed.settings is not none
+    == (owed.is_known
       and not sessions.can_be_met(owed.need.window, slots)
       and sessions.can_be_met(owed.need.window, twilights))
 
-  if owed.settings is none { return :unknown_setting }
+  if not owed.is_known { return :unknown_setting }
   window = owed.need.window
   if sessions.last_chance(window, slots) is some(last) {
     return if last < soon { :expires_soon } else { none }
@@ -305,7 +316,7 @@ fn plan_sessions(
   }
 
   claim every item in old owed {
-    if item.settings is not none and sessions.can_be_met(item.need.window, slots) {
+    if item.is_known and sessions.can_be_met(item.need.window, slots) {
       is_planned(item.id(instrument), result)
     }
   }
@@ -315,7 +326,7 @@ fn plan_sessions(
   }
 
   spec all = owed
-  owed.retain(item => item.settings is not none)
+  owed.retain(item => item.is_known)
   schedule = sessions.schedule(owed.map(item => item.need.window), slots)
 
   var jobs = List.filled(schedule.sessions.size, Jobs {})
@@ -380,7 +391,8 @@ type Jobs {
 fn Jobs.add(edit self, owed: Owed) {
   claim identical(@added, old @added + [owed])
 
-  settings = owed.settings else panic("a need is only planned if its settings are known")
+  settings = owed.rule.settings_for(owed.logged)
+    else panic("a need is only planned if its settings are known")
   edit job = @by_setup.get_or_insert_by((owed.kind, settings.entry_list()), () => {
     Job { kind: owed.kind, settings, count: 0, deadline: owed.need.window.until, observations: [] }
   })

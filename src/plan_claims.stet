@@ -97,6 +97,13 @@ spec fn Owed.id(self, instrument: Str) -> NeedId {
   NeedId { instrument, kind: @kind, observation: @observation }
 }
 
+spec fn Owed.is_matched_by(self, settings: Settings) -> Bool {
+  opaque
+  every name in @rule.matching {
+    settings.get(name) is some(value) and @logged.settings.get(name) == some(value)
+  }
+}
+
 spec fn is_listed(id: NeedId, owed: [Owed]) -> Bool {
   any item in owed { item.kind == id.kind and item.observation == id.observation }
 }
@@ -117,11 +124,12 @@ spec fn is_owed(item: Owed, state: State, instrument: Str, twilight: Bool, now: 
     and state.lacks(id) == item.need.missing
     and (every time: Moment { state.is_over(id, time) == (item.need.window.until <= time) })
     and (every time: Moment {
-      state.could_count(id, time) == (item.settings is not none and item.need.window.has(time))
+      state.could_count(id, time) == (item.is_known and item.need.window.has(time))
     })
     and every exposure: Exposure {
-      if item.settings is some(settings)
-          and is_like(exposure, item.kind, settings)
+      if exposure.kind == item.kind
+          and exposure.rejected_for is none
+          and item.is_matched_by(exposure.settings)
           and item.need.window.has(exposure.at)
           and exposure.in_twilight == twilight {
         state.counts_toward(exposure, id)
@@ -146,10 +154,7 @@ spec fn is_within(session: Session, slots: [Span]) -> Bool {
 
 // A job takes the exposures that a need lacks.
 spec fn closes(job: Job, item: Owed) -> Bool {
-  job.kind == item.kind
-    and item.need.missing <= job.count
-    and item.settings is some(settings)
-    and settings.entry_list() == job.settings.entry_list()
+  job.kind == item.kind and item.need.missing <= job.count and item.is_matched_by(job.settings)
 }
 
 // Each need that a session names is one of these, and can be closed at any time during it.
@@ -176,8 +181,8 @@ proof fn open_need_is_owed(
   require rule.applies_to(observation), spans.all_time.has(observation.at)
   require state.owes(instrument, item.kind, rule, observation, item.need)
   require item.need.status(now) is :open
-  require rule.settings_for(observation) returns _,
-    identical(rule.settings_for(observation), item.settings)
+  require identical(item.rule.value, rule), identical(item.logged, observation)
+  require item.is_known == rule.can_match(observation.settings)
   claim is_owed(item, state, instrument, rule.twilight, now)
 }
 
@@ -219,11 +224,11 @@ proof fn chances_are_slots(
   require item.need.window.until <= ahead.until
   claim every time: Moment {
     is_chance(time, item.id(instrument), state, site, ahead.from)
-      == (item.settings is not none and item.need.window.has(time) and holds(slots, time))
+      == (item.is_known and item.need.window.has(time) and holds(slots, time))
   }
 
   claim can_wait(item.id(instrument), state, site, ahead.from, ahead.from)
-    == (item.settings is not none and sessions.can_be_met(item.need.window, slots))
+    == (item.is_known and sessions.can_be_met(item.need.window, slots))
 }
 
 proof fn risk_is_true(
@@ -282,6 +287,16 @@ proof fn session_is_worth_doing(
     is_within(session, slots),
     serves_only(session, owed)
   claim is_worth_doing(session, state, site, ahead.from)
+
+  prove every job in session.jobs {
+    every item in owed {
+      every exposure: Exposure {
+        if closes(job, item) and is_like(exposure, job.kind, job.settings) {
+          item.is_matched_by(exposure.settings)
+        }
+      }
+    }
+  }
 }
 
 spec fn visits_to(instruments: [Text], plan: [Visit]) -> Int {
@@ -294,7 +309,7 @@ spec fn visits_under(twilight: Bool, instrument: Str, plan: [Visit], site: Site)
 
 spec fn is_enough_for(times: [Moment], owed: [Owed], slots: [Span]) -> Bool {
   (every time in times { holds(slots, time) }) and every item in owed {
-    if item.settings is not none and sessions.can_be_met(item.need.window, slots) {
+    if item.is_known and sessions.can_be_met(item.need.window, slots) {
       any time in times { item.need.window.has(time) }
     }
   }
@@ -324,7 +339,7 @@ proof fn rival_is_enough(
     .filter(visit => visit.instrument == instrument and holds(slots, visit.at))
     .map(visit => visit.at)
   prove every item in owed {
-    if item.settings is not none and sessions.can_be_met(item.need.window, slots) {
+    if item.is_known and sessions.can_be_met(item.need.window, slots) {
       any time in times { item.need.window.has(time) }
     }
   } by {

@@ -63,14 +63,15 @@ const clock_allowance = 5s
 
 pub fn has_happened(at: Moment, now: Moment) -> Bool { at <= now + clock_allowance }
 
-pub data Observation { at: Moment, settings: Settings }
+// A request may hold months of frames, so a copy of one shares its settings with the stored row.
+pub data Observation { at: Moment, settings: Frozen<Settings> }
 
 pub type Remark = Text where 1 <= it.size <= 1_000
 
 pub data Exposure {
   kind: Name,
   at: Moment,
-  settings: Settings,
+  settings: Frozen<Settings>,
   in_twilight: Bool,
   rejected_for: Remark? = none,
 }

@@ -4,7 +4,7 @@
 const one_bias = Rule { matching: [], count: 1, from_minutes: 0, until_minutes: 1 }
 
 fn bias_at(at: Moment) -> Exposure {
-  Exposure { kind: "bias", at, settings: Map(), in_twilight: false }
+  Exposure { kind: "bias", at, settings: Frozen.of(Map()), in_twilight: false }
 }
 
 // Returns whether the rules let someone in this role make the edit.
@@ -59,7 +59,7 @@ test "an instrument has at most 50 rules" {
 
 test "an observation can't be from the future" {
   offset = each(5s, 5s + 1us)
-  observation = Observation { at: Moment.epoch() + offset, settings: Map() }
+  observation = Observation { at: Moment.epoch() + offset, settings: Frozen.of(Map()) }
   expect is_allowed(:operator, state => state.observations.insert(("FORS2", "a"), observation))
     == (offset == 5s)
 }
@@ -94,7 +94,7 @@ test "a rejection can't rewrite anything else" {
   rewritten = each(
     Exposure { ..rejected, kind: "dark" },
     Exposure { ..rejected, at: rejected.at - 1us },
-    Exposure { ..rejected, settings: Map.of_pairs([("binning", "2x2")]) },
+    Exposure { ..rejected, settings: Frozen.of(Map.of_pairs([("binning", "2x2")])) },
     Exposure { ..rejected, in_twilight: true },
   )
   expect not is_allowed(:admin, state => state.exposures.put(("FORS2", "bias"), rewritten))

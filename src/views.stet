@@ -65,7 +65,7 @@ pub fn ObservationView.of(
     NeedView.of(try coverage.need_of(observation), coverage, observation, now)
   })
 
-  ObservationView { name, at: observation.at, settings: observation.settings, needs: owed }
+  ObservationView { name, at: observation.at, settings: observation.settings.value, needs: owed }
 }
 
 pub data ExposureView is Json {
@@ -79,7 +79,7 @@ pub data ExposureView is Json {
 
 pub fn ExposureView.of(name: Str, exposure: Exposure) -> ExposureView {
   Exposure { kind, at, settings, in_twilight, rejected_for } = exposure
-  ExposureView { name, kind, at, settings, in_twilight, rejected_for }
+  ExposureView { name, kind, at, settings: settings.value, in_twilight, rejected_for }
 }
 
 pub data ChangeView is Json { id: Text, at: Moment, description: Text }
