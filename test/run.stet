@@ -12,6 +12,7 @@ const observations_in_month = 31 * 300
 
 data Session is Json { token: Text }
 data Rule is Json { matching: List<Text>, count: Int, from_minutes: Int, until_minutes: Int }
+data Change is Json { at: Moment, description: Text }
 data Frame is Json { name: Text, kind: Text? = none, at: Moment, settings: Map<Text, Text> }
 
 // Starts the server, and waits until it says that it's ready.
@@ -110,6 +111,34 @@ fn try_month_of_largest_frames(api: web.Client) {
   }
 }
 
+// A month in which the instrument is changed for every observation, as a mask might be.
+fn try_month_of_changes(api: web.Client) {
+  base: Url = "/instruments/restless"
+  rule = Rule { matching: [], count: 1, from_minutes: -month, until_minutes: month }
+  _ = call(api, "PUT", base)
+  _ = call(api, "PUT", "{base}/rules/arc", json.encode(rule))
+  now = Clock.now()
+  _ = tasks.map_index(31, day => {
+    for i in 0..800 {
+      at = now - 24h * day - 1m * i
+      _ = call(api, "POST", "{base}/changes", json.encode(Change { at, description: "new mask" }))
+      _ = call(api, "POST", "{base}/observations", json.encode(Frame {
+        name: "{day}-{i}",
+        at,
+        settings: Map(),
+      }))
+    }
+  })
+
+  arc = Frame { name: "only", kind: "arc", at: now, settings: Map() }
+  _ = call(api, "POST", "{base}/exposures", json.encode(arc))
+  rejection = call(api, "POST", "{base}/exposures/only/rejection", `{"reason":"noisy"}`)
+  expect_size("reopened needs", rejection.at("reopened"), 1)
+  jobs = call(api, "GET", "/work-list").at("sessions").item(0).at("jobs")
+  expect_size("planned needs", jobs.item(0).at("observations"), 1)
+  _ = api.request("{base}/rules/arc", web.Request { method: "DELETE" })
+}
+
 // One bias closes a whole month's needs.
 fn log_month(api: web.Client) {
   rule = Rule { matching: ["binning"], count: 1, from_minutes: -month, until_minutes: month }
@@ -134,6 +163,7 @@ fn main() {
   api.auth = web.bearer_from_secret(copy token, url)
   try_largest_records(api)
   try_month_of_largest_frames(api)
+  try_month_of_changes(api)
   log_month(api)
 
   _ = exec.stop(server, :kill, 0s)
