@@ -1,14 +1,17 @@
 // What's derived from a logbook has to stay cheap as the logbook grows. A request that goes over
 // its limits fails again on every retry, since the rows that it reads are still there.
+import random
+import runtime
 import tasks
 import ./names { Name }
 import ./plan
-import ./records { Exposure, Observation, Rule, Settings }
+import ./records { Change, Exposure, Observation, Rule, Settings }
 import ./rejections
-import ./samples { minute }
+import ./samples { minute, with_filter }
 import ./sky
 import ./spans
 import ./state { Instrument, State }
+import ./views { ObservationView }
 
 const frames = 1_000
 const kinds = ["arc", "bias"]
@@ -38,7 +41,12 @@ type Question = night | rejection | work_list
 
 fn ask(state: State, question: Question) {
   match question {
-    :night => _ = state.coverages("UVES", spans.all_time)
+    :night => {
+      coverages = state.coverages("UVES", spans.all_time)
+      for row in state.observations.all() {
+        _ = ObservationView.of(row.key().1, row.value(), coverages, minute(0))
+      }
+    }
     :rejection => {
       var draft = copy state
       _ = rejections.reject(edit draft, "UVES", "e0", "noisy", minute(0))
@@ -60,5 +68,56 @@ test "a frame takes under 2 KB to answer for, whatever its settings" (
       limits: tasks.Limits { memory: frames * 2_000 },
       () => ask(state, question),
     ) succeeds
+  }
+}
+
+// What a logbook is like, whatever its size.
+data Shape {
+  opens_later: Bool,      // Windows are short and still to come, so there are many sessions.
+  has_many_setups: Bool,  // Few frames are alike, so there are many jobs.
+  changes_cut: Bool,      // The changes are among the frames. Otherwise they're before them all.
+}
+
+// Has this many observations, exposures and changes, at random times before minute 0.
+fn Shape.logbook(self, rows: Int, edit rng: random.Rng) -> State {
+  var state = State {}
+  state.instruments.insert("UVES", Instrument {})
+  (from_minutes, until_minutes) = if @opens_later { (1_999, 2_000) } else { (-2_000, 2_000) }
+  rule = Rule { matching: ["filter"], count: 1, from_minutes, until_minutes }
+  for kind in kinds { state.calibration_rules.insert(("UVES", kind), rule) }
+  for i in 0..rows {
+    settings = Frozen.of(with_filter(if @has_many_setups { "{i}" } else { "R" }))
+    at = minute(0) - 1s * rng.below(60_000)
+    state.observations.insert(("UVES", "o{i}"), Observation { at, settings })
+    state.exposures.insert(("UVES", "e{i}"), Exposure {
+      kind: "arc",
+      at,
+      settings,
+      in_twilight: false,
+    })
+
+    changed = minute(if @changes_cut { 0 } else { -1_000 }) - 1s * rng.below(60_000)
+    state.changes.insert(("UVES", "c{i}"), Change { at: changed, description: "new mask" })
+  }
+
+  state
+}
+
+// Unlike a time, this is the same on every run.
+fn steps_to_ask(state: State, question: Question) -> Int {
+  before = steps_so_far()
+  ask(state, question)
+  steps_so_far() - before
+}
+
+fn steps_so_far() -> Int {
+  runtime.read(:test_steps) else panic("a test counts its steps")
+}
+
+test "eight times the rows take at most twice the work for each" (shape: Shape, seed: u64) {
+  var rng = random.new(seed)
+  (small, large) = (shape.logbook(200, edit rng), shape.logbook(1_600, edit rng))
+  for question in Question.all {
+    expect steps_to_ask(large, question) <= 16 * steps_to_ask(small, question)
   }
 }
