@@ -129,7 +129,13 @@ pub fn State.coverage(self, instrument: Str, kind: Str, rule: Rule, observed: Sp
       coverage.covering(observation) == @covering(instrument, kind, rule, observation)
     }
   } by {
-    needs.far_changes_cut_nothing(changes, @changes_of(instrument), rule, observation, kind)
+    needs.far_changes_cut_nothing(
+      coverage.changes,
+      @changes_of(instrument),
+      rule,
+      observation,
+      kind,
+    )
     same_covering(self, instrument, kind, rule, observation, exposures)
   }
 

@@ -25,15 +25,16 @@ pub spec fn is_window(span: Span, rule: Rule, observed: Moment, changes: [Moment
   }) and every now: Moment { (span.until <= now) == is_over(rule, observed, changes, now) }
 }
 
-// Returns when an exposure may be taken for an observation. The changes may be in any order.
-pub fn window(rule: Rule, observed: Moment, changes: [Moment]) -> Span {
+// Returns when an exposure may be taken for an observation. Only the nearest change on each side
+// can cut that short.
+fn window(rule: Rule, observed: Moment, changes: [Moment]) -> Span {
+  proved require changes.is_sorted()
   claim is_window(result, rule, observed, changes)
 
   var from = observed + 1m * rule.from_minutes, until = observed + 1m * rule.until_minutes
-  for change in changes {
-    if change <= observed { from = max(from, change) } else { until = min(until, change) }
-  }
-
+  next = changes.partition_point(change => change <= observed)
+  if changes[..next].last() is some(change) { from = max(from, change) }
+  if changes.get(next) is some(change) { until = min(until, change) }
   Span { from, until }
 }
 
@@ -96,6 +97,8 @@ pub type Coverage {
   usable: Map<Setup, List<Exposure>>,
   pub readonly logged: ProofOnly<List<Exposure>>,
 }
+  claim @changes.is_sorted()
+
   // Each setup has just its own usable exposures, in order of time.
   claim every _, alike in @usable { is_in_order(alike) }
   claim every setup: Setup, span: Span {
@@ -117,15 +120,16 @@ spec fn count_with(usable: Map<Setup, List<Exposure>>, setup: Setup, span: Span)
   alike.count(exposure => span.has(exposure.at))
 }
 
+// The changes and the exposures may be in any order.
 pub fn Coverage.new(kind: Str, rule: Rule, changes: [Moment], exposures: [Exposure]) -> Coverage {
   claim result.kind == kind and identical(result.rule, rule)
-  claim result.changes == changes and identical(result.logged, exposures)
+  claim is_permutation(result.changes, changes) and identical(result.logged, exposures)
 
   usable = exposures
     .filter(exposure => is_usable(exposure, kind, rule))
     .sorted_by(exposure => exposure.at)
     .group_by(exposure => setup_of(rule, exposure.settings))
-  Coverage { kind, rule, changes: copy changes, usable, logged: proof_only(exposures) }
+  Coverage { kind, rule, changes: changes.sorted(), usable, logged: proof_only(exposures) }
 }
 
 // How many of the logged exposures count toward an observation's need.

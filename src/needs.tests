@@ -60,7 +60,8 @@ test "a rule applies only to the observations that it names" {
 
 test "the nearest change on each side cuts the window, in whatever order they were logged" {
   changes = [30, -40, 20, -10, 100_000_000].map(minute)
-  expect window(two_flats, minute(0), changes) == Span { from: minute(-10), until: minute(20) }
+  expect Coverage.new("flat", two_flats, changes, []).need_of(observed(0))?.window
+    == Span { from: minute(-10), until: minute(20) }
 }
 
 test "a change's own instant is on its later side" {
