@@ -15,6 +15,11 @@ pub table Role | level: Int {
 
 pub Role is Json
 
+// `State.rules` compares levels as the routes do, so it wouldn't notice a slip in this table.
+claim every role: Role {
+  (role.level >= Role.scientist.level) == (role is :scientist | :admin)
+}
+
 pub fn Role.at_level(level: Int) -> Role {
   Role.all.first_where(role => role.level == level) else panic("accounts only get a Role's level")
 }

@@ -61,7 +61,12 @@ pub fn Rule.settings_for(self, observation: Observation) -> Settings? {
 // A client's clock may be a little ahead, and a change's time is rounded down to a millisecond.
 const clock_allowance = 5s
 
-pub fn has_happened(at: Moment, now: Moment) -> Bool { at <= now + clock_allowance }
+pub fn has_happened(at: Moment, now: Moment) -> Bool {
+  // `State.rules` calls this too, so it wouldn't notice a slip here.
+  claim result == (at <= now + 5s)
+
+  at <= now + clock_allowance
+}
 
 // A request may hold months of frames, so a copy of one shares its settings with the stored row.
 pub data Observation { at: Moment, settings: Frozen<Settings> }
