@@ -51,6 +51,11 @@ fn ModelNeed.missing(self, state: State) -> Int {
   max(@rule.count - taken, 0)
 }
 
+fn ModelNeed.start(self) -> Moment {
+  limit = @observation.at + 1m * @rule.from_minutes
+  @changes.filter(change => limit < change <= @observation.at).max() else limit
+}
+
 fn ModelNeed.deadline(self) -> Moment {
   limit = @observation.at + 1m * @rule.until_minutes
   @changes.filter(change => @observation.at < change < limit).min() else limit
@@ -74,6 +79,15 @@ test "every need has the shortfall, the status and the deadline that the model s
     own = expected.filter(need => need.instrument == instrument and need.name == name)
     expect found.map(need => (need.kind, need.missing, need.status, need.until))
       == own.map(need => (need.kind, need.missing(state), need.status(state, now), need.deadline()))
+
+    // No claim covers the rest of what's shown, though an operator goes by it too.
+    for i, shown in found {
+      rule = own[i].rule
+      expect (shown.from, shown.required, shown.twilight)
+        == (own[i].start(), rule.count, rule.twilight)
+      expect Set.of(shown.settings.keys()) == Set.of(rule.matching)
+      expect shown.settings.all((key, value) => value == observation.settings.get(key))
+    }
   }
 }
 
@@ -203,7 +217,8 @@ test "doing the work list closes every need that could be, with no session to sp
 
   expect list.sessions.size == apart.size
 
-  // A job asks for as many as the shortest of its needs lacks.
+  // A job asks for as many as the shortest of its needs lacks, and only for the settings that its
+  // rule matches. No other job in its session takes the same exposures.
   for session in list.sessions {
     for job in session.jobs {
       served = possible.filter(
@@ -214,6 +229,9 @@ test "doing the work list closes every need that could be, with no session to sp
       expect served.size == job.observations.size
       expect served.map(need => need.missing(state)).max() == job.count
       expect served.map(need => need.deadline()).min() == job.deadline
+      expect served.all(need => Set.of(need.rule.matching) == Set.of(job.settings.keys()))
+      expect session.jobs.count(other => other.kind == job.kind and other.settings == job.settings)
+        == 1
     }
   }
 
