@@ -68,7 +68,7 @@ fn withdraw_observation(
 
 data NewExposure is Json { name: Name, kind: Name, at: Time, settings: Settings }
 
-// An exposure's name can't be used again, so one that could never count is refused.
+// An exposure's name can't be used again, so one with a mistyped kind or setting name is refused.
 fn log_exposure(
   caller: Operator,
   request: Request,
