@@ -343,6 +343,7 @@ proof fn rival_is_enough(
       any time in times { item.need.window.has(time) }
     }
   } by {
+    // The rival visits at one of this need's chances, and those are all in the slots.
     chances_are_slots(item, state, site, instrument, twilight, ahead, slots)
     prove any visit in rival {
       visit.instrument == instrument
