@@ -6,13 +6,31 @@ SPEC.md is a short brief, so these were decided without the owner.
 1. **How long does a calibration take?** The brief gives no lengths, so an observation, an exposure
    and a change are each one instant, and a session has no capacity. A session may therefore hold
    more than fits in it. Its jobs come most urgent first, and what's left is on the next list.
+   It may also be far too short, with no warning, since windows that overlap at all share one. With
+   darks due 10 to 14 hours after each of 150 observations, 2 minutes apart, the first of two sessions
+   lasts 2 minutes, though the windows leave each 92. At worst one lasts a microsecond. The
+   alternative is a length for each kind of exposure, or a shortest session, which can take more.
 2. **May an ordinary calibration use twilight when nothing else is left?** It's never planned there.
    Its observation is listed as at risk, and the operator decides. If it's taken then, it counts.
 3. **When is twilight?** While the Sun is between the horizon and 12° below it, at dusk and at dawn.
    It's worked out from the site's position.
 4. **Does an edited rule apply to earlier observations?** Yes. Needs are always derived from today's
    rules, so mending a rule mends the work list, and it also changes what old nights show.
+   Matching a new setting reopens closed needs that can then never close, and removing a rule drops
+   its open needs without a word. The alternative is to judge an observation by the rule of its day.
 5. **Which side of a change is its own instant on?** The later side.
+6. **Is an observation owed a calibration if it lacks a setting in the rule's `only_when`?** No, and
+   nothing warns of it. So a spectrum logged without `mode` gets no arc. The alternative is to list
+   it as `unknown_setting`, which would also list every frame that rightly has no such setting.
+7. **Who may withdraw a change that has already happened?** Any operator. Exposures then count across
+   its time again, so needs may close, and nothing keeps its time or description. The alternative is
+   to leave that to a scientist, or to keep it on the list as withdrawn.
+8. **How does an admin lose access?** They can't, even if they've left or their password is stolen,
+   since no admin can remove an admin. The alternative is to let them, and then one stolen password
+   could remove all the others.
+9. **How long is the logbook kept?** Forever, and in memory, at about 2 KB for a frame with 12
+   settings. Once memory is three quarters full, logging is refused. The alternative is to keep
+   frames on disk, or to drop old nights.
 
 ## Rules that must always hold
 1. A calibration never covers an observation on the other side of an instrument change.
@@ -40,9 +58,9 @@ SPEC.md is a short brief, so these were decided without the owner.
   rule, or it lacks a setting that the rule matches.
 - A rejection is final. It reopens a need that has expired too, which then shows as `expired`.
 - An expired need leaves the work list. It still closes if exposures taken in time are logged late.
-- Withdrawing a change lets exposures count across its time again.
 - Whether an exposure was in twilight is settled when it's logged, even if the site is later moved.
-- No admin can remove an admin. What a removed member logged stays.
+- What a removed member logged stays.
+- A list starts again from its beginning if its cursor is damaged, or is from another list.
 - Sizes: a name has up to 100 letters, digits and `._:+-`, a setting's value 100 bytes, and a reason
   or a description 1,000. A frame has up to 32 settings, and an instrument 50 rules. A rule asks for
   up to 1,000 exposures, within 31 days of its observation. Times are in the years 2000 to 2199.

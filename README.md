@@ -107,21 +107,26 @@ changes an instrument or a rule, a rule always has its instrument, nothing is lo
 seconds before it's taken, and an exposure is never removed, or edited other than to reject it once.
 The limit of 50 rules is only checked on each write.
 
-**Where the proofs stop.** They're about calls that return, so they don't rule out a panic or running
-out of memory. They take the store's word for its tables and indexes, and sign-in's for a role. To
-them, twilight is whatever `Site.is_twilight` says it is.
+**Where the proofs stop.** They're about calls that return, so they don't rule out a panic, or a
+request that runs out of memory or time. They take the store's word for its tables and indexes, and
+sign-in's for a role. To them, twilight is whatever `Site.is_twilight` says it is.
 
 **Only tested:**
 - The routes: that they accept a valid request, save what was sent and whether it was in twilight,
   and reply with what those proved functions give. That includes which observations are on a night's
   page. Random edits and withdrawals are sent to the server, and compared with a copy of its tables.
-- Against a slow model, on random logbooks: that a job asks for no more than it has to and has the
-  right deadline, that nothing is listed twice, the order of the work list, and the choice between
-  `no_time_left` and `unknown_setting`. The model checks what's proved, too.
+- Against a slow model, on random logbooks: that a job asks for no more exposures or settings than
+  it has to and has the right deadline, that nothing is listed twice, the order of the work list,
+  and the choice between `no_time_left` and `unknown_setting`. Also the start, the count, the sky
+  and the settings that a night's page shows for a need. The model checks what's proved, too.
+- On generated logbooks: that the work for each row barely grows with the number of rows, and that
+  frames that are alike take no more memory to answer for if they have more settings.
 - By examples: that a session prefers daylight, and the times of twilight, which agree with another
   formula to about a minute.
 - In simulation: who may use each route, concurrent requests, and that what was acknowledged
   outlasts crashes and failing disks.
 
-With 62,000 observations, as many exposures and ten month-long rules on one instrument, and about
-300,000 needs open, the work list took 1.3 s and the server 330 MB.
+With 62,000 observations and as many exposures of 12 settings each, ten month-long rules on one
+instrument, and over 500,000 needs open, the work list took 1.5 s, a rejection or a night's page
+about 0.2 s, and the server 410 MB. A rejection is refused if it takes over a second, and took
+0.65 s with 250,000 exposures of its kind in a month.
