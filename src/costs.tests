@@ -87,7 +87,9 @@ fn Shape.logbook(self, rows: Int, edit rng: random.Rng) -> State {
   for kind in kinds { state.calibration_rules.insert(("UVES", kind), rule) }
   for i in 0..rows {
     settings = Frozen.of(with_filter(if @has_many_setups { "{i}" } else { "R" }))
-    at = minute(0) - 1s * rng.below(60_000)
+
+    // The rejected exposure is the latest, so that it reaches the same share of any logbook.
+    at = if i == 0 { minute(0) } else { minute(0) - 1s * rng.below(60_000) }
     state.observations.insert(("UVES", "o{i}"), Observation { at, settings })
     state.exposures.insert(("UVES", "e{i}"), Exposure {
       kind: "arc",
