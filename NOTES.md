@@ -7,8 +7,8 @@ SPEC.md is a short brief, so these were decided without the owner.
    and a change are each one instant, and a session has no capacity. A session may therefore hold
    more than fits in it. Its jobs come most urgent first, and what's left is on the next list.
    It may also be far too short, with no warning, since windows that overlap at all share one. With
-   darks due 10 to 14 hours after each of 150 observations, 2 minutes apart, the first of two sessions
-   lasts 2 minutes, though the windows leave each 92. At worst one lasts a microsecond. The
+   darks due 10 to 14 hours after each of 150 observations, 2 minutes apart, the first of two
+   sessions lasts 2 minutes, though the windows leave each 92. At worst one lasts a microsecond. The
    alternative is a length for each kind of exposure, or a shortest session, which can take more.
 2. **May an ordinary calibration use twilight when nothing else is left?** It's never planned there.
    Its observation is listed as at risk, and the operator decides. If it's taken then, it counts.
@@ -22,9 +22,9 @@ SPEC.md is a short brief, so these were decided without the owner.
 6. **Is an observation owed a calibration if it lacks a setting in the rule's `only_when`?** No, and
    nothing warns of it. So a spectrum logged without `mode` gets no arc. The alternative is to list
    it as `unknown_setting`, which would also list every frame that rightly has no such setting.
-7. **Who may withdraw a change that has already happened?** Any operator. Exposures then count across
-   its time again, so needs may close, and nothing keeps its time or description. The alternative is
-   to leave that to a scientist, or to keep it on the list as withdrawn.
+7. **Who may withdraw a change that has already happened?** Any operator. Exposures then count
+   across its time again, so needs may close, and nothing keeps its time or description. The
+   alternative is to leave that to a scientist, or to keep it on the list as withdrawn.
 8. **How does an admin lose access?** They can't, even if they've left or their password is stolen,
    since no admin can remove an admin. The alternative is to let them, and then one stolen password
    could remove all the others.
