@@ -1,7 +1,7 @@
 # Notes
 
 ## Open questions
-SPEC.md is a short brief, so these were decided without the owner.
+The owner will ask for this one separately. Until then, sessions stay as they are.
 
 1. **How long does a calibration take?** The brief gives no lengths, so an observation, an exposure
    and a change are each one instant, and a session has no capacity. A session may therefore hold
@@ -10,27 +10,6 @@ SPEC.md is a short brief, so these were decided without the owner.
    darks due 10 to 14 hours after each of 150 observations, 2 minutes apart, the first of two
    sessions lasts 2 minutes, though the windows leave each 92. At worst one lasts a microsecond. The
    alternative is a length for each kind of exposure, or a shortest session, which can take more.
-2. **May an ordinary calibration use twilight when nothing else is left?** It's never planned there.
-   Its observation is listed as at risk, and the operator decides. If it's taken then, it counts.
-3. **When is twilight?** While the Sun is between the horizon and 12° below it, at dusk and at dawn.
-   It's worked out from the site's position.
-4. **Does an edited rule apply to earlier observations?** Yes. Needs are always derived from today's
-   rules, so mending a rule mends the work list, and it also changes what old nights show.
-   Matching a new setting reopens closed needs that can then never close, and removing a rule drops
-   its open needs without a word. The alternative is to judge an observation by the rule of its day.
-5. **Which side of a change is its own instant on?** The later side.
-6. **Is an observation owed a calibration if it lacks a setting in the rule's `only_when`?** No, and
-   nothing warns of it. So a spectrum logged without `mode` gets no arc. The alternative is to list
-   it as `unknown_setting`, which would also list every frame that rightly has no such setting.
-7. **Who may withdraw a change that has already happened?** Any operator. Exposures then count
-   across its time again, so needs may close, and nothing keeps its time or description. The
-   alternative is to leave that to a scientist, or to keep it on the list as withdrawn.
-8. **How does an admin lose access?** They can't, even if they've left or their password is stolen,
-   since no admin can remove an admin. The alternative is to let them, and then one stolen password
-   could remove all the others.
-9. **How long is the logbook kept?** Forever, and in memory, at about 2 KB for a frame with 12
-   settings. Once memory is three quarters full, logging is refused. The alternative is to keep
-   frames on disk, or to drop old nights.
 
 ## Rules that must always hold
 1. A calibration never covers an observation on the other side of an instrument change.
@@ -41,8 +20,29 @@ SPEC.md is a short brief, so these were decided without the owner.
    or else its observation is listed as at risk.
 6. The work list never sends me to more sessions than it has to.
 7. Only a scientist changes the rules, and no logged exposure is ever lost or rewritten.
+8. An observation escapes a rule only by a setting that was logged with it.
+9. No logged change is ever lost, or edited other than to withdraw it once, and only a change that's
+   in force separates an exposure from an observation.
+10. There's always an admin left, even if two remove each other at the same moment.
 
 ## Other rules
+- An ordinary calibration is never planned in twilight, even when nothing else is left. Its
+  observation is listed as at risk, and the operator decides. If it's taken then, it counts.
+- Twilight is while the Sun is between the horizon and 12° below it, at dusk and at dawn. It's
+  worked out from the site's position.
+- Needs are always derived from today's rules, so an edited rule applies to earlier observations,
+  and changes what old nights show. Matching a new setting reopens closed needs that can then never
+  close, and removing a rule drops its open needs without a word.
+- A change's own instant is on its later side.
+- A rule is set aside only when the observation was logged with a different value for one of its
+  `only_when` settings. One that wasn't logged sets nothing aside, and the need is like any other.
+- Any operator may withdraw any change. It then has no effect on any need, rejection or session, but
+  stays in its place in the list, with when it was withdrawn and the member's name, even if they're
+  later removed. A withdrawal is final, and a second one gets 409.
+- Any admin may remove any other member, even an admin. Removing yourself gets 403. So one stolen
+  password can remove all the other admins, which the owner accepts.
+- The logbook is kept forever, and in memory, at about 2 KB for a frame with 12 settings. Once
+  memory is three quarters full, logging is refused, but a change can still be withdrawn.
 - A need that fits several sessions joins the earliest, even if a later one takes the same
   exposures. So the number of sessions is the least possible, but the number of exposures may not be.
 - An observation or an exposure may be stamped up to 5 seconds ahead of the server's clock.
