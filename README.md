@@ -65,9 +65,13 @@ send that as `?cursor=` for the rest.
 
 **A rule** says that an observation needs `count` exposures of its kind, with the same values for
 the settings in `matching`, between `from_minutes` and `until_minutes` after the observation
-(negative is before it). With `twilight`, they must be taken in twilight. With `only_when`, as in
-`{"mode": "spectroscopy"}`, the rule applies only to observations that have those settings. One
-exposure counts toward every need that it matches.
+(negative is before it). With `twilight`, they must be taken in twilight. One exposure counts toward
+every need that it matches.
+
+With `only_when`, as in `{"mode": "spec"}`, a rule is set aside for an observation that was logged
+with a different value for any of those settings. A setting that wasn't logged sets nothing aside.
+**To keep such a rule off a frame, log the setting,** with a value such as `"none"` if need be. If
+the observation is already logged, withdraw it and log it again.
 
 **The work list** covers all that's still open, from any night. Each session is for one instrument,
 and has a time span and jobs, each of which says how many exposures to take with which settings.

@@ -54,7 +54,11 @@ fn Grid.rule(self, edit rng: Rng) -> Rule {
   from = rng.below(24) - 16
   until = from + 1 + rng.below(if from > 0 { 4 } else { 48 })
   Rule {
-    only_when: if rng.below(5) == 0 { with_filter("R") } else { Map() },
+    only_when: match rng.below(10) {
+      0..=1 => with_filter("R")
+      2 => some_settings(edit rng)
+      else => Map()
+    },
     matching: match rng.below(6) {
       0 => []
       1 => ["grism", "filter"]

@@ -528,6 +528,73 @@ test "a need that can't be planned is at risk whatever the notice, and says why"
   })
 }
 
+const arc_rule = `{"only_when":{"mode":"spec"},"matching":["grism"],"count":1,`
+  + `"from_minutes":-720,"until_minutes":720}`
+
+// Defines FORS2 with just this rule, and returns an operator whose name is op.
+fn open_with_rule(kind: Str, rule: Str) -> TestClient {
+  admin = log_in("admin")
+  expect admin.put("/instruments/FORS2", "").status() == 201
+  expect admin.put("/instruments/FORS2/rules/{kind}", rule).status() == 201
+  hire("op", "operator")
+}
+
+// Logs an observation an hour ago. `setup` is its settings, in JSON.
+fn observe_with(client: TestClient, name: Str, setup: Str) {
+  frame = Frame { name, at: moment(utc("08:00")), settings: json.decode<Settings>(setup) }
+  expect client.post("/instruments/FORS2/observations", json.encode(frame)).status() == 201
+}
+
+// A field of the first need of tonight's first observation.
+fn first_need(client: TestClient, field: Str) -> Text {
+  client.get("{tonight}/observations").text_at("observations.0.needs.0.{field}")
+}
+
+test "a spectrum that's logged without its mode is owed an arc like any other" {
+  with_server(() => {
+    operator = open_with_rule("arc", arc_rule)
+    observe_with(operator, "o1", `{"grism":"300V"}`)
+    expect first_need(operator, "kind") == "arc" and first_need(operator, "status") == "open"
+    expect missing(operator) == [1]
+    expect operator.get("/work-list").json_at("sessions.0.jobs")
+      == `[{"kind":"arc","settings":{"grism":"300V"},"count":1,`
+        + `"deadline":"2027-03-01T20:00:00.000Z","observations":["o1"]}]`
+
+    arc = `{"name":"a1","kind":"arc","at":"2027-03-01T09:00:00Z","settings":{"grism":"300V"}}`
+    expect operator.post("/instruments/FORS2/exposures", arc).status() == 201
+    expect first_need(operator, "status") == "closed"
+    expect reopened(reject(operator, "a1")) == ["o1"]
+
+    wait(11h)
+    expect first_need(operator, "status") == "expired"
+  })
+}
+
+test "a frame without a mode or a grism is at risk, and one in another mode is owed no arc" {
+  with_server(() => {
+    operator = open_with_rule("arc", arc_rule)
+    observe_with(operator, "o2", `{"filter":"R"}`)
+    observe_with(operator, "o3", `{"mode":"img","grism":"300V"}`)
+    expect first_need(operator, "kind") == "arc" and first_need(operator, "status") == "open"
+    expect operator.get("{tonight}/observations").int_at("observations.1.needs.size") == 0
+    expect at_risk(operator) == ["o2 arc unknown_setting"]
+    expect operator.get("/work-list").int_at("sessions.size") == 0
+  })
+}
+
+test "any one setting that differs sets a rule aside, and one that's left out doesn't" {
+  with_server(() => {
+    operator = open_with_rule("arc", arc_rule.replace(`"spec"`, `"spec","slit":"1.0"`))
+    observe_with(operator, "a", `{"grism":"300V","mode":"spec"}`)
+    observe_with(operator, "b", `{"grism":"300V","slit":"1.0"}`)
+    observe_with(operator, "c", `{"grism":"300V","mode":"img"}`)
+    observe_with(operator, "d", `{"grism":"300V","slit":"0.7"}`)
+    observe_with(operator, "e", `{"grism":"300V","mode":"spec","slit":"none"}`)
+    listed = operator.get("{tonight}/observations")
+    expect List.filled_by(5, i => listed.int_at("observations.{i}.needs.size")) == [1, 1, 0, 0, 0]
+  })
+}
+
 // This runs many times, with a crash, a power loss, a full disk or a failed sync at each write.
 test "whatever fails, what was acknowledged is kept, and a retry doesn't count twice" {
   with_server(() => {

@@ -52,10 +52,10 @@ test "a rule that requires twilight counts only twilight, and any other counts i
   expect missing(exposures) == 0
 }
 
-test "a rule applies only to the observations that it names" {
+test "a rule is set aside only by a setting that was logged with another value" {
   expect missing([], rule: Rule { ..two_flats, only_when: with_filter("R") }) == 2
   expect missing([], rule: Rule { ..two_flats, only_when: with_filter("V") }) is none
-  expect missing([], rule: Rule { ..two_flats, only_when: Map.of_pairs([("slit", "1")]) }) is none
+  expect missing([], rule: Rule { ..two_flats, only_when: Map.of_pairs([("slit", "1")]) }) == 2
 }
 
 test "the nearest change on each side cuts the window, in whatever order they were logged" {

@@ -21,8 +21,11 @@ fn model_needs(state: State) -> List<ModelNeed> {
   for ((instrument, name), observation) in state.observations.all().to_list() {
     changes = state.changes.all().under(instrument).values().map(change => change.at)
     for ((owner, kind), rule) in state.calibration_rules.all().to_list() {
-      applies = rule.only_when.all((key, value) => observation.settings.get(key) == some(value))
-      if owner == instrument and applies {
+      is_set_aside = observation.settings.any((key, logged) => {
+        rule.only_when.get(key) is some(wanted) and wanted != logged
+      })
+
+      if owner == instrument and not is_set_aside {
         all.push(ModelNeed { instrument, name, kind, observation, rule, changes })
       }
     }

@@ -25,7 +25,7 @@ type Minutes = Int where -max_minutes <= it <= max_minutes
 
 // What an observation is owed of one kind of calibration.
 pub data Rule {
-  only_when: Settings = Map(),  // It applies only to observations that have all of these.
+  only_when: Settings = Map(),  // It doesn't apply if one of these has another value.
   matching: SettingNames,       // An exposure must have the observation's values for these.
   count: Count,
   from_minutes: Minutes,
@@ -35,10 +35,22 @@ pub data Rule {
 
 pub Rule is Json
 
+// A setting that wasn't logged sets nothing aside, since a spare calibration beats a lost frame.
 pub fn Rule.applies_to(self, observation: Observation) -> Bool {
-  claim result == every name, value in @only_when { observation.settings.get(name) == some(value) }
+  claim (not result) == any name, value in @only_when {
+    observation.settings.get(name) is some(logged) and logged != value
+  }
 
-  @only_when.all((name, value) => observation.settings.get(name) == some(value))
+  @only_when.all((name, value) => {
+    logged = observation.settings.get(name) else return true
+    logged == value
+  })
+}
+
+// Forgetting to log some settings never costs an observation a calibration.
+pub proof fn forgetting_cancels_nothing(rule: Rule, complete: Observation, partial: Observation) {
+  require every name, value in partial.settings { complete.settings.get(name) == some(value) }
+  claim if rule.applies_to(complete) { rule.applies_to(partial) }
 }
 
 // Whether these settings have a value for each that the rule matches.
