@@ -53,7 +53,8 @@ Below, `…` stands for `/instruments/:instrument`.
 | `POST …/exposures` | operator | `name`, `kind`, `at`, `settings` |
 | `POST …/exposures/:name/rejection` | operator | `reason`. Returns the needs that it `reopened` |
 | `POST …/changes` | operator | `at`, `description`. A planned change may be in the future |
-| `DELETE …/observations/:name`, `DELETE …/changes/:id` | operator | Withdraws a mistake |
+| `DELETE …/observations/:name` | operator | Withdraws a mistake |
+| `DELETE …/changes/:id` | operator | Withdraws a change, which stays on record, as below |
 | `GET …/nights/:night/observations` | operator | Each one's needs, `open`, `closed` or `expired` |
 | `GET …/nights/:night/exposures`, `GET …/changes` | operator | What was logged |
 | `GET /nights/:night` | operator | The times of its `dusk` and `dawn` twilights |
@@ -72,6 +73,10 @@ With `only_when`, as in `{"mode": "spec"}`, a rule is set aside for an observati
 with a different value for any of those settings. A setting that wasn't logged sets nothing aside.
 **To keep such a rule off a frame, log the setting,** with a value such as `"none"` if need be. If
 the observation is already logged, withdraw it and log it again.
+
+**A withdrawn change** has no effect on any need, rejection or session. It stays in its place in the
+list of changes, with two more fields: `withdrawn_at`, and the member's name as `withdrawn_by`. A
+second withdrawal gets 409 `already_withdrawn`. To restore a change, log it again.
 
 **The work list** covers all that's still open, from any night. Each session is for one instrument,
 and has a time span and jobs, each of which says how many exposures to take with which settings.

@@ -38,20 +38,24 @@ fn State.changed_during(self, instrument: Str, span: Span) -> List<Moment> {
   }
 
   times = @changes
-    .all_by(it => it.time)
+    .all_by(it => it.time_in_force)
     .from((instrument, span.from))
     .before((instrument, span.until))
     .to_list()
     .map(((_, change)) => change.at)
   prove every id: Text {
-    if @changes.row((instrument, id)) is some(change) and span.has(change.at) {
+    if @changes.row((instrument, id)) is some(change)
+        and change.withdrawal is none
+        and span.has(change.at) {
       times.has(change.at)
     }
   }
 
   prove every at in times {
     any id: Text {
-      @changes.row((instrument, id)) is some(change) and change.at == at
+      @changes.row((instrument, id)) is some(change)
+        and change.withdrawal is none
+        and change.at == at
     }
   }
 

@@ -7,7 +7,7 @@ import server/http { Created, Reply, Request, Response }
 import server/verbs { Verbs }
 import ./access { Operator }
 import ./names { Name }
-import ./records { Change, Exposure, Observation, Remark, Settings }
+import ./records { Change, Exposure, Observation, Remark, Settings, Withdrawal }
 import ./sky { Site, Time }
 import ./state { database }
 import ./views { ChangeView, ExposureView }
@@ -111,9 +111,15 @@ fn log_change(caller: Operator, request: Request, instrument: Name, new: NewChan
 
 // This is for one that was logged wrongly, or was planned and then called off.
 fn withdraw_change(caller: Operator, request: Request, instrument: Name, id: Str) -> Response {
-  database.write(request, caller, (state, _) => {
-    _ = error.found(state.changes.get((instrument, id)))
-    state.changes.remove((instrument, id))
+  database.write(request, caller, (state, tx) => {
+    change = error.found(state.changes.get((instrument, id)))
+    if change.withdrawal is not none {
+      fail error.conflict("that change has already been withdrawn", code: "already_withdrawn")
+    }
+
+    member = tx.members.get(tx.user_id) else panic("a removed member's write is refused")
+    withdrawal = Withdrawal { at: tx.now, member: member.name }
+    state.changes.put((instrument, id), Change { ..change, withdrawal })
     http.empty(204)
   })
 }

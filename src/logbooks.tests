@@ -1,7 +1,7 @@
 // Random logbooks. Each has a grid of times, so that ties are common, and many of its times are a
 // microsecond off that grid.
 import random { Rng }
-import ./records { Change, Exposure, Observation, Rule, Settings }
+import ./records { Change, Exposure, Observation, Rule, Settings, Withdrawal }
 import ./samples { moment, with_filter }
 import ./sky
 import ./state { Instrument, State }
@@ -133,7 +133,10 @@ pub fn Edit.apply_to(self, edit state: State) {
     :expose(exposure) => state.exposures.put(key, exposure)
     :reject => _ = state.exposures.update(key, exposure => exposure.rejected_for = "noisy")
     :log_change(change) => state.changes.put(key, change)
-    :withdraw_change => state.changes.remove(key)
+    :withdraw_change => {
+      withdrawal = Withdrawal { at: Moment.epoch(), member: "admin" }
+      _ = state.changes.update(key, change => change.withdrawal = withdrawal)
+    }
   }
 }
 
@@ -155,6 +158,11 @@ pub fn Grid.state(self, edit rng: Rng) -> State {
 
     for i in 0..rng.below(3) {
       state.changes.insert((instrument, "c{i}"), @change(edit rng))
+    }
+
+    for i in 0..rng.below(3) {
+      withdrawal = Withdrawal { at: @time(edit rng, -rng.below(16)), member: "admin" }
+      state.changes.insert((instrument, "w{i}"), Change { ..@change(edit rng), withdrawal })
     }
   }
 

@@ -332,7 +332,7 @@ test "a change that's logged late cuts off the exposures beyond it, until it's w
     expect listed.text_at("observations.1.needs.0.status") == "open"
 
     expect operator.delete("/instruments/FORS2/changes/{id}").status() == 204
-    expect operator.delete("/instruments/FORS2/changes/{id}").status() == 404
+    expect operator.delete("/instruments/FORS2/changes/{id}").status() == 409
     expect missing(operator) == [0, 0]
   })
 }
@@ -595,6 +595,108 @@ test "any one setting that differs sets a rule aside, and one that's left out do
   })
 }
 
+const changes_path = "/instruments/FORS2/changes"
+
+// Logs a bias, a change and an observation, an hour apart. Returns an operator and the change's id.
+fn open_with_change() -> (TestClient, Text) {
+  operator = open_with_rule("bias", bias_rule.replace(":3,", ":1,"))
+  expect expose(operator, "bias", "06:00").status() == 201
+  id = change_instrument(operator, utc("07:00"))
+  expect observe(operator, "m83", "08:00").status() == 201
+  (operator, id)
+}
+
+fn server_time(client: TestClient) -> Moment { moment(client.get("/work-list").text_at("as_of")) }
+
+fn member_path(admin: TestClient, name: Str) -> Text {
+  listed = admin.get("/members")
+  for i in 0..listed.int_at("members.size") {
+    if listed.text_at("members.{i}.name") == name {
+      return "/members/{listed.text_at("members.{i}.id")}"
+    }
+  }
+
+  panic("there's no such member")
+}
+
+test "a withdrawn change stays listed with when and by whom, even after they're removed" {
+  with_server(() => {
+    ((operator, id), admin) = (open_with_change(), log_in("admin"))
+    expect first_need(operator, "status") == "open"
+    wait(1m)
+    earliest = server_time(operator) - 1ms
+    expect operator.delete("{changes_path}/{id}").status() == 204
+    expect first_need(operator, "status") == "closed"
+    expect operator.get("/work-list").int_at("sessions.size") == 0
+
+    listed = operator.get(changes_path)
+    withdrawn_at = listed.text_at("changes.0.withdrawn_at")
+    expect earliest <= moment(withdrawn_at) <= server_time(operator)
+    withdrawn = json.object()
+      .put("id", id)
+      .put("at", utc("07:00"))
+      .put("description", "detector warm-up")
+      .put("withdrawn_at", withdrawn_at)
+      .put("withdrawn_by", "op")
+    expect listed.json_at("changes") == "[{withdrawn.finish()}]"
+
+    expect admin.delete(member_path(admin, "op")).status() == 204
+    start([])
+    expect admin.get(changes_path).body == listed.body
+    expect reopened(reject(admin, "bias")) == ["m83"]
+  })
+}
+
+test "a withdrawal is final, and a change is restored by logging it again" {
+  with_server(() => {
+    (operator, id) = open_with_change()
+    expect operator.delete("{changes_path}/{id}").status() == 204
+    before = operator.get(changes_path)
+    wait(1m)
+    again = log_in("admin").delete("{changes_path}/{id}")
+    expect again.status() == 409 and again.text_at("error") == "already_withdrawn"
+    expect operator.delete("{changes_path}/unknown").status() == 404
+    expect operator.get(changes_path).body == before.body
+
+    new_id = change_instrument(operator, utc("07:00"))
+    expect new_id != id
+    in_force =
+      json.object().put("id", new_id).put("at", utc("07:00")).put("description", "detector warm-up")
+    expect operator.get(changes_path).json_at("changes")
+      == "[{in_force.finish()},{before.json_at("changes.0")}]"
+    expect first_need(operator, "status") == "open"
+  })
+}
+
+test "a planned change that's called off gives the time back, and keeps its place in the list" {
+  with_server(() => {
+    operator = open_with_rule("bias", bias_rule.replace(":3,", ":1,"))
+    expect observe(operator, "m83", "08:00").status() == 201
+    ids = ["23:00", "10:00", "01:00"].map(clock => change_instrument(operator, utc(clock)))
+    expect first_need(operator, "until") == utc("10:00")
+    expect operator.delete("{changes_path}/{ids[1]}").status() == 204
+    expect first_need(operator, "until") == utc("20:00")
+
+    listed = operator.get(changes_path)
+    expect List.filled_by(3, i => listed.text_at("changes.{i}.id")) == ids
+    expect listed.text_at("changes.1.withdrawn_by") == "op"
+  })
+}
+
+test "when two people withdraw a change at once, the one who gets 204 is on record" {
+  with_server(() => {
+    (operator, id) = open_with_change()
+    clients = [operator, log_in("admin")]
+    statuses = simulate(
+      only: [],
+      () => tasks.map_index(2, i => clients[i].delete("{changes_path}/{id}").status()),
+    )
+    expect statuses.sorted() == [204, 409]
+    expect operator.get(changes_path).text_at("changes.0.withdrawn_by")
+      == if statuses[0] == 204 { "op" } else { "admin" }
+  })
+}
+
 // This runs many times, with a crash, a power loss, a full disk or a failed sync at each write.
 test "whatever fails, what was acknowledged is kept, and a retry doesn't count twice" {
   with_server(() => {
@@ -670,7 +772,10 @@ fn expected_status(state: State, step: Edit) -> Int {
       if exposure.rejected_for is none { 200 } else { 409 }
     }
     :log_change(_) => 201
-    :withdraw_change => if state.changes.has(key) { 204 } else { 404 }
+    :withdraw_change => {
+      change = state.changes.get(key) else return 404
+      if change.withdrawal is none { 204 } else { 409 }
+    }
   }
 }
 

@@ -19,7 +19,11 @@ data ModelNeed {
 fn model_needs(state: State) -> List<ModelNeed> {
   var all = List<ModelNeed>()
   for ((instrument, name), observation) in state.observations.all().to_list() {
-    changes = state.changes.all().under(instrument).values().map(change => change.at)
+    changes = state.changes.all()
+      .under(instrument)
+      .values()
+      .filter(change => change.withdrawal is none)
+      .map(change => change.at)
     for ((owner, kind), rule) in state.calibration_rules.all().to_list() {
       is_set_aside = observation.settings.any((key, logged) => {
         rule.only_when.get(key) is some(wanted) and wanted != logged

@@ -94,4 +94,8 @@ pub data Exposure {
 }
 
 // Work on an instrument, such as a warm-up or a new lamp. It may be logged before it happens.
-pub data Change { at: Moment, description: Remark }
+// It's in force until it's withdrawn, and after that is only kept for the record.
+pub data Change { at: Moment, description: Remark, withdrawal: Withdrawal? = none }
+
+// This has the member's name and not their id, since they may be removed.
+pub data Withdrawal { at: Moment, member: Text }

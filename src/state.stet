@@ -33,10 +33,16 @@ pub ExposureIndexes is store.Indexes<(Text, Text), Exposure> {
   }
 }
 
-pub data ChangeIndexes { time: store.Index<(Text, Moment)> }
+pub data ChangeIndexes {
+  time: store.Index<(Text, Moment)>,
+  time_in_force: store.Index<(Text, Moment)>,
+}
 
 pub ChangeIndexes is store.Indexes<(Text, Text), Change> {
-  fn add_keys(edit self, key: (Text, Text), change: Change) { @time.add((key.0, change.at)) }
+  fn add_keys(edit self, key: (Text, Text), change: Change) {
+    @time.add((key.0, change.at))
+    if change.withdrawal is none { @time_in_force.add((key.0, change.at)) }
+  }
 }
 
 // Every other table's key is an instrument's name, and then a kind, a frame's name or an id.

@@ -2,21 +2,27 @@
 // this is built into the program.
 part of state
 
-// When an instrument was changed, or will be.
+// When an instrument was changed, or will be, by the changes that are in force.
 pub spec fn State.changes_of(self, instrument: Str) -> [Moment] {
   opaque
 
   claim every id: Text {
-    if @changes.row((instrument, id)) is some(change) { result.has(change.at) }
+    if @changes.row((instrument, id)) is some(change) and change.withdrawal is none {
+      result.has(change.at)
+    }
   }
 
   claim every at in result {
     any id: Text {
-      @changes.row((instrument, id)) is some(change) and change.at == at
+      @changes.row((instrument, id)) is some(change)
+        and change.withdrawal is none
+        and change.at == at
     }
   }
 
-  @changes.entries().filter(row => row.0.0 == instrument).map(row => row.1.at)
+  @changes.entries()
+    .filter(row => row.0.0 == instrument and row.1.withdrawal is none)
+    .map(row => row.1.at)
 }
 
 // How many of all the stored exposures count toward an observation's need.
@@ -147,7 +153,7 @@ pub proof fn found_need_is_owed(
 }
 
 // Whatever a rule says, a need is only closed by that many good exposures of its own instrument and
-// kind, on its own side of any change that has been logged.
+// kind, on its own side of any change that's in force.
 pub proof fn nothing_else_closes_a_need(
   state: State,
   instrument: Str,
@@ -158,7 +164,7 @@ pub proof fn nothing_else_closes_a_need(
   id: Text,
 ) {
   require state.owes(instrument, kind, rule, observation, need), need.missing == 0
-  claim if state.changes.row((instrument, id)) is some(change) {
+  claim if state.changes.row((instrument, id)) is some(change) and change.withdrawal is none {
     state.exposures.entries().count((((owner, _), exposure)) => {
       owner == instrument
         and exposure.kind == kind

@@ -82,8 +82,15 @@ pub fn ExposureView.of(name: Str, exposure: Exposure) -> ExposureView {
   ExposureView { name, kind, at, settings: settings.value, in_twilight, rejected_for }
 }
 
-pub data ChangeView is Json { id: Text, at: Moment, description: Text }
+pub data ChangeView is Json {
+  id: Text,
+  at: Moment,
+  description: Text,
+  withdrawn_at: Moment?,
+  withdrawn_by: Text?,
+}
 
 pub fn ChangeView.of(id: Str, change: Change) -> ChangeView {
-  ChangeView { id, at: change.at, description: change.description }
+  Change { at, description, withdrawal } = change
+  ChangeView { id, at, description, withdrawn_at: withdrawal?.at, withdrawn_by: withdrawal?.member }
 }
