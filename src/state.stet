@@ -71,7 +71,7 @@ pub State is saved_state.Stored {
   // Each `proved require` shows that no route can break its rule.
   fn rules(before: State, after: State, edit tx: Tx) {
     // A new table won't compile until it's listed here.
-    State { instruments, calibration_rules, observations, exposures, changes: _ } = after
+    State { instruments, calibration_rules, observations, exposures, changes } = after
 
     is_scientist = tx.role >= Role.scientist.level
     by_scientist = instruments.all_changes(before.instruments, (_, _, _) => is_scientist)
@@ -113,6 +113,15 @@ pub State is saved_state.Stored {
     kept_only_rejected =
       tx.keeps_rule("an exposure is never removed, and is only edited to reject it", only_rejected)
     proved require kept_only_rejected
+
+    only_withdrawn = changes.all_changes(before.changes, (_, earlier, later) => {
+      was = earlier else return true
+      later is some(now) and was.withdrawal is none and Change { ..now, withdrawal: none } == was
+    })
+
+    kept_only_withdrawn =
+      tx.keeps_rule("a change is never removed, and is only edited to withdraw it", only_withdrawn)
+    proved require kept_only_withdrawn
 
     within_quota = calibration_rules.all_changes(
       before.calibration_rules,

@@ -7,6 +7,12 @@ fn bias_at(at: Moment) -> Exposure {
   Exposure { kind: "bias", at, settings: Frozen.of(Map()), in_twilight: false }
 }
 
+fn warm_up(withdrawn_by: Str? = none) -> Change {
+  at = Moment.epoch()
+  withdrawal = withdrawn_by.map(member => records.Withdrawal { at, member })
+  Change { at, description: "warm-up", withdrawal }
+}
+
 // Returns whether the rules let someone in this role make the edit.
 fn is_allowed(role: Role, make_edit: fn(edit State)) -> Bool {
   var before = State {}
@@ -18,6 +24,9 @@ fn is_allowed(role: Role, make_edit: fn(edit State)) -> Bool {
     ..bias_at(Moment.epoch()),
     rejected_for: "noisy",
   })
+
+  before.changes.insert(("FORS2", "in force"), warm_up())
+  before.changes.insert(("FORS2", "withdrawn"), warm_up(withdrawn_by: "bob"))
 
   var after = copy before, tx = saved_state.fake_tx("ann", Moment.epoch(), role.level)
   make_edit(edit after)
@@ -98,4 +107,25 @@ test "a rejection can't rewrite anything else" {
     Exposure { ..rejected, in_twilight: true },
   )
   expect not is_allowed(:admin, state => state.exposures.put(("FORS2", "bias"), rewritten))
+}
+
+test "a change is never removed, even once it's withdrawn" {
+  key = ("FORS2", each("in force", "withdrawn"))
+  expect not is_allowed(:admin, state => state.changes.remove(key))
+}
+
+test "a change can be withdrawn, and that's final" {
+  withdrawn = warm_up(withdrawn_by: "ann")
+  expect is_allowed(:operator, state => state.changes.put(("FORS2", "in force"), withdrawn))
+  expect not is_allowed(
+    :admin,
+    state => state.changes.put(("FORS2", "withdrawn"), each(warm_up(), withdrawn)),
+  )
+}
+
+test "a change's time and description are never rewritten, even as it's withdrawn" {
+  change = each(warm_up(), warm_up(withdrawn_by: "ann"))
+  rewritten =
+    each(Change { ..change, at: change.at + 1us }, Change { ..change, description: "new lamp" })
+  expect not is_allowed(:admin, state => state.changes.put(("FORS2", "in force"), rewritten))
 }
