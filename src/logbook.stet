@@ -117,6 +117,7 @@ fn withdraw_change(caller: Operator, request: Request, instrument: Name, id: Str
       fail error.conflict("that change has already been withdrawn", code: "already_withdrawn")
     }
 
+    tx.allow_when_full()  // A wrong change has to be undone before dawn, even with no room to log.
     member = tx.members.get(tx.user_id) else panic("a removed member's write is refused")
     withdrawal = Withdrawal { at: tx.now, member: member.name }
     state.changes.put((instrument, id), Change { ..change, withdrawal })
