@@ -33,6 +33,10 @@ A bias closes one of its needs, and rejecting the bias reopens it:
       "settings": {"binning": "2x2"}}'
     api /instruments/FORS2/exposures/bias-1/rejection --json '{"reason": "light leak"}'
 
+**If an admin's password is stolen,** the thief can remove all the other admins. To recover, start
+the server with a new `ADMIN_NAME` and `ADMIN_PASSWORD`, log in with those, and remove the bad
+account, and any that it added. The name can't be a member's, or one that `ADMIN_NAME` has had.
+
 ## Routes
 Bodies are JSON, and times are RFC 3339. A night is named for the date of its evening, and runs from
 16:00 UTC (noon in Chile's standard time) to the next. A span of time includes `from` but not
@@ -45,7 +49,8 @@ Below, `…` stands for `/instruments/:instrument`.
 | `POST /logout` | operator | |
 | `POST /password` | operator | `password`, `new_password`. Returns a new `token` |
 | `POST /members` | admin | `name`, `password`, `role` (`operator`, `scientist` or `admin`) |
-| `GET /members`, `DELETE /members/:id` | admin | |
+| `GET /members` | admin | |
+| `DELETE /members/:id` | admin | Removes any other member, even an admin |
 | `PUT …` | scientist | Adds an instrument |
 | `PUT …/rules/:kind`, `DELETE …/rules/:kind` | scientist | A rule, as below |
 | `GET /instruments` | operator | Each instrument, with its rules |

@@ -8,3 +8,5 @@ limits src/main.stet
   may edit ($DATA or data) including $MORE_DATA
   // So that the rules in src/state.stet are proved for every change.
   nobody may use saved_state.Tx.skip_proof
+  // It lets one admin remove another, and would let any route edit any member.
+  only src/accounts may use members.allowed_by_app

@@ -1,4 +1,5 @@
 // The observatory's staff. Nobody signs up by themselves: an admin adds and removes them.
+import error
 import json { Json }
 import server/account
 import server/http { Anyone, Created, NoLimit, Reply, Request, Response }
@@ -65,10 +66,15 @@ fn add(admin: Admin, request: Request, new: NewMember) -> Response {
   })
 }
 
-// What they logged belongs to the observatory, and stays. No admin can remove an admin.
+// What they logged belongs to the observatory, and stays.
 fn remove(admin: Admin, request: Request, id: Str) -> Response {
   database.write(request, admin, (_, tx) => {
-    members.remove_account(edit tx, id, members.as_staff(admin), database)
+    // Changes take turns, and the store refuses one whose caller was removed while it waited. So
+    // whoever gets here is still an admin, and is left, even if two remove each other at once.
+    if id == tx.user_id { fail error.forbidden(code: "outranked") }
+
+    // `as_staff` wouldn't cover another admin.
+    members.remove_account(edit tx, id, members.allowed_by_app(), database)
     http.empty(204)
   })
 }

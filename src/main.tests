@@ -51,6 +51,17 @@ fn hire(name: Str, role: Str) -> TestClient {
   log_in(name)
 }
 
+fn member_path(admin: TestClient, name: Str) -> Text {
+  listed = admin.get("/members")
+  for i in 0..listed.int_at("members.size") {
+    if listed.text_at("members.{i}.name") == name {
+      return "/members/{listed.text_at("members.{i}.id")}"
+    }
+  }
+
+  panic("there's no such member")
+}
+
 test "an admin adds and removes staff, and each role does only its own work" {
   with_server(() => {
     (admin, scientist, operator) =
@@ -80,6 +91,54 @@ test "a member changes the password that the admin gave them" {
 }
 
 const bias_rule = `{"matching":["binning"],"count":3,"from_minutes":-720,"until_minutes":720}`
+
+test "an admin removes another admin, whose rules stay, and nobody else can" {
+  with_server(() => {
+    (ann, bob, cy) = (hire("ann", "admin"), hire("bob", "admin"), hire("cy", "scientist"))
+    expect bob.put("/instruments/FORS2", "").status() == 201
+    expect bob.put("/instruments/FORS2/rules/bias", bias_rule).status() == 201
+    expect cy.delete(member_path(ann, "bob")).status() == 403
+    expect ann.delete(member_path(ann, "ann")).status() == 403
+    expect ann.delete("/members/unknown").status() == 404
+    expect ann.delete(member_path(ann, "bob")).status() == 204
+
+    expect bob.get("/instruments").status() == 401
+    expect anonymous().post("/login", `{"name":"bob","password":"bob password"}`).status() == 401
+    expect ann.get("/instruments").int_at("instruments.0.rules.bias.count") == 3
+  })
+}
+
+fn member_names(admin: TestClient) -> List<Text> {
+  listed = admin.get("/members")
+  List.filled_by(listed.int_at("members.size"), i => listed.text_at("members.{i}.name"))
+}
+
+// `simulate` runs this many times, with the server's tasks in different orders.
+test "when the only two admins remove each other at once, one is left, whom a new one can remove" {
+  with_server(() => {
+    (names, admins) = (["admin", "bob"], [log_in("admin"), hire("bob", "admin")])
+    paths = names.map(name => member_path(admins[0], name))
+    statuses =
+      simulate(only: [], () => tasks.map_index(2, i => admins[i].delete(paths[1 - i]).status()))
+    expect statuses.sorted() == [204, 401]
+    left = if statuses[0] == 204 { 0 } else { 1 }
+    expect member_names(admins[left]) == [names[left]]
+
+    start(["ADMIN_NAME=rescuer", "ADMIN_PASSWORD=rescuer password"])
+    rescuer = log_in("rescuer")
+    expect rescuer.delete(paths[left]).status() == 204
+    expect member_names(rescuer) == ["rescuer"]
+  })
+}
+
+test "the first admin stays removed when the server restarts with their name" {
+  with_server(() => {
+    bob = hire("bob", "admin")
+    expect bob.delete(member_path(bob, "admin")).status() == 204
+    start([])
+    expect member_names(bob) == ["bob"]
+  })
+}
 
 test "a scientist sets, replaces and removes a rule, and an operator only reads it" {
   with_server(() => {
@@ -607,17 +666,6 @@ fn open_with_change() -> (TestClient, Text) {
 }
 
 fn server_time(client: TestClient) -> Moment { moment(client.get("/work-list").text_at("as_of")) }
-
-fn member_path(admin: TestClient, name: Str) -> Text {
-  listed = admin.get("/members")
-  for i in 0..listed.int_at("members.size") {
-    if listed.text_at("members.{i}.name") == name {
-      return "/members/{listed.text_at("members.{i}.id")}"
-    }
-  }
-
-  panic("there's no such member")
-}
 
 test "a withdrawn change stays listed with when and by whom, even after they're removed" {
   with_server(() => {
