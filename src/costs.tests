@@ -123,3 +123,27 @@ test "eight times the rows take at most twice the work for each" (shape: Shape, 
     expect steps_to_ask(large, question) <= 16 * steps_to_ask(small, question)
   }
 }
+
+fn with_withdrawn_changes(take state: State, instrument: Str) -> State {
+  withdrawal = records.Withdrawal { at: minute(0), member: "op" }
+  for i in 0..1_000 {
+    change = Change { at: minute(-i), description: "new mask", withdrawal }
+    state.changes.insert((instrument, "w{i}"), change)
+  }
+
+  state
+}
+
+// Any row makes the table a little slower to search, so both logbooks have as many.
+test "an instrument's withdrawn changes cost it no more than another's do" (
+  shape: Shape,
+  seed: u64,
+) {
+  var rng = random.new(seed)
+  state = shape.logbook(200, edit rng)
+  (own, others) =
+    (with_withdrawn_changes(copy state, "UVES"), with_withdrawn_changes(state, "VISIR"))
+  for question in Question.all {
+    expect steps_to_ask(own, question) <= steps_to_ask(others, question)
+  }
+}

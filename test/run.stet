@@ -187,7 +187,7 @@ fn try_withdrawal_with_memory_full(url: Url) {
   setup = Map.of(List.filled_by(32, i => i.zero_pad(100)), name => (name, name))
   _ = tasks.map_index(31, task => {
     for i in 0..2_000 {
-      frame = Frame { name: "{task}-{i}", at, settings: setup }
+      frame = Frame { name: "{task}-{i}", at, settings: copy setup }
       request = web.Request {
         method: "POST",
         body: :bytes("application/json", json.encode(frame).into_bytes()),
