@@ -2,7 +2,7 @@
 
 An HTTP service that works out which calibration exposures a night's telescope observations are
 owed, and plans the fewest sessions that take them before they expire. Scientists define the rules,
-and operators log observations, exposures and instrument changes. NOTES.md has the open questions.
+and operators log observations, exposures and instrument changes. NOTES.md has an open question.
 
 ## Running it
     stet build
@@ -97,7 +97,10 @@ and has a time span and jobs, each of which says how many exposures to take with
 ## What's proved, and what isn't
 **Proved of a need,** whatever is stored. src/state_claims.stet says what's owed by looking at every
 row, and the rows that the code fetches are proved to give the same answers.
-- An exposure never counts for an observation on the other side of a change.
+- A rule is set aside just when the observation was logged with a different value for one of its
+  `only_when` settings. So leaving a setting out never cancels a calibration.
+- An exposure never counts for an observation on the other side of a change. Here and below, that
+  means a change that's in force. One that's withdrawn makes no difference.
 - A need lacks exactly its count, less the exposures that match it and haven't been rejected. It's
   closed just when it lacks none. Otherwise it's open until its time limit or the next change,
   whichever is first, and is expired from then on.
@@ -118,8 +121,9 @@ row, and the rows that the code fetches are proved to give the same answers.
 
 **Proved of every route's changes,** and also checked on each write: only a scientist or an admin
 changes an instrument or a rule, a rule always has its instrument, nothing is logged more than 5
-seconds before it's taken, and an exposure is never removed, or edited other than to reject it once.
-The limit of 50 rules is only checked on each write.
+seconds before it's taken, an exposure is never removed, or edited other than to reject it once, and
+an instrument change is never removed, or edited other than to withdraw it once. The limit of 50
+rules is only checked on each write.
 
 **Where the proofs stop.** They're about calls that return, so they don't rule out a panic, or a
 request that runs out of memory or time. They take the store's word for its tables and indexes, and
@@ -136,9 +140,10 @@ sign-in's for a role. To them, twilight is whatever `Site.is_twilight` says it i
 - On generated logbooks: that the work for each row barely grows with the number of rows, and that
   frames that are alike take no more memory to answer for if they have more settings.
 - By examples: that a session prefers daylight, and the times of twilight, which agree with another
-  formula to about a minute.
+  formula to about a minute. Also how a withdrawn change is listed, with its time and its member.
 - In simulation: who may use each route, concurrent requests, and that what was acknowledged
-  outlasts crashes and failing disks.
+  outlasts crashes and failing disks. That includes that an admin is left when two remove each other
+  at once, which rests on the store's refusing a write whose caller has been removed.
 
 With 62,000 observations and as many exposures of 12 settings each, ten month-long rules on one
 instrument, and over 500,000 needs open, the work list took 1.5 s, a rejection or a night's page
