@@ -133,6 +133,7 @@ pub fn State.coverage(self, instrument: Str, kind: Str, rule: Rule, observed: Sp
       coverage.covering(observation) == @covering(instrument, kind, rule, observation)
     }
   } by {
+    // The changes that weren't fetched are too far away to matter.
     needs.far_changes_cut_nothing(
       coverage.changes,
       @changes_of(instrument),
