@@ -1,29 +1,29 @@
 # Notes
 
 ## Open questions
-The owner will ask for this one separately. Until then, sessions stay as they are.
-
-1. **How long does a calibration take?** The brief gives no lengths, so an observation, an exposure
-   and a change are each one instant, and a session has no capacity. A session may therefore hold
-   more than fits in it. Its jobs come most urgent first, and what's left is on the next list.
-   It may also be far too short, with no warning, since windows that overlap at all share one. With
-   darks due 10 to 14 hours after each of 150 observations, 2 minutes apart, the first of two
-   sessions lasts 2 minutes, though the windows leave each 92. At worst one lasts a microsecond. The
-   alternative is a length for each kind of exposure, or a shortest session, which can take more.
+1. **May a session with no `seconds` shrink to nothing?** The ticket lets a session shrink to its
+   `seconds`, which may be 0. But a span doesn't include its `until`, so no exposure could be taken
+   in such a session, which would break rule 5. It keeps one microsecond. So it may be listed as
+   that short, and a need that would fit only without that microsecond is `no_room`. The
+   alternative is a shortest session. Giving the rule a `setup_seconds` has that effect.
 
 ## Rules that must always hold
 1. A calibration never covers an observation on the other side of an instrument change.
 2. A need closes only when its full count of matching exposures exists.
 3. Rejecting an exposure reopens exactly the needs left short without it.
 4. Twilight is planned only for calibrations that require it, and those are planned at no other time.
-5. Nothing owed is forgotten: a need that's still open is in a session that ends before it expires,
-   or else its observation is listed as at risk.
-6. The work list never sends me to more sessions than it has to.
+5. Nothing owed is forgotten: a need that's still open is in exactly one session, which ends before
+   it expires, or else is listed as at risk with the reason that it isn't. It never loses its room
+   to a less urgent need.
+6. The work list never sends me to more sessions than it has to, wherever the sessions that it would
+   plan without lengths all have room. Elsewhere a cleverer plan might fit more, or use fewer.
 7. Only a scientist changes the rules, and no logged exposure is ever lost or rewritten.
 8. An observation escapes a rule only by a setting that was logged with it.
 9. No logged change is ever lost, or edited other than to withdraw it once, and only a change that's
    in force separates an exposure from an observation.
 10. There's always an admin left, even if two remove each other at the same moment.
+11. Every session has time for all of its jobs, and no two sessions on one instrument overlap.
+12. Lengths never change whether a need is open, closed or expired, or what a rejection reopens.
 
 ## Other rules
 - An ordinary calibration is never planned in twilight, even when nothing else is left. Its
@@ -43,12 +43,18 @@ The owner will ask for this one separately. Until then, sessions stay as they ar
   password can remove all the other admins, which the owner accepts.
 - The logbook is kept forever, and in memory, at about 2 KB for a frame with 12 settings. Once
   memory is three quarters full, logging is refused, but a change can still be withdrawn.
-- A need that fits several sessions joins the earliest, even if a later one takes the same
-  exposures. So the number of sessions is the least possible, but the number of exposures may not be.
+- A logged observation, exposure or change is one instant, whatever its rule's lengths are.
+- The fewest sessions are planned first, without regard to lengths, and without the needs whose
+  length is unknown. There, a need that fits several sessions joins the earliest, even if a later one
+  takes the same exposures. So the number of exposures may not be the least possible.
+- When needs get room one at a time, kinds and names are compared byte by byte, so `o10` is before
+  `o2`. Jobs, their observations and `at_risk` are listed in the same order as at any other time.
+- A need is listed as at risk only once, so one that's `no_room` isn't also `expires_soon`.
+- A length in a setting may have leading zeros. "86400.0" is a length, and "86400.1" isn't.
 - An observation or an exposure may be stamped up to 5 seconds ahead of the server's clock.
-- A session that doesn't require twilight goes in the first daylight that leaves it 15 minutes, or
-  else in the first darkness that does. One that requires twilight goes in the first that does.
-  Failing that, either takes the longest stretch there is.
+- Of the fewest sessions, one that doesn't require twilight goes in the first daylight that leaves
+  it 15 minutes, or else in the first darkness that does. One that requires twilight goes in the
+  first that does. Failing that, either takes the longest stretch there is.
 - Sessions on different instruments may be at the same time.
 - An instrument has one rule for each kind of calibration, and can't be removed.
 - Settings are text, and are compared exactly, so "300" isn't "300.0" and "R" isn't "r". A setting
