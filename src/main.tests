@@ -169,6 +169,39 @@ test "a rule that asks for nothing, or leaves no time, is refused" {
   })
 }
 
+// The bias rule with more fields, which are in JSON.
+fn bias_rule_with(fields: Str) -> Text { bias_rule.replace("}", ",{fields}}") }
+
+test "a rule's lengths are 0 unless they're given, are kept in bounds, and outlast a restart" {
+  with_server(() => {
+    (admin, path) = (log_in("admin"), "/instruments/FORS2/rules/bias")
+    expect admin.put("/instruments/FORS2", "").status() == 201
+    expect admin.put(path, bias_rule).body.ends_with(`"exposure_seconds":0,"setup_seconds":0}`)
+    for lengths in [
+      `"exposure_seconds":0,"setup_seconds":86400`,
+      `"exposure_seconds":86400,"setup_seconds":0`,
+      `"exposure_seconds":40,"setup_seconds":60,"seconds_from":"binning"`,
+    ] {
+      expect admin.put(path, bias_rule_with(lengths)).status() == 200
+      expect admin.get("/instruments").json_at("instruments.0.rules.bias").ends_with("{lengths}}")
+    }
+
+    stored = admin.get("/instruments").body
+    for field in ["exposure_seconds", "setup_seconds"] {
+      for bad in ["-1", "1.5", "86401"] {
+        expect admin.put(path, bias_rule_with("\"{field}\":{bad}")).status() == 400
+      }
+    }
+
+    expect admin.put(path, bias_rule_with(`"seconds_from":"exptime"`)).status() == 400
+    expect admin.get("/instruments").body == stored
+
+    kill()
+    start([])
+    expect admin.get("/instruments").body == stored
+  })
+}
+
 test "a night's twilights are those of the site" {
   with_server(() => {
     admin = log_in("admin")
@@ -880,6 +913,7 @@ fn set_up_team(name: Str) -> Customer {
   _ = hire("{name}-spare", "operator").post("/password", new_password.finish())
   _ = scientist.put("/instruments/FORS2", "")
   _ = scientist.put("/instruments/FORS2/rules/bias", bias_rule)
+  _ = scientist.put("/instruments/FORS2/rules/dark", bias_rule_with(`"seconds_from":"binning"`))
   _ = observe(operator, "{name}-m83", "03:00")
   for i in 0..3 { _ = expose(operator, "{name}-bias{i}", "08:00") }
   _ = reject(operator, "{name}-bias0")

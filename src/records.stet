@@ -23,6 +23,10 @@ const max_minutes = 31 * 24 * 60
 // Minutes after an observation, or before it if negative.
 type Minutes = Int where -max_minutes <= it <= max_minutes
 
+const max_seconds = 86_400
+
+type Seconds = Int where 0 <= it <= max_seconds
+
 // What an observation is owed of one kind of calibration.
 pub data Rule {
   only_when: Settings = Map(),  // It doesn't apply if one of these has another value.
@@ -31,7 +35,12 @@ pub data Rule {
   from_minutes: Minutes,
   until_minutes: Minutes,
   twilight: Bool = false,  // Only exposures that were taken in twilight count.
-} where from_minutes < until_minutes, "from_minutes must be less than until_minutes"
+  exposure_seconds: Seconds = 0,
+  setup_seconds: Seconds = 0,  // This is spent once for each job.
+  seconds_from: Name? = none,  // The observation's value for this is added to each exposure.
+}
+  where from_minutes < until_minutes, "from_minutes must be less than until_minutes",
+    seconds_from is not some(name) or matching.has(name), "seconds_from must be in matching"
 
 pub Rule is Json
 
