@@ -527,14 +527,14 @@ test "the work list has flats in twilight and biases after it, and doing it clos
     expect list.text_at("night") == "2027-02-28" and list.text_at("dawn.from") == utc("09:47")
     expect list.json_at("sessions")
       == `[{"instrument":"FORS2","twilight":true,`
-        + `"from":"2027-03-01T09:47:00.000Z","until":"2027-03-01T10:37:00.000Z","jobs":[`
-        + `{"kind":"flat","settings":{"filter":"R"},"count":1,`
+        + `"from":"2027-03-01T09:47:00.000Z","until":"2027-03-01T10:37:00.000Z","seconds":0,"jobs":[`
+        + `{"kind":"flat","settings":{"filter":"R"},"count":1,"seconds":0,`
         + `"deadline":"2027-03-02T01:00:00.000Z","observations":["b","a","c"]}]},`
         + `{"instrument":"FORS2","twilight":false,`
-        + `"from":"2027-03-01T10:37:00.000Z","until":"2027-03-01T13:00:00.000Z","jobs":[`
-        + `{"kind":"bias","settings":{"binning":"1x1"},"count":3,`
+        + `"from":"2027-03-01T10:37:00.000Z","until":"2027-03-01T13:00:00.000Z","seconds":0,"jobs":[`
+        + `{"kind":"bias","settings":{"binning":"1x1"},"count":3,"seconds":0,`
         + `"deadline":"2027-03-01T13:00:00.000Z","observations":["b"]},`
-        + `{"kind":"bias","settings":{"binning":"2x2"},"count":3,`
+        + `{"kind":"bias","settings":{"binning":"2x2"},"count":3,"seconds":0,`
         + `"deadline":"2027-03-01T15:00:00.000Z","observations":["a","c"]}]}]`
 
     wait(2h)
@@ -649,7 +649,7 @@ test "a spectrum that's logged without its mode is owed an arc like any other" {
     expect first_need(operator, "kind") == "arc" and first_need(operator, "status") == "open"
     expect missing(operator) == [1]
     expect operator.get("/work-list").json_at("sessions.0.jobs")
-      == `[{"kind":"arc","settings":{"grism":"300V"},"count":1,`
+      == `[{"kind":"arc","settings":{"grism":"300V"},"count":1,"seconds":0,`
         + `"deadline":"2027-03-01T20:00:00.000Z","observations":["o1"]}]`
 
     arc = `{"name":"a1","kind":"arc","at":"2027-03-01T09:00:00Z","settings":{"grism":"300V"}}`

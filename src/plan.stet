@@ -24,6 +24,7 @@ pub data Session is Json {
   twilight: Bool,
   from: Moment,
   until: Moment,
+  seconds: Int,  // How long its jobs take in all.
   jobs: List<Job>,
 }
 
@@ -32,12 +33,13 @@ pub data Job is Json {
   kind: Text,
   settings: Settings,
   count: Int,
+  seconds: Int,
   deadline: Moment,
   observations: List<Text>,
 }
 
 // Only a need that `expires_soon` has a session. The others take a decision by a person.
-pub type Risk = expires_soon | only_twilight_left | no_time_left | unknown_setting
+pub type Risk = expires_soon | only_twilight_left | no_time_left | unknown_setting | unknown_length
 
 // An observation that's about to lose its chance of one kind of calibration.
 pub data AtRisk is Json {
@@ -57,6 +59,7 @@ data Owed {
   logged: Observation,
   is_known: Bool,  // Whether it was logged with every setting that the rule matches.
   need: Need,
+  seconds: Int?,  // How long it would take alone, if that's known.
 }
 
 // A need is at risk if it can't be planned, or can't wait for as long as `notice`.
@@ -268,6 +271,7 @@ fn open_under_rule(
       logged: observation,
       is_known: rule.can_match(observation.settings),
       need,
+      seconds: rule.seconds_for(observation, need.missing),
     }
 
     proof open_need_is_owed(item, state, instrument, rule, observation, now)
@@ -294,6 +298,7 @@ fn risk_of(owed: Owed, slots: [Span], twilights: [Span], soon: Moment) -> Risk? 
       and sessions.can_be_met(owed.need.window, twilights))
 
   if not owed.is_known { return :unknown_setting }
+  if owed.seconds is none { return :unknown_length }
   window = owed.need.window
   if sessions.last_chance(window, slots) is some(last) {
     return if last < soon { :expires_soon } else { none }
@@ -326,7 +331,7 @@ fn plan_sessions(
   }
 
   spec all = owed
-  owed.retain(item => item.is_known)
+  owed.retain(item => item.is_known and item.seconds is not none)
   schedule = sessions.schedule(owed.map(item => item.need.window), slots)
 
   var jobs = List.filled(schedule.sessions.size, Jobs {})
@@ -386,18 +391,27 @@ type Jobs {
     }
   }
 
-// Needs that are alike share their exposures, so a job takes as many as the shortest of them lacks.
-// Needs have to be added in order of deadline.
+// Needs that are alike share their exposures, so a job takes as many as the shortest of them lacks,
+// and lasts as long as that one would alone. Needs have to be added in order of deadline.
 fn Jobs.add(edit self, owed: Owed) {
   claim identical(@added, old @added + [owed])
 
   settings = owed.rule.settings_for(owed.logged)
     else panic("a need is only planned if its settings are known")
+  seconds = owed.seconds else panic("a need is only planned if its length is known")
   edit job = @by_setup.get_or_insert_by((owed.kind, settings.entry_list()), () => {
-    Job { kind: owed.kind, settings, count: 0, deadline: owed.need.window.until, observations: [] }
+    Job {
+      kind: owed.kind,
+      settings,
+      count: 0,
+      seconds: 0,
+      deadline: owed.need.window.until,
+      observations: [],
+    }
   })
 
   job.count = max(job.count, owed.need.missing)
+  job.seconds = max(job.seconds, seconds)
   job.observations.push(owed.observation)
   @added = proof_only(@added + [owed])
 }
@@ -411,5 +425,7 @@ fn Jobs.session(self, instrument: Str, twilight: Bool, span: Span) -> Session {
     }
   }
 
-  Session { instrument, twilight, from: span.from, until: span.until, jobs: @by_setup.values() }
+  jobs = @by_setup.values()
+  seconds = jobs.sum(job => job.seconds)
+  Session { instrument, twilight, from: span.from, until: span.until, seconds, jobs }
 }

@@ -79,6 +79,44 @@ pub fn Rule.settings_for(self, observation: Observation) -> Settings? {
   Map.of(@matching, name => (name, observation.settings[name]))
 }
 
+// Returns how long a job of `count` exposures takes for an observation, or none if the setting that
+// should say isn't a length.
+pub fn Rule.seconds_for(self, observation: Observation, count: Int) -> Int? {
+  var length: Int = @exposure_seconds
+  if @seconds_from is some(name) {
+    length += try whole_seconds(try observation.settings.get(name))
+  }
+
+  @setup_seconds + count * length
+}
+
+// Reads digits, optionally with a point and more digits, and rounds up.
+fn whole_seconds(text: Str) -> Seconds? {
+  (whole, decimals) = text.cut('.')
+  seconds = try Seconds.of(try whole.bytes.parse_digits(10))
+  fraction = decimals else return seconds
+  if fraction.is_empty() or not fraction.bytes.all(byte => byte.is_digit()) { return none }
+  if fraction.bytes.all(byte => byte == '0') { seconds } else { Seconds.of(seconds + 1) }
+}
+
+test whole_seconds {
+  "0"         => 0
+  "600"       => 600
+  "0.5"       => 1
+  "2.000"     => 2
+  "86399.001" => 86_400
+  "86400.0"   => 86_400
+  "86400.001" => none
+  "86401"     => none
+}
+
+expect whole_seconds("0".repeat(99) + "7") == 7 and whole_seconds("7." + "0".repeat(97) + "1") == 8
+
+expect whole_seconds(each("long", "-5", "+5", "1e3", "5.", ".5", "1.2.3", "1.-2", " 5", "1_0", "٥"))
+  is none
+
+expect whole_seconds("9".repeat(100)) is none
+
 // A client's clock may be a little ahead, and a change's time is rounded down to a millisecond.
 const clock_allowance = 5s
 
