@@ -8,6 +8,9 @@ pub fn Span.has(self, time: Moment) -> Bool { @from <= time < @until }
 
 pub fn Span.is_empty(self) -> Bool { @until <= @from }
 
+// This is negative if it ends before it begins.
+pub fn Span.length(self) -> Duration { @until - @from }
+
 pub fn Span.overlap(self, other: Span) -> Span {
   claim every time: Moment { result.has(time) == (@has(time) and other.has(time)) }
 
