@@ -3,7 +3,7 @@
 import ./logbooks { exposure_at }
 import ./needs { Status }
 import ./plan { Job, Session, WorkList }
-import ./records { Observation, Rule, Settings }
+import ./records { Change, Observation, Rule, Settings, Withdrawal }
 import ./rejections
 import ./samples { moment }
 import ./sky
@@ -122,4 +122,123 @@ test "an unknown length outranks having no time left, and doesn't cut another's 
 
   set_rule(edit state, "dark", Rule { ..dark_rule, twilight: true })
   expect risks(state) == ["early dark unknown_length"]
+}
+
+// Eleven observations are owed 75 minutes of flats, and have four days for them.
+fn with_flats_owed() -> State {
+  var state = with_rule("flat", Rule {
+    ..plain_rule,
+    matching: ["filter"],
+    count: 5,
+    until_minutes: 5_760,
+    twilight: true,
+    exposure_seconds: 90,
+  })
+
+  for i, name in ["a", "b", "c", "d", "e", "f", "g", "h", "i", "j"] {
+    observe(edit state, name, jan(7, "04:00") + 1m * i, setting("filter", name))
+  }
+
+  observe(edit state, "k", jan(7, "04:10"), setting("filter", "a"))
+  state
+}
+
+const full_dusk = (jan(7, "23:36"), jan(8, "00:32"), 3_150)
+
+test "flats that don't fit in tonight's dusk go on to the dawn" {
+  state = with_flats_owed()
+  expect sessions_of(state) == [full_dusk, (jan(8, "09:06"), jan(8, "10:01"), 1_350)]
+  expect served(state) == ["a+k b c d e f g", "h i j"]
+  expect plan.work_list(state, sky.paranal, now, 24h).at_risk.is_empty()
+}
+
+test "flats have no room if a change takes their dawn, and get any that's freed" {
+  var state = with_flats_owed()
+  change = Change { at: jan(8, "05:00"), description: "warm-up" }
+  state.changes.put(("UVES", "c"), change)
+  expect sessions_of(state) == [full_dusk] and served(state) == ["a+k b c d e f g"]
+  expect risks(state) == ["h flat no_room", "i flat no_room", "j flat no_room"]
+  for item in list_of(state).at_risk {
+    expect item.missing == 5 and item.seconds == 450 and status_of(state, item.observation) == :open
+  }
+
+  expose(edit state, "flat", 5, jan(7, "09:30"), setting("filter", "b"))
+  expect served(state) == ["a+k c d e f g h"]
+    and risks(state) == ["i flat no_room", "j flat no_room"]
+
+  withdrawal = Withdrawal { at: now, member: "op" }
+  state.changes.put(("UVES", "c"), Change { ..change, withdrawal })
+  expect sessions_of(state) == [full_dusk, (jan(8, "09:06"), jan(8, "10:01"), 900)]
+  expect served(state)[1] == "i j" and risks(state).is_empty()
+}
+
+fn with_arc_and_bias(bias_minutes: Int, bias_seconds: Int) -> State {
+  var state = with_rule("arc", Rule { ..plain_rule, until_minutes: 120, exposure_seconds: 2_400 })
+  bias = Rule { ..plain_rule, until_minutes: bias_minutes, exposure_seconds: bias_seconds }
+  set_rule(edit state, "bias", bias)
+  observe(edit state, "o", jan(7, "13:00"))
+  state
+}
+
+test "an urgent session shrinks for a later one, down to its own seconds" {
+  expect sessions_of(with_arc_and_bias(140, 1_800))
+    == [(now, jan(7, "14:50"), 2_400), (jan(7, "14:50"), jan(7, "15:20"), 1_800)]
+  expect sessions_of(with_arc_and_bias(130, 1_800))
+    == [(now, jan(7, "14:40"), 2_400), (jan(7, "14:40"), jan(7, "15:10"), 1_800)]
+  expect sessions_of(with_arc_and_bias(129, 1_800)) == [(now, jan(7, "15:00"), 2_400)]
+  expect risks(with_arc_and_bias(129, 1_800)) == ["o bias no_room"]
+  expect sessions_of(with_arc_and_bias(129, 1_200)) == [(now, jan(7, "15:00"), 3_600)]
+}
+
+test "a shared session stops taking needs before it gets too short for its job" {
+  rule = Rule { ..plain_rule, from_minutes: 600, until_minutes: 840 }
+  var state = with_rule("dark", Rule { ..rule, exposure_seconds: 1_800 })
+  names = List.filled_by(150, i => "o{i}")
+  for i, name in names { observe(edit state, name, jan(7, "04:00") + 2m * i) }
+  expect sessions_of(state)
+    == [(jan(7, "17:30"), jan(7, "18:00"), 1_800), (jan(7, "18:58"), jan(7, "21:32"), 1_800)]
+  expect served(state) == [names[..106].join("+"), names[106..].join("+")]
+
+  set_rule(edit state, "dark", rule)
+  expect sessions_of(state)
+    == [(jan(7, "17:58"), jan(7, "18:00"), 0), (jan(7, "18:58"), jan(7, "22:00"), 0)]
+  expect served(state) == [names[..120].join("+"), names[120..].join("+")]
+}
+
+test "darks fill the daylight and then the darkness, on each instrument separately" {
+  rule = Rule {
+    ..plain_rule,
+    matching: ["binning"],
+    count: 6,
+    until_minutes: 1_200,
+    exposure_seconds: 3_600,
+  }
+
+  var state = with_rule("dark", rule)
+
+  // They have the same deadline, so it's their names that decide.
+  for name in ["c", "a", "b"] {
+    observe(edit state, name, jan(7, "13:00"), setting("binning", name))
+  }
+
+  day = (now, jan(7, "23:36"), 21_600)
+  night = (jan(8, "00:32"), jan(8, "09:00"), 21_600)
+  expect sessions_of(state) == [day, night] and served(state) == ["a", "b"]
+  expect risks(state) == ["c dark no_room"] and list_of(state).at_risk[0].seconds == 21_600
+
+  state.instruments.insert("VISIR", Instrument {})
+  state.calibration_rules.insert(("VISIR", "dark"), rule)
+  other = Observation { at: jan(7, "13:00"), settings: Frozen.of(setting("binning", "d")) }
+  state.observations.insert(("VISIR", "d"), other)
+  expect sessions_of(state) == [day, day, night] and served(state) == ["a", "d", "b"]
+}
+
+test "when a change gives needs one deadline, room goes by kind and then by name, not by age" {
+  rule = Rule { ..plain_rule, matching: ["filter"], exposure_seconds: 1_200 }
+  var state = with_rule("bias", rule)
+  set_rule(edit state, "arc", rule)
+  observe(edit state, "o2", jan(7, "12:00"), setting("filter", "R"))
+  observe(edit state, "o10", jan(7, "13:00"), setting("filter", "V"))
+  state.changes.put(("UVES", "c"), Change { at: jan(7, "15:00"), description: "warm-up" })
+  expect risks(state) == ["o2 bias no_room"]
 }

@@ -687,6 +687,28 @@ test "any one setting that differs sets a rule aside, and one that's left out do
   })
 }
 
+test "the work list says what has no room, and plans the rest once part of it has been taken" {
+  with_server(() => {
+    // The next daylight is from 10:37, and the need's deadline is at 20:00.
+    operator = open_with_rule("bias", bias_rule_with(`"exposure_seconds":14400,"setup_seconds":60`))
+    expect observe(operator, "m83", "08:00").status() == 201
+    for query in ["", "?within_hours=0"] {
+      list = operator.get("/work-list{query}")
+      expect list.int_at("sessions.size") == 0
+      expect list.json_at("at_risk")
+        == `[{"instrument":"FORS2","observation":"m83","kind":"bias","missing":3,`
+          + `"risk":"no_room","deadline":"2027-03-01T20:00:00.000Z","seconds":43260}]`
+    }
+
+    expect expose(operator, "bias", "09:00").status() == 201
+    list = operator.get("/work-list")
+    expect list.int_at("sessions.0.seconds") == 28_860
+    expect list.int_at("sessions.0.jobs.0.seconds") == 28_860
+    expect list.json_at("at_risk.0")
+      .ends_with(`"expires_soon","deadline":"2027-03-01T20:00:00.000Z"}`)
+  })
+}
+
 const changes_path = "/instruments/FORS2/changes"
 
 // Logs a bias, a change and an observation, an hour apart. Returns an operator and the change's id.

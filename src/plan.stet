@@ -5,7 +5,8 @@ import json { Json }
 import time { Date }
 import ./needs { Need }
 import ./records { Exposure, Observation, Rule, SettingList, Settings }
-import ./sessions
+import ./room { Request }
+import ./sessions { Schedule }
 import ./sky { Periods, Site }
 import ./spans { holds, Span }
 import ./state { found_need_is_owed, NeedId, State }
@@ -28,6 +29,8 @@ pub data Session is Json {
   jobs: List<Job>,
 }
 
+fn Session.has_room(self) -> Bool { 1s * @seconds <= @until - @from }
+
 // One run of exposures, which closes a need of each of these observations.
 pub data Job is Json {
   kind: Text,
@@ -39,7 +42,13 @@ pub data Job is Json {
 }
 
 // Only a need that `expires_soon` has a session. The others take a decision by a person.
-pub type Risk = expires_soon | only_twilight_left | no_time_left | unknown_setting | unknown_length
+pub type Risk =
+  | expires_soon
+  | only_twilight_left
+  | no_time_left
+  | no_room
+  | unknown_setting
+  | unknown_length
 
 // An observation that's about to lose its chance of one kind of calibration.
 pub data AtRisk is Json {
@@ -49,6 +58,7 @@ pub data AtRisk is Json {
   missing: Int,
   risk: Risk,
   deadline: Moment,
+  seconds: Int?,  // For `no_room`, how long it would take alone.
 }
 
 // A need that's open. There may be a million of these, so they share their rules and settings.
@@ -60,6 +70,16 @@ data Owed {
   is_known: Bool,  // Whether it was logged with every setting that the rule matches.
   need: Need,
   seconds: Int?,  // How long it would take alone, if that's known.
+}
+
+// When it may be planned. That's never, unless we know what to take and how long that takes.
+fn Owed.plannable(self) -> Span {
+  window = @need.window
+  if @is_known and @seconds is not none { window } else { Span { ..window, from: window.until } }
+}
+
+fn Owed.settings(self) -> Settings {
+  @rule.settings_for(@logged) else panic("a need is only planned if its settings are known")
 }
 
 // A need is at risk if it can't be planned, or can't wait for as long as `notice`.
@@ -143,6 +163,7 @@ fn plan_part(
   ahead = Span { from: now, until: latest }
   periods = site.periods(ahead)
   slots = slots_for(twilight, periods)
+  Layout { sessions: planned, session_of } = plan_sessions(instrument, twilight, owed, slots)
 
   var at_risk = List<AtRisk>()
   for done, item in owed {
@@ -154,8 +175,9 @@ fn plan_part(
     proof risk_is_true(
       item, state, site, instrument, twilight, ahead, slots, periods.twilight, soon,
     )
-    risk = risk_of(item, slots, periods.twilight, soon) else continue
-    Owed { observation, kind, need, .. } = item
+    has_session = session_of[done] is not none
+    risk = risk_of(item, has_session, slots, periods.twilight, soon) else continue
+    Owed { observation, kind, need, seconds, .. } = item
     at_risk.push(AtRisk {
       instrument,
       observation,
@@ -163,11 +185,11 @@ fn plan_part(
       missing: need.missing,
       risk,
       deadline: need.window.until,
+      seconds: if risk is :no_room { seconds } else { none },
     })
   }
 
   spec all = owed
-  planned = plan_sessions(instrument, twilight, owed, slots)
   prove every session in planned { is_worth_doing(session, state, site, now) } by {
     session_is_worth_doing(session, all, state, site, ahead, slots)
   }
@@ -281,7 +303,7 @@ fn open_under_rule(
   owed
 }
 
-fn risk_of(owed: Owed, slots: [Span], twilights: [Span], soon: Moment) -> Risk? {
+fn risk_of(owed: Owed, has_session: Bool, slots: [Span], twilights: [Span], soon: Moment) -> Risk? {
   // A need is only left off the list if it can still be met at `soon` or later.
   claim if result is none {
     owed.is_known and any slot in slots {
@@ -301,39 +323,47 @@ fn risk_of(owed: Owed, slots: [Span], twilights: [Span], soon: Moment) -> Risk? 
   if owed.seconds is none { return :unknown_length }
   window = owed.need.window
   if sessions.last_chance(window, slots) is some(last) {
+    if not has_session { return :no_room }
     return if last < soon { :expires_soon } else { none }
   }
 
   if sessions.last_chance(window, twilights) is none { :no_time_left } else { :only_twilight_left }
 }
 
-fn plan_sessions(
-  instrument: Str,
-  twilight: Bool,
-  take owed: List<Owed>,
-  slots: [Span],
-) -> List<Session> {
-  claim every session in result {
-    session.instrument == instrument
-      and session.twilight == twilight
-      and is_within(session, slots)
-      and serves_only(session, old owed)
-  }
+data Layout {
+  sessions: List<Session>,
+  session_of: List<Size?>,  // For each need, the position of its session.
+}
 
-  claim every item in old owed {
-    if item.is_known and sessions.can_be_met(item.need.window, slots) {
-      is_planned(item.id(instrument), result)
-    }
-  }
+// The fewest sessions stand if they all have room. Otherwise needs get room one at a time.
+fn plan_sessions(instrument: Str, twilight: Bool, owed: [Owed], slots: [Span]) -> Layout {
+  if fewest_with_room(instrument, twilight, owed, slots) is some(fewest) { return fewest }
+  lay_out(instrument, twilight, owed, by_urgency(owed, slots))
+}
 
-  claim every times: List<Moment> {
-    if is_enough_for(times, old owed, slots) { result.size <= times.size }
-  }
+fn fewest_with_room(instrument: Str, twilight: Bool, owed: [Owed], slots: [Span]) -> Layout? {
+  schedule = sessions.schedule(owed.map(item => item.plannable()), slots)
+  fewest = lay_out(instrument, twilight, owed, schedule)
+  if fewest.sessions.all(session => session.has_room()) { fewest } else { none }
+}
 
+fn by_urgency(owed: [Owed], slots: [Span]) -> Schedule {
+  var job_numbers = Map<(Text, SettingList), Size>()
+  requests = owed.map(item => {
+    seconds = item.seconds else return none
+    if not item.is_known { return none }
+    job = job_numbers.get_or_insert((item.kind, item.settings().entry_list()), job_numbers.size)
+    some(Request { window: item.need.window, seconds, job })
+  })
+
+  var turns: List<Size> = List.filled_by(owed.size, i => i)
+  turns.sort_by(i => (owed[i].need.window.until, owed[i].kind[..], owed[i].observation[..]))
+  room.allot(requests, turns, slots)
+}
+
+// Puts each need in a job of the session that the schedule gives it.
+fn lay_out(instrument: Str, twilight: Bool, owed: [Owed], take schedule: Schedule) -> Layout {
   spec all = owed
-  owed.retain(item => item.is_known and item.seconds is not none)
-  schedule = sessions.schedule(owed.map(item => item.need.window), slots)
-
   var jobs = List.filled(schedule.sessions.size, Jobs {})
   for done, item in owed {
     invariant every position, held in jobs {
@@ -358,7 +388,6 @@ fn plan_sessions(
     invariant every session in planned {
       session.instrument == instrument
         and session.twilight == twilight
-        and is_within(session, slots)
         and serves_only(session, all)
     }
 
@@ -369,7 +398,7 @@ fn plan_sessions(
     planned.push(jobs[done].session(instrument, twilight, span))
   }
 
-  planned
+  Layout { sessions: planned, session_of: schedule.session_of }
 }
 
 // One session's jobs, by their kind and their settings.
@@ -396,8 +425,7 @@ type Jobs {
 fn Jobs.add(edit self, owed: Owed) {
   claim identical(@added, old @added + [owed])
 
-  settings = owed.rule.settings_for(owed.logged)
-    else panic("a need is only planned if its settings are known")
+  settings = owed.settings()
   seconds = owed.seconds else panic("a need is only planned if its length is known")
   edit job = @by_setup.get_or_insert_by((owed.kind, settings.entry_list()), () => {
     Job {

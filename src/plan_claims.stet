@@ -245,7 +245,7 @@ proof fn risk_is_true(
   require is_owed(item, state, instrument, twilight, ahead.from),
     are_slots(slots, site, twilight, ahead)
   require are_slots(twilights, site, true, ahead), item.need.window.until <= ahead.until
-  claim if risk_of(item, slots, twilights, soon) returns found {
+  claim if risk_of(item, true, slots, twilights, soon) returns found {
     if found is some(risk) {
       is_true(
         AtRisk {
@@ -255,6 +255,7 @@ proof fn risk_is_true(
           missing: item.need.missing,
           risk,
           deadline: item.need.window.until,
+          seconds: none,
         },
         state,
         site,

@@ -10,12 +10,13 @@ pub data Request {
   job: Size,     // Needs that are alike have the same number, and the same length of exposure.
 }
 
-// `turns` has the positions of the requests that are to get room, in order of deadline. The slots
-// are in order of preference, and mustn't overlap.
-pub fn allot(requests: [Request], turns: [Size], slots: [Span]) -> Schedule {
+// `turns` has the requests' positions, in order of deadline. A request is none if its need can't be
+// planned. The slots are in order of preference, and mustn't overlap.
+pub fn allot(requests: [Request?], turns: [Size], slots: [Span]) -> Schedule {
   var diary = Diary(slots), places = List<Place?>.filled(requests.size, none)
   for i in turns {
-    places[i] = diary.share_job(requests[i]) else diary.add_job(requests[i])
+    request = requests[i] else continue
+    places[i] = diary.share_job(request) else diary.add_job(request)
   }
 
   diary.schedule(places)

@@ -7,7 +7,7 @@ fn request(from: Int, until: Int, minutes: Int, job: Size) -> Request {
 }
 
 fn allot_in_order(requests: [Request], slots: [Span]) -> Schedule {
-  allot(requests, List.filled_by(requests.size, i => i), slots)
+  allot(requests.map(each => some(each)), List.filled_by(requests.size, i => i), slots)
 }
 
 test "a need takes the first slot with room, and later needs get their turn if it finds none" {
