@@ -13,7 +13,11 @@ const kinds = ["arc", "arc2"]
 const longest_limit = 31 * 24 * 60  // in minutes
 
 // The times that are a whole number of ticks from `now`.
-pub data Grid { now: Moment, tick_minutes: Int }
+pub data Grid {
+  now: Moment,
+  tick_minutes: Int,
+  has_lengths: Bool = false,  // Whether its rules' calibrations may take any time.
+}
 
 // `now` is around dawn or dusk, in any season. Sixteen of the longest ticks make the longest limit.
 pub fn random_grid(edit rng: Rng) -> Grid {
@@ -43,8 +47,8 @@ fn pick(edit rng: Rng, choices: [Str]) -> Text { choices[rng.below(choices.size)
 
 fn some_settings(edit rng: Rng) -> Settings {
   var chosen = Map<Text, Text>()
-  for name in ["filter", "grism"] {
-    if rng.below(10) > 0 { chosen[name] = pick(edit rng, ["R", "R", "R", "V"]) }
+  for (name, usual) in [("filter", "R"), ("grism", "299.5")] {
+    if rng.below(10) > 0 { chosen[name] = pick(edit rng, [usual, usual, usual, "V"]) }
   }
 
   Map.of(chosen.keys(), name => (name, chosen[name]))
@@ -53,7 +57,7 @@ fn some_settings(edit rng: Rng) -> Settings {
 fn Grid.rule(self, edit rng: Rng) -> Rule {
   from = rng.below(24) - 16
   until = from + 1 + rng.below(if from > 0 { 4 } else { 48 })
-  Rule {
+  var rule = Rule {
     only_when: match rng.below(10) {
       0..=1 => with_filter("R")
       2 => some_settings(edit rng)
@@ -70,6 +74,16 @@ fn Grid.rule(self, edit rng: Rng) -> Rule {
     until_minutes: min(@tick_minutes * until, longest_limit),
     twilight: rng.below(3) == 0,
   }
+
+  if @has_lengths {
+    lengths = [0, 0, 60, 300, 1_200, 3_600, 7_200, 21_600, 86_400]
+    choices = 1 + rng.below(if rule.twilight or @tick_minutes == 1 { 6 } else { lengths.size })
+    rule.exposure_seconds = lengths[choices - 1]
+    rule.setup_seconds = lengths[rng.below(choices)]
+    if rule.matching.has("grism") and rng.below(2) == 0 { rule.seconds_from = "grism" }
+  }
+
+  rule
 }
 
 fn Grid.observation(self, edit rng: Rng) -> Observation {

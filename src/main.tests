@@ -900,7 +900,12 @@ test "after any edits and withdrawals, and a crash, the replies follow from what
 ) {
   with_server(() => {
     var rng = random.new(seed), state = State {}, ids = Map<Text, Text>()
-    grid = Grid { now: moment(utc("09:00")), tick_minutes: [30, 1_440][rng.below(2)] }
+    grid = Grid {
+      now: moment(utc("09:00")),
+      tick_minutes: [30, 1_440][rng.below(2)],
+      has_lengths: rng.below(2) == 0,
+    }
+
     admin = log_in("admin")
     for instrument in logbooks.instruments {
       expect admin.put("/instruments/{instrument}", "").status() == 201

@@ -1,10 +1,11 @@
 // Compares what's derived from a random logbook with a slow model that's written from SPEC.md. The
 // model shares nothing with the code but the times of twilight, which sky.tests checks.
 import random
-import ./logbooks { exposure_at, random_grid }
+import ./logbooks { exposure_at, Grid, random_grid }
 import ./needs { Status }
 import ./records { Observation, Rule }
 import ./rejections { Reopened }
+import ./room_model { Listing, Wish }
 import ./views { ObservationView }
 
 data ModelNeed {
@@ -45,6 +46,23 @@ fn ModelNeed.is_in_time(self, at: Moment) -> Bool {
 
 fn ModelNeed.is_known(self) -> Bool { @rule.matching.all(key => @observation.settings.has(key)) }
 
+// Of the values in a random logbook, only one is a length.
+fn ModelNeed.exposure_seconds(self) -> Int? {
+  name = @rule.seconds_from else return @rule.exposure_seconds
+  if @observation.settings.get(name) == "299.5" { @rule.exposure_seconds + 300 } else { none }
+}
+
+fn ModelNeed.wish(self, state: State) -> Wish? {
+  if not @is_known() { return none }
+  Wish {
+    window: Span { from: @start(), until: @deadline() },
+    job: "{@kind} {@rule.matching.filter_map(key => @observation.settings.get(key))}",
+    missing: @missing(state),
+    exposure_seconds: try @exposure_seconds(),
+    setup_seconds: @rule.setup_seconds,
+  }
+}
+
 fn ModelNeed.missing(self, state: State) -> Int {
   taken = state.exposures.all().under(@instrument).values().count(exposure => {
     exposure.kind == @kind
@@ -74,7 +92,7 @@ fn ModelNeed.status(self, state: State, now: Moment) -> Status {
 
 test "every need has the shortfall, the status and the deadline that the model says" (seed: u64) {
   var rng = random.new(seed)
-  grid = random_grid(edit rng)
+  grid = Grid { ..random_grid(edit rng), has_lengths: each(false, true) }
   now = grid.now
   state = grid.state(edit rng)
   expected = model_needs(state)
@@ -100,7 +118,7 @@ test "every need has the shortfall, the status and the deadline that the model s
 
 test "each rejection reports just the needs that were closed and now aren't" (seed: u64) {
   var rng = random.new(seed)
-  grid = random_grid(edit rng)
+  grid = Grid { ..random_grid(edit rng), has_lengths: each(false, true) }
   now = grid.now
   var state = grid.state(edit rng)
   all = model_needs(state)
@@ -138,6 +156,7 @@ fn probes(state: State, now: Moment) -> List<(Moment, Bool)> {
 }
 
 fn ModelNeed.chances(self, times: [(Moment, Bool)]) -> List<Moment> {
+  if @exposure_seconds() is none { return [] }
   times
     .filter(
       ((at, in_twilight)) => @is_known() and in_twilight == @rule.twilight and @is_in_time(at)
@@ -152,7 +171,7 @@ fn ModelNeed.is_in(self, session: Session) -> Bool {
 
 test "every open need is planned in time and under the right sky, or is at risk" (seed: u64) {
   var rng = random.new(seed)
-  grid = random_grid(edit rng)
+  grid = Grid { ..random_grid(edit rng), has_lengths: each(false, true) }
   now = grid.now
   state = grid.state(edit rng)
   (times, notice) = (probes(state, now), grid.ticks(rng.below(20)))
@@ -167,11 +186,16 @@ test "every open need is planned in time and under the right sky, or is at risk"
     })
 
     expect warnings.all(it => it.missing == need.missing(state) and it.deadline == need.deadline())
+    expect warnings.all(it => (it.seconds is not none) == (it.risk is :no_room))
     risks = warnings.map(item => item.risk)
     planned += own.size
     warned += risks.size
     if need.missing(state) == 0 {
       expect own.is_empty() and risks.is_empty()
+    } else if risks == [:no_room] {
+      // The last test in this file says which needs these are.
+      expect grid.has_lengths and own.is_empty() and not need.chances(times).is_empty()
+      expect warnings[0].seconds == need.wish(state).map(wish => room_model.seconds_of([wish]))
     } else if need.chances(times).last() is some(last) {
       [session] = own else panic("it should be in one session")
       expect session.from >= now and session.twilight == need.rule.twilight
@@ -185,6 +209,8 @@ test "every open need is planned in time and under the right sky, or is at risk"
       has_time = times.any(((at, _)) => need.is_in_time(at))
       risk: Risk = if not need.is_known() {
         :unknown_setting
+      } else if need.exposure_seconds() is none {
+        :unknown_length
       } else if has_time and not need.rule.twilight {
         :only_twilight_left
       } else {
@@ -255,4 +281,89 @@ test "doing the work list closes every need that could be, with no session to sp
   }
 
   expect possible.all(need => need.missing(state) == 0)
+}
+
+test "every session has time for its jobs, and none overlaps another on its instrument" (
+  seed: u64,
+) {
+  var rng = random.new(seed)
+  grid = Grid { ..random_grid(edit rng), has_lengths: true }
+  state = grid.state(edit rng)
+  all = model_needs(state)
+  list = work_list(state, sky.paranal, grid.now, 0s)
+  for i, session in list.sessions {
+    expect session.seconds == session.jobs.sum(job => job.seconds)
+    expect session.from + 1s * session.seconds <= session.until
+    expect list.sessions[..i].all(
+      earlier => earlier.instrument != session.instrument or earlier.until <= session.from
+    )
+
+    for job in session.jobs {
+      served = all.filter(
+        need => need.instrument == session.instrument
+          and need.kind == job.kind
+          and job.observations.has(need.name)
+      )
+      expect served.map(need => need.missing(state)).max() == job.count
+      for need in served {
+        length = need.exposure_seconds() else panic("it shouldn't have been planned")
+        expect job.seconds == need.rule.setup_seconds + job.count * length
+      }
+    }
+  }
+}
+
+// The stretches that a need may be planned in, in order of preference. No window outlasts them.
+fn model_stretches(twilight: Bool, now: Moment) -> List<Span> {
+  nights = List.filled_by(35, i => sky.paranal.twilights(sky.night_of(now + 24h * (i - 1))))
+  stretches = if twilight {
+    nights.flat_map(night => [night.dusk, night.dawn])
+  } else {
+    List.filled_by(34, i => Span { from: nights[i].dawn.until, until: nights[i + 1].dusk.from })
+      + nights.map(night => Span { from: night.dusk.until, until: night.dawn.from })
+  }
+
+  stretches.filter(it => now < it.until).map(it => Span { ..it, from: max(it.from, now) })
+}
+
+// The tests above, and sessions.tests, check that `schedule` gives the fewest sessions.
+fn model_sessions(wishes: [Wish], stretches: [Span]) -> List<Listing> {
+  schedule = sessions.schedule(wishes.map(wish => wish.window), stretches)
+  fewest = List.filled_by(schedule.sessions.size, k => {
+    own: List<Size> = List.filled_by(wishes.size, i => i)
+    served = own.filter(i => schedule.session_of[i] == k)
+    seconds = room_model.seconds_of(served.map(i => wishes[i]))
+    Listing { span: schedule.sessions[k], seconds, wishes: served }
+  })
+
+  has_room = fewest.all(it => it.span.from + 1s * it.seconds <= it.span.until)
+  if has_room { fewest } else { room_model.give_room(wishes, stretches) }
+}
+
+test "the fewest sessions stand if they have room, and otherwise needs get it by urgency" (
+  seed: u64,
+) {
+  var rng = random.new(seed)
+  grid = Grid { ..random_grid(edit rng), has_lengths: true }
+  state = grid.state(edit rng)
+  list = work_list(state, sky.paranal, grid.now, 0s)
+  for instrument in logbooks.instruments {
+    for twilight in [false, true] {
+      open = model_needs(state)
+        .filter(need => need.instrument == instrument and need.rule.twilight == twilight)
+        .filter(need => need.status(state, grid.now) is :open and need.wish(state) is not none)
+        .sorted_by(need => (need.deadline(), need.kind[..], need.name[..]))
+      expected = model_sessions(
+        open.filter_map(need => need.wish(state)),
+        model_stretches(twilight, grid.now),
+      )
+      found = list.sessions.filter(it => it.instrument == instrument and it.twilight == twilight)
+      expect found.map(it => (it.from, it.until, it.seconds))
+        == expected.map(it => (it.span.from, it.span.until, it.seconds))
+      for i, need in open {
+        expect found.find_where(session => need.is_in(session))
+          == expected.find_where(listing => listing.wishes.has(i))
+      }
+    }
+  }
 }
