@@ -17,10 +17,17 @@ const frames = 1_000
 const kinds = ["arc", "bias"]
 
 // Has a frame each minute up to minute 0. The arcs have been taken, and the biases haven't.
-fn logbook(matching: [Name], settings: Frozen<Settings>) -> State {
+fn logbook(matching: [Name], settings: Frozen<Settings>, seconds: Int) -> State {
   var state = State {}
   state.instruments.insert("UVES", Instrument {})
-  rule = Rule { matching: copy matching, count: 1, from_minutes: -2_000, until_minutes: 2_000 }
+  rule = Rule {
+    matching: copy matching,
+    count: 1,
+    from_minutes: -2_000,
+    until_minutes: 2_000,
+    exposure_seconds: seconds,
+  }
+
   for kind in kinds { state.calibration_rules.insert(("UVES", kind), rule) }
   for i in 0..frames {
     at = minute(-i)
@@ -62,7 +69,8 @@ test "a frame takes under 2 KB to answer for, whatever its settings" (
   matched: SettingCount,
 ) {
   names: List<Name> = List.filled_by(logged, i => i.zero_pad(100))
-  state = logbook(names.first_items(matched), Frozen.of(Map.of(names, name => (name, name))))
+  settings = Frozen.of<Settings>(Map.of(names, name => (name, name)))
+  state = logbook(names.first_items(matched), settings, each(0, 86_400))
   for question in Question.all {
     expect tasks.isolated(
       limits: tasks.Limits { memory: frames * 2_000 },
@@ -122,6 +130,28 @@ test "eight times the rows take at most twice the work for each" (shape: Shape, 
   for question in Question.all {
     expect steps_to_ask(large, question) <= 16 * steps_to_ask(small, question)
   }
+}
+
+// Adds darks that can't all fit. They're shorter if there are more, so the sessions grow in number.
+fn with_backlog(take state: State, rows: Int) -> State {
+  rule = Rule { matching: ["filter"], count: 1, from_minutes: 0, until_minutes: 2_000 }
+  state.calibration_rules.insert(("UVES", "dark"), Rule {
+    ..rule,
+    exposure_seconds: 160_000 / rows,
+  })
+
+  state.calibration_rules.insert(("UVES", "long"), Rule { ..rule, exposure_seconds: 86_400 })
+  state
+}
+
+test "eight times the needs take at most twice the work for each, even if room is short" (
+  shape: Shape,
+  seed: u64,
+) {
+  var rng = random.new(seed)
+  small = with_backlog(shape.logbook(400, edit rng), 400)
+  large = with_backlog(shape.logbook(3_200, edit rng), 3_200)
+  expect steps_to_ask(large, :work_list) <= 16 * steps_to_ask(small, :work_list)
 }
 
 fn with_withdrawn_changes(take state: State, instrument: Str) -> State {

@@ -12,7 +12,17 @@ const month = 31 * 24 * 60  // in minutes
 const observations_in_month = 31 * 300
 
 data Session is Json { token: Text }
-data Rule is Json { matching: List<Text>, count: Int, from_minutes: Int, until_minutes: Int }
+
+data Rule is Json {
+  matching: List<Text>,
+  count: Int,
+  from_minutes: Int,
+  until_minutes: Int,
+  exposure_seconds: Int = 0,
+  setup_seconds: Int = 0,
+  seconds_from: Text? = none,
+}
+
 data Change is Json { at: Moment, description: Text }
 data Frame is Json { name: Text, kind: Text? = none, at: Moment, settings: Map<Text, Text> }
 
@@ -76,6 +86,13 @@ fn try_largest_records(api: web.Client) {
   page = call(api, "GET", "/instruments/wide/nights/{night}/observations")
   expect_size("needs", page.at("observations").item(0).at("needs"), 50)
   expect_size("jobs", call(api, "GET", "/work-list").at("sessions").item(0).at("jobs"), 200 * 50)
+
+  longest = Rule { ..rule, exposure_seconds: 86_400, setup_seconds: 86_400, seconds_from: names[0] }
+  for i in 0..50 {
+    _ = call(api, "PUT", "/instruments/wide/rules/{i.zero_pad(100)}", json.encode(longest))
+  }
+
+  expect_size("needs with no room", call(api, "GET", "/work-list").at("at_risk"), 200 * 50)
   for i in 0..50 {
     _ = api.request("/instruments/wide/rules/{i.zero_pad(100)}", web.Request { method: "DELETE" })
   }
@@ -147,6 +164,49 @@ fn try_month_of_changes(api: web.Client) {
   _ = api.request("{base}/rules/arc", web.Request { method: "DELETE" })
 }
 
+// A month of frames that are all unlike, and are owed several times what there's room for. The
+// arcs have a minute each, which cuts the time up into thousands of sessions.
+fn try_month_without_room(api: web.Client) {
+  base: Url = "/instruments/behind"
+  (kinds, frames) = (10, 31 * 400)
+  dark = Rule {
+    matching: ["mask", "exptime"],
+    count: 1,
+    from_minutes: 0,
+    until_minutes: month,
+    seconds_from: "exptime",
+  }
+
+  _ = call(api, "PUT", base)
+  arc = Rule { ..dark, from_minutes: month - 1, exposure_seconds: 5, seconds_from: none }
+  _ = call(api, "PUT", "{base}/rules/0", json.encode(arc))
+  for kind in 1..kinds {
+    _ = call(api, "PUT", "{base}/rules/{kind}", json.encode(Rule { ..dark, setup_seconds: kind }))
+  }
+
+  now = Clock.now()
+  _ = tasks.map_index(31, day => {
+    for i in 0..frames / 31 {
+      (name, at) = ("{day}-{i}", now - 24h * day - 3m * i)
+      setup = Map.of_pairs<Text, Text>([("mask", name), ("exptime", "{i * 37 % 200}.5")])
+      _ = call(api, "POST", "{base}/observations", json.encode(Frame { name, at, settings: setup }))
+    }
+  })
+
+  started = Clock.monotonic()
+  list = call(api, "GET", "/work-list?within_hours=0")
+  took = Clock.monotonic() - started
+  if took > 5s { panic("the work list took {took}") }
+
+  var planned = 0
+  for session in list.at("sessions").items() { planned += session.at("jobs").items().count() }
+  if not 10_000 < planned < kinds * frames / 2 { panic("{planned} needs are planned") }
+  expect_size("needs at risk", list.at("at_risk"), kinds * frames - planned)
+  for kind in 0..kinds {
+    _ = api.request("{base}/rules/{kind}", web.Request { method: "DELETE" })
+  }
+}
+
 // One bias closes a whole month's needs.
 fn log_month(api: web.Client) {
   rule = Rule { matching: ["binning"], count: 1, from_minutes: -month, until_minutes: month }
@@ -214,6 +274,7 @@ fn main() {
   try_largest_records(api)
   try_month_of_largest_frames(api)
   try_month_of_changes(api)
+  try_month_without_room(api)
   log_month(api)
 
   _ = exec.stop(server, :kill, 0s)
