@@ -29,8 +29,6 @@ pub data Session is Json {
   jobs: List<Job>,
 }
 
-fn Session.has_room(self) -> Bool { 1s * @seconds <= @until - @from }
-
 // One run of exposures, which closes a need of each of these observations.
 pub data Job is Json {
   kind: Text,
@@ -76,10 +74,6 @@ data Owed {
 fn Owed.plannable(self) -> Span {
   window = @need.window
   if @is_known and @seconds is not none { window } else { Span { ..window, from: window.until } }
-}
-
-fn Owed.settings(self) -> Settings {
-  @rule.settings_for(@logged) else panic("a need is only planned if its settings are known")
 }
 
 // A need is at risk if it can't be planned, or can't wait for as long as `notice`.
@@ -339,30 +333,35 @@ data Layout {
 fn plan_sessions(instrument: Str, twilight: Bool, owed: [Owed], slots: [Span]) -> Layout {
   if fewest_with_room(instrument, twilight, owed, slots) is some(fewest) { return fewest }
   lay_out(instrument, twilight, owed, by_urgency(owed, slots))
+    else panic("each need was given room")
 }
 
 fn fewest_with_room(instrument: Str, twilight: Bool, owed: [Owed], slots: [Span]) -> Layout? {
   schedule = sessions.schedule(owed.map(item => item.plannable()), slots)
-  fewest = lay_out(instrument, twilight, owed, schedule)
-  if fewest.sessions.all(session => session.has_room()) { fewest } else { none }
+  lay_out(instrument, twilight, owed, schedule)
 }
 
 fn by_urgency(owed: [Owed], slots: [Span]) -> Schedule {
-  var job_numbers = Map<(Text, SettingList), Size>()
-  requests = owed.map(item => {
-    seconds = item.seconds else return none
-    if not item.is_known { return none }
-    job = job_numbers.get_or_insert((item.kind, item.settings().entry_list()), job_numbers.size)
-    some(Request { window: item.need.window, seconds, job })
-  })
+  // Every need may be unlike the others, so these keys borrow their text.
+  var job_numbers = Map<(Str, List<Str>), Size>()
+  var requests = List<Request?>.filled(owed.size, none)
+  for i, item in owed {
+    seconds = item.seconds else continue
+    if not item.is_known { continue }
+    var values = List<Str>()
+    for name in item.rule.matching { values.push(item.logged.settings[name]) }
+    job = job_numbers.get_or_insert((item.kind[..], values), job_numbers.size)
+    requests[i] = Request { window: item.need.window, seconds, job }
+  }
 
   var turns: List<Size> = List.filled_by(owed.size, i => i)
   turns.sort_by(i => (owed[i].need.window.until, owed[i].kind[..], owed[i].observation[..]))
   room.allot(requests, turns, slots)
 }
 
-// Puts each need in a job of the session that the schedule gives it.
-fn lay_out(instrument: Str, twilight: Bool, owed: [Owed], take schedule: Schedule) -> Layout {
+// Puts each need in a job of the session that the schedule gives it. Returns none as soon as one
+// runs out of room, since the rest of a backlog's jobs may take more memory than there is.
+fn lay_out(instrument: Str, twilight: Bool, owed: [Owed], take schedule: Schedule) -> Layout? {
   spec all = owed
   var jobs = List.filled(schedule.sessions.size, Jobs {})
   for done, item in owed {
@@ -379,7 +378,9 @@ fn lay_out(instrument: Str, twilight: Bool, owed: [Owed], take schedule: Schedul
       }
     }
 
-    if schedule.session_of[done] is some(position) { jobs[position].add(item) }
+    position = schedule.session_of[done] else continue
+    jobs[position].add(item)
+    if 1s * jobs[position].seconds > schedule.sessions[position].length() { return none }
   }
 
   var planned = List<Session>()
@@ -404,8 +405,10 @@ fn lay_out(instrument: Str, twilight: Bool, owed: [Owed], take schedule: Schedul
 // One session's jobs, by their kind and their settings.
 type Jobs {
   by_setup: Map<(Text, SettingList), Job> = Map(),
+  seconds: Int = 0,
   added: ProofOnly<List<Owed>> = proof_only([]),
 }
+  claim @seconds == @by_setup.values().sum(job => job.seconds)
   claim every setup, job in @by_setup {
     setup.0 == job.kind and setup.1 == job.settings.entry_list()
   }
@@ -425,7 +428,8 @@ type Jobs {
 fn Jobs.add(edit self, owed: Owed) {
   claim identical(@added, old @added + [owed])
 
-  settings = owed.settings()
+  settings = owed.rule.settings_for(owed.logged)
+    else panic("a need is only planned if its settings are known")
   seconds = owed.seconds else panic("a need is only planned if its length is known")
   edit job = @by_setup.get_or_insert_by((owed.kind, settings.entry_list()), () => {
     Job {
@@ -439,8 +443,10 @@ fn Jobs.add(edit self, owed: Owed) {
   })
 
   job.count = max(job.count, owed.need.missing)
-  job.seconds = max(job.seconds, seconds)
+  longer_by = max(seconds - job.seconds, 0)
+  job.seconds += longer_by
   job.observations.push(owed.observation)
+  @seconds += longer_by
   @added = proof_only(@added + [owed])
 }
 
@@ -454,6 +460,5 @@ fn Jobs.session(self, instrument: Str, twilight: Bool, span: Span) -> Session {
   }
 
   jobs = @by_setup.values()
-  seconds = jobs.sum(job => job.seconds)
-  Session { instrument, twilight, from: span.from, until: span.until, seconds, jobs }
+  Session { instrument, twilight, from: span.from, until: span.until, seconds: @seconds, jobs }
 }
