@@ -70,16 +70,18 @@ data Owed {
   seconds: Int?,  // How long it would take alone, if that's known.
 }
 
-// When it may be planned. That's never, unless we know what to take and how long that takes.
-fn Owed.plannable(self) -> Span {
+fn Owed.is_plannable(self) -> Bool { @is_known and @seconds is not none }
+
+// When it may be planned, which may be never.
+fn Owed.plannable_window(self) -> Span {
   window = @need.window
-  if @is_known and @seconds is not none { window } else { Span { ..window, from: window.until } }
+  if @is_plannable() { window } else { Span { ..window, from: window.until } }
 }
 
 // A need is at risk if it can't be planned, or can't wait for as long as `notice`.
 pub fn work_list(state: State, site: Site, now: Moment, notice: Duration) -> WorkList {
-  // Nothing owed is forgotten. An open need is in a session if it has any chance left, and is
-  // listed as at risk unless it has one after the notice.
+  // Nothing owed is forgotten. An open need is in a session or is listed with the reason that it
+  // isn't, and is listed as at risk unless it has a chance after the notice.
   claim every id: NeedId {
     if state.instruments.has(id.instrument) and state.is_open(id, now) {
       is_handled(id, result.sessions, result.at_risk, state, site, now, now + notice)
@@ -88,10 +90,17 @@ pub fn work_list(state: State, site: Site, now: Moment, notice: Duration) -> Wor
 
   claim every session in result.sessions { is_worth_doing(session, state, site, now) }
   claim every warning in result.at_risk { is_true(warning, state, site, now, now + notice) }
+  claim every warning in result.at_risk { is_explained(warning, state, site, now) }
 
-  // There's no way to meet every need that can be met with fewer sessions.
+  // There's time for all that's planned, and an instrument is never wanted twice at once.
+  claim every session in result.sessions { has_room(session) }
+  claim every instrument: Text, time: Moment { under_way(result.sessions, instrument, time) <= 1 }
+
+  // Unless room is short, there's no way to meet every need that can be met with fewer sessions.
   claim every rival: List<Visit> {
-    if meets_all(rival, state, site, now) { result.sessions.size <= rival.size }
+    if is_roomy(state, site, now) and meets_all(rival, state, site, now) {
+      result.sessions.size <= rival.size
+    }
   }
 
   var all_sessions = List<Session>(), at_risk = List<AtRisk>()
@@ -99,6 +108,12 @@ pub fn work_list(state: State, site: Site, now: Moment, notice: Duration) -> Wor
   for done, instrument in instruments {
     invariant every session in all_sessions { is_worth_doing(session, state, site, now) }
     invariant every warning in at_risk { is_true(warning, state, site, now, now + notice) }
+    invariant every warning in at_risk { is_explained(warning, state, site, now) }
+    invariant every session in all_sessions { has_room(session) }
+    invariant every name: Text, time: Moment {
+      under_way(all_sessions, name, time) <= Int(instruments[..done].has(name))
+    }
+
     invariant every id: NeedId {
       if instruments[..done].has(id.instrument) and state.is_open(id, now) {
         is_handled(id, all_sessions, at_risk, state, site, now, now + notice)
@@ -106,7 +121,7 @@ pub fn work_list(state: State, site: Site, now: Moment, notice: Duration) -> Wor
     }
 
     invariant every rival: List<Visit> {
-      if meets_all(rival, state, site, now) {
+      if is_roomy(state, site, now) and meets_all(rival, state, site, now) {
         all_sessions.size <= visits_to(instruments[..done], rival)
       }
     }
@@ -146,8 +161,16 @@ fn plan_part(
 
   claim every session in result.sessions { is_worth_doing(session, state, site, now) }
   claim every warning in result.at_risk { is_true(warning, state, site, now, soon) }
+  claim every warning in result.at_risk { is_explained(warning, state, site, now) }
+  claim every session in result.sessions { has_room(session) }
+  claim every name: Text, time: Moment {
+    under_way(result.sessions, name, time)
+      <= Int(name == instrument and site.is_twilight(time) == twilight)
+  }
+
   claim every rival: List<Visit> {
-    if meets_all(rival, state, site, now) {
+    if not is_crowded(instrument, twilight, state, site, now)
+        and meets_all(rival, state, site, now) {
       result.sessions.size <= visits_under(twilight, instrument, rival, site)
     }
   }
@@ -157,19 +180,21 @@ fn plan_part(
   ahead = Span { from: now, until: latest }
   periods = site.periods(ahead)
   slots = slots_for(twilight, periods)
-  Layout { sessions: planned, session_of } = plan_sessions(instrument, twilight, owed, slots)
+  layout = plan_sessions(instrument, twilight, owed, slots)
+  prove is_crowded(instrument, twilight, state, site, now) or layout.is_fewest(owed, slots)
 
   var at_risk = List<AtRisk>()
   for done, item in owed {
+    invariant every warning in at_risk { is_true(warning, state, site, now, soon) }
+    invariant every warning in at_risk { is_explained(warning, state, site, now) }
     invariant every earlier in owed[..done] {
-      id = earlier.id(instrument)
-      can_wait(id, state, site, now, soon) or is_warned(id, at_risk)
+      is_handled(earlier.id(instrument), layout.sessions, at_risk, state, site, now, soon)
     }
 
+    has_session = layout.session_of[done] is not none
     proof risk_is_true(
-      item, state, site, instrument, twilight, ahead, slots, periods.twilight, soon,
+      item, has_session, state, site, instrument, twilight, ahead, slots, periods.twilight, soon,
     )
-    has_session = session_of[done] is not none
     risk = risk_of(item, has_session, slots, periods.twilight, soon) else continue
     Owed { observation, kind, need, seconds, .. } = item
     at_risk.push(AtRisk {
@@ -183,27 +208,19 @@ fn plan_part(
     })
   }
 
-  spec all = owed
-  prove every session in planned { is_worth_doing(session, state, site, now) } by {
-    session_is_worth_doing(session, all, state, site, ahead, slots)
-  }
-
-  prove every item in all {
-    id = item.id(instrument)
-    if can_wait(id, state, site, now, now) { is_planned(id, planned) }
-  } by {
-    chances_are_slots(item, state, site, instrument, twilight, ahead, slots)
+  prove every session in layout.sessions { is_worth_doing(session, state, site, now) } by {
+    session_is_worth_doing(session, owed, state, site, ahead, slots)
   }
 
   prove every rival: List<Visit> {
-    if meets_all(rival, state, site, now) {
-      planned.size <= visits_under(twilight, instrument, rival, site)
+    if layout.is_fewest(owed, slots) and meets_all(rival, state, site, now) {
+      layout.sessions.size <= visits_under(twilight, instrument, rival, site)
     }
   } by {
-    rival_is_enough(rival, all, state, site, instrument, twilight, ahead, slots)
+    rival_is_enough(rival, owed, state, site, instrument, twilight, ahead, slots)
   }
 
-  Part { sessions: planned, at_risk }
+  Part { sessions: layout.sessions, at_risk }
 }
 
 // Twilight is only for what requires it. The rest would rather be in daylight, since the dark is
@@ -298,20 +315,15 @@ fn open_under_rule(
 }
 
 fn risk_of(owed: Owed, has_session: Bool, slots: [Span], twilights: [Span], soon: Moment) -> Risk? {
-  // A need is only left off the list if it can still be met at `soon` or later.
-  claim if result is none {
-    owed.is_known and any slot in slots {
-      max(max(slot.from, owed.need.window.from), soon) < min(slot.until, owed.need.window.until)
-    }
-  }
-
-  claim (result is none) == (owed.is_known and fits_from(soon, owed.need.window, slots))
-  claim (result is none | some(:expires_soon))
-    == (owed.is_known and sessions.can_be_met(owed.need.window, slots))
+  // A need is only left off the list if it has a session, and can still be met at `soon` or later.
+  claim (result is none)
+    == (has_session and owed.is_plannable() and fits_from(soon, owed.need.window, slots))
+  claim (result is none | some(:expires_soon)) == (has_session and owed.has_time_in(slots))
+  claim (result is some(:no_room)) == (not has_session and owed.has_time_in(slots))
   claim (result is some(:only_twilight_left))
-    == (owed.is_known
-      and not sessions.can_be_met(owed.need.window, slots)
-      and sessions.can_be_met(owed.need.window, twilights))
+    == (not owed.has_time_in(slots) and owed.has_time_in(twilights))
+  claim (result is some(:unknown_setting)) == not owed.is_known
+  claim (result is some(:unknown_length)) == (owed.is_known and owed.seconds is none)
 
   if not owed.is_known { return :unknown_setting }
   if owed.seconds is none { return :unknown_length }
@@ -331,14 +343,29 @@ data Layout {
 
 // The fewest sessions stand if they all have room. Otherwise needs get room one at a time.
 fn plan_sessions(instrument: Str, twilight: Bool, owed: [Owed], slots: [Span]) -> Layout {
+  claim result.is_good(instrument, twilight, owed, slots)
+  claim result.is_fewest(owed, slots)
+    or (not take_no_time(owed) and fewest_with_room(instrument, twilight, owed, slots) is none)
+
   if fewest_with_room(instrument, twilight, owed, slots) is some(fewest) { return fewest }
-  lay_out(instrument, twilight, owed, by_urgency(owed, slots))
-    else panic("each need was given room")
+
+  // The search for room isn't proved, so its answer is checked.
+  schedule = by_urgency(owed, slots)
+  if not schedule.is_sound(windows_of(owed), slots) { panic("a session is out of place") }
+  lay_out(instrument, twilight, owed, schedule, proof_only(slots))
+    else panic("a session has no room")
 }
 
+fn windows_of(owed: [Owed]) -> List<Span> { owed.map(item => item.plannable_window()) }
+
 fn fewest_with_room(instrument: Str, twilight: Bool, owed: [Owed], slots: [Span]) -> Layout? {
-  schedule = sessions.schedule(owed.map(item => item.plannable()), slots)
-  lay_out(instrument, twilight, owed, schedule)
+  claim if result is some(layout) {
+    layout.is_good(instrument, twilight, owed, slots) and layout.is_fewest(owed, slots)
+  }
+
+  claim if take_no_time(owed) { result is not none }
+
+  lay_out(instrument, twilight, owed, sessions.schedule(windows_of(owed), slots), proof_only(slots))
 }
 
 fn by_urgency(owed: [Owed], slots: [Span]) -> Schedule {
@@ -361,15 +388,34 @@ fn by_urgency(owed: [Owed], slots: [Span]) -> Schedule {
 
 // Puts each need in a job of the session that the schedule gives it. Returns none as soon as one
 // runs out of room, since the rest of a backlog's jobs may take more memory than there is.
-fn lay_out(instrument: Str, twilight: Bool, owed: [Owed], take schedule: Schedule) -> Layout? {
-  spec all = owed
+fn lay_out(
+  instrument: Str,
+  twilight: Bool,
+  owed: [Owed],
+  schedule: Schedule,
+  slots: ProofOnly<[Span]>,
+) -> Layout? {
+  proved require schedule.keeps_to(owed.map(item => item.plannable_window()), slots)
+  claim if result is some(layout) {
+    layout.is_good(instrument, twilight, owed, slots)
+      and layout.sessions.size == schedule.sessions.size
+      and layout.session_of == schedule.session_of
+  }
+
+  claim if take_no_time(owed) { result is not none }
+
   var jobs = List.filled(schedule.sessions.size, Jobs {})
   for done, item in owed {
     invariant every position, held in jobs {
       every added in held.added {
         added.need.window.contains(schedule.sessions[position])
-          and any original in all { identical(original, added) }
+          and any original in owed { identical(original, added) }
       }
+    }
+
+    invariant every position, held in jobs {
+      1s * held.seconds <= schedule.sessions[position].length()
+        and (held.seconds == 0 or not take_no_time(owed))
     }
 
     invariant every i in 0..done {
@@ -389,7 +435,14 @@ fn lay_out(instrument: Str, twilight: Bool, owed: [Owed], take schedule: Schedul
     invariant every session in planned {
       session.instrument == instrument
         and session.twilight == twilight
-        and serves_only(session, all)
+        and is_within(session, slots)
+        and serves_only(session, owed)
+        and has_room(session)
+    }
+
+    invariant every time: Moment {
+      under_way(planned, instrument, time)
+        <= Int(done > 0 and time < schedule.sessions[done - 1].until)
     }
 
     invariant every position in 0..done {
@@ -410,7 +463,7 @@ type Jobs {
 }
   claim @seconds == @by_setup.values().sum(job => job.seconds)
   claim every setup, job in @by_setup {
-    setup.0 == job.kind and setup.1 == job.settings.entry_list()
+    job.seconds >= 0 and setup.0 == job.kind and setup.1 == job.settings.entry_list()
   }
   claim every _, job in @by_setup {
     every name in job.observations {
@@ -427,6 +480,7 @@ type Jobs {
 // and lasts as long as that one would alone. Needs have to be added in order of deadline.
 fn Jobs.add(edit self, owed: Owed) {
   claim identical(@added, old @added + [owed])
+  claim old @seconds <= @seconds <= old @seconds + max(owed.seconds else 0, 0)
 
   settings = owed.rule.settings_for(owed.logged)
     else panic("a need is only planned if its settings are known")
@@ -452,6 +506,7 @@ fn Jobs.add(edit self, owed: Owed) {
 
 fn Jobs.session(self, instrument: Str, twilight: Bool, span: Span) -> Session {
   claim result.instrument == instrument and result.twilight == twilight and result.span() == span
+  claim result.seconds == @seconds and result.seconds == result.jobs.sum(job => job.seconds)
   claim every item in @added { has_job_for(result, item.id(instrument)) }
   claim every job in result.jobs {
     every name in job.observations {

@@ -2,9 +2,11 @@
 // the program. The terms that `work_list` uses come first.
 part of plan
 
-// A need could be met at this time, under the sky that it's to be planned for.
+// A need whose length is known could be met at this time, under the sky that it's to be planned
+// for.
 spec fn is_chance(time: Moment, id: NeedId, state: State, site: Site, now: Moment) -> Bool {
   now <= time
+    and state.has_length(id)
     and state.could_count(id, time)
     and site.is_twilight(time) == state.requires_twilight(id)
 }
@@ -17,6 +19,11 @@ spec fn can_wait(id: NeedId, state: State, site: Site, now: Moment, until: Momen
 
 spec fn is_warned(id: NeedId, at_risk: [AtRisk]) -> Bool {
   any warning in at_risk { warning.id() == id }
+}
+
+// A need is listed with a reason for having no session.
+spec fn is_left_out(id: NeedId, at_risk: [AtRisk]) -> Bool {
+  any warning in at_risk { warning.id() == id and warning.risk is not :expires_soon }
 }
 
 spec fn AtRisk.id(self) -> NeedId {
@@ -32,13 +39,13 @@ spec fn is_handled(
   now: Moment,
   soon: Moment,
 ) -> Bool {
-  (is_planned(id, planned) or not can_wait(id, state, site, now, now))
+  (is_planned(id, planned) or is_left_out(id, at_risk))
     and (is_warned(id, at_risk) or can_wait(id, state, site, now, soon))
 }
 
 // A session is still to come, and is wholly in twilight or wholly out of it. Each need that it
 // names is open and is for that sky, and would be closed by its job's exposures, whenever in the
-// session they were taken.
+// session they were taken. That job's seconds are enough for it.
 spec fn is_worth_doing(session: Session, state: State, site: Site, now: Moment) -> Bool {
   opaque
   now <= session.from < session.until
@@ -51,6 +58,8 @@ spec fn is_worth_doing(session: Session, state: State, site: Site, now: Moment) 
         state.is_open(id, now)
           and state.requires_twilight(id) == session.twilight
           and state.lacks(id) <= job.count
+          and state.has_length(id)
+          and state.takes(id) <= job.seconds
           and not state.is_over(id, session.until - 1us)
           and every exposure: Exposure {
             if is_like(exposure, job.kind, job.settings)
@@ -63,7 +72,17 @@ spec fn is_worth_doing(session: Session, state: State, site: Site, now: Moment) 
     }
 }
 
-// A warning is about an open need that can't wait, and says rightly whether it has any time left.
+spec fn has_room(session: Session) -> Bool {
+  session.seconds == session.jobs.sum(job => job.seconds)
+    and 1s * session.seconds <= session.until - session.from
+}
+
+spec fn under_way(planned: [Session], instrument: Str, time: Moment) -> Int {
+  planned.count(session => session.instrument == instrument and session.span().has(time))
+}
+
+// A warning is about an open need that has no room or can't wait. It says rightly whether the need
+// has any time left, and what isn't known of it.
 spec fn is_true(warning: AtRisk, state: State, site: Site, now: Moment, soon: Moment) -> Bool {
   opaque
   id = warning.id()
@@ -74,9 +93,40 @@ spec fn is_true(warning: AtRisk, state: State, site: Site, now: Moment, soon: Mo
 
   state.stands(id, now, :open, warning.deadline)
     and warning.missing == state.lacks(id)
-    and not can_wait(id, state, site, now, soon)
-    and (warning.risk is :expires_soon) == has_chance
-    and (warning.risk is :only_twilight_left) == (has_twilight and not has_chance)
+    and (warning.risk is :no_room or not can_wait(id, state, site, now, soon))
+    and (warning.risk is :expires_soon | :no_room) == has_chance
+    and (warning.risk is :only_twilight_left)
+      == (state.has_length(id) and has_twilight and not has_chance)
+    and (warning.risk is :unknown_setting) == not state.has_settings(id)
+    and (warning.risk is :unknown_length) == (state.has_settings(id) and not state.has_length(id))
+    and (warning.risk is :no_room) == (warning.seconds is not none)
+    and if warning.seconds is some(seconds) { seconds == state.takes(id) }
+}
+
+// Some of an instrument's needs under one sky take time, and the fewest sessions for them lack it.
+// Which sessions those are, and whether they lack it, is for the code to say.
+spec fn is_crowded(instrument: Str, twilight: Bool, state: State, site: Site, now: Moment) -> Bool {
+  opaque
+  owed = open_needs(state, instrument, twilight, now)
+  latest = owed.last()?.need.window.until else return false
+  slots = slots_for(twilight, site.periods(Span { from: now, until: latest }))
+  fewest_with_room(instrument, twilight, owed, slots) is none and any id: NeedId {
+    id.instrument == instrument
+      and state.is_open(id, now)
+      and state.requires_twilight(id) == twilight
+      and state.takes(id) > 0
+  }
+}
+
+// A need only lacks room where the fewest sessions do.
+spec fn is_explained(warning: AtRisk, state: State, site: Site, now: Moment) -> Bool {
+  if warning.risk is :no_room {
+    is_crowded(warning.instrument, state.requires_twilight(warning.id()), state, site, now)
+  }
+}
+
+spec fn is_roomy(state: State, site: Site, now: Moment) -> Bool {
+  every instrument: Text, twilight: Bool { not is_crowded(instrument, twilight, state, site, now) }
 }
 
 // A session in somebody else's plan.
@@ -122,6 +172,9 @@ spec fn is_owed(item: Owed, state: State, instrument: Str, twilight: Bool, now: 
   state.is_open(id, now)
     and state.requires_twilight(id) == twilight
     and state.lacks(id) == item.need.missing
+    and state.has_settings(id) == item.is_known
+    and state.has_length(id) == (item.seconds is not none)
+    and state.takes(id) == (item.seconds else 0)
     and (every time: Moment { state.is_over(id, time) == (item.need.window.until <= time) })
     and (every time: Moment {
       state.could_count(id, time) == (item.is_known and item.need.window.has(time))
@@ -152,9 +205,13 @@ spec fn is_within(session: Session, slots: [Span]) -> Bool {
   session.from < session.until and any slot in slots { slot.contains(session.span()) }
 }
 
-// A job takes the exposures that a need lacks.
+// A job takes the exposures that a need lacks, and has the time for them.
 spec fn closes(job: Job, item: Owed) -> Bool {
-  job.kind == item.kind and item.need.missing <= job.count and item.is_matched_by(job.settings)
+  job.kind == item.kind
+    and item.need.missing <= job.count
+    and item.is_matched_by(job.settings)
+    and item.seconds is some(seconds)
+    and seconds <= job.seconds
 }
 
 // Each need that a session names is one of these, and can be closed at any time during it.
@@ -166,6 +223,41 @@ spec fn serves_only(session: Session, owed: [Owed]) -> Bool {
       }
     }
   }
+}
+
+// Its sessions keep to the slots and don't overlap, and are for the needs that it says have one.
+spec fn Layout.is_good(self, instrument: Str, twilight: Bool, owed: [Owed], slots: [Span]) -> Bool {
+  (every session in @sessions {
+    session.instrument == instrument
+      and session.twilight == twilight
+      and is_within(session, slots)
+      and serves_only(session, owed)
+      and has_room(session)
+  })
+    and (every time: Moment { under_way(@sessions, instrument, time) <= 1 })
+    and @session_of.size == owed.size
+    and every i, item in owed {
+      if @session_of[i] is not none { is_planned(item.id(instrument), @sessions) }
+    }
+}
+
+// It leaves out no need that has any time, and no other plan that does so has fewer sessions.
+spec fn Layout.is_fewest(self, owed: [Owed], slots: [Span]) -> Bool {
+  @session_of.size == owed.size
+    and (every i, item in owed {
+      if item.has_time_in(slots) { @session_of[i] is not none }
+    })
+    and every times: List<Moment> {
+      if is_enough_for(times, owed, slots) { @sessions.size <= times.size }
+    }
+}
+
+spec fn Owed.has_time_in(self, slots: [Span]) -> Bool {
+  @is_plannable() and sessions.can_be_met(@need.window, slots)
+}
+
+spec fn take_no_time(owed: [Owed]) -> Bool {
+  every item in owed { (item.seconds else 0) <= 0 }
 }
 
 proof fn open_need_is_owed(
@@ -183,6 +275,7 @@ proof fn open_need_is_owed(
   require item.need.status(now) is :open
   require identical(item.rule.value, rule), identical(item.logged, observation)
   require item.is_known == rule.can_match(observation.settings)
+  require item.seconds == rule.seconds_for(observation, item.need.missing)
   claim is_owed(item, state, instrument, rule.twilight, now)
 }
 
@@ -224,15 +317,16 @@ proof fn chances_are_slots(
   require item.need.window.until <= ahead.until
   claim every time: Moment {
     is_chance(time, item.id(instrument), state, site, ahead.from)
-      == (item.is_known and item.need.window.has(time) and holds(slots, time))
+      == (item.is_plannable() and item.need.window.has(time) and holds(slots, time))
   }
 
   claim can_wait(item.id(instrument), state, site, ahead.from, ahead.from)
-    == (item.is_known and sessions.can_be_met(item.need.window, slots))
+    == item.has_time_in(slots)
 }
 
 proof fn risk_is_true(
   item: Owed,
+  has_session: Bool,
   state: State,
   site: Site,
   instrument: Str,
@@ -245,7 +339,7 @@ proof fn risk_is_true(
   require is_owed(item, state, instrument, twilight, ahead.from),
     are_slots(slots, site, twilight, ahead)
   require are_slots(twilights, site, true, ahead), item.need.window.until <= ahead.until
-  claim if risk_of(item, true, slots, twilights, soon) returns found {
+  claim if risk_of(item, has_session, slots, twilights, soon) returns found {
     if found is some(risk) {
       is_true(
         AtRisk {
@@ -255,7 +349,7 @@ proof fn risk_is_true(
           missing: item.need.missing,
           risk,
           deadline: item.need.window.until,
-          seconds: none,
+          seconds: if risk is :no_room { item.seconds } else { none },
         },
         state,
         site,
@@ -310,7 +404,7 @@ spec fn visits_under(twilight: Bool, instrument: Str, plan: [Visit], site: Site)
 
 spec fn is_enough_for(times: [Moment], owed: [Owed], slots: [Span]) -> Bool {
   (every time in times { holds(slots, time) }) and every item in owed {
-    if item.is_known and sessions.can_be_met(item.need.window, slots) {
+    if item.has_time_in(slots) {
       any time in times { item.need.window.has(time) }
     }
   }
@@ -340,7 +434,7 @@ proof fn rival_is_enough(
     .filter(visit => visit.instrument == instrument and holds(slots, visit.at))
     .map(visit => visit.at)
   prove every item in owed {
-    if item.is_known and sessions.can_be_met(item.need.window, slots) {
+    if item.has_time_in(slots) {
       any time in times { item.need.window.has(time) }
     }
   } by {

@@ -79,9 +79,21 @@ pub fn Rule.settings_for(self, observation: Observation) -> Settings? {
   Map.of(@matching, name => (name, observation.settings[name]))
 }
 
+// How many seconds each of an observation's exposures takes, if that's known.
+pub spec fn Rule.exposure_length(self, observation: Observation) -> Int? {
+  name = @seconds_from else return @exposure_seconds
+  value = observation.settings.get(name) else return none
+  if whole_seconds(value) is some(seconds) { @exposure_seconds + seconds } else { none }
+}
+
 // Returns how long a job of `count` exposures takes for an observation, or none if the setting that
 // should say isn't a length.
 pub fn Rule.seconds_for(self, observation: Observation, count: Int) -> Int? {
+  claim (result is not none) == (@exposure_length(observation) is not none)
+  claim if result is some(seconds) and @exposure_length(observation) is some(length) {
+    seconds == @setup_seconds + count * length
+  }
+
   var length: Int = @exposure_seconds
   if @seconds_from is some(name) {
     length += try whole_seconds(try observation.settings.get(name))
@@ -92,6 +104,9 @@ pub fn Rule.seconds_for(self, observation: Observation, count: Int) -> Int? {
 
 // Reads digits, optionally with a point and more digits, and rounds up.
 fn whole_seconds(text: Str) -> Seconds? {
+  claim never panics
+  claim terminates
+
   (whole, decimals) = text.cut('.')
   seconds = try Seconds.of(try whole.bytes.parse_digits(10))
   fraction = decimals else return seconds

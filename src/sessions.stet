@@ -47,10 +47,21 @@ pub fn last_chance(window: Span, slots: [Span]) -> Moment? {
 
 data Chance { window: Span, last: Moment }
 
+// A window can't be met after this time, nor at the earlier one.
+spec fn calls_for(window: Span, times: [Moment], k: Int, slots: [Span]) -> Bool {
+  window.has(times[k]) and (k == 0 or times[k - 1] < window.from) and every slot in slots {
+    window.overlap(slot).is_empty() or window.overlap(slot).until <= times[k] + 1us
+  }
+}
+
 // Whichever window's last chance comes first needs a session by then, and holding it at that very
 // instant lets the most other windows join.
 fn fewest_times(windows: [Span], slots: [Span]) -> List<Moment> {
   claim result.is_sorted() and is_enough(result, windows, slots)
+  claim every k in 0..result.size {
+    any window in windows { calls_for(window, result, k, slots) }
+  }
+
   claim every rival: List<Moment> {
     if is_enough(rival, windows, slots) { result.size <= rival.size }
   }
@@ -67,6 +78,10 @@ fn fewest_times(windows: [Span], slots: [Span]) -> List<Moment> {
 
     invariant every met in chances[..done] {
       any time in times { met.window.has(time) }
+    }
+
+    invariant every k in 0..times.size {
+      any window in windows { calls_for(window, times, k, slots) }
     }
 
     // No other plan can have had fewer sessions by the time of our latest.
@@ -97,23 +112,44 @@ pub data Schedule {
   session_of: List<Size?>,  // For each window, the position of its session.
 }
 
+// Each session is a real stretch of time in one slot, ends before the next begins, and lies wholly
+// inside its windows.
+pub spec fn Schedule.keeps_to(self, windows: [Span], slots: [Span]) -> Bool {
+  @session_of.size == windows.size
+    and (every i, window in windows {
+      if @session_of[i] is some(k) { k < @sessions.size and window.contains(@sessions[k]) }
+    })
+    and (every session in @sessions {
+      not session.is_empty() and any slot in slots { slot.contains(session) }
+    })
+    and every k in 1..@sessions.size { @sessions[k - 1].until <= @sessions[k].from }
+}
+
+// This is for a schedule that was made by code which isn't proved.
+pub fn Schedule.is_sound(self, windows: [Span], slots: [Span]) -> Bool {
+  claim result == @keeps_to(windows, slots)
+
+  if @session_of.size != windows.size { return false }
+  for i, window in windows {
+    k = @session_of[i] else continue
+    if k >= @sessions.size or not window.contains(@sessions[k]) { return false }
+  }
+
+  for k, session in @sessions {
+    if session.is_empty() or not slots.any(slot => slot.contains(session)) { return false }
+    if k > 0 and session.from < @sessions[k - 1].until { return false }
+  }
+
+  true
+}
+
 // The slots are in order of preference.
 pub fn schedule(windows: [Span], slots: [Span]) -> Schedule {
-  // Every window that can be met has a session, which lies wholly inside it.
-  claim result.session_of.size == windows.size
+  claim result.keeps_to(windows, slots)
+
+  // Every window that can be met has a session.
   claim every i, window in windows {
     (result.session_of[i] is not none) == can_be_met(window, slots)
-  }
-
-  claim every i, window in windows {
-    if result.session_of[i] is some(k) {
-      k < result.sessions.size and window.contains(result.sessions[k])
-    }
-  }
-
-  // Each session is a real stretch of time in one slot.
-  claim every session in result.sessions {
-    not session.is_empty() and any slot in slots { slot.contains(session) }
   }
 
   // There's no way to do with fewer.
@@ -135,7 +171,21 @@ pub fn schedule(windows: [Span], slots: [Span]) -> Schedule {
     if session_of[done] is some(k) { common[k] = common[k].overlap(window) }
   }
 
-  Schedule { sessions: common.map(span => place(span, slots)), session_of }
+  placed = common.map(span => place(span, slots))
+  prove every k in 0..times.size {
+    placed[k].until <= times[k] + 1us and (k == 0 or times[k - 1] < placed[k].from)
+  } by {
+    // It lies inside the window that called for it.
+    prove any i in 0..windows.size {
+      calls_for(windows[i], times, k, slots) and session_of[i] == k
+    }
+
+    prove any window in windows {
+      calls_for(window, times, k, slots) and window.contains(placed[k])
+    }
+  }
+
+  Schedule { sessions: placed, session_of }
 }
 
 fn first_during(window: Span, times: [Moment]) -> Size? {
@@ -145,6 +195,8 @@ fn first_during(window: Span, times: [Moment]) -> Size? {
   } else {
     not times.any(time => window.has(time))
   }
+
+  claim if result is some(k) and k > 0 { times[k - 1] < window.from }
 
   k = times.partition_point(time => time < window.from)
   if times.get(k) is some(time) and time < window.until { k } else { none }

@@ -32,6 +32,19 @@ test "a session takes the first slot that leaves it 15 minutes, or else the long
   expect schedule([between(40, 105)], slots).sessions == [between(40, 50)]
 }
 
+test "a schedule is unsound if a session is empty, overlaps, or strays from its slot or window" {
+  (windows, slots) = ([between(0, 100), between(50, 300)], [between(0, 200), between(200, 300)])
+  sound = Schedule { sessions: [between(0, 60), between(60, 200)], session_of: [0, 1] }
+  expect sound.is_sound(windows, slots)
+  for second in [between(60, 60), between(59, 200), between(60, 201)] {
+    expect not Schedule { ..sound, sessions: [between(0, 60), second] }.is_sound(windows, slots)
+  }
+
+  for position in [0, 2] {
+    expect not Schedule { ..sound, session_of: [0, Size(position)] }.is_sound(windows, slots)
+  }
+}
+
 type Tick = Int where 0 <= it <= 7
 type Windows = List<(Tick, Tick)> where it.size <= 8
 

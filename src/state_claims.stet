@@ -92,6 +92,27 @@ pub spec fn State.requires_twilight(self, id: NeedId) -> Bool {
   @calibration_rules.row((id.instrument, id.kind)) is some(rule) and rule.twilight
 }
 
+// Whether a need's observation was logged with every setting that its rule matches.
+pub spec fn State.has_settings(self, id: NeedId) -> Bool {
+  rule = @calibration_rules.row((id.instrument, id.kind)) else return false
+  observation = @observations.row((id.instrument, id.observation)) else return false
+  every name in rule.matching { observation.settings.has(name) }
+}
+
+pub spec fn State.has_length(self, id: NeedId) -> Bool {
+  rule = @calibration_rules.row((id.instrument, id.kind)) else return false
+  observation = @observations.row((id.instrument, id.observation)) else return false
+  rule.exposure_length(observation) is not none
+}
+
+// How many seconds it would take to close a need alone, or 0 if that isn't known.
+pub spec fn State.takes(self, id: NeedId) -> Int {
+  rule = @calibration_rules.row((id.instrument, id.kind)) else return 0
+  observation = @observations.row((id.instrument, id.observation)) else return 0
+  length = rule.exposure_length(observation) else return 0
+  rule.setup_seconds + @lacks(id) * length
+}
+
 // Whether some exposure at this time would count toward a need, if the sky were right.
 pub spec fn State.could_count(self, id: NeedId, time: Moment) -> Bool {
   rule = @calibration_rules.row((id.instrument, id.kind)) else return false

@@ -169,7 +169,7 @@ fn try_month_of_changes(api: web.Client) {
 fn try_month_without_room(api: web.Client) {
   base: Url = "/instruments/behind"
   (kinds, frames) = (10, 31 * 400)
-  dark = Rule {
+  var dark = Rule {
     matching: ["mask", "exptime"],
     count: 1,
     from_minutes: 0,
@@ -181,7 +181,8 @@ fn try_month_without_room(api: web.Client) {
   arc = Rule { ..dark, from_minutes: month - 1, exposure_seconds: 5, seconds_from: none }
   _ = call(api, "PUT", "{base}/rules/0", json.encode(arc))
   for kind in 1..kinds {
-    _ = call(api, "PUT", "{base}/rules/{kind}", json.encode(Rule { ..dark, setup_seconds: kind }))
+    dark.setup_seconds = kind
+    _ = call(api, "PUT", "{base}/rules/{kind}", json.encode(dark))
   }
 
   now = Clock.now()
