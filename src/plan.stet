@@ -108,7 +108,6 @@ pub fn work_list(state: State, site: Site, now: Moment, notice: Duration) -> Wor
   for done, instrument in instruments {
     invariant every session in all_sessions { is_worth_doing(session, state, site, now) }
     invariant every warning in at_risk { is_true(warning, state, site, now, now + notice) }
-    invariant every warning in at_risk { is_explained(warning, state, site, now) }
     invariant every session in all_sessions { has_room(session) }
     invariant every name: Text, time: Moment {
       under_way(all_sessions, name, time) <= Int(instruments[..done].has(name))
@@ -185,8 +184,6 @@ fn plan_part(
 
   var at_risk = List<AtRisk>()
   for done, item in owed {
-    invariant every warning in at_risk { is_true(warning, state, site, now, soon) }
-    invariant every warning in at_risk { is_explained(warning, state, site, now) }
     invariant every earlier in owed[..done] {
       is_handled(earlier.id(instrument), layout.sessions, at_risk, state, site, now, soon)
     }

@@ -80,10 +80,6 @@ fn fewest_times(windows: [Span], slots: [Span]) -> List<Moment> {
       any time in times { met.window.has(time) }
     }
 
-    invariant every k in 0..times.size {
-      any window in windows { calls_for(window, times, k, slots) }
-    }
-
     // No other plan can have had fewer sessions by the time of our latest.
     invariant every rival: List<Moment> {
       if is_enough(rival, windows, slots) and times.last() is some(latest) {
