@@ -6,6 +6,12 @@
    in such a session, which would break rule 5. It keeps one microsecond. So it may be listed as
    that short, and a need that would fit only without that microsecond is `no_room`. The
    alternative is a shortest session. Giving the rule a `setup_seconds` has that effect.
+2. **May a less urgent need set off the planning that costs another its room?** Once one of the
+   fewest sessions lacks room, even for the least urgent need, all of that instrument's needs under
+   that sky get room one at a time, as the ticket says. That can fit less, so a need that had a
+   session may become `no_room`. Its time goes only to more urgent needs, which is how rule 5 is
+   read here. The last test in src/lengths.tests has an example. The alternative is to keep the
+   fewest sessions for as many of the most urgent needs as they have room for.
 
 ## Rules that must always hold
 1. A calibration never covers an observation on the other side of an instrument change.

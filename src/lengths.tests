@@ -242,3 +242,20 @@ test "when a change gives needs one deadline, room goes by kind and then by name
   state.changes.put(("UVES", "c"), Change { at: jan(7, "15:00"), description: "warm-up" })
   expect risks(state) == ["o2 bias no_room"]
 }
+
+// This is question 2 in NOTES.md.
+test "once any need makes room short, all are planned again, and one may lose to a more urgent one" {
+  evening = Rule { ..plain_rule, from_minutes: 626 }  // from 23:26
+  var state = with_rule("a", Rule { ..evening, until_minutes: 720, exposure_seconds: 600 })
+  set_rule(edit state, "b", Rule { ..evening, until_minutes: 1_290, exposure_seconds: 900 })
+  morning = Rule { ..plain_rule, from_minutes: 1_261, until_minutes: 1_300 }  // 10:01 to 10:40
+  set_rule(edit state, "c", Rule { ..morning, exposure_seconds: 1_800 })
+  observe(edit state, "o", jan(7, "13:00"))
+  expect sessions_of(state)
+    == [(jan(8, "00:32"), jan(8, "01:00"), 1_500), (jan(8, "10:01"), jan(8, "10:40"), 1_800)]
+
+  set_rule(edit state, "d", Rule { ..plain_rule, until_minutes: 2_000, exposure_seconds: 86_400 })
+  expect sessions_of(state)
+    == [(jan(7, "23:26"), jan(7, "23:36"), 600), (jan(8, "10:01"), jan(8, "10:30"), 900)]
+  expect risks(state) == ["o c no_room", "o d no_room"]
+}
