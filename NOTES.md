@@ -17,7 +17,8 @@
 1. A calibration never covers an observation on the other side of an instrument change.
 2. A need closes only when its full count of matching exposures exists.
 3. Rejecting an exposure reopens exactly the needs left short without it.
-4. Twilight is planned only for calibrations that require it, and those are planned at no other time.
+4. Twilight is planned only for calibrations that require it, and those are planned at no other
+   time.
 5. Nothing owed is forgotten: a need that's still open is in exactly one session, which ends before
    it expires, or else is listed as at risk with the reason that it isn't. It never loses its room
    to a less urgent need.
@@ -51,8 +52,8 @@
   memory is three quarters full, logging is refused, but a change can still be withdrawn.
 - A logged observation, exposure or change is one instant, whatever its rule's lengths are.
 - The fewest sessions are planned first, without regard to lengths, and without the needs whose
-  length is unknown. There, a need that fits several sessions joins the earliest, even if a later one
-  takes the same exposures. So the number of exposures may not be the least possible.
+  length is unknown. There, a need that fits several sessions joins the earliest, even if a later
+  one takes the same exposures. So the number of exposures may not be the least possible.
 - When needs get room one at a time, kinds and names are compared byte by byte, so `o10` is before
   `o2`. Jobs, their observations and `at_risk` are listed in the same order as at any other time.
 - A need is listed as at risk only once, so one that's `no_room` isn't also `expires_soon`.

@@ -1,8 +1,9 @@
 # Calibrations Owed by Dawn
 
 An HTTP service that works out which calibration exposures a night's telescope observations are
-owed, and plans the fewest sessions that take them before they expire. Scientists define the rules,
-and operators log observations, exposures and instrument changes. NOTES.md has an open question.
+owed, and plans sessions that have time to take them before they expire. Scientists define the
+rules, and operators log observations, exposures and instrument changes. NOTES.md has open
+questions.
 
 ## Running it
     stet build
@@ -74,6 +75,13 @@ the settings in `matching`, between `from_minutes` and `until_minutes` after the
 (negative is before it). With `twilight`, they must be taken in twilight. One exposure counts toward
 every need that it matches.
 
+A rule may also say how long its calibrations take. `exposure_seconds` is for each exposure, and
+`setup_seconds` is spent once for each job. Each is a whole number from 0 to 86,400, and is 0 unless
+it's given. `seconds_from` names one of the settings in `matching`, such as a dark's `exptime`, and
+the observation's value, rounded up to whole seconds, is added to each exposure. That value must be
+digits, optionally with a point and more digits, and at most 86,400. Lengths only affect the work
+list, and never whether a need is open, closed or expired.
+
 With `only_when`, as in `{"mode": "spec"}`, a rule is set aside for an observation that was logged
 with a different value for any of those settings. A setting that wasn't logged sets nothing aside.
 **To keep such a rule off a frame, log the setting,** with a value such as `"none"` if need be. If
@@ -85,13 +93,31 @@ second withdrawal gets 409 `already_withdrawn`. To restore a change, log it agai
 
 **The work list** covers all that's still open, from any night. Each session is for one instrument,
 and has a time span and jobs, each of which says how many exposures to take with which settings.
-`at_risk` has an entry for each need that's about to lose its chance:
+A job's `seconds` are its setup plus its exposures, and a session's are the sum for its jobs. A
+session lies in one stretch of daylight, darkness or twilight, and lasts at least its `seconds`.
+
+An instrument's twilight sessions and its others are planned separately. If the fewest sessions that
+cover the needs, planned without regard to lengths, all have room, they stand. Otherwise needs get
+room one at a time, in order of deadline, then kind, then observation's name:
+1. A need joins the session to which it adds the fewest seconds, and the earliest of those.
+2. Failing that, it starts a session as early as it can, in the first daylight with room or else the
+   first such darkness. One that requires twilight takes the first twilight with room.
+3. Failing that, it's `no_room`, and later needs still get their turn.
+
+Sessions shrink and shift to make room, and where two could use the same spare time, the earlier is
+listed with it. **Where room is short, a cleverer plan might fit more, or use fewer sessions.** One
+need's exposures are never split between sessions, so **taking part of a `no_room` need may let the
+rest be planned.**
+
+`at_risk` has an entry for each need that isn't planned, or is about to lose its chance:
 
 | `risk` | Meaning |
 |-|-|
 | `expires_soon` | It's planned, and its last chance is within 24 hours, or `?within_hours=` |
 | `only_twilight_left` | It doesn't require twilight, and has no other time left, so it isn't planned |
 | `no_time_left` | No suitable time remains before its deadline or a planned change |
+| `no_room` | Suitable time remains, but it got no room. The entry's `seconds` are what it would take alone |
+| `unknown_length` | Its value for `seconds_from` isn't a length. Only `unknown_setting` outranks this |
 | `unknown_setting` | The observation was logged without a setting that the rule matches |
 
 ## What's proved, and what isn't
@@ -109,15 +135,26 @@ row, and the rows that the code fetches are proved to give the same answers.
   exposure that's stored and hasn't been rejected can be.
 
 **Proved of the work list,** for any stored rows, time and site:
-- An instrument's open need is in a session if it has any time left under the right sky. It's listed
-  as at risk just if it has no such time left once the notice is up. So none is left out.
+- An instrument's open need is in a session, or is listed as at risk with a reason for having none.
+  It's listed as at risk just if it's `no_room`, or has no time that it could be planned in once the
+  notice is up. So none is left out.
 - A session is still to come, and is wholly in twilight or wholly out of it. Twilight goes only to
   needs that require it, and those are planned at no other time.
-- Each need that a job names is open. The job's count is at least what it lacks, and an exposure of
-  the job's kind and settings counts toward it at any time in the session.
-- An entry in `at_risk` has the right shortfall and deadline, and is `expires_soon` or
-  `only_twilight_left` just when the table above says so.
-- No plan that keeps twilight in the same way could meet those needs in fewer sessions.
+- Each need that a job names is open. The job's count is at least what it lacks, its `seconds` are
+  at least what that takes, and an exposure of the job's kind and settings counts toward it at any
+  time in the session.
+- A session's `seconds` are the sum for its jobs, and it lasts at least that long. No two sessions
+  on one instrument overlap.
+- An entry in `at_risk` has the right shortfall and deadline. It's `only_twilight_left`,
+  `no_time_left`, `unknown_length` or `unknown_setting` just when the table above says so, and a
+  `no_room` entry has the right `seconds`.
+- Unless the planner finds that the fewest sessions lack room, no need is `no_room`, and no plan
+  that keeps twilight in the same way could meet the needs in fewer sessions. It never finds that if
+  no open need takes any time. That it finds it just when they do lack room is only tested.
+
+Where needs get room one at a time, that search isn't proved. Its answer is **checked on every
+call** instead: that each session has room, overlaps no other, and keeps to its stretch of sky and
+its needs' time limits. If one didn't, the request would fail.
 
 **Proved of every route's changes,** and also checked on each write: only a scientist or an admin
 changes an instrument or a rule, a rule always has its instrument, nothing is logged more than 5
@@ -127,20 +164,25 @@ rules is only checked on each write.
 
 **Where the proofs stop.** They're about calls that return, so they don't rule out a panic, or a
 request that runs out of memory or time. They take the store's word for its tables and indexes, and
-sign-in's for a role. To them, twilight is whatever `Site.is_twilight` says it is.
+sign-in's for a role. To them, twilight is whatever `Site.is_twilight` says it is, and the length in
+a setting is whatever `whole_seconds` reads.
 
 **Only tested:**
 - The routes: that they accept a valid request, save what was sent and whether it was in twilight,
   and reply with what those proved functions give. That includes which observations are on a night's
   page. Random edits and withdrawals are sent to the server, and compared with a copy of its tables.
-- Against a slow model, on random logbooks: that a job asks for no more exposures or settings than
-  it has to and has the right deadline, that nothing is listed twice, the order of the work list,
-  and the choice between `no_time_left` and `unknown_setting`. Also the start, the count, the sky
-  and the settings that a night's page shows for a need. The model checks what's proved, too.
+- Against a slow model, on random logbooks: that a job asks for no more exposures, seconds or
+  settings than it has to and has the right deadline, that nothing is listed twice, and the order of
+  the work list. Also the start, the count, the sky and the settings that a night's page shows for a
+  need. The model checks what's proved, too.
+- Against a slow model of the three steps above: which needs get room, in which sessions and at what
+  times. That includes that none loses its room to a less urgent one, and that a `no_room` need is
+  in no session.
 - On generated logbooks: that the work for each row barely grows with the number of rows, and that
   frames that are alike take no more memory to answer for if they have more settings.
 - By examples: that a session prefers daylight, and the times of twilight, which agree with another
-  formula to about a minute. Also how a withdrawn change is listed, with its time and its member.
+  formula to about a minute. Also how a length is read from a setting, and how a withdrawn change is
+  listed, with its time and its member.
 - In simulation: who may use each route, concurrent requests, and that what was acknowledged
   outlasts crashes and failing disks. That includes that an admin is left when two remove each other
   at once, which rests on the store's refusing a write whose caller has been removed.
@@ -148,4 +190,5 @@ sign-in's for a role. To them, twilight is whatever `Site.is_twilight` says it i
 With 62,000 observations and as many exposures of 12 settings each, ten month-long rules on one
 instrument, and over 500,000 needs open, the work list took 1.5 s, a rejection or a night's page
 about 0.2 s, and the server 410 MB. A rejection is refused if it takes over a second, and took
-0.65 s with 250,000 exposures of its kind in a month.
+0.65 s with 250,000 exposures of its kind in a month. With 620,000 needs open and most of them
+`no_room`, the work list took 1 to 3 s.

@@ -47,7 +47,7 @@ pub fn last_chance(window: Span, slots: [Span]) -> Moment? {
 
 data Chance { window: Span, last: Moment }
 
-// A window can't be met after this time, nor at the earlier one.
+// A window has the time at position k, but not the one before it, and has no chance after it.
 spec fn calls_for(window: Span, times: [Moment], k: Int, slots: [Span]) -> Bool {
   window.has(times[k]) and (k == 0 or times[k - 1] < window.from) and every slot in slots {
     window.overlap(slot).is_empty() or window.overlap(slot).until <= times[k] + 1us
