@@ -1,17 +1,7 @@
 # Notes
 
 ## Open questions
-1. **May a session with no `seconds` shrink to nothing?** The ticket lets a session shrink to its
-   `seconds`, which may be 0. But a span doesn't include its `until`, so no exposure could be taken
-   in such a session, which would break rule 5. It keeps one microsecond. So it may be listed as
-   that short, and a need that would fit only without that microsecond is `no_room`. The
-   alternative is a shortest session. Giving the rule a `setup_seconds` has that effect.
-2. **May a less urgent need set off the planning that costs another its room?** Once one of the
-   fewest sessions lacks room, even for the least urgent need, all of that instrument's needs under
-   that sky get room one at a time, as the ticket says. That can fit less, so a need that had a
-   session may become `no_room`. Its time goes only to more urgent needs, which is how rule 5 is
-   read here. The last test in src/lengths.tests has an example. The alternative is to keep the
-   fewest sessions for as many of the most urgent needs as they have room for.
+None.
 
 ## Rules that must always hold
 1. A calibration never covers an observation on the other side of an instrument change.
@@ -54,6 +44,11 @@
 - The fewest sessions are planned first, without regard to lengths, and without the needs whose
   length is unknown. There, a need that fits several sessions joins the earliest, even if a later
   one takes the same exposures. So the number of exposures may not be the least possible.
+- A session with no `seconds` keeps one microsecond, since no exposure could be taken in an empty
+  span. So it may be listed as that short, and a need that would fit only without that microsecond
+  is `no_room`. Giving the rule a `setup_seconds` sets a shortest session.
+- Any need may set off planning one at a time, even the least urgent. A need that had a session may
+  then become `no_room`, so long as its room goes only to more urgent needs, as rule 5 asks.
 - When needs get room one at a time, kinds and names are compared byte by byte, so `o10` is before
   `o2`. Jobs, their observations and `at_risk` are listed in the same order as at any other time.
 - A need is listed as at risk only once, so one that's `no_room` isn't also `expires_soon`.

@@ -109,6 +109,10 @@ listed with it. **Where room is short, a cleverer plan might fit more, or use fe
 need's exposures are never split between sessions, so **taking part of a `no_room` need may let the
 rest be planned.**
 
+Any need can set off planning one at a time, even the least urgent, and that may fit less. So **a
+need that had a session can become `no_room` when a less urgent one is added.** The room that it
+loses goes only to more urgent needs.
+
 `at_risk` has an entry for each need that isn't planned, or is about to lose its chance:
 
 | `risk` | Meaning |

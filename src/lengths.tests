@@ -243,7 +243,6 @@ test "when a change gives needs one deadline, room goes by kind and then by name
   expect risks(state) == ["o2 bias no_room"]
 }
 
-// This is question 2 in NOTES.md.
 test "once any need makes room short, all are planned again, and one may lose to a more urgent one" {
   evening = Rule { ..plain_rule, from_minutes: 626 }  // from 23:26
   var state = with_rule("a", Rule { ..evening, until_minutes: 720, exposure_seconds: 600 })
