@@ -1,7 +1,12 @@
 # Notes
 
 ## Open questions
-None.
+1. **Should a need that expires before `starting` be on the work list?** The ticket asks for the
+   `at_risk` that we'd get at that time, when such a need would have expired and left the list. But
+   it's still open by the clock, so leaving it out would break rule 5, and the night operator may be
+   the only one who can save it. So it's listed as `no_time_left`, unless it's `unknown_setting` or
+   `unknown_length`. That's the only difference from asking at that time. The alternative is for
+   rule 5 to cover only the needs that are still open at `starting`.
 
 ## Rules that must always hold
 1. A calibration never covers an observation on the other side of an instrument change.
@@ -21,6 +26,8 @@ None.
 10. There's always an admin left, even if two remove each other at the same moment.
 11. Every session has time for all of its jobs, and no two sessions on one instrument overlap.
 12. Lengths never change whether a need is open, closed or expired, or what a rejection reopens.
+13. No session begins before `starting`, or before the clock.
+14. Asking with `starting` changes nothing that's stored, and no other reply.
 
 ## Other rules
 - An ordinary calibration is never planned in twilight, even when nothing else is left. Its
@@ -57,6 +64,10 @@ None.
 - Of the fewest sessions, one that doesn't require twilight goes in the first daylight that leaves
   it 15 minutes, or else in the first darkness that does. One that requires twilight goes in the
   first that does. Failing that, either takes the longest stretch there is.
+- A work list with `starting` is planned from then, on every instrument, and `within_hours` counts
+  from then too. Its `as_of`, `night` and `dawn` go by the clock, as does whether a need is open.
+- A `starting` that has passed means now, even if it's before the year 2000. One that's more than
+  168 hours after the clock gets 400, as does one that's empty or isn't a time.
 - Sessions on different instruments may be at the same time.
 - An instrument has one rule for each kind of calibration, and can't be removed.
 - Settings are text, and are compared exactly, so "300" isn't "300.0" and "R" isn't "r". A setting
@@ -71,4 +82,5 @@ None.
 - A list starts again from its beginning if its cursor is damaged, or is from another list.
 - Sizes: a name has up to 100 letters, digits and `._:+-`, a setting's value 100 bytes, and a reason
   or a description 1,000. A frame has up to 32 settings, and an instrument 50 rules. A rule asks for
-  up to 1,000 exposures, within 31 days of its observation. Times are in the years 2000 to 2199.
+  up to 1,000 exposures, within 31 days of its observation. Logged times are in the years 2000 to
+  2199.
