@@ -13,6 +13,7 @@ import ./state { found_need_is_owed, NeedId, State }
 
 pub data WorkList is Json {
   as_of: Moment,
+  starting: Moment?,  // The time that it's planned from, if one was asked for.
   night: Date,
   dawn: Span,
   sessions: List<Session>,
@@ -78,19 +79,35 @@ fn Owed.plannable_window(self) -> Span {
   if @is_plannable() { window } else { Span { ..window, from: window.until } }
 }
 
-// A need is at risk if it can't be planned, or can't wait for as long as `notice`.
-pub fn work_list(state: State, site: Site, now: Moment, notice: Duration) -> WorkList {
+// Plans from `starting`, or from now if that's none or has passed. A need is at risk if it can't be
+// planned, or can't wait for as long as `notice` from then. That includes one which is open now but
+// will have expired, since whoever is asking may still be able to save it.
+pub fn work_list(
+  state: State,
+  site: Site,
+  now: Moment,
+  notice: Duration,
+  starting: Moment? = none,
+) -> WorkList {
+  spec from = if starting is some(asked) and now < asked { asked } else { now }
+  claim result.as_of == now and result.starting == if starting is none { none } else { some(from) }
+
+  // Nobody is sent to a session that begins before they're there.
+  claim every session in result.sessions {
+    now <= session.from and if starting is some(asked) { asked <= session.from }
+  }
+
   // Nothing owed is forgotten. An open need is in a session or is listed with the reason that it
   // isn't, and is listed as at risk unless it has a chance after the notice.
   claim every id: NeedId {
     if state.instruments.has(id.instrument) and state.is_open(id, now) {
-      is_handled(id, result.sessions, result.at_risk, state, site, now, now + notice)
+      is_handled(id, result.sessions, result.at_risk, state, site, from, from + notice)
     }
   }
 
-  claim every session in result.sessions { is_worth_doing(session, state, site, now) }
-  claim every warning in result.at_risk { is_true(warning, state, site, now, now + notice) }
-  claim every warning in result.at_risk { is_explained(warning, state, site, now) }
+  claim every session in result.sessions { is_worth_doing(session, state, site, from) }
+  claim every warning in result.at_risk { is_true(warning, state, site, now, from, from + notice) }
+  claim every warning in result.at_risk { is_explained(warning, state, site, now, from) }
 
   // There's time for all that's planned, and an instrument is never wanted twice at once.
   claim every session in result.sessions { has_room(session) }
@@ -98,16 +115,17 @@ pub fn work_list(state: State, site: Site, now: Moment, notice: Duration) -> Wor
 
   // Unless room is short, there's no way to meet every need that can be met with fewer sessions.
   claim every rival: List<Visit> {
-    if is_roomy(state, site, now) and meets_all(rival, state, site, now) {
+    if is_roomy(state, site, now, from) and meets_all(rival, state, site, from) {
       result.sessions.size <= rival.size
     }
   }
 
+  start = max(starting else now, now)
   var all_sessions = List<Session>(), at_risk = List<AtRisk>()
   instruments = state.instruments.all().keys()
   for done, instrument in instruments {
-    invariant every session in all_sessions { is_worth_doing(session, state, site, now) }
-    invariant every warning in at_risk { is_true(warning, state, site, now, now + notice) }
+    invariant every session in all_sessions { is_worth_doing(session, state, site, start) }
+    invariant every warning in at_risk { is_true(warning, state, site, now, start, start + notice) }
     invariant every session in all_sessions { has_room(session) }
     invariant every name: Text, time: Moment {
       under_way(all_sessions, name, time) <= Int(instruments[..done].has(name))
@@ -115,18 +133,18 @@ pub fn work_list(state: State, site: Site, now: Moment, notice: Duration) -> Wor
 
     invariant every id: NeedId {
       if instruments[..done].has(id.instrument) and state.is_open(id, now) {
-        is_handled(id, all_sessions, at_risk, state, site, now, now + notice)
+        is_handled(id, all_sessions, at_risk, state, site, start, start + notice)
       }
     }
 
     invariant every rival: List<Visit> {
-      if is_roomy(state, site, now) and meets_all(rival, state, site, now) {
+      if is_roomy(state, site, now, start) and meets_all(rival, state, site, start) {
         all_sessions.size <= visits_to(instruments[..done], rival)
       }
     }
 
-    in_twilight = plan_part(state, site, instrument, true, now, now + notice)
-    others = plan_part(state, site, instrument, false, now, now + notice)
+    in_twilight = plan_part(state, site, instrument, true, now, start, start + notice)
+    others = plan_part(state, site, instrument, false, now, start, start + notice)
     all_sessions.append(in_twilight.sessions)
     all_sessions.append(others.sessions)
     at_risk.append(in_twilight.at_risk)
@@ -136,31 +154,41 @@ pub fn work_list(state: State, site: Site, now: Moment, notice: Duration) -> Wor
   all_sessions.sort_by(session => session.from)
   at_risk.sort_by(item => item.deadline)
   night = sky.night_of(now)
-  WorkList { as_of: now, night, dawn: site.twilights(night).dawn, sessions: all_sessions, at_risk }
+  WorkList {
+    as_of: now,
+    starting: if starting is none { none } else { start },
+    night,
+    dawn: site.twilights(night).dawn,
+    sessions: all_sessions,
+    at_risk,
+  }
 }
 
 data Part { sessions: List<Session> = [], at_risk: List<AtRisk> = [] }
 
-// Plans an instrument's needs that require twilight, or else its others.
+// Plans an instrument's needs that require twilight, or else its others. They're those that are
+// open at `now`, and their sessions are from `start` on.
 fn plan_part(
   state: State,
   site: Site,
   instrument: Str,
   twilight: Bool,
   now: Moment,
+  start: Moment,
   soon: Moment,
 ) -> Part {
+  proved require now <= start
   claim every id: NeedId {
     if id.instrument == instrument
         and state.is_open(id, now)
         and state.requires_twilight(id) == twilight {
-      is_handled(id, result.sessions, result.at_risk, state, site, now, soon)
+      is_handled(id, result.sessions, result.at_risk, state, site, start, soon)
     }
   }
 
-  claim every session in result.sessions { is_worth_doing(session, state, site, now) }
-  claim every warning in result.at_risk { is_true(warning, state, site, now, soon) }
-  claim every warning in result.at_risk { is_explained(warning, state, site, now) }
+  claim every session in result.sessions { is_worth_doing(session, state, site, start) }
+  claim every warning in result.at_risk { is_true(warning, state, site, now, start, soon) }
+  claim every warning in result.at_risk { is_explained(warning, state, site, now, start) }
   claim every session in result.sessions { has_room(session) }
   claim every name: Text, time: Moment {
     under_way(result.sessions, name, time)
@@ -168,29 +196,30 @@ fn plan_part(
   }
 
   claim every rival: List<Visit> {
-    if not is_crowded(instrument, twilight, state, site, now)
-        and meets_all(rival, state, site, now) {
+    if not is_crowded(instrument, twilight, state, site, now, start)
+        and meets_all(rival, state, site, start) {
       result.sessions.size <= visits_under(twilight, instrument, rival, site)
     }
   }
 
   owed = open_needs(state, instrument, twilight, now)
   latest = owed.last()?.need.window.until else return Part {}
-  ahead = Span { from: now, until: latest }
+  ahead = Span { from: start, until: latest }
   periods = site.periods(ahead)
   slots = slots_for(twilight, periods)
   layout = plan_sessions(instrument, twilight, owed, slots)
-  prove is_crowded(instrument, twilight, state, site, now) or layout.is_fewest(owed, slots)
+  prove is_crowded(instrument, twilight, state, site, now, start) or layout.is_fewest(owed, slots)
 
   var at_risk = List<AtRisk>()
   for done, item in owed {
     invariant every earlier in owed[..done] {
-      is_handled(earlier.id(instrument), layout.sessions, at_risk, state, site, now, soon)
+      is_handled(earlier.id(instrument), layout.sessions, at_risk, state, site, start, soon)
     }
 
     has_session = layout.session_of[done] is not none
     proof risk_is_true(
-      item, has_session, state, site, instrument, twilight, ahead, slots, periods.twilight, soon,
+      item, has_session, state, site, instrument, twilight, now, ahead, slots, periods.twilight,
+      soon,
     )
     risk = risk_of(item, has_session, slots, periods.twilight, soon) else continue
     Owed { observation, kind, need, seconds, .. } = item
@@ -205,16 +234,16 @@ fn plan_part(
     })
   }
 
-  prove every session in layout.sessions { is_worth_doing(session, state, site, now) } by {
-    session_is_worth_doing(session, owed, state, site, ahead, slots)
+  prove every session in layout.sessions { is_worth_doing(session, state, site, start) } by {
+    session_is_worth_doing(session, owed, state, site, now, ahead, slots)
   }
 
   prove every rival: List<Visit> {
-    if layout.is_fewest(owed, slots) and meets_all(rival, state, site, now) {
+    if layout.is_fewest(owed, slots) and meets_all(rival, state, site, start) {
       layout.sessions.size <= visits_under(twilight, instrument, rival, site)
     }
   } by {
-    rival_is_enough(rival, owed, state, site, instrument, twilight, ahead, slots)
+    rival_is_enough(rival, owed, state, site, instrument, twilight, now, ahead, slots)
   }
 
   Part { sessions: layout.sessions, at_risk }

@@ -367,3 +367,51 @@ test "the fewest sessions stand if they have room, and otherwise needs get it by
     }
   }
 }
+
+// A time that's often at or beside the edge of a window or a twilight, and sometimes has passed.
+fn some_start(edit rng: random.Rng, grid: Grid, state: State) -> Moment {
+  if rng.below(3) > 0 { return grid.now + grid.ticks(rng.below(16) - 2) }
+  edges = probes(state, grid.now)
+  edges[rng.below(edges.size)].0
+}
+
+// The tests above check the list that's asked for at that time.
+test "a later start gives the list of that time, and also warns of what would expire by then" (
+  seed: u64,
+) {
+  var rng = random.new(seed)
+  grid = Grid { ..random_grid(edit rng), has_lengths: each(false, true) }
+  state = grid.state(edit rng)
+  (starting, notice) = (some_start(edit rng, grid, state), grid.ticks(rng.below(20)))
+  then = if starting < grid.now { grid.now } else { starting }
+  list = work_list(state, sky.paranal, grid.now, notice, starting)
+  later = work_list(state, sky.paranal, then, notice)
+  expect list.sessions.all(session => session.from >= starting and session.from >= grid.now)
+
+  lost = model_needs(state)
+    .filter(need => need.status(state, grid.now) is :open and need.status(state, then) is :expired)
+    .map(need => AtRisk {
+      instrument: need.instrument,
+      observation: need.name,
+      kind: need.kind,
+      missing: need.missing(state),
+      risk: if not need.is_known() {
+        :unknown_setting
+      } else if need.exposure_seconds() is none {
+        :unknown_length
+      } else {
+        :no_time_left
+      },
+      deadline: need.deadline(),
+      seconds: none,
+    })
+
+  first = list.at_risk.first_items(lost.size)
+  expect lost.all(item => first.has(item)) and first.map(item => item.deadline).is_sorted()
+  expect list == WorkList {
+    ..work_list(state, sky.paranal, grid.now, notice),
+    starting: then,
+    sessions: later.sessions,
+    at_risk: first + later.at_risk,
+  }
+}

@@ -1,20 +1,21 @@
 // The terms in which plan.stet's claims are written, and their lemmas. None of this is built into
-// the program. The terms that `work_list` uses come first.
+// the program. The terms that `work_list` uses come first. In them, `now` is the clock's time, and
+// `start` is the time that the list is planned from.
 part of plan
 
 // A need whose length is known could be met at this time, under the sky that it's to be planned
 // for.
-spec fn is_chance(time: Moment, id: NeedId, state: State, site: Site, now: Moment) -> Bool {
-  now <= time
+spec fn is_chance(time: Moment, id: NeedId, state: State, site: Site, start: Moment) -> Bool {
+  start <= time
     and state.has_length(id)
     and state.could_count(id, time)
     and site.is_twilight(time) == state.requires_twilight(id)
 }
 
 // A need has a chance at `until` or later.
-spec fn can_wait(id: NeedId, state: State, site: Site, now: Moment, until: Moment) -> Bool {
+spec fn can_wait(id: NeedId, state: State, site: Site, start: Moment, until: Moment) -> Bool {
   opaque
-  any time: Moment { until <= time and is_chance(time, id, state, site, now) }
+  any time: Moment { until <= time and is_chance(time, id, state, site, start) }
 }
 
 spec fn is_warned(id: NeedId, at_risk: [AtRisk]) -> Bool {
@@ -36,26 +37,26 @@ spec fn is_handled(
   at_risk: [AtRisk],
   state: State,
   site: Site,
-  now: Moment,
+  start: Moment,
   soon: Moment,
 ) -> Bool {
   (is_planned(id, planned) or is_left_out(id, at_risk))
-    and (is_warned(id, at_risk) or can_wait(id, state, site, now, soon))
+    and (is_warned(id, at_risk) or can_wait(id, state, site, start, soon))
 }
 
-// A session is still to come, and is wholly in twilight or wholly out of it. Each need that it
-// names is open and is for that sky, and would be closed by its job's exposures, whenever in the
+// A session is at `start` or later, and is wholly in twilight or wholly out of it. Each need that
+// it names is open and is for that sky, and would be closed by its job's exposures, whenever in the
 // session they were taken. That job's seconds are enough for it.
-spec fn is_worth_doing(session: Session, state: State, site: Site, now: Moment) -> Bool {
+spec fn is_worth_doing(session: Session, state: State, site: Site, start: Moment) -> Bool {
   opaque
-  now <= session.from < session.until
+  start <= session.from < session.until
     and (every time: Moment {
       if session.span().has(time) { site.is_twilight(time) == session.twilight }
     })
     and every job in session.jobs {
       every observation in job.observations {
         id = NeedId { instrument: session.instrument, kind: job.kind, observation }
-        state.is_open(id, now)
+        state.is_open(id, start)
           and state.requires_twilight(id) == session.twilight
           and state.lacks(id) <= job.count
           and state.has_length(id)
@@ -83,17 +84,24 @@ spec fn under_way(planned: [Session], instrument: Str, time: Moment) -> Int {
 
 // A warning is about an open need that has no room or can't wait. It says rightly whether the need
 // has any time left, and what isn't known of it.
-spec fn is_true(warning: AtRisk, state: State, site: Site, now: Moment, soon: Moment) -> Bool {
+spec fn is_true(
+  warning: AtRisk,
+  state: State,
+  site: Site,
+  now: Moment,
+  start: Moment,
+  soon: Moment,
+) -> Bool {
   opaque
   id = warning.id()
-  has_chance = can_wait(id, state, site, now, now)
+  has_chance = can_wait(id, state, site, start, start)
   has_twilight = any time: Moment {
-    now <= time and state.could_count(id, time) and site.is_twilight(time)
+    start <= time and state.could_count(id, time) and site.is_twilight(time)
   }
 
   state.stands(id, now, :open, warning.deadline)
     and warning.missing == state.lacks(id)
-    and (warning.risk is :no_room or not can_wait(id, state, site, now, soon))
+    and (warning.risk is :no_room or not can_wait(id, state, site, start, soon))
     and (warning.risk is :expires_soon | :no_room) == has_chance
     and (warning.risk is :only_twilight_left)
       == (state.has_length(id) and has_twilight and not has_chance)
@@ -105,11 +113,18 @@ spec fn is_true(warning: AtRisk, state: State, site: Site, now: Moment, soon: Mo
 
 // Some of an instrument's needs under one sky take time, and the fewest sessions for them lack it.
 // Which sessions those are, and whether they lack it, is for the code to say.
-spec fn is_crowded(instrument: Str, twilight: Bool, state: State, site: Site, now: Moment) -> Bool {
+spec fn is_crowded(
+  instrument: Str,
+  twilight: Bool,
+  state: State,
+  site: Site,
+  now: Moment,
+  start: Moment,
+) -> Bool {
   opaque
   owed = open_needs(state, instrument, twilight, now)
   latest = owed.last()?.need.window.until else return false
-  slots = slots_for(twilight, site.periods(Span { from: now, until: latest }))
+  slots = slots_for(twilight, site.periods(Span { from: start, until: latest }))
   fewest_with_room(instrument, twilight, owed, slots) is none and any id: NeedId {
     id.instrument == instrument
       and state.is_open(id, now)
@@ -119,25 +134,33 @@ spec fn is_crowded(instrument: Str, twilight: Bool, state: State, site: Site, no
 }
 
 // A need only lacks room where the fewest sessions do.
-spec fn is_explained(warning: AtRisk, state: State, site: Site, now: Moment) -> Bool {
+spec fn is_explained(
+  warning: AtRisk,
+  state: State,
+  site: Site,
+  now: Moment,
+  start: Moment,
+) -> Bool {
   if warning.risk is :no_room {
-    is_crowded(warning.instrument, state.requires_twilight(warning.id()), state, site, now)
+    is_crowded(warning.instrument, state.requires_twilight(warning.id()), state, site, now, start)
   }
 }
 
-spec fn is_roomy(state: State, site: Site, now: Moment) -> Bool {
-  every instrument: Text, twilight: Bool { not is_crowded(instrument, twilight, state, site, now) }
+spec fn is_roomy(state: State, site: Site, now: Moment, start: Moment) -> Bool {
+  every instrument: Text, twilight: Bool {
+    not is_crowded(instrument, twilight, state, site, now, start)
+  }
 }
 
 // A session in somebody else's plan.
 data Visit { instrument: Text, at: Moment }
 
-spec fn meets_all(plan: [Visit], state: State, site: Site, now: Moment) -> Bool {
+spec fn meets_all(plan: [Visit], state: State, site: Site, start: Moment) -> Bool {
   opaque
   every id: NeedId {
-    if state.is_open(id, now) and can_wait(id, state, site, now, now) {
+    if state.is_open(id, start) and can_wait(id, state, site, start, start) {
       any visit in plan {
-        visit.instrument == id.instrument and is_chance(visit.at, id, state, site, now)
+        visit.instrument == id.instrument and is_chance(visit.at, id, state, site, start)
       }
     }
   }
@@ -309,11 +332,11 @@ proof fn chances_are_slots(
   site: Site,
   instrument: Str,
   twilight: Bool,
+  now: Moment,
   ahead: Span,
   slots: [Span],
 ) {
-  require is_owed(item, state, instrument, twilight, ahead.from),
-    are_slots(slots, site, twilight, ahead)
+  require is_owed(item, state, instrument, twilight, now), are_slots(slots, site, twilight, ahead)
   require item.need.window.until <= ahead.until
   claim every time: Moment {
     is_chance(time, item.id(instrument), state, site, ahead.from)
@@ -331,13 +354,13 @@ proof fn risk_is_true(
   site: Site,
   instrument: Str,
   twilight: Bool,
+  now: Moment,
   ahead: Span,
   slots: [Span],
   twilights: [Span],
   soon: Moment,
 ) {
-  require is_owed(item, state, instrument, twilight, ahead.from),
-    are_slots(slots, site, twilight, ahead)
+  require is_owed(item, state, instrument, twilight, now), are_slots(slots, site, twilight, ahead)
   require are_slots(twilights, site, true, ahead), item.need.window.until <= ahead.until
   claim if risk_of(item, has_session, slots, twilights, soon) returns found {
     if found is some(risk) {
@@ -353,6 +376,7 @@ proof fn risk_is_true(
         },
         state,
         site,
+        now,
         ahead.from,
         soon,
       )
@@ -361,7 +385,7 @@ proof fn risk_is_true(
     }
   }
 
-  chances_are_slots(item, state, site, instrument, twilight, ahead, slots)
+  chances_are_slots(item, state, site, instrument, twilight, now, ahead, slots)
   fits_at_some_time(soon, item.need.window, slots)
   met_at_some_time(item.need.window, twilights)
 }
@@ -371,11 +395,12 @@ proof fn session_is_worth_doing(
   owed: [Owed],
   state: State,
   site: Site,
+  now: Moment,
   ahead: Span,
   slots: [Span],
 ) {
   require every item in owed {
-    is_owed(item, state, session.instrument, session.twilight, ahead.from)
+    is_owed(item, state, session.instrument, session.twilight, now)
   }
 
   require are_slots(slots, site, session.twilight, ahead),
@@ -417,11 +442,12 @@ proof fn rival_is_enough(
   site: Site,
   instrument: Str,
   twilight: Bool,
+  now: Moment,
   ahead: Span,
   slots: [Span],
 ) {
   require every item in owed {
-    is_owed(item, state, instrument, twilight, ahead.from) and item.need.window.until <= ahead.until
+    is_owed(item, state, instrument, twilight, now) and item.need.window.until <= ahead.until
   }
 
   require are_slots(slots, site, twilight, ahead), meets_all(rival, state, site, ahead.from)
@@ -439,7 +465,7 @@ proof fn rival_is_enough(
     }
   } by {
     // The rival visits at one of this need's chances, and those are all in the slots.
-    chances_are_slots(item, state, site, instrument, twilight, ahead, slots)
+    chances_are_slots(item, state, site, instrument, twilight, now, ahead, slots)
     prove any visit in rival {
       visit.instrument == instrument
         and is_chance(visit.at, item.id(instrument), state, site, ahead.from)
