@@ -1,4 +1,5 @@
 // The route for the dawn work list.
+import error
 import settings
 import server/http { Request }
 import server/verbs { Verbs }
@@ -15,10 +16,22 @@ pub fn add_routes(edit router: http.Router<Text>) {
 
 type Hours = Int where 0 <= it <= 1_000
 
-// By default, it warns of whatever can't wait for tomorrow's list.
-data Notice is http.Query { within_hours: Hours = 24 }
+const max_lead = 7 * 24h
 
-fn show(_: Operator, request: Request, notice: Notice) -> WorkList {
+data Outlook {
+  within_hours: Hours = 24,  // By default, it warns of whatever can't wait for tomorrow's list.
+  starting: Moment?,
+}
+
+// So an empty `starting` is refused, and isn't taken to mean now.
+Outlook is http.Query { null_is_none = false }
+
+fn show(_: Operator, request: Request, outlook: Outlook) -> WorkList {
   (site, now) = (settings.Given<Site>.get(), Clock.now())
-  database.read(request, state => plan.work_list(state, site, now, 1h * notice.within_hours))
+  Outlook { within_hours, starting } = outlook
+  if starting is some(time) and time > now + max_lead {
+    fail error.bad_request("starting must be at most 7 days from now")
+  }
+
+  database.read(request, state => plan.work_list(state, site, now, 1h * within_hours, starting))
 }
