@@ -194,15 +194,24 @@ fn try_month_without_room(api: web.Client) {
     }
   })
 
-  started = Clock.monotonic()
-  list = call(api, "GET", "/work-list?within_hours=0")
-  took = Clock.monotonic() - started
-  if took > 5s { panic("the work list took {took}") }
+  // By the latest start that's allowed, a week's needs will have expired. They're all still listed.
+  latest_start = "{now + 7 * 24h}"
+  paths: List<Url> = [
+    "/work-list?within_hours=0",
+    "/work-list?within_hours=0&starting={latest_start}",
+  ]
+  for path in paths {
+    started = Clock.monotonic()
+    list = call(api, "GET", path)
+    took = Clock.monotonic() - started
+    if took > 5s { panic("the work list took {took}") }
 
-  var planned = 0
-  for session in list.at("sessions").items() { planned += session.at("jobs").items().count() }
-  if not 10_000 < planned < kinds * frames / 2 { panic("{planned} needs are planned") }
-  expect_size("needs at risk", list.at("at_risk"), kinds * frames - planned)
+    var planned = 0
+    for session in list.at("sessions").items() { planned += session.at("jobs").items().count() }
+    if not 10_000 < planned < kinds * frames / 2 { panic("{planned} needs are planned") }
+    expect_size("needs at risk", list.at("at_risk"), kinds * frames - planned)
+  }
+
   for kind in 0..kinds {
     _ = api.request("{base}/rules/{kind}", web.Request { method: "DELETE" })
   }
