@@ -2,8 +2,8 @@
 
 An HTTP service that works out which calibration exposures a night's telescope observations are
 owed, and plans sessions that have time to take them before they expire. Scientists define the
-rules, and operators log observations, exposures and instrument changes. NOTES.md has open
-questions.
+rules, and operators log observations, exposures and instrument changes. NOTES.md has an open
+question.
 
 ## Running it
     stet build
@@ -64,7 +64,7 @@ Below, `…` stands for `/instruments/:instrument`.
 | `GET …/nights/:night/observations` | operator | Each one's needs, `open`, `closed` or `expired` |
 | `GET …/nights/:night/exposures`, `GET …/changes` | operator | What was logged |
 | `GET /nights/:night` | operator | The times of its `dusk` and `dawn` twilights |
-| `GET /work-list` | operator | `sessions` and `at_risk`, as below |
+| `GET /work-list` | operator | `sessions` and `at_risk`, from now or from `?starting=`, as below |
 | `GET /healthz` | anyone | |
 
 The lists of observations, exposures and changes come up to 200 at a time. If a reply has `next`,
@@ -95,6 +95,14 @@ second withdrawal gets 409 `already_withdrawn`. To restore a change, log it agai
 and has a time span and jobs, each of which says how many exposures to take with which settings.
 A job's `seconds` are its setup plus its exposures, and a session's are the sum for its jobs. A
 session lies in one stretch of daylight, darkness or twilight, and lasts at least its `seconds`.
+
+**To plan from when work starts,** add `?starting=2027-01-07T12:00:00Z`, writing any `+` as `%2B`.
+`sessions` and `at_risk` are then what you'd get by asking at that time, if nothing were logged
+meanwhile, so `within_hours` counts from then. But **`at_risk` also has the needs that are open now
+and will have expired by then,** as `no_time_left` unless a setting or a length is unknown.
+The reply has the time that it planned from as `starting`, and its `as_of`, `night` and `dawn` go by
+the clock. A time that has passed means now. One that's more than 7 days ahead gets 400, as does a
+value that's empty or isn't a time.
 
 An instrument's twilight sessions and its others are planned separately. If the fewest sessions that
 cover the needs, planned without regard to lengths, all have room, they stand. Otherwise needs get
@@ -138,12 +146,15 @@ row, and the rows that the code fetches are proved to give the same answers.
   just the needs that were closed and now aren't, each with the right status and deadline. Any
   exposure that's stored and hasn't been rejected can be.
 
-**Proved of the work list,** for any stored rows, time and site:
+**Proved of the work list,** for any stored rows, time, `starting` and site. A need is open or not
+by the clock, and the time that it has left is counted from when the list is planned.
+- The list is planned from the later of `starting` and the clock, and shows that time just if it was
+  asked with `starting`. No session begins before either.
 - An instrument's open need is in a session, or is listed as at risk with a reason for having none.
   It's listed as at risk just if it's `no_room`, or has no time that it could be planned in once the
   notice is up. So none is left out.
-- A session is still to come, and is wholly in twilight or wholly out of it. Twilight goes only to
-  needs that require it, and those are planned at no other time.
+- A session is wholly in twilight or wholly out of it. Twilight goes only to needs that require it,
+  and those are planned at no other time.
 - Each need that a job names is open. The job's count is at least what it lacks, its `seconds` are
   at least what that takes, and an exposure of the job's kind and settings counts toward it at any
   time in the session.
@@ -182,6 +193,10 @@ a setting is whatever `whole_seconds` reads.
 - Against a slow model of the three steps above: which needs get room, in which sessions and at what
   times. That includes that none loses its room to a less urgent one, and that a `no_room` need is
   in no session.
+- On random logbooks: that a list with `starting` is the one that you'd get at that time, plus the
+  needs that expire meanwhile, and that its `night` and `dawn` go by the clock. Through the server:
+  which values of `starting` are refused, and that asking changes no stored row and no other reply.
+  The compiler also checks that the route saves nothing.
 - On generated logbooks: that the work for each row barely grows with the number of rows, and that
   frames that are alike take no more memory to answer for if they have more settings.
 - By examples: that a session prefers daylight, and the times of twilight, which agree with another
@@ -195,4 +210,4 @@ With 62,000 observations and as many exposures of 12 settings each, ten month-lo
 instrument, and over 500,000 needs open, the work list took 1.5 s, a rejection or a night's page
 about 0.2 s, and the server 410 MB. A rejection is refused if it takes over a second, and took
 0.65 s with 250,000 exposures of its kind in a month. With 620,000 needs open and most of them
-`no_room`, the work list took 1 to 3 s.
+`no_room`, the work list took 1 to 3 s, with or without `starting`.
