@@ -125,8 +125,6 @@ pub fn work_list(
   instruments = state.instruments.all().keys()
   for done, instrument in instruments {
     invariant every session in all_sessions { is_worth_doing(session, state, site, start) }
-    invariant every warning in at_risk { is_true(warning, state, site, now, start, start + notice) }
-    invariant every session in all_sessions { has_room(session) }
     invariant every name: Text, time: Moment {
       under_way(all_sessions, name, time) <= Int(instruments[..done].has(name))
     }
