@@ -144,15 +144,16 @@ row, and the rows that the code fetches are proved to give the same answers.
   whichever is first, and is expired from then on.
 - A rejection takes one exposure from each need that it covered, and none from any other. It reports
   just the needs that were closed and now aren't, each with the right status and deadline. Any
-  exposure that's stored and hasn't been rejected can be.
+  stored exposure can be rejected once, unless the server runs short of memory or time (see below).
 
 **Proved of the work list,** for any stored rows, time, `starting` and site. A need is open or not
 by the clock, and the time that it has left is counted from when the list is planned.
-- The list is planned from the later of `starting` and the clock, and shows that time just if it was
-  asked with `starting`. No session begins before either.
-- An instrument's open need is in a session, or is listed as at risk with a reason for having none.
-  It's listed as at risk just if it's `no_room`, or has no time that it could be planned in once the
-  notice is up. So none is left out.
+- The list is planned from the later of `starting` and the clock, and no session begins before then.
+  The reply shows that time if you gave `starting`, and not otherwise.
+- No open need is left out. Each is in a session, or is in `at_risk` with a reason for having none.
+- A need is in `at_risk` just when it can't be planned, got no room, or has no suitable time left
+  after `within_hours`. **Any suitable instant counts, even if the exposures wouldn't fit.** So a
+  need with no warning today may be `no_room` tomorrow.
 - A session is wholly in twilight or wholly out of it. Twilight goes only to needs that require it,
   and those are planned at no other time.
 - Each need that a job names is open. The job's count is at least what it lacks, its `seconds` are
@@ -163,24 +164,28 @@ by the clock, and the time that it has left is counted from when the list is pla
 - An entry in `at_risk` has the right shortfall and deadline. It's `only_twilight_left`,
   `no_time_left`, `unknown_length` or `unknown_setting` just when the table above says so, and a
   `no_room` entry has the right `seconds`.
-- Unless the planner finds that the fewest sessions lack room, no need is `no_room`, and no plan
-  that keeps twilight in the same way could meet the needs in fewer sessions. It never finds that if
-  no open need takes any time. That it finds it just when they do lack room is only tested.
+- If no open need takes any time, then none is `no_room`, and no plan that follows the rule on
+  twilight could use fewer sessions. With lengths, the same holds unless the planner turns to giving
+  needs room one at a time. That it does so only when the fewest sessions lack room is only tested.
 
-Where needs get room one at a time, that search isn't proved. Its answer is **checked on every
-call** instead: that each session has room, overlaps no other, and keeps to its stretch of sky and
-its needs' time limits. If one didn't, the request would fail.
+The search that gives needs room one at a time isn't proved. There, the rules above hold because its
+answer is **checked on every call**: each session must have room, overlap no other, and keep to its
+stretch of sky and its needs' time limits, or the request fails. **That a `no_room` need couldn't be
+fitted in at its turn is only tested.**
 
-**Proved of every route's changes,** and also checked on each write: only a scientist or an admin
-changes an instrument or a rule, a rule always has its instrument, nothing is logged more than 5
-seconds before it's taken, an exposure is never removed, or edited other than to reject it once, and
-an instrument change is never removed, or edited other than to withdraw it once. The limit of 50
-rules is only checked on each write.
+**Proved of what any route saves,** and also checked on each write:
+- Only a scientist or an admin changes an instrument or a rule, and a rule always has its
+  instrument. The limit of 50 rules is checked, but isn't proved.
+- No observation or exposure is logged more than 5 seconds before it's taken.
+- An exposure is never removed, or edited other than to reject it once.
+- An instrument change is never removed, or edited other than to withdraw it once. An observation
+  has no such rule: withdrawing one deletes it.
 
-**Where the proofs stop.** They're about calls that return, so they don't rule out a panic, or a
-request that runs out of memory or time. They take the store's word for its tables and indexes, and
-sign-in's for a role. To them, twilight is whatever `Site.is_twilight` says it is, and the length in
-a setting is whatever `whole_seconds` reads.
+**Where the proofs stop.** They don't rule out a panic, or a request that runs out of memory or
+time. A rejection is refused when memory is full, and a huge backlog can make a rejection or the
+work list fail. REVIEWS.md has the sizes. The proofs trust the store's tables and indexes, and the
+role that sign-in reports. They also trust the times of twilight (`Site.is_twilight`) and the length
+that's read from a setting (`whole_seconds`), both of which are only tested.
 
 **Only tested:**
 - The routes: that they accept a valid request, save what was sent and whether it was in twilight,
