@@ -72,3 +72,70 @@ All of it was through the built server.
   cut for a torn write, and starts without the lost rows, with one line in its log.
 - A month of 62,000 observations, with up to 50 rules and 500,000 exposures. With ten rules, the work
   list took 2 to 4 s, apart from item 7.
+
+## 2027-01-07, of cf3ed83
+A second review of the same code, which looked where the first didn't. One new bug, in logging in.
+No need, rejection or work list was found to be wrong. The bug in paging, above, is still open.
+
+### Bug: a full logbook stops people from logging in, and a restart makes it worse
+**Input.** Start with `STET_MEMORY=1G`, add an operator, and log a change. Log observations of 12
+settings until they get 507, which took about 514,000. Then `POST /login` as the operator, with the
+right password, so as to withdraw the change or read the work list. Restart the server with the same
+settings, and try again.
+
+**Right answer.** 200 and a token. NOTES.md says that once memory is three quarters full, the
+logging of frames is refused, "but a change can still be withdrawn", and that any operator may
+withdraw one. That takes a token. The logbook is kept forever, so every server gets here in time.
+
+**What it did.**
+- Before the restart, the operator got 507 `memory`, though the admin could still log in.
+- After it, both got 503 `unavailable`, and still did 100 seconds later. So whoever had no token
+  could neither withdraw a change nor read the work list, and `/healthz` said `ok`.
+- README.md's way to recover from a stolen password failed, since the new `ADMIN_NAME` got 503 too.
+  Tokens from before still worked, as a thief's would, to read, withdraw and remove a member.
+
+The operator was refused in the same way at 256M and 512M. At 128M, filled by one client, they could
+log in until the restart, and then got 507. So the first review's "logging in still works" (its item
+6) holds only sometimes. Nothing was lost, and a restart with more memory let everyone in.
+
+### For the owner to decide
+Each of these was seen. None breaks a written rule, but each could hurt a user.
+1. **Nobody is warned that the logbook is filling, or can't be written.** `/healthz` said `ok` while
+   writes got 507 for memory or a file that couldn't grow, and 503 for a data folder that was gone.
+   README.md mentions neither `STET_MEMORY` nor backups, though one flipped bit in the data file
+   keeps the server from starting. Only the server's log speaks of those.
+2. **The fewest sessions can spend the night on work that could wait for daylight.** Log an
+   observation for 16:40 UTC, with a rule for five darks of an hour each, due in a week. They're
+   planned in that day's daylight. Add a rule for one arc of 10 s, from 480 to 840 minutes, which is
+   all darkness. The darks now join it, from 00:40 to 06:40, and take five hours of observing time.
+   That's rule 6 as it's written. Should sparing the night come before saving a session?
+3. **An observation that's logged too late for its needs gets no warning.** With the year mistyped
+   as 2026, it gets 201, and is in neither `sessions` nor `at_risk`. Only the reply's `night` shows
+   the slip. Should the reply name the needs that have already expired?
+4. **Editing a rule resets the fields that are left out.** Put a twilight rule again with a longer
+   `until_minutes` and no `twilight`, and a flat from broad daylight closes its need. The reply
+   doesn't say what changed, and no route shows the earlier rule. Should one?
+5. **A misspelt query is ignored.** `?start=` or `?Starting=` gives the list from now, and
+   `?within_hour=` the usual 24 hours. A misspelt field in a body gets 400. Should these too?
+
+### What was tried
+All of it was through the built server.
+- Data written by the builds of 5c9191f and 8ec542d, after a stop and after a kill. Every list and
+  work list was the same after the upgrade, apart from the new fields. An older build refused data
+  that it would have lost.
+- Every twilight of four years, at six sites that include the four corners allowed, against NOAA's
+  formula. Each time was within 65 s. A site that's out of bounds or isn't a number is refused.
+- 161 random sets of ten rules on 31,000 observations, many with windows of a minute or two, giving
+  up to 67,000 sessions. The slowest list took 2.1 s. No session overlapped another or lacked room,
+  and no need was listed twice.
+- Up to 12 large work lists at once, while logging and rejecting, with 300 MB to 8 GB of memory. The
+  server stayed up, and every observation was saved. At 512 MB or less, some lists or rejections got
+  503. A list that's made while a change comes and goes shows it for all rules or for none.
+- A data file that can't grow, and each file with a flipped bit or missing. Nothing was lost without
+  a refusal. With the data folder swapped while in use, one write went to the old folder, and the
+  rest got 503.
+- Repeated JSON keys and `matching` names, nulls, a leap second, names such as `a..` and `a+b` in
+  paths, members' names that differ in case or in how an accent is encoded, reused idempotency keys,
+  a cursor whose row was withdrawn before a restart, and README.md's example as it's written.
+- One quibble: the years 2000 to 2199 go by nights, so `2000-01-01T03:00:00Z` is refused, and a
+  change for `2200-01-01T10:00:00Z` is accepted.
