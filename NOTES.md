@@ -1,12 +1,7 @@
 # Notes
 
 ## Open questions
-1. **Should a need that expires before `starting` be on the work list?** The ticket asks for the
-   `at_risk` that we'd get at that time, when such a need would have expired and left the list. But
-   it's still open by the clock, so leaving it out would break rule 5, and the night operator may be
-   the only one who can save it. So it's listed as `no_time_left`, unless it's `unknown_setting` or
-   `unknown_length`. That's the only difference from asking at that time. The alternative is for
-   rule 5 to cover only the needs that are still open at `starting`.
+None.
 
 ## Rules that must always hold
 1. A calibration never covers an observation on the other side of an instrument change.
@@ -66,6 +61,7 @@
   first that does. Failing that, either takes the longest stretch there is.
 - A work list with `starting` is planned from then, on every instrument, and `within_hours` counts
   from then too. Its `as_of`, `night` and `dawn` go by the clock, as does whether a need is open.
+- A need that's open now, but expires by `starting`, stays in `at_risk`, as rule 5 asks.
 - A `starting` that has passed means now, even if it's before the year 2000. One that's more than
   168 hours after the clock gets 400, as does one that's empty or isn't a time.
 - Sessions on different instruments may be at the same time.

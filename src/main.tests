@@ -828,7 +828,6 @@ test "a start is refused if it's over 7 days away, is empty or isn't a time" {
   })
 }
 
-// This is the open question in NOTES.md.
 test "a need that's open now, but will have expired when work starts, is at risk" {
   with_server(() => {
     operator = open_in_january("bias", `"matching":[],"count":1,"until_minutes":300`)
