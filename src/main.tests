@@ -863,6 +863,58 @@ test "asking with a start changes nothing that's stored, and no other reply, eve
   })
 }
 
+// Logs an observation that has no settings.
+fn observe_on(client: TestClient, name: Str, at: Str, instrument: Str = "FORS2") {
+  body = json.encode(Frame { name, at: moment(at), settings: Map() })
+  expect client.post("/instruments/{instrument}/observations", body).status() == 201
+}
+
+const three_long_darks = `"matching":[],"count":3,"exposure_seconds":3600`
+
+test "a need expires soon if the time left after the notice is too short, but an exact fit isn't" {
+  with_server(() => {
+    operator = open_in_january("dark", `"until_minutes":3600,` + three_long_darks)
+    observe_on(operator, "a", jan(7, "02:00"))
+    noon = "?starting={jan(8, "12:00")}"
+    list = operator.get("/work-list{noon}")
+    expect sessions_in(list) == [(jan(8, "12:00"), jan(8, "23:36"), 10_800)]
+    expect at_risk(operator, noon) == ["a dark expires_soon"]
+    expect list.text_at("at_risk.0.deadline") == jan(9, "14:00")
+    expect at_risk(operator, "?starting={jan(9, "12:00")}") == ["a dark no_room"]
+
+    expect at_risk(operator, "{noon}&within_hours=23").is_empty()
+    expect at_risk(operator, "?starting={jan(8, "12:01")}&within_hours=23")
+      == ["a dark expires_soon"]
+  })
+}
+
+test "a need expires soon if its time after the notice is split by a twilight" {
+  with_server(() => {
+    operator = open_in_january("dark", `"until_minutes":2160,` + three_long_darks)
+    observe_on(operator, "a", jan(6, "23:00"))
+    expect at_risk(operator, "?within_hours=23") == ["a dark expires_soon"]
+    expect at_risk(operator, "?within_hours=22").is_empty()
+    for hours in [22, 23] {
+      expect sessions_in(operator.get("/work-list?within_hours={hours}"))
+        == [(jan(7, "10:01"), jan(7, "23:36"), 10_800)]
+    }
+  })
+}
+
+test "two minutes of tomorrow's dawn are a chance only for flats that take no time" {
+  with_server(() => {
+    untimed = `"matching":[],"count":5,"until_minutes":2880,"twilight":true`
+    operator = open_in_january("flat", `"exposure_seconds":90,` + untimed)
+    observe_on(operator, "a", jan(6, "09:08"))
+    expect sessions_in(operator.get("/work-list")) == [(jan(7, "09:05"), jan(7, "10:01"), 450)]
+    expect at_risk(operator) == ["a flat expires_soon"]
+
+    rule = "\{\"from_minutes\":0,{untimed}}"
+    expect log_in("admin").put("/instruments/FORS2/rules/flat", rule).status() == 200
+    expect at_risk(operator).is_empty()
+  })
+}
+
 const changes_path = "/instruments/FORS2/changes"
 
 // Logs a bias, a change and an observation, an hour apart. Returns an operator and the change's id.
