@@ -98,7 +98,7 @@ pub fn work_list(
   }
 
   // Nothing owed is forgotten. An open need is in a session or is listed with the reason that it
-  // isn't, and is listed as at risk unless it has a chance after the notice.
+  // isn't, and is listed as at risk unless it would still fit, alone, after the notice.
   claim every id: NeedId {
     if state.instruments.has(id.instrument) and state.is_open(id, now) {
       is_handled(id, result.sessions, result.at_risk, state, site, from, from + notice)

@@ -164,6 +164,14 @@ fn ModelNeed.chances(self, times: [(Moment, Bool)]) -> List<Moment> {
     .map(((at, _)) => at)
 }
 
+fn ModelNeed.fits_from(self, time: Moment, state: State) -> Bool {
+  wish = @wish(state) else return false
+  model_stretches(@rule.twilight, time).any(stretch => {
+    (from, until) = (max(stretch.from, @start()), min(stretch.until, @deadline()))
+    from < until and from + 1s * room_model.seconds_of([wish]) <= until
+  })
+}
+
 fn ModelNeed.is_in(self, session: Session) -> Bool {
   session.instrument == @instrument
     and session.jobs.any(job => job.kind == @kind and job.observations.has(@name))
@@ -196,7 +204,7 @@ test "every open need is planned in time and under the right sky, or is at risk"
       // The last test in this file says which needs these are.
       expect grid.has_lengths and own.is_empty() and not need.chances(times).is_empty()
       expect warnings[0].seconds == need.wish(state).map(wish => room_model.seconds_of([wish]))
-    } else if need.chances(times).last() is some(last) {
+    } else if not need.chances(times).is_empty() {
       [session] = own else panic("it should be in one session")
       expect session.from >= now and session.twilight == need.rule.twilight
       inside = times.filter(((at, _)) => session.from <= at < session.until).map(((at, _)) => at)
@@ -204,7 +212,7 @@ test "every open need is planned in time and under the right sky, or is at risk"
         expect need.is_in_time(at) and sky.paranal.is_twilight(at) == need.rule.twilight
       }
 
-      expect risks == if last < now + notice { [:expires_soon] } else { [] }
+      expect risks == if need.fits_from(now + notice, state) { [] } else { [:expires_soon] }
     } else {
       has_time = times.any(((at, _)) => need.is_in_time(at))
       risk: Risk = if not need.is_known() {
@@ -413,5 +421,42 @@ test "a later start gives the list of that time, and also warns of what would ex
     starting: then,
     sessions: later.sessions,
     at_risk: first + later.at_risk,
+  }
+}
+
+// The same logbook, with no other observation or rule.
+fn ModelNeed.alone_in(self, state: State) -> State {
+  var alone = copy state
+  alone.observations.clear()
+  alone.observations.insert((@instrument, @name), @observation)
+  alone.calibration_rules.clear()
+  alone.calibration_rules.insert((@instrument, @kind), @rule)
+  alone
+}
+
+test "a planned need has no warning just when a list made after the notice would plan it alone" (
+  seed: u64,
+) {
+  var rng = random.new(seed)
+  grid = Grid { ..random_grid(edit rng), has_lengths: true }
+  state = grid.state(edit rng)
+  for need in model_needs(state) {
+    // The notice often ends just as the need would have to start, or a microsecond after that.
+    seconds = need.wish(state).map(wish => room_model.seconds_of([wish])) else continue
+    then = match rng.below(3) {
+      0 => some_start(edit rng, grid, state)
+      1 => some_start(edit rng, grid, state) - 1s * seconds
+      else => need.deadline() - 1s * seconds + 1us * rng.below(2)
+    }
+
+    if then < grid.now { continue }
+    list = work_list(state, sky.paranal, grid.now, then - grid.now)
+    if not list.sessions.any(session => need.is_in(session)) { continue }
+    is_warned = list.at_risk.any(
+      item => item.instrument == need.instrument
+        and item.observation == need.name
+        and item.kind == need.kind
+    )
+    expect is_warned == work_list(need.alone_in(state), sky.paranal, then, 0s).sessions.is_empty()
   }
 }

@@ -12,10 +12,30 @@ spec fn is_chance(time: Moment, id: NeedId, state: State, site: Site, start: Mom
     and site.is_twilight(time) == state.requires_twilight(id)
 }
 
-// A need has a chance at `until` or later.
-spec fn can_wait(id: NeedId, state: State, site: Site, start: Moment, until: Moment) -> Bool {
+spec fn has_chance(id: NeedId, state: State, site: Site, start: Moment) -> Bool {
   opaque
-  any time: Moment { until <= time and is_chance(time, id, state, site, start) }
+  any time: Moment { is_chance(time, id, state, site, start) }
+}
+
+// A need could be met alone during this span. That takes an instant, even if it takes no seconds.
+spec fn is_room(span: Span, id: NeedId, state: State, site: Site, start: Moment) -> Bool {
+  span.from < span.until and 1s * state.takes(id) <= span.until - span.from and every time: Moment {
+    if span.has(time) { is_chance(time, id, state, site, start) }
+  }
+}
+
+// A need would still fit, alone, at `soon` or later.
+spec fn can_wait(id: NeedId, state: State, site: Site, start: Moment, soon: Moment) -> Bool {
+  opaque
+  any span: Span { soon <= span.from and is_room(span, id, state, site, start) }
+}
+
+// No single stretch of sky has room for it at `soon` or later.
+spec fn is_pressing(id: NeedId, state: State, site: Site, start: Moment, soon: Moment) -> Bool {
+  opaque
+  every span: Span {
+    if soon <= span.from and site.is_one_stretch(span) { not is_room(span, id, state, site, start) }
+  }
 }
 
 spec fn is_warned(id: NeedId, at_risk: [AtRisk]) -> Bool {
@@ -94,17 +114,17 @@ spec fn is_true(
 ) -> Bool {
   opaque
   id = warning.id()
-  has_chance = can_wait(id, state, site, start, start)
+  has_time = has_chance(id, state, site, start)
   has_twilight = any time: Moment {
     start <= time and state.could_count(id, time) and site.is_twilight(time)
   }
 
   state.stands(id, now, :open, warning.deadline)
     and warning.missing == state.lacks(id)
-    and (warning.risk is :no_room or not can_wait(id, state, site, start, soon))
-    and (warning.risk is :expires_soon | :no_room) == has_chance
+    and (warning.risk is :no_room or is_pressing(id, state, site, start, soon))
+    and (warning.risk is :expires_soon | :no_room) == has_time
     and (warning.risk is :only_twilight_left)
-      == (state.has_length(id) and has_twilight and not has_chance)
+      == (state.has_length(id) and has_twilight and not has_time)
     and (warning.risk is :unknown_setting) == not state.has_settings(id)
     and (warning.risk is :unknown_length) == (state.has_settings(id) and not state.has_length(id))
     and (warning.risk is :no_room) == (warning.seconds is not none)
@@ -158,7 +178,7 @@ data Visit { instrument: Text, at: Moment }
 spec fn meets_all(plan: [Visit], state: State, site: Site, start: Moment) -> Bool {
   opaque
   every id: NeedId {
-    if state.is_open(id, start) and can_wait(id, state, site, start, start) {
+    if state.is_open(id, start) and has_chance(id, state, site, start) {
       any visit in plan {
         visit.instrument == id.instrument and is_chance(visit.at, id, state, site, start)
       }
@@ -343,8 +363,7 @@ proof fn chances_are_slots(
       == (item.is_plannable() and item.need.window.has(time) and holds(slots, time))
   }
 
-  claim can_wait(item.id(instrument), state, site, ahead.from, ahead.from)
-    == item.has_time_in(slots)
+  claim has_chance(item.id(instrument), state, site, ahead.from) == item.has_time_in(slots)
 }
 
 proof fn risk_is_true(

@@ -58,6 +58,21 @@ pub fn Site.is_twilight(self, moment: Moment) -> Bool {
   dusk.has(moment) or dawn.has(moment)
 }
 
+// A twilight begins or ends at this time.
+pub spec fn Site.is_edge(self, time: Moment) -> Bool {
+  any night: Date {
+    Twilights { dusk, dawn } = @twilights(night)
+    time == dusk.from or time == dusk.until or time == dawn.from or time == dawn.until
+  }
+}
+
+// A span lies in one stretch of daylight, twilight or darkness.
+pub spec fn Site.is_one_stretch(self, span: Span) -> Bool {
+  every time: Moment {
+    if span.from < time < span.until { not @is_edge(time) }
+  }
+}
+
 // Each list is in order of time.
 pub data Periods { daylight: List<Span>, twilight: List<Span>, dark: List<Span> }
 
