@@ -23,6 +23,7 @@ None.
 12. Lengths never change whether a need is open, closed or expired, or what a rejection reopens.
 13. No session begins before `starting`, or before the clock.
 14. Asking with `starting` changes nothing that's stored, and no other reply.
+15. A planned need that has no warning would still fit, alone, on a list made `within_hours` later.
 
 ## Other rules
 - An ordinary calibration is never planned in twilight, even when nothing else is left. Its

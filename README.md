@@ -124,12 +124,17 @@ loses goes only to more urgent needs.
 
 | `risk` | Meaning |
 |-|-|
-| `expires_soon` | It's planned, and its last chance is within 24 hours, or `?within_hours=` |
+| `expires_soon` | It's planned, but wouldn't fit after 24 hours, or `?within_hours=`, as below |
 | `only_twilight_left` | It doesn't require twilight, and has no other time left, so it isn't planned |
 | `no_time_left` | No suitable time remains before its deadline or a planned change |
 | `no_room` | Suitable time remains, but it got no room. The entry's `seconds` are what it would take alone |
 | `unknown_length` | Its value for `seconds_from` isn't a length. Only `unknown_setting` outranks this |
 | `unknown_setting` | The observation was logged without a setting that the rule matches |
+
+A planned need is `expires_soon` just when, after `within_hours`, no single stretch of suitable sky
+has room within its time limits for the seconds that it would take alone. An exact fit is room, and
+a need that takes no time only needs an instant. Other needs are ignored, so **they can still crowd
+out one that had no warning.**
 
 ## What's proved, and what isn't
 **Proved of a need,** whatever is stored. src/state_claims.stet says what's owed by looking at every
@@ -150,9 +155,9 @@ by the clock, and the time that it has left is counted from when the list is pla
 - The list is planned from the later of `starting` and the clock, and no session begins before then.
   The reply shows that time if you gave `starting`, and not otherwise.
 - No open need is left out. Each is in a session, or is in `at_risk` with a reason for having none.
-- A need is in `at_risk` just when it can't be planned, got no room, or has no suitable time left
-  after `within_hours`. **Any suitable instant counts, even if the exposures wouldn't fit.** So a
-  need with no warning today may be `no_room` tomorrow.
+- A need is in `at_risk` just when it can't be planned, got no room, or wouldn't fit alone in one
+  stretch of suitable sky after `within_hours`. That a list made then does plan a need which had no
+  warning, if it's alone, is only tested.
 - A session is wholly in twilight or wholly out of it. Twilight goes only to needs that require it,
   and those are planned at no other time.
 - Each need that a job names is open. The job's count is at least what it lacks, its `seconds` are

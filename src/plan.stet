@@ -339,9 +339,8 @@ fn open_under_rule(
 }
 
 fn risk_of(owed: Owed, has_session: Bool, slots: [Span], twilights: [Span], soon: Moment) -> Risk? {
-  // A need is only left off the list if it has a session, and can still be met at `soon` or later.
-  claim (result is none)
-    == (has_session and owed.is_plannable() and fits_from(soon, owed.need.window, slots))
+  // A need is only left off the list if it has a session, and would still fit at `soon` or later.
+  claim (result is none) == (has_session and owed.is_plannable() and owed.fits_from(soon, slots))
   claim (result is none | some(:expires_soon)) == (has_session and owed.has_time_in(slots))
   claim (result is some(:no_room)) == (not has_session and owed.has_time_in(slots))
   claim (result is some(:only_twilight_left))
@@ -350,11 +349,15 @@ fn risk_of(owed: Owed, has_session: Bool, slots: [Span], twilights: [Span], soon
   claim (result is some(:unknown_length)) == (owed.is_known and owed.seconds is none)
 
   if not owed.is_known { return :unknown_setting }
-  if owed.seconds is none { return :unknown_length }
+  seconds = owed.seconds else return :unknown_length
   window = owed.need.window
-  if sessions.last_chance(window, slots) is some(last) {
-    if not has_session { return :no_room }
-    return if last < soon { :expires_soon } else { none }
+  if has_session {
+    later = Span { ..window, from: max(window.from, soon) }
+    if slots.any(slot => later.overlap(slot).has_room_for(seconds)) { return none }
+  }
+
+  if sessions.last_chance(window, slots) is not none {
+    return if has_session { :expires_soon } else { :no_room }
   }
 
   if sessions.last_chance(window, twilights) is none { :no_time_left } else { :only_twilight_left }

@@ -330,15 +330,18 @@ spec fn are_slots(slots: [Span], site: Site, twilight: Bool, ahead: Span) -> Boo
   }
 }
 
-spec fn fits_from(start: Moment, window: Span, slots: [Span]) -> Bool {
+spec fn Owed.fits_from(self, soon: Moment, slots: [Span]) -> Bool {
   any slot in slots {
-    max(max(slot.from, window.from), start) < min(slot.until, window.until)
+    from = max(max(slot.from, @need.window.from), soon)
+    until = min(slot.until, @need.window.until)
+    from < until and 1s * (@seconds else 0) <= until - from
   }
 }
 
-proof fn fits_at_some_time(start: Moment, window: Span, slots: [Span]) {
-  claim fits_from(start, window, slots)
-    == any time: Moment { start <= time and window.has(time) and holds(slots, time) }
+// No slot ends partway through a stretch of sky, unless `ahead` does.
+spec fn are_whole(slots: [Span], site: Site, ahead: Span) -> Bool {
+  opaque
+  every slot in slots { slot.until == ahead.until or site.is_edge(slot.until) }
 }
 
 proof fn met_at_some_time(window: Span, slots: [Span]) {
@@ -366,6 +369,55 @@ proof fn chances_are_slots(
   claim has_chance(item.id(instrument), state, site, ahead.from) == item.has_time_in(slots)
 }
 
+proof fn room_is_in_a_slot(
+  item: Owed,
+  state: State,
+  site: Site,
+  instrument: Str,
+  twilight: Bool,
+  now: Moment,
+  ahead: Span,
+  slots: [Span],
+  soon: Moment,
+) {
+  require is_owed(item, state, instrument, twilight, now), are_slots(slots, site, twilight, ahead)
+  require are_whole(slots, site, ahead), item.need.window.until <= ahead.until
+  claim if item.is_plannable() and item.fits_from(soon, slots) {
+    can_wait(item.id(instrument), state, site, ahead.from, soon)
+  } else {
+    is_pressing(item.id(instrument), state, site, ahead.from, soon)
+  }
+
+  spec id = item.id(instrument)
+  spec window = item.need.window
+  chances_are_slots(item, state, site, instrument, twilight, now, ahead, slots)
+  prove every slot in slots {
+    part = Span {
+      from: max(max(slot.from, window.from), soon),
+      until: min(slot.until, window.until),
+    }
+
+    if item.is_plannable()
+        and part.from < part.until
+        and 1s * state.takes(id) <= part.until - part.from {
+      is_room(part, id, state, site, ahead.from)
+    }
+  }
+
+  prove every span: Span {
+    if soon <= span.from
+        and site.is_one_stretch(span)
+        and is_room(span, id, state, site, ahead.from) {
+      item.is_plannable() and item.fits_from(soon, slots)
+    }
+  } by {
+    // The slot that it begins in can't end before it does.
+    prove is_chance(span.from, id, state, site, ahead.from)
+    prove is_chance(span.until - 1us, id, state, site, ahead.from)
+    prove any slot in slots { slot.has(span.from) and span.until <= slot.until }
+  }
+}
+
 proof fn risk_is_true(
   item: Owed,
   has_session: Bool,
@@ -380,7 +432,8 @@ proof fn risk_is_true(
   soon: Moment,
 ) {
   require is_owed(item, state, instrument, twilight, now), are_slots(slots, site, twilight, ahead)
-  require are_slots(twilights, site, true, ahead), item.need.window.until <= ahead.until
+  require are_slots(twilights, site, true, ahead), are_whole(slots, site, ahead)
+  require item.need.window.until <= ahead.until
   claim if risk_of(item, has_session, slots, twilights, soon) returns found {
     if found is some(risk) {
       is_true(
@@ -405,7 +458,7 @@ proof fn risk_is_true(
   }
 
   chances_are_slots(item, state, site, instrument, twilight, now, ahead, slots)
-  fits_at_some_time(soon, item.need.window, slots)
+  room_is_in_a_slot(item, state, site, instrument, twilight, now, ahead, slots, soon)
   met_at_some_time(item.need.window, twilights)
 }
 

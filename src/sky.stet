@@ -87,6 +87,10 @@ pub fn Site.periods(self, span: Span) -> Periods {
       == (span.has(time) and not @is_twilight(time))
   }
 
+  claim every period in result.daylight + result.twilight + result.dark {
+    period.until == span.until or @is_edge(period.until)
+  }
+
   var daylight = List<Span>(), twilight = List<Span>(), dark = List<Span>(), sunrise = span.from
   for done, night in night_of(span.from).through(night_of(span.until)) {
     // The lists are right, and have all that's before `sunrise`.
@@ -103,6 +107,8 @@ pub fn Site.periods(self, span: Span) -> Periods {
         holds(twilight, time) or holds(daylight, time) or holds(dark, time)
       }
     }
+
+    invariant every period in daylight + twilight + dark { @is_edge(period.until) }
 
     // No twilight lies between `sunrise` and this night.
     invariant every time: Moment {

@@ -11,6 +11,11 @@ pub fn Span.is_empty(self) -> Bool { @until <= @from }
 // This is negative if it ends before it begins.
 pub fn Span.length(self) -> Duration { @until - @from }
 
+// An exact fit is room. Even what takes no seconds needs an instant.
+pub fn Span.has_room_for(self, seconds: Int) -> Bool {
+  not @is_empty() and 1s * seconds <= @length()
+}
+
 pub fn Span.overlap(self, other: Span) -> Span {
   claim every time: Moment { result.has(time) == (@has(time) and other.has(time)) }
 
@@ -25,6 +30,9 @@ pub spec fn holds(spans: [Span], time: Moment) -> Bool {
 // Returns its overlap with each of the others, leaving out those that are empty.
 pub fn Span.parts_in(self, others: [Span]) -> List<Span> {
   claim every time: Moment { holds(result, time) == (@has(time) and holds(others, time)) }
+  claim every part in result {
+    any other in others { part == @overlap(other) }
+  }
 
   others.map(other => @overlap(other)).filter(part => not part.is_empty())
 }
