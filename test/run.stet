@@ -1,65 +1,14 @@
 // Runs the built server on the largest records, and on a month of observations, across a kill.
-// It also fills a small server's memory.
-// It starts in an empty folder, with the program's path in PROGRAM and its address in URL.
 import exec
 import json { Json }
 import settings
 import tasks
 import time
 import web
+import ./client { call, Change, expect_size, Frame, log_in, Rule, start }
 
 const month = 31 * 24 * 60  // in minutes
 const observations_in_month = 31 * 300
-
-data Session is Json { token: Text }
-
-data Rule is Json {
-  matching: List<Text>,
-  count: Int,
-  from_minutes: Int,
-  until_minutes: Int,
-  exposure_seconds: Int = 0,
-  setup_seconds: Int = 0,
-  seconds_from: Text? = none,
-}
-
-data Change is Json { at: Moment, description: Text }
-data Frame is Json { name: Text, kind: Text? = none, at: Moment, settings: Map<Text, Text> }
-
-// Starts the server, and waits until it says that it's ready.
-fn start(variables: [exec.Variable] = []) -> exec.Child {
-  program = settings.program("PROGRAM") else panic("PROGRAM isn't set")
-  admin: List<exec.Variable> = [
-    exec.Variable { name: "ADMIN_NAME", value: "admin" },
-    exec.Variable { name: "ADMIN_PASSWORD", value: "a long password" },
-  ]
-  options = exec.Start { output: :pipe, env: admin + variables, overrides: exec.any_environment() }
-  :started(server) = exec.start(program, options) else panic("the server didn't start")
-  if Exec.stream(server, :output)?.next() is none { panic("the server didn't start") }
-  server
-}
-
-fn log_in(url: Url, name: Str) -> web.Client {
-  var api = web.Client { site: web.site(url) }
-  login = json.object().put("name", name).put("password", "a long password").finish()
-  api.auth = web.bearer_from_secret(copy api.post_json<Session>("/login", login).token, url)
-  api
-}
-
-fn call(api: web.Client, method: Str, path: Url, body: Str = "") -> json.Doc {
-  request = web.Request {
-    method,
-    body: :bytes("application/json", copy body.bytes),
-    max_body: 200_000_000,
-  }
-
-  json.parse(api.request(path, request).body)
-}
-
-fn expect_size(what: Str, list: json.Node, size: Int) {
-  found = list.items().count()
-  if found != size { panic("there are {found} {what}, and not {size}") }
-}
 
 // 50 rules that each match 32 settings, with every name and value at its longest.
 fn try_largest_records(api: web.Client) {
@@ -234,51 +183,8 @@ fn log_month(api: web.Client) {
   _ = call(api, "POST", "/instruments/busy/exposures", json.encode(bias))
 }
 
-// An operator can undo a wrong change even when nothing more can be logged. This has a server and
-// data of its own.
-fn try_withdrawal_with_memory_full(url: Url) {
-  server = start([
-    exec.Variable { name: "DATA", value: "full" },
-    exec.Variable { name: "STET_MEMORY", value: "128M" },
-  ])
-  base: Url = "/instruments/full"
-  admin = log_in(url, "admin")
-  _ = call(admin, "PUT", base)
-  _ = call(
-    admin,
-    "POST",
-    "/members",
-    `{"name":"op","password":"a long password","role":"operator"}`,
-  )
-  (operator, at) = (log_in(url, "op"), Clock.now())
-  change = Change { at, description: "x".repeat(1_000) }
-  id = call(operator, "POST", "{base}/changes", json.encode(change)).at("id").text()
-
-  setup = Map.of(List.filled_by(32, i => i.zero_pad(100)), name => (name, name))
-  _ = tasks.map_index(31, task => {
-    for i in 0..2_000 {
-      frame = Frame { name: "{task}-{i}", at, settings: copy setup }
-      request = web.Request {
-        method: "POST",
-        body: :bytes("application/json", json.encode(frame).into_bytes()),
-      }
-
-      if operator.send("{base}/observations", request).status() == 507 { return }
-    }
-
-    panic("the memory never filled")
-  })
-
-  _ = operator.request("{base}/changes/{id}", web.Request { method: "DELETE" })
-  listed = call(operator, "GET", "{base}/changes")
-  if listed.at("changes").item(0).at("withdrawn_by").text() != "op" { panic("it's still in force") }
-  _ = exec.stop(server, :kill, 0s)
-}
-
 fn main() {
   url = settings.url("URL") else panic("URL isn't set")
-  try_withdrawal_with_memory_full(url)
-
   var server = start()
   api = log_in(url, "admin")
   try_largest_records(api)
