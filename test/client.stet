@@ -21,10 +21,10 @@ pub data Change is Json { at: Moment, description: Text }
 pub data Frame is Json { name: Text, kind: Text? = none, at: Moment, settings: Map<Text, Text> }
 
 // Starts the server, and waits until it says that it's ready.
-pub fn start(variables: [exec.Variable] = []) -> exec.Child {
+pub fn start(variables: [exec.Variable] = [], admin_name: Str = "admin") -> exec.Child {
   program = settings.program("PROGRAM") else panic("PROGRAM isn't set")
   admin: List<exec.Variable> = [
-    exec.Variable { name: "ADMIN_NAME", value: "admin" },
+    exec.Variable { name: "ADMIN_NAME", value: admin_name },
     exec.Variable { name: "ADMIN_PASSWORD", value: "a long password" },
   ]
   options = exec.Start { output: :pipe, env: admin + variables, overrides: exec.any_environment() }

@@ -4,50 +4,120 @@ import json
 import settings
 import tasks
 import web
-import ./client { call, Change, Frame, log_in, start }
+import ./client { call, Change, Frame, log_in, Rule, start }
 
-// An operator can undo a wrong change even when nothing more can be logged. This has a server and
-// data of its own.
-fn try_withdrawal_with_memory_full(url: Url) {
-  server = start([
-    exec.Variable { name: "DATA", value: "full" },
-    exec.Variable { name: "STET_MEMORY", value: "128M" },
-  ])
-  base: Url = "/instruments/full"
-  admin = log_in(url, "admin")
-  _ = call(admin, "PUT", base)
-  _ = call(
-    admin,
-    "POST",
-    "/members",
-    `{"name":"op","password":"a long password","role":"operator"}`,
+const base: Url = "/instruments/full"
+
+// Each trial has a server and data of its own.
+fn start_small(data: Str, memory: Str, admin_name: Str = "admin") -> exec.Child {
+  start(
+    [
+      exec.Variable { name: "DATA", value: data },
+      exec.Variable { name: "STET_MEMORY", value: memory },
+    ],
+    admin_name,
   )
-  (operator, at) = (log_in(url, "op"), Clock.now())
-  change = Change { at, description: "x".repeat(1_000) }
-  id = call(operator, "POST", "{base}/changes", json.encode(change)).at("id").text()
+}
 
-  setup = Map.of(List.filled_by(32, i => i.zero_pad(100)), name => (name, name))
-  _ = tasks.map_index(31, task => {
-    for i in 0..2_000 {
-      frame = Frame { name: "{task}-{i}", at, settings: copy setup }
+fn add_member(admin: web.Client, name: Str) -> Text {
+  member =
+    json.object().put("name", name).put("password", "a long password").put("role", "operator")
+  call(admin, "POST", "/members", member.finish()).at("id").text()
+}
+
+// Adds a bias rule, the biases b0 and b1, and an operator whose name is op. Returns their id.
+fn set_up(url: Url) -> Text {
+  admin = log_in(url, "admin")
+  rule = Rule { matching: [], count: 1, from_minutes: 0, until_minutes: 720 }
+  _ = call(admin, "PUT", base)
+  _ = call(admin, "PUT", "{base}/rules/bias", json.encode(rule))
+  for name in ["b0", "b1"] {
+    bias = Frame { name, kind: "bias", at: Clock.now(), settings: Map() }
+    _ = call(admin, "POST", "{base}/exposures", json.encode(bias))
+  }
+
+  add_member(admin, "op")
+}
+
+// Posts until each of several clients gets 507, and returns how many were accepted.
+fn fill(api: web.Client, path: Url, body: concurrent fn(Text) -> Text) -> Int {
+  counts = tasks.map_index(16, task => {
+    for i in 0..50_000 {
       request = web.Request {
         method: "POST",
-        body: :bytes("application/json", json.encode(frame).into_bytes()),
+        body: :bytes("application/json", body("{task}-{i}").into_bytes()),
       }
 
-      if operator.send("{base}/observations", request).status() == 507 { return }
+      status = api.send(path, request).status()
+      if status == 507 { return i }
+      if status != 201 { panic("a write got neither 201 nor 507") }
     }
 
     panic("the memory never filled")
   })
 
-  _ = operator.request("{base}/changes/{id}", web.Request { method: "DELETE" })
+  counts.sum()
+}
+
+fn remove(api: web.Client, path: Url) { _ = api.request(path, web.Request { method: "DELETE" }) }
+
+fn log_change(api: web.Client) -> Text {
+  change = Change { at: Clock.now(), description: "x".repeat(1_000) }
+  call(api, "POST", "{base}/changes", json.encode(change)).at("id").text()
+}
+
+// Logs in, reads the work list, rejects a bias and withdraws a change.
+fn do_urgent_work(url: Url, bias: Str, change_id: Str) {
+  operator = log_in(url, "op")
+  _ = call(operator, "GET", "/work-list")
+  _ = call(operator, "POST", "{base}/exposures/{bias}/rejection", `{"reason":"noisy"}`)
+  remove(operator, "{base}/changes/{change_id}")
+}
+
+fn largest_settings() -> Map<Text, Text> {
+  Map.of(List.filled_by(32, i => i.zero_pad(100)), name => (name, name))
+}
+
+// An operator can undo a wrong change even when nothing more can be logged.
+fn try_withdrawal_with_memory_full(url: Url) {
+  server = start_small("withdrawal", "128M")
+  _ = set_up(url)
+  (operator, at, setup) = (log_in(url, "op"), Clock.now(), largest_settings())
+  id = log_change(operator)
+  _ = fill(operator, "{base}/observations", name => json.encode(Frame {
+    name,
+    at,
+    settings: copy setup,
+  }))
+
+  remove(operator, "{base}/changes/{id}")
   listed = call(operator, "GET", "{base}/changes")
   if listed.at("changes").item(0).at("withdrawn_by").text() != "op" { panic("it's still in force") }
+  _ = exec.stop(server, :kill, 0s)
+}
+
+fn try_working_with_logbook_full(url: Url) {
+  var server = start_small("working", "256M")
+  operator_id = set_up(url)
+  at = Clock.now() - 365 * 24h
+  setup = Map.of(List.filled_by(12, i => i), i => ("setting{i}", "value{i}"))
+  accepted = fill(log_in(url, "op"), "{base}/observations", name => {
+    json.encode(Frame { name, at, settings: copy setup })
+  })
+
+  if accepted < 60_000 { panic("only {accepted} observations fit") }
+  for (bias, next_admin) in [("b0", "admin"), ("b1", "rescuer")] {
+    do_urgent_work(url, bias, log_change(log_in(url, "op")))
+    _ = exec.stop(server, :term, 10s)
+    server = start_small("working", "256M", next_admin)
+  }
+
+  remove(log_in(url, "rescuer"), "/members/{operator_id}")
   _ = exec.stop(server, :kill, 0s)
 }
 
 fn main() {
   url = settings.url("URL") else panic("URL isn't set")
   try_withdrawal_with_memory_full(url)
+  try_working_with_logbook_full(url)
 }
