@@ -1,6 +1,7 @@
 // These tests run the real server on a simulated network, disk and clock.
 import json
 import random
+import runtime
 import tasks
 import time
 import server/access_test { Customer }
@@ -1003,6 +1004,26 @@ test "when two people withdraw a change at once, the one who gets 204 is on reco
     expect statuses.sorted() == [204, 409]
     expect operator.get(changes_path).text_at("changes.0.withdrawn_by")
       == if statuses[0] == 204 { "op" } else { "admin" }
+  })
+}
+
+test "even past the store's own limit on memory, a bad exposure or change can be undone" {
+  with_server(() => {
+    (operator, id) = open_with_change()
+    careful = operator.with_header("idempotency-key", "once")
+    expect observe(careful, "m84", "08:00").status() == 201
+
+    runtime.simulate_memory_shortage(true)
+    for refused in [observe(operator, "m85", "08:00"), expose(operator, "more", "08:00")] {
+      expect refused.status() == 507 and refused.text_at("error") == "memory"
+    }
+
+    // Whoever repeats a frame that was saved is told so.
+    expect observe(careful, "m84", "08:00").status() == 201
+    expect observe(operator, "m84", "08:00").status() == 409
+
+    expect operator.delete("{changes_path}/{id}").status() == 204
+    expect reopened(reject(operator, "bias")) == ["m83", "m84"]
   })
 }
 
