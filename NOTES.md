@@ -1,7 +1,10 @@
 # Notes
 
 ## Open questions
-None.
+1. **May a full logbook refuse a change, once tens of thousands more have been logged?** The ticket
+   says that it refuses only observations and exposures. But changes are kept in memory too, and
+   enough of them would lock everyone out, which breaks rule 16. So they get 507 from 60% of the
+   memory limit, where frames get it from 50%. The alternative is to keep the logbook on disk.
 
 ## Rules that must always hold
 1. A calibration never covers an observation on the other side of an instrument change.
@@ -24,6 +27,8 @@ None.
 13. No session begins before `starting`, or before the clock.
 14. Asking with `starting` changes nothing that's stored, and no other reply.
 15. A planned need that has no warning would still fit, alone, on a list made `within_hours` later.
+16. A full logbook never stops a member from logging in, rejecting an exposure or withdrawing a
+    change.
 
 ## Other rules
 - An ordinary calibration is never planned in twilight, even when nothing else is left. Its
@@ -41,8 +46,8 @@ None.
   later removed. A withdrawal is final, and a second one gets 409.
 - Any admin may remove any other member, even an admin. Removing yourself gets 403. So one stolen
   password can remove all the other admins, which the owner accepts.
-- The logbook is kept forever, and in memory, at about 2 KB for a frame with 12 settings. Once
-  memory is three quarters full, logging is refused, but a change can still be withdrawn.
+- A frame that's refused for another reason, or repeats an `Idempotency-Key`, gets the same reply
+  whether or not the logbook is full.
 - A logged observation, exposure or change is one instant, whatever its rule's lengths are.
 - The fewest sessions are planned first, without regard to lengths, and without the needs whose
   length is unknown. There, a need that fits several sessions joins the earliest, even if a later

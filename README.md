@@ -37,6 +37,35 @@ A bias closes one of its needs, and rejecting the bias reopens it:
 the server with a new `ADMIN_NAME` and `ADMIN_PASSWORD`, log in with those, and remove the bad
 account, and any that it added. The name can't be a member's, or one that `ADMIN_NAME` has had.
 
+### Memory and backups
+The logbook is kept forever, and in memory. **Set the limit with `STET_MEMORY`,** as in
+`STET_MEMORY=2G`. Otherwise it's the container's limit, or the whole machine's memory. The logbook
+is full once half of that is in use, and the server's log then says `half of memory is used`.
+
+| `STET_MEMORY` | Frames of 12 short settings | Frames of 32 settings at their longest |
+|-|-|-|
+| `256M` | about 70,000 | about 11,000 |
+| `1G` | about 310,000 | about 50,000 |
+
+Each observation or exposure is a frame. One that's sent with an `Idempotency-Key` takes more for a
+day.
+
+**When it's full,** new observations and exposures get 507 `memory`, and aren't saved, though
+`/healthz` still says `ok`. Everything else works, before and after a restart, including the
+recovery above. To log frames again, restart with more memory. Nothing is lost.
+- Changes are kept in memory too, so they get 507 from 60%. With `256M`, that leaves room for about
+  20,000 more that have the longest descriptions.
+- Rejections and rules have no such stop. They'd have to add 15% of the limit to threaten a login,
+  which with `256M` is roughly 30,000 rejections that have the longest reasons.
+- A logbook that's already past half of the limit, as one from an earlier version may be, may need
+  more memory before anyone can log in.
+
+**To back up,** stop the server with SIGTERM or Ctrl-C, copy the whole `DATA` folder, as with `cp -a
+data backup`, and start it again. Keep the copy on another machine, and keep it private, since it
+has the members' password hashes. To restore it, stop the server, put the copy in place of `DATA`,
+and start. That loses all that came after the backup, so removed members and old passwords come
+back.
+
 ## Routes
 Bodies are JSON, and times are RFC 3339. A night is named for the date of its evening, and runs from
 16:00 UTC (noon in Chile's standard time) to the next. A span of time includes `from` but not
@@ -186,10 +215,10 @@ fitted in at its turn is only tested.**
   has no such rule: withdrawing one deletes it.
 
 **Where the proofs stop.** They don't rule out a panic, or a request that runs out of memory or
-time. A rejection is refused when memory is full, and a huge backlog can make a rejection or the
-work list fail. REVIEWS.md has the sizes. The proofs trust the store's tables and indexes, and the
-role that sign-in reports. They also trust the times of twilight (`Site.is_twilight`) and the length
-that's read from a setting (`whole_seconds`), both of which are only tested.
+time. A huge backlog can make a rejection or the work list fail, and does so sooner with less
+memory. REVIEWS.md has the sizes. The proofs trust the store's tables and indexes, and the role that
+sign-in reports. They also trust the times of twilight (`Site.is_twilight`) and the length that's
+read from a setting (`whole_seconds`), both of which are only tested.
 
 **Only tested:**
 - The routes: that they accept a valid request, save what was sent and whether it was in twilight,
@@ -211,6 +240,8 @@ that's read from a setting (`whole_seconds`), both of which are only tested.
 - By examples: that a session prefers daylight, and the times of twilight, which agree with another
   formula to about a minute. Also how a length is read from a setting, and how a withdrawn change is
   listed, with its time and its member.
+- On the built server: that a full logbook takes every other write, before and after a restart,
+  whether the smallest or the largest frames filled it.
 - In simulation: who may use each route, concurrent requests, and that what was acknowledged
   outlasts crashes and failing disks. That includes that an admin is left when two remove each other
   at once, which rests on the store's refusing a write whose caller has been removed.

@@ -37,12 +37,13 @@ fn State.changed_during(self, instrument: Str, span: Span) -> List<Moment> {
     if span.has(at) { result.has(at) }
   }
 
+  // `to_list` would hold every description at once, which a full server may have no room for.
   times = @changes
     .all_by(it => it.time_in_force)
     .from((instrument, span.from))
     .before((instrument, span.until))
-    .to_list()
-    .map(((_, change)) => change.at)
+    .keys()
+    .map(key => (@changes.get(key) else panic("the index has only stored rows")).at)
   prove every id: Text {
     if @changes.row((instrument, id)) is some(change)
         and change.withdrawal is none

@@ -6,6 +6,7 @@ import time { Date }
 import server/http { Created, Reply, Request, Response }
 import server/verbs { Verbs }
 import ./access { Operator }
+import ./capacity
 import ./names { Name }
 import ./records { Change, Exposure, Observation, Remark, Settings, Withdrawal }
 import ./sky { Site, Time }
@@ -39,10 +40,12 @@ fn log_observation(
   instrument: Name,
   new: NewObservation,
 ) -> Response {
+  is_full = capacity.is_full_for(:frame)
   database.write(request, caller, (state, tx) => {
     state.check_instrument(instrument)
     check_not_in_future(new.at, tx.now)
     if state.observations.has((instrument, new.name)) { fail already_logged() }
+    if is_full { fail capacity.full() }
     state.observations.insert((instrument, new.name), Observation {
       at: new.at,
       settings: Frozen.of(new.settings),
@@ -76,6 +79,7 @@ fn log_exposure(
   new: NewExposure,
 ) -> Response {
   in_twilight = settings.Given<Site>.get().is_twilight(new.at)
+  is_full = capacity.is_full_for(:frame)
   database.write(request, caller, (state, tx) => {
     state.check_instrument(instrument)
     check_not_in_future(new.at, tx.now)
@@ -86,6 +90,7 @@ fn log_exposure(
       fail error.new(422, "a setting that the rule matches is missing", code: "missing_setting")
     }
 
+    if is_full { fail capacity.full() }
     exposure = Exposure {
       kind: new.kind,
       at: new.at,
@@ -101,8 +106,10 @@ fn log_exposure(
 data NewChange is Json { at: Time, description: Remark }
 
 fn log_change(caller: Operator, request: Request, instrument: Name, new: NewChange) -> Response {
+  is_full = capacity.is_full_for(:change)
   database.write(request, caller, (state, tx) => {
     state.check_instrument(instrument)
+    if is_full { fail capacity.full() }
     (id, change) = (tx.new_id(), Change { at: new.at, description: new.description })
     state.changes.insert((instrument, id), change)
     Created(ChangeView.of(id, change)).respond()

@@ -30,6 +30,7 @@ fn post_rejection(
   new: NewRejection,
 ) -> Response {
   database.write(request, caller, (state, tx) => {
+    tx.allow_when_full()  // A bad exposure mustn't go on closing needs, even with no room to log.
     http.json_of(200, reject(edit state, instrument, name, new.reason, tx.now))
   })
 }
