@@ -916,6 +916,49 @@ test "two minutes of tomorrow's dawn are a chance only for flats that take no ti
   })
 }
 
+// Logs an exposure that has no settings.
+fn expose_on(client: TestClient, name: Str, at: Str, instrument: Str = "FORS2") {
+  body = json.encode(Frame { name, kind: "bias", at: moment(at), settings: Map() })
+  expect client.post("/instruments/{instrument}/exposures", body).status() == 201
+}
+
+const one_bias = `{"matching":[],"count":1,"from_minutes":0,"until_minutes":720}`
+
+fn add_instrument(admin: TestClient, instrument: Str) {
+  expect admin.put("/instruments/{instrument}", "").status() == 201
+  expect admin.put("/instruments/{instrument}/rules/bias", one_bias).status() == 201
+}
+
+// Returns one field of each item in a reply's list.
+fn column(reply: Reply, list: Str, field: Str) -> List<Text> {
+  List.filled_by(reply.int_at("{list}.size"), i => reply.text_at("{list}.{i}.{field}"))
+}
+
+test "a list starts from its beginning on a cursor from another night or instrument" {
+  with_server(() => {
+    admin = log_in("admin")
+    for instrument in ["A", "B"] {
+      add_instrument(admin, instrument)
+      for (name, at) in [("a", jan(6, "03:00")), ("b", jan(7, "03:00")), ("c", jan(7, "04:00"))] {
+        observe_on(admin, name, at, instrument)
+        expose_on(admin, name, at, instrument)
+      }
+    }
+
+    for list in ["observations", "exposures"] {
+      for (from, night, names) in [
+        ("A", "2027-01-06", "c"),
+        ("A", "2027-01-05", "a"),
+        ("B", "2027-01-06", "bc"),
+      ] {
+        next = admin.get("/instruments/{from}/nights/2027-01-06/{list}?limit=1").text_at("next")
+        page = admin.get("/instruments/A/nights/{night}/{list}?cursor={next}")
+        expect column(page, list, "name").join("") == names
+      }
+    }
+  })
+}
+
 const changes_path = "/instruments/FORS2/changes"
 
 // Logs a bias, a change and an observation, an hour apart. Returns an operator and the change's id.
