@@ -959,6 +959,53 @@ test "a list starts from its beginning on a cursor from another night or instrum
   })
 }
 
+// Follows `next` from a cursor, a row at a time. Returns the rows, and each `next` that it got.
+fn follow(client: TestClient, path: Str, cursor: Str) -> (List<Text>, List<Text>) {
+  list = path.cut_last('/').1 else panic("a path has a slash")
+  var rows = List<Text>(), cursors = List<Text>()
+  loop {
+    page = client.get("{path}?limit=1&cursor={cursors.last() else cursor}")
+    rows.extend(column(page, list, if list == "changes" { "id" } else { "name" }))
+    if not page.body.contains(`"next":`) { return (rows, cursors) }
+    cursors.push(page.text_at("next"))
+  }
+}
+
+test "following `next` gives all of any list, from any other list's cursor or a damaged one" {
+  with_server(() => {
+    admin = log_in("admin")
+    var paths = List<Text>()
+
+    // One name begins with the other, and has a character that a query reads as a space.
+    for instrument in ["A", "A+"] {
+      add_instrument(admin, instrument)
+      paths.push("/instruments/{instrument}/changes")
+      for day in [5, 6] {
+        for list in ["observations", "exposures"] {
+          paths.push("/instruments/{instrument}/nights/2027-01-0{day}/{list}")
+        }
+
+        for i, at in [jan(day, "16:00"), jan(day, "16:00"), jan(day + 1, "15:59")] {
+          observe_on(admin, "{day}-{i}", at, instrument)
+          expose_on(admin, "{day}-{i}", at, instrument)
+          change = json.object().put("at", at).put("description", "new lamp").finish()
+          expect admin.post("/instruments/{instrument}/changes", change).status() == 201
+        }
+      }
+    }
+
+    walks = paths.map(path => follow(admin, path, ""))
+    for i, path in paths {
+      (rows, own) = walks[i]
+      expect Set.of(rows).size == rows.size == if path.ends_with("changes") { 6 } else { 3 }
+      others = (walks[..i] + walks[i + 1..]).flat_map(((_, cursors)) => cursors)
+      for cursor in others + [own[0][1..], own[0][..own[0].size - 1], "x"] {
+        expect follow(admin, path, cursor).0 == rows
+      }
+    }
+  })
+}
+
 const changes_path = "/instruments/FORS2/changes"
 
 // Logs a bias, a change and an observation, an hour apart. Returns an operator and the change's id.
