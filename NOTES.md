@@ -29,6 +29,7 @@
 15. A planned need that has no warning would still fit, alone, on a list made `within_hours` later.
 16. A full logbook never stops a member from logging in, rejecting an exposure or withdrawing a
     change.
+17. Following `next` gives all of a list, whichever other list's cursor I began with.
 
 ## Other rules
 - An ordinary calibration is never planned in twilight, even when nothing else is left. Its
@@ -81,7 +82,7 @@
 - An expired need leaves the work list. It still closes if exposures taken in time are logged late.
 - Whether an exposure was in twilight is settled when it's logged, even if the site is later moved.
 - What a removed member logged stays.
-- A list starts again from its beginning if its cursor is damaged, or is from another list.
+- A list starts again from its beginning if its cursor is damaged.
 - Sizes: a name has up to 100 letters, digits and `._:+-`, a setting's value 100 bytes, and a reason
   or a description 1,000. A frame has up to 32 settings, and an instrument 50 rules. A rule asks for
   up to 1,000 exposures, within 31 days of its observation. Logged times are in the years 2000 to

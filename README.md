@@ -96,7 +96,8 @@ Below, `…` stands for `/instruments/:instrument`.
 | `GET /healthz` | anyone | |
 
 The lists of observations, exposures and changes come up to 200 at a time. If a reply has `next`,
-send that as `?cursor=` for the rest.
+send that as `?cursor=` for the rest. A cursor from any other list, such as another night's or
+instrument's, starts a list from its beginning.
 
 **A rule** says that an observation needs `count` exposures of its kind, with the same values for
 the settings in `matching`, between `from_minutes` and `until_minutes` after the observation
@@ -240,6 +241,7 @@ read from a setting (`whole_seconds`), both of which are only tested.
 - By examples: that a session prefers daylight, and the times of twilight, which agree with another
   formula to about a minute. Also how a length is read from a setting, and how a withdrawn change is
   listed, with its time and its member.
+- That following `next` gives all of a list, from each other list's cursors.
 - On the built server: that a full logbook takes every other write, before and after a restart,
   whether the smallest or the largest frames filled it.
 - In simulation: who may use each route, concurrent requests, and that what was acknowledged

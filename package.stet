@@ -10,3 +10,5 @@ limits src/main.stet
   nobody may use saved_state.Tx.skip_proof
   // It lets one admin remove another, and would let any route edit any member.
   only src/accounts may use members.allowed_by_app
+  // Its cursors don't say which night or instrument they're from. The accounts send none.
+  only src/paging, src/accounts may use store.Iter.page

@@ -6,6 +6,7 @@ import server/http { Request }
 import server/verbs { Verbs }
 import ./access { Operator }
 import ./names { Name }
+import ./paging { Paging }
 import ./records { Observation }
 import ./sky { NightDate, Site }
 import ./spans { Span }
@@ -27,9 +28,6 @@ fn show_night(_: Operator, night: NightDate) -> NightReply {
   NightReply { night, from, until, dusk, dawn }
 }
 
-type PageSize = Int where 1 <= it <= 200
-data Paging is http.Query { cursor: Text = "", limit: PageSize = 200 }
-
 data ObservationsReply is Json { observations: List<ObservationView>, next: Text? }
 
 fn list_observations(
@@ -48,7 +46,7 @@ fn list_observations(
       .all_by(it => it.time)
       .from((instrument, span.from))
       .before((instrument, span.until))
-    page = rows.page(paging.cursor, paging.limit, ((_, name), observation) => {
+    page = paging.page(request.path, rows, ((_, name), observation) => {
       ObservationView.of(name, observation, coverages, now)
     })
 
@@ -112,11 +110,7 @@ fn list_exposures(
       .all_by(it => it.time)
       .from((instrument, span.from))
       .before((instrument, span.until))
-    page = rows.page(
-      paging.cursor,
-      paging.limit,
-      ((_, name), exposure) => ExposureView.of(name, exposure),
-    )
+    page = paging.page(request.path, rows, ((_, name), exposure) => ExposureView.of(name, exposure))
     ExposuresReply { exposures: page.items, next: page.next }
   })
 }
@@ -128,7 +122,7 @@ fn list_changes(_: Operator, request: Request, instrument: Name, paging: Paging)
   database.read(request, state => {
     state.check_instrument(instrument)
     rows = state.changes.all_by(it => it.time).under(instrument).reversed()
-    page = rows.page(paging.cursor, paging.limit, ((_, id), change) => ChangeView.of(id, change))
+    page = paging.page(request.path, rows, ((_, id), change) => ChangeView.of(id, change))
     ChangesReply { changes: page.items, next: page.next }
   })
 }
