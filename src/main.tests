@@ -829,6 +829,28 @@ test "a start is refused if it's over 7 days away, is empty or isn't a time" {
   })
 }
 
+test "the work list refuses a misspelt query and names it, but only to a member" {
+  with_server(() => {
+    operator = open_in_january("bias", five_biases)
+    for (query, name) in [
+      ("?start=2027-01-08T12:00:00Z", "start"),
+      ("?Starting=2027-01-08T12:00:00Z", "Starting"),
+      ("?within_hours=6&within_hour=6", "within_hour"),
+    ] {
+      reply = operator.get("/work-list{query}")
+      expect reply.status() == 400 and reply.text_at("field") == name
+      expect reply.text_at("message").contains(name)
+      expect anonymous().get("/work-list{query}").status() == 401
+    }
+
+    good = "/work-list?starting=2027-01-08T12:00:00Z&within_hours=6"
+    expect operator.get(good).status() == 200 and anonymous().get(good).status() == 401
+    for other in ["/instruments", "/nights/2027-01-06", "{tonight}/observations", changes_path] {
+      expect operator.get("{other}?start=1").status() == 200
+    }
+  })
+}
+
 test "a need that's open now, but will have expired when work starts, is at risk" {
   with_server(() => {
     operator = open_in_january("bias", `"matching":[],"count":1,"until_minutes":300`)
