@@ -851,6 +851,33 @@ test "the work list refuses a misspelt query and names it, but only to a member"
   })
 }
 
+type ParameterName = Text where it.size <= 40
+
+test "the work list heeds each parameter or refuses it by name, however it's written" (
+  drawn: ParameterName,
+) {
+  with_server(() => {
+    operator = open_in_january("bias", five_biases)
+    observe_at_seven(operator, "a")
+    for name in [drawn[..], "starting ", "starting[]", "within-hours", "WITHIN_HOURS", "cursor"] {
+      if name == "starting" or name == "within_hours" { continue }
+      sent = name.percent_encode()
+      for query in ["{sent}=1", "{sent}=", "within_hours=8&{sent}=1", "{sent}=1&within_hours=8"] {
+        reply = operator.get("/work-list?{query}")
+        expect reply.status() == 400
+        if not name.is_empty() { expect reply.text_at("field") == name }
+      }
+    }
+
+    expect operator.get("/work-list?soon").text_at("field") == "soon"
+    for query in ["?within_hours=8", "?%77ithin%5Fhours=8", "?&within_hours=8&"] {
+      expect at_risk(operator, query).is_empty()
+    }
+
+    expect at_risk(operator, "?") == ["a bias expires_soon"]
+  })
+}
+
 test "a need that's open now, but will have expired when work starts, is at risk" {
   with_server(() => {
     operator = open_in_january("bias", `"matching":[],"count":1,"until_minutes":300`)
