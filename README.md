@@ -131,7 +131,8 @@ meanwhile, so `within_hours` counts from then. But **`at_risk` also has the need
 and will have expired by then,** as `no_time_left` unless a setting or a length is unknown.
 The reply has the time that it planned from as `starting`, and its `as_of`, `night` and `dawn` go by
 the clock. A time that has passed means now. One that's more than 7 days ahead gets 400, as does a
-value that's empty or isn't a time.
+value that's empty or isn't a time. **Any parameter but `starting` and `within_hours` gets 400,**
+with its name as `field`. Other routes ignore a parameter that they don't know.
 
 An instrument's twilight sessions and its others are planned separately. If the fewest sessions that
 cover the needs, planned without regard to lengths, all have room, they stand. Otherwise needs get
@@ -234,8 +235,8 @@ read from a setting (`whole_seconds`), both of which are only tested.
   in no session.
 - On random logbooks: that a list with `starting` is the one that you'd get at that time, plus the
   needs that expire meanwhile, and that its `night` and `dawn` go by the clock. Through the server:
-  which values of `starting` are refused, and that asking changes no stored row and no other reply.
-  The compiler also checks that the route saves nothing.
+  which parameters and which values of `starting` are refused, and that asking changes no stored row
+  and no other reply. The compiler also checks that the route saves nothing.
 - On generated logbooks: that the work for each row barely grows with the number of rows, and that
   frames that are alike take no more memory to answer for if they have more settings.
 - By examples: that a session prefers daylight, and the times of twilight, which agree with another

@@ -1,6 +1,7 @@
 // The route for the dawn work list.
 import error
 import settings
+import url
 import server/http { Request }
 import server/verbs { Verbs }
 import ./access { Operator }
@@ -26,7 +27,19 @@ data Outlook {
 // So an empty `starting` is refused, and isn't taken to mean now.
 Outlook is http.Query { null_is_none = false }
 
+// The library ignores a parameter that `Outlook` lacks, so a misspelt one would get the wrong plan.
+fn check_parameter_names(request: Request) {
+  query = request.target().cut('?').1 else return
+  for parameter in url.parse_query(query) {
+    if parameter.name != "starting" and parameter.name != "within_hours" {
+      refusal = error.bad_request("isn't a parameter; use starting or within_hours")
+      fail error.with_field(refusal, parameter.name)
+    }
+  }
+}
+
 fn show(_: Operator, request: Request, outlook: Outlook) -> WorkList {
+  check_parameter_names(request)
   (site, now) = (settings.Given<Site>.get(), Clock.now())
   Outlook { within_hours, starting } = outlook
   if starting is some(time) and time > now + max_lead {
