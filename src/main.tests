@@ -1096,6 +1096,64 @@ test "a withdrawn change stays listed with when and by whom, even after they're 
   })
 }
 
+fn post_change(client: TestClient, at: Str, instrument: Str = "FORS2") -> Reply {
+  body = json.object().put("at", at).put("description", "warm-up").finish()
+  client.post("/instruments/{instrument}/changes", body)
+}
+
+// Returns each need that a change cut off as its kind, its observation and what it lacks.
+fn cut_off(reply: Reply) -> List<Text> {
+  List.filled_by(reply.int_at("cut_off.size"), i => {
+    path = "cut_off.{i}"
+    names = ["kind", "observation"].map(field => reply.text_at("{path}.{field}"))
+    "{names.join(" ")} {reply.int_at("{path}.missing")}"
+  })
+}
+
+// Of two biases each, `a` has both, `b` has one and `c` has none.
+fn open_with_three_needs() -> TestClient {
+  operator = open_in_january("bias", `"matching":[],"count":2,"until_minutes":720`)
+  for (name, clock) in [("a", "03:00"), ("b", "05:00"), ("c", "07:30")] {
+    observe_on(operator, name, jan(7, clock))
+  }
+
+  for clock in ["03:30", "04:00", "05:30"] { expose_on(operator, clock, jan(7, clock)) }
+  operator
+}
+
+test "a change's reply names the needs that it cuts off, and the list of changes doesn't" {
+  with_server(() => {
+    operator = open_with_three_needs()
+    for (clock, needs) in [
+      ("12:00", ""),
+      ("07:00", "bias b 1"),
+      ("07:00", ""),
+      ("03:45", "bias a 1"),
+    ] {
+      reply = post_change(operator, jan(7, clock))
+      expect reply.status() == 201 and reply.text_at("at") == jan(7, clock)
+      expect cut_off(reply).join(", ") == needs
+      expect reply.int_at("cut_off_count") == Int(needs != "")
+    }
+
+    listed = operator.get(changes_path)
+    expect listed.int_at("changes.size") == 4 and not listed.contains("cut_off")
+  })
+}
+
+test "a change's reply lists the first 200 needs that it cuts off, and counts them all" {
+  with_server(() => {
+    operator = open_in_january("bias", `"matching":[],"count":1,"until_minutes":720`)
+    expect log_in("admin").put("/instruments/FORS2/rules/arc", one_bias).status() == 201
+    names = List.filled_by(150, i => "o{(i + 1).zero_pad(3)}")
+    for name in names { observe_on(operator, name, jan(7, "03:00")) }
+    reply = post_change(operator, jan(7, "07:00"))
+    expect reply.int_at("cut_off_count") == 300
+    expect cut_off(reply)
+      == names.map(name => "arc {name} 1") + names[..50].map(name => "bias {name} 1")
+  })
+}
+
 test "a withdrawal is final, and a change is restored by logging it again" {
   with_server(() => {
     (operator, id) = open_with_change()
