@@ -1357,6 +1357,56 @@ test "after any edits and withdrawals, and a crash, the replies follow from what
   })
 }
 
+// Returns the needs on these nights' pages by kind and then name, with whether each has expired.
+fn needs_shown(client: TestClient, instrument: Str, nights: [time.Date]) -> List<(Text, Bool)> {
+  var shown = List<((Text, Text), Int, Bool)>()
+  for night in nights {
+    page = client.get("/instruments/{instrument}/nights/{night}/observations")
+    for i, name in column(page, "observations", "name") {
+      for j, kind in column(page, "observations.{i}.needs", "kind") {
+        path = "observations.{i}.needs.{j}"
+        is_expired = page.text_at("{path}.status") == "expired"
+        shown.push(((kind, name), page.int_at("{path}.missing"), is_expired))
+      }
+    }
+  }
+
+  shown.sorted().map((((kind, name), lacks, is_expired)) => ("{kind} {name} {lacks}", is_expired))
+}
+
+test "no change leaves a need expired without its reply saying so" (seed: u64) {
+  with_server(() => {
+    var rng = random.new(seed), ids = Map<Text, Text>()
+    grid = Grid { now: moment(utc("09:00")), tick_minutes: [30, 360][rng.below(2)] }
+    (state, admin, instrument) = (grid.state(edit rng), log_in("admin"), logbooks.instruments[0])
+    expect admin.put("/instruments/{instrument}", "").status() == 201
+    for kind, rule in state.rules_of(instrument) {
+      _ = send(admin, Edit { instrument, name: kind, action: :set_rule(rule) }, edit ids)
+    }
+
+    for ((_, name), exposure) in state.exposures.all().under(instrument).to_list() {
+      _ = send(admin, Edit { instrument, name, action: :expose(exposure) }, edit ids)
+    }
+
+    var nights = List<time.Date>()
+    for ((_, name), observation) in state.observations.all().under(instrument).to_list() {
+      _ = send(admin, Edit { instrument, name, action: :observe(observation) }, edit ids)
+      nights.push_unique(sky.night_of(observation.at))
+    }
+
+    for _ in 0..4 {
+      before = needs_shown(admin, instrument, nights)
+      reply = post_change(admin, "{grid.now + grid.ticks(rng.below(20) - 16)}", instrument)
+      var lost = List<Text>()
+      for i, (need, is_expired) in needs_shown(admin, instrument, nights) {
+        if is_expired and not before[i].1 { lost.push(need) }
+      }
+
+      expect cut_off(reply) == lost and reply.int_at("cut_off_count") == lost.size
+    }
+  })
+}
+
 // Adds staff in each role, and a night's work for the next two tests to start from.
 fn set_up_team(name: Str) -> Customer {
   admin = log_in("admin")
