@@ -177,3 +177,20 @@ test "an instrument's withdrawn changes cost it no more than another's do" (
     expect steps_to_ask(own, question) <= steps_to_ask(others, question)
   }
 }
+
+test "the rows beyond an observation's nearest changes cost it next to nothing" (seed: u64) {
+  var rng = random.new(seed)
+  shape = Shape { opens_later: false, has_many_setups: false, changes_cut: true }
+  [small, large] = [100, 1_600].map(rows => {
+    var state = shape.logbook(rows, edit rng)
+    for i in 0..2 {
+      state.changes.insert(("UVES", "near{i}"), Change { at: minute(i - 500), description: "mask" })
+    }
+
+    before = steps_so_far()
+    _ = state.coverages("UVES", samples.between(-500, -499))
+    steps_so_far() - before
+  }) else panic("there are two")
+
+  expect large <= 5 * small
+}

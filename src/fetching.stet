@@ -63,6 +63,37 @@ fn State.changed_during(self, instrument: Str, span: Span) -> List<Moment> {
   times
 }
 
+// Widens a span to the nearest change on each side, or to the end of time if there's none. Nothing
+// that's beyond those can affect a need from inside it.
+pub fn State.out_to_changes(self, instrument: Str, span: Span) -> Span {
+  claim result.from <= span.from and span.until <= result.until
+  claim result.from == spans.all_time.from or @changes_of(instrument).has(result.from)
+  claim result.until == spans.all_time.until or @changes_of(instrument).has(result.until)
+
+  in_force = @changes.all_by(it => it.time_in_force).under(instrument)
+  earlier = (copy in_force).through((instrument, span.from)).reversed().limit(1).keys()
+  later = in_force.from((instrument, span.until)).limit(1).keys()
+  widened = Span {
+    from: @time_of_first(instrument, earlier) else spans.all_time.from,
+    until: @time_of_first(instrument, later) else spans.all_time.until,
+  }
+
+  if not widened.contains(span) { panic("the index gave a change that's out of its range") }
+  widened
+}
+
+// A proof doesn't know which rows a walk with a limit gives, so they're checked.
+fn State.time_of_first(self, instrument: Str, keys: [(Text, Text)]) -> Moment? {
+  claim if result is some(at) { @changes_of(instrument).has(at) }
+
+  (_, id) = try keys.first()
+  if @changes.get((instrument, id)) is some(change) and change.withdrawal is none {
+    return change.at
+  }
+
+  panic("the index gave a change that isn't in force")
+}
+
 // This is a Map because a proof doesn't know that a walk by an index gives each row only once.
 fn State.exposed_during(
   self,
@@ -116,15 +147,16 @@ pub fn State.coverage(self, instrument: Str, kind: Str, rule: Rule, observed: Sp
     if observed.has(observation.at) { @agrees_with(result, instrument, observation) }
   }
 
+  limits = @out_to_changes(instrument, observed)
   exposures = @exposed_during(instrument, kind, Span {
-    from: observed.from + 1m * rule.from_minutes,
-    until: observed.until + 1m * rule.until_minutes,
+    from: max(observed.from + 1m * rule.from_minutes, limits.from),
+    until: min(observed.until + 1m * rule.until_minutes, limits.until),
   })
 
   // A window may lie wholly to one side of its observation, and a change between them cuts it too.
   changes = @changed_during(instrument, Span {
-    from: observed.from + 1m * min(rule.from_minutes, 0),
-    until: observed.until + 1m * max(rule.until_minutes, 0),
+    from: max(observed.from + 1m * min(rule.from_minutes, 0), limits.from),
+    until: min(observed.until + 1m * max(rule.until_minutes, 0), limits.until + 1us),
   })
 
   coverage = Coverage.new(kind, rule, changes, exposures.values())
@@ -134,7 +166,7 @@ pub fn State.coverage(self, instrument: Str, kind: Str, rule: Rule, observed: Sp
       coverage.covering(observation) == @covering(instrument, kind, rule, observation)
     }
   } by {
-    // The changes that weren't fetched are too far away to matter.
+    // The changes that weren't fetched are too far away to matter, or are behind others.
     needs.far_changes_cut_nothing(
       coverage.changes,
       @changes_of(instrument),

@@ -222,7 +222,7 @@ fn count_during(exposures: [Exposure], span: Span) -> Int {
   exposures[first..].partition_point(exposure => exposure.at < span.until)
 }
 
-// Two lists have the same changes near enough to an observation to matter.
+// One list has each of another's changes that's near an observation, or else one that's nearer.
 pub spec fn agree_near(
   some_changes: [Moment],
   all_changes: [Moment],
@@ -230,9 +230,10 @@ pub spec fn agree_near(
   observed: Moment,
 ) -> Bool {
   (every change in some_changes { all_changes.has(change) }) and every change in all_changes {
-    if observed + 1m * rule.from_minutes <= change <= observed
-        or observed <= change < observed + 1m * rule.until_minutes {
-      some_changes.has(change)
+    if observed + 1m * rule.from_minutes <= change <= observed {
+      any nearer in some_changes { change <= nearer <= observed }
+    } else if observed < change < observed + 1m * rule.until_minutes {
+      any nearer in some_changes { observed < nearer <= change }
     }
   }
 }
