@@ -45,6 +45,11 @@
 - Any operator may withdraw any change. It then has no effect on any need, rejection or session, but
   stays in its place in the list, with when it was withdrawn and the member's name, even if they're
   later removed. A withdrawal is final, and a second one gets 409.
+- A backlog is too large for a change's `cut_off` if working it out takes over 5 seconds of CPU time
+  or 256 MiB, or more memory than the server has free. If anything is logged or edited meanwhile, on
+  any instrument, it's too large from a quarter of a second.
+- A closed need that a change leaves short, but that still has time, is open again and isn't in
+  `cut_off`.
 - Any admin may remove any other member, even an admin. Removing yourself gets 403. So one stolen
   password can remove all the other admins, which the owner accepts.
 - A frame that's refused for another reason, or repeats an `Idempotency-Key`, gets the same reply

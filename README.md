@@ -86,7 +86,7 @@ Below, `…` stands for `/instruments/:instrument`.
 | `POST …/observations` | operator | `name`, `at`, `settings` |
 | `POST …/exposures` | operator | `name`, `kind`, `at`, `settings` |
 | `POST …/exposures/:name/rejection` | operator | `reason`. Returns the needs that it `reopened` |
-| `POST …/changes` | operator | `at`, `description`. A planned change may be in the future |
+| `POST …/changes` | operator | `at`, which may be in the future, and `description`. Returns what it `cut_off` |
 | `DELETE …/observations/:name` | operator | Withdraws a mistake |
 | `DELETE …/changes/:id` | operator | Withdraws a change, which stays on record, as below |
 | `GET …/nights/:night/observations` | operator | Each one's needs, `open`, `closed` or `expired` |
@@ -115,6 +115,13 @@ With `only_when`, as in `{"mode": "spec"}`, a rule is set aside for an observati
 with a different value for any of those settings. A setting that wasn't logged sets nothing aside.
 **To keep such a rule off a frame, log the setting,** with a value such as `"none"` if need be. If
 the observation is already logged, withdraw it and log it again.
+
+**A change's reply** has `cut_off`, the needs that were open or closed and that the change leaves
+expired, each with `observation`, `kind` and what's now `missing`. It lists the first 200, by kind and
+then observation's name, byte by byte, and `cut_off_count` counts them all. **If you didn't expect
+those, check the change's time and instrument, and withdraw it if it's wrong.** A planned change
+doesn't list the needs whose deadline it only brings forward. If the backlog is too large to work
+that out, the change is still logged, and the reply has neither field.
 
 **A withdrawn change** has no effect on any need, rejection or session. It stays in its place in the
 list of changes, with two more fields: `withdrawn_at`, and the member's name as `withdrawn_by`. A
@@ -180,6 +187,8 @@ row, and the rows that the code fetches are proved to give the same answers.
 - A rejection takes one exposure from each need that it covered, and none from any other. It reports
   just the needs that were closed and now aren't, each with the right status and deadline. Any
   stored exposure can be rejected once, unless the server runs short of memory or time (see below).
+- Each need in a change's `cut_off` wasn't expired before it and is after it, and has the right
+  `missing`. If `cut_off_count` is at most 200, no such need is left out.
 
 **Proved of the work list,** for any stored rows, time, `starting` and site. A need is open or not
 by the clock, and the time that it has left is counted from when the list is planned.
@@ -242,6 +251,9 @@ read from a setting (`whole_seconds`), both of which are only tested.
 - By examples: that a session prefers daylight, and the times of twilight, which agree with another
   formula to about a minute. Also how a length is read from a setting, and how a withdrawn change is
   listed, with its time and its member.
+- A change's `cut_off_count`, the order of `cut_off`, and which are its first 200. Also that they
+  allow for a write that comes at the same time, and that a change is logged when its backlog is too
+  large for them.
 - That following `next` gives all of a list, from each other list's cursors.
 - On the built server: that a full logbook takes every other write, before and after a restart,
   whether the smallest or the largest frames filled it.
@@ -253,4 +265,5 @@ With 62,000 observations and as many exposures of 12 settings each, ten month-lo
 instrument, and over 500,000 needs open, the work list took 1.5 s, a rejection or a night's page
 about 0.2 s, and the server 410 MB. A rejection is refused if it takes over a second, and took
 0.65 s with 250,000 exposures of its kind in a month. With 620,000 needs open and most of them
-`no_room`, the work list took 1 to 3 s, with or without `starting`.
+`no_room`, the work list took 1 to 3 s, with or without `starting`. A change that cut off 620,000
+needs took about 2 s.

@@ -3,6 +3,7 @@
 import random
 import runtime
 import tasks
+import ./cutoffs
 import ./names { Name }
 import ./plan
 import ./records { Change, Exposure, Observation, Rule, Settings }
@@ -44,7 +45,7 @@ fn logbook(matching: [Name], settings: Frozen<Settings>, seconds: Int) -> State 
 }
 
 // The reads that go through a whole month of rows.
-type Question = night | rejection | work_list
+type Question = night | rejection | change | work_list
 
 fn ask(state: State, question: Question) {
   match question {
@@ -58,6 +59,7 @@ fn ask(state: State, question: Question) {
       var draft = copy state
       _ = rejections.reject(edit draft, "UVES", "e0", "noisy", minute(0))
     }
+    :change => _ = cutoffs.losses(state, "UVES", minute(0) - 1us, minute(0))
     :work_list => _ = plan.work_list(state, sky.paranal, minute(0), 1h)
   }
 }

@@ -1141,6 +1141,42 @@ test "a change's reply names the needs that it cuts off, and the list of changes
   })
 }
 
+// `simulate` runs this many times, with the server's tasks in different orders.
+test "when two people log a change at once, just one of them is told what it cut off" {
+  with_server(() => {
+    clients = [open_with_three_needs(), log_in("admin")]
+    told = simulate(
+      only: [],
+      () => tasks.map_index(2, i => cut_off(post_change(clients[i], jan(7, "07:00")))),
+    )
+    expect told[0] + told[1] == ["bias b 1"]
+  })
+}
+
+// `simulate` runs this many times, with the server's tasks in different orders.
+test "when a rejection and a change come at once, one of them says that the need has expired" {
+  with_server(() => {
+    clients = [open_with_three_needs(), log_in("admin")]
+    replies = simulate(only: [], () => tasks.map_index(2, i => {
+      if i == 0 { reject(clients[0], "03:30") } else { post_change(clients[1], jan(7, "04:30")) }
+    }))
+
+    // If the rejection is first, `a` is still closed by the bias that's beyond the change.
+    expect (reopened(replies[0]).join(""), cut_off(replies[1]).join("")) is ("a", "")
+      | ("", "bias a 1")
+  })
+}
+
+test "a change that's repeated with its key gets its first reply, and is logged once" {
+  with_server(() => {
+    operator = open_with_three_needs().with_header("idempotency-key", "once")
+    first = post_change(operator, jan(7, "07:00"))
+    expect cut_off(first) == ["bias b 1"]
+      and post_change(operator, jan(7, "07:00")).body == first.body
+    expect operator.get(changes_path).int_at("changes.size") == 1
+  })
+}
+
 test "a change's reply lists the first 200 needs that it cuts off, and counts them all" {
   with_server(() => {
     operator = open_in_january("bias", `"matching":[],"count":1,"until_minutes":720`)

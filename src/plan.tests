@@ -1,9 +1,10 @@
 // Compares what's derived from a random logbook with a slow model that's written from SPEC.md. The
 // model shares nothing with the code but the times of twilight, which sky.tests checks.
 import random
+import ./cutoffs { CutOff }
 import ./logbooks { exposure_at, Grid, random_grid }
 import ./needs { Status }
-import ./records { Observation, Rule }
+import ./records { Change, Observation, Rule }
 import ./rejections { Reopened }
 import ./room_model { Listing, Wish }
 import ./views { ObservationView }
@@ -133,6 +134,28 @@ test "each rejection reports just the needs that were closed and now aren't" (se
       status: need.status(state, now),
       deadline: need.deadline(),
     })
+  }
+}
+
+test "each change cuts off just the needs that weren't expired and now are" (seed: u64) {
+  var rng = random.new(seed)
+  grid = random_grid(edit rng)
+  (instrument, now) = (logbooks.instruments[rng.below(2)], grid.now)
+  var state = grid.state(edit rng)
+  for i in 0..4 {
+    at = now + grid.ticks(rng.below(24) - 20) + 1us * (rng.below(3) - 1)
+    found = cutoffs.losses(state, instrument, at, now)
+    was_expired = model_needs(state).map(need => need.status(state, now) is :expired)
+    state.changes.insert((instrument, "new{i}"), Change { at, description: "warm-up" })
+    var lost = List<CutOff>()
+    for j, need in model_needs(state) {
+      if need.status(state, now) is :expired and not was_expired[j] {
+        lost.push(CutOff { observation: need.name, kind: need.kind, missing: need.missing(state) })
+      }
+    }
+
+    expect found.listed == lost.sorted_by(item => (item.kind[..], item.observation[..]))
+    expect found.count == lost.size
   }
 }
 

@@ -48,12 +48,13 @@ pub ChangeIndexes is store.Indexes<(Text, Text), Change> {
 // Every other table's key is an instrument's name, and then a kind, a frame's name or an id.
 pub type State {
   pub instruments: store.Table<Text, Instrument> = store.Table(),
-  pub calibration_rules: store.Table<(Text, Text), Rule> = store.Table(),
+  pub calibration_rules: store.Table<(Text, Text), Rule> = store.Table.new(max_history: 1),
   pub observations: store.Table<(Text, Text), Observation, store.InMemory, ObservationIndexes> =
-    store.Table(),
+    store.Table.new(max_history: 1),
   pub exposures: store.Table<(Text, Text), Exposure, store.InMemory, ExposureIndexes> =
-    store.Table(),
-  pub changes: store.Table<(Text, Text), Change, store.InMemory, ChangeIndexes> = store.Table(),
+    store.Table.new(max_history: 1),
+  pub changes: store.Table<(Text, Text), Change, store.InMemory, ChangeIndexes> =
+    store.Table.new(max_history: 1),
 }
 
 pub State is store.Tables
@@ -62,6 +63,17 @@ pub const database = saved_state.Database<State>.new()
 
 pub fn State.check_instrument(self, instrument: Str) {
   if not @instruments.has(instrument) { fail error.not_found("there's no such instrument") }
+}
+
+// This changes with every edit that could affect a need. It's why those tables have a
+// `max_history`.
+pub fn State.version(self) -> [Int; 4] {
+  [
+    @calibration_rules.watch_position(),
+    @observations.watch_position(),
+    @exposures.watch_position(),
+    @changes.watch_position(),
+  ]
 }
 
 pub State is saved_state.Stored {
