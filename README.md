@@ -2,7 +2,8 @@
 
 An HTTP service that works out which calibration exposures a night's telescope observations are
 owed, and plans sessions that have time to take them before they expire. Scientists define the
-rules, and operators log observations, exposures and instrument changes.
+rules, and operators log observations, exposures and instrument changes. NOTES.md has an open
+question.
 
 ## Running it
     stet build
@@ -117,11 +118,11 @@ with a different value for any of those settings. A setting that wasn't logged s
 the observation is already logged, withdraw it and log it again.
 
 **A change's reply** has `cut_off`, the needs that were open or closed and that the change leaves
-expired, each with `observation`, `kind` and what's now `missing`. It lists the first 200, by kind and
-then observation's name, byte by byte, and `cut_off_count` counts them all. **If you didn't expect
-those, check the change's time and instrument, and withdraw it if it's wrong.** A planned change
-doesn't list the needs whose deadline it only brings forward. If the backlog is too large to work
-that out, the change is still logged, and the reply has neither field.
+expired, each with `observation`, `kind` and what's now `missing`. It lists the first 200, by kind
+and then observation's name, byte by byte, and `cut_off_count` counts them all. **If you didn't
+expect those, check the change's time and instrument, and withdraw it if it's wrong.** A planned
+change doesn't list the needs whose deadline it only brings forward. If the backlog is too large to
+work that out, the change is still logged, and the reply has neither field.
 
 **A withdrawn change** has no effect on any need, rejection or session. It stays in its place in the
 list of changes, with two more fields: `withdrawn_at`, and the member's name as `withdrawn_by`. A
@@ -263,7 +264,7 @@ read from a setting (`whole_seconds`), both of which are only tested.
 
 With 62,000 observations and as many exposures of 12 settings each, ten month-long rules on one
 instrument, and over 500,000 needs open, the work list took 1.5 s, a rejection or a night's page
-about 0.2 s, and the server 410 MB. A rejection is refused if it takes over a second, and took
-0.65 s with 250,000 exposures of its kind in a month. With 620,000 needs open and most of them
-`no_room`, the work list took 1 to 3 s, with or without `starting`. A change that cut off 620,000
-needs took about 2 s.
+about 0.2 s, and the server 410 MB. A rejection is refused if it takes over a second, and took 0.65
+s with 250,000 exposures of its kind in a month. With 620,000 needs open and most of them `no_room`,
+the work list took 1 to 3 s, with or without `starting`. A change that cut off 620,000 needs took
+about 2 s.

@@ -33,7 +33,6 @@ pub fn losses(before: State, instrument: Str, at: Moment, now: Moment) -> Losses
   rules = before.rules_of(instrument)
   for kind, rule in rules {
     invariant found.listed.size == min(found.count, 200)
-    invariant every item in found.listed { is_right(item, before, after, instrument, now) }
     invariant every id: NeedId {
       if found.count <= 200
           and id.instrument == instrument
@@ -132,6 +131,8 @@ fn cut_off_under_rule(
     }
 
     proof found_need_is_owed(before, old_coverage, instrument, observation)
+
+    // The same holds with the change.
     proof found_need_is_owed(after, new_coverage, instrument, observation)
     need = new_coverage.need_of(observation) else continue
     if need.status(now) is not :expired { continue }

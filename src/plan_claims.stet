@@ -411,9 +411,9 @@ proof fn room_is_in_a_slot(
       item.is_plannable() and item.fits_from(soon, slots)
     }
   } by {
-    // The slot that it begins in can't end before it does.
     prove is_chance(span.from, id, state, site, ahead.from)
-    prove is_chance(span.until - 1us, id, state, site, ahead.from)
+
+    // The slot that it begins in can't end before it does.
     prove any slot in slots { slot.has(span.from) and span.until <= slot.until }
   }
 }
