@@ -1,8 +1,8 @@
 // Fills a server with the smallest frames, which takes too long for test/. After `stet build`, run:
 //
 //     stet build slow/small_frames.stet -o tmp/small_frames
-//     (export PROGRAM=$PWD/tmp/main PORT=8099 URL=http://127.0.0.1:8099; script=$PWD/tmp/small_frames
-//       cd "$(mktemp -d)" && "$script")
+//     (export PROGRAM=$PWD/tmp/main PORT=8099 URL=http://127.0.0.1:8099
+//       script=$PWD/tmp/small_frames; cd "$(mktemp -d)" && "$script")
 import settings
 import /test/filling { try_filling_with }
 

@@ -36,7 +36,7 @@ fn main() {
   // This would take several times as long as is allowed.
   widest = json.encode(Rule { ..rule, matching: setup.keys() })
   for kind in 0..50 { _ = call(api, "PUT", "{base}/rules/{kind}", widest) }
-  uncounted = call(api, "POST", "{base}/changes", change)
+  uncounted = call(api, "POST", "{base}/changes", change, timeout: 30s)
   if uncounted.root().json().contains("cut_off") { panic("the backlog wasn't too large") }
   expect_size("changes", call(api, "GET", "{base}/changes").at("changes"), 2)
   page = call(api, "GET", "{base}/nights/{time.date(now - 48h)}/observations?limit=1")

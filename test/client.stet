@@ -40,11 +40,18 @@ pub fn log_in(url: Url, name: Str) -> web.Client {
   api
 }
 
-pub fn call(api: web.Client, method: Str, path: Url, body: Str = "") -> json.Doc {
+pub fn call(
+  api: web.Client,
+  method: Str,
+  path: Url,
+  body: Str = "",
+  timeout: Duration = 10s,
+) -> json.Doc {
   request = web.Request {
     method,
     body: :bytes("application/json", copy body.bytes),
     max_body: 200_000_000,
+    timeout,
   }
 
   json.parse(api.request(path, request).body)
