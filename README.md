@@ -2,8 +2,7 @@
 
 An HTTP service that works out which calibration exposures a night's telescope observations are
 owed, and plans sessions that have time to take them before they expire. Scientists define the
-rules, and operators log observations, exposures and instrument changes. NOTES.md has an open
-question.
+rules, and operators log observations, exposures and instrument changes.
 
 ## Running it
     stet build
