@@ -13,6 +13,7 @@ import ./logbooks { Edit, Grid }
 import ./plan
 import ./records { Settings }
 import ./samples { moment }
+import ./scenes/steps { column, hire, log_in, member_path }
 import ./spans
 import ./state { Instrument, State }
 import ./views { ObservationView }
@@ -22,13 +23,8 @@ with scenarios
 const admin_name = "ADMIN_NAME=admin"
 const admin_password = "ADMIN_PASSWORD=admin password"
 
-fn with_server(scene: fn()) {
+pub fn with_server(scene: fn()) {
   scenarios.run(main, settings: [admin_name, admin_password], scene)
-}
-
-fn log_in(name: Str) -> TestClient {
-  as_user(name)
-    .with_login(anonymous().post("/login", "name={name}&password={name}+password", :form))
 }
 
 test "an instrument is added once, and survives a crash" {
@@ -44,104 +40,7 @@ test "an instrument is added once, and survives a crash" {
   })
 }
 
-fn new_member(name: Str, role: Str) -> Text {
-  json.object().put("name", name).put("password", "{name} password").put("role", role).finish()
-}
-
-// Has the admin add a member, and logs them in.
-fn hire(name: Str, role: Str) -> TestClient {
-  expect log_in("admin").post("/members", new_member(name, role)).status() == 201
-  log_in(name)
-}
-
-fn member_path(admin: TestClient, name: Str) -> Text {
-  listed = admin.get("/members")
-  for i in 0..listed.int_at("members.size") {
-    if listed.text_at("members.{i}.name") == name {
-      return "/members/{listed.text_at("members.{i}.id")}"
-    }
-  }
-
-  panic("there's no such member")
-}
-
-test "an admin adds and removes staff, and each role does only its own work" {
-  with_server(() => {
-    (admin, scientist, operator) =
-      (log_in("admin"), hire("sara", "scientist"), hire("omar", "operator"))
-    expect operator.put("/instruments/FORS2", "").status() == 403
-    expect scientist.put("/instruments/FORS2", "").status() == 201
-    expect scientist.post("/members", new_member("eve", "admin")).status() == 403
-    expect admin.post("/members", new_member("sara", "operator")).status() == 409
-
-    listed = admin.get("/members")
-    expect listed.text_at("members.1.name") == "sara"
-    expect listed.text_at("members.1.role") == "scientist"
-    expect admin.delete("/members/{listed.text_at("members.0.id")}").status() == 403
-    expect admin.delete("/members/{listed.text_at("members.1.id")}").status() == 204
-    expect scientist.put("/instruments/UVES", "").status() == 401
-  })
-}
-
-test "a member changes the password that the admin gave them" {
-  with_server(() => {
-    operator = hire("omar", "operator")
-    change = `{"password":"omar password","new_password":"only mine now"}`
-    expect operator.post("/password", change).status() == 200
-    expect anonymous().post("/login", `{"name":"omar","password":"omar password"}`).status() == 401
-    expect anonymous().post("/login", `{"name":"omar","password":"only mine now"}`).status() == 200
-  })
-}
-
 const bias_rule = `{"matching":["binning"],"count":3,"from_minutes":-720,"until_minutes":720}`
-
-test "an admin removes another admin, whose rules stay, and nobody else can" {
-  with_server(() => {
-    (ann, bob, cy) = (hire("ann", "admin"), hire("bob", "admin"), hire("cy", "scientist"))
-    expect bob.put("/instruments/FORS2", "").status() == 201
-    expect bob.put("/instruments/FORS2/rules/bias", bias_rule).status() == 201
-    expect cy.delete(member_path(ann, "bob")).status() == 403
-    expect ann.delete(member_path(ann, "ann")).status() == 403
-    expect ann.delete("/members/unknown").status() == 404
-    expect ann.delete(member_path(ann, "bob")).status() == 204
-
-    expect bob.get("/instruments").status() == 401
-    expect anonymous().post("/login", `{"name":"bob","password":"bob password"}`).status() == 401
-    expect ann.get("/instruments").int_at("instruments.0.rules.bias.count") == 3
-  })
-}
-
-fn member_names(admin: TestClient) -> List<Text> {
-  listed = admin.get("/members")
-  List.filled_by(listed.int_at("members.size"), i => listed.text_at("members.{i}.name"))
-}
-
-// `simulate` runs this many times, with the server's tasks in different orders.
-test "when the only two admins remove each other at once, one is left, whom a new one can remove" {
-  with_server(() => {
-    (names, admins) = (["admin", "bob"], [log_in("admin"), hire("bob", "admin")])
-    paths = names.map(name => member_path(admins[0], name))
-    statuses =
-      simulate(only: [], () => tasks.map_index(2, i => admins[i].delete(paths[1 - i]).status()))
-    expect statuses.sorted() == [204, 401]
-    left = if statuses[0] == 204 { 0 } else { 1 }
-    expect member_names(admins[left]) == [names[left]]
-
-    start(["ADMIN_NAME=rescuer", "ADMIN_PASSWORD=rescuer password"])
-    rescuer = log_in("rescuer")
-    expect rescuer.delete(paths[left]).status() == 204
-    expect member_names(rescuer) == ["rescuer"]
-  })
-}
-
-test "the first admin stays removed when the server restarts with their name" {
-  with_server(() => {
-    bob = hire("bob", "admin")
-    expect bob.delete(member_path(bob, "admin")).status() == 204
-    start([])
-    expect member_names(bob) == ["bob"]
-  })
-}
 
 test "a scientist sets, replaces and removes a rule, and an operator only reads it" {
   with_server(() => {
@@ -976,11 +875,6 @@ const one_bias = `{"matching":[],"count":1,"from_minutes":0,"until_minutes":720}
 fn add_instrument(admin: TestClient, instrument: Str) {
   expect admin.put("/instruments/{instrument}", "").status() == 201
   expect admin.put("/instruments/{instrument}/rules/bias", one_bias).status() == 201
-}
-
-// Returns one field of each item in a reply's list.
-fn column(reply: Reply, list: Str, field: Str) -> List<Text> {
-  List.filled_by(reply.int_at("{list}.size"), i => reply.text_at("{list}.{i}.{field}"))
 }
 
 test "a list starts from its beginning on a cursor from another night or instrument" {

@@ -1,0 +1,60 @@
+// The steps that scenes share. A scene runs the real server on a simulated network, disk and clock.
+import json
+import server/scenarios { Reply, TestClient, anonymous, as_user }
+
+// Reading replies
+
+// Reads each item of a list in a reply. `read_item` is given the item's path.
+pub fn items<T: Owned>(reply: Reply, list: Str, read_item: fn(Str) -> T) -> List<T> {
+  List.filled_by(reply.int_at("{list}.size"), i => read_item("{list}.{i}"))
+}
+
+// Returns one field of each item.
+pub fn column(reply: Reply, list: Str, field: Str) -> List<Text> {
+  items(reply, list, item => reply.text_at("{item}.{field}"))
+}
+
+// Members
+
+pub fn log_in(name: Str) -> TestClient {
+  as_user(name)
+    .with_login(anonymous().post("/login", "name={name}&password={name}+password", :form))
+}
+
+pub fn add_member(client: TestClient, name: Str, role: Str) -> Reply {
+  member = json.object().put("name", name).put("password", "{name} password").put("role", role)
+  client.post("/members", member.finish())
+}
+
+// Has the admin add a member, and logs them in.
+pub fn hire(name: Str, role: Str) -> TestClient {
+  expect add_member(log_in("admin"), name, role).status() == 201
+  log_in(name)
+}
+
+pub fn member_path(admin: TestClient, name: Str) -> Text {
+  listed = admin.get("/members")
+  position = column(listed, "members", "name").find(name) else panic("there's no such member")
+  "/members/{listed.text_at("members.{position}.id")}"
+}
+
+// Instruments and rules
+
+// A rule as a client writes it. A field that's none is left out, and any value can be sent.
+pub data RuleBody is json.Json {
+  only_when: Map<Text, Text>? = none,
+  matching: List<Text> = [],
+  count: Int = 1,
+  from_minutes: Int = 0,
+  until_minutes: Int = 720,
+  twilight: Bool? = none,
+  exposure_seconds: Int? = none,
+  setup_seconds: Int? = none,
+  seconds_from: Text? = none,
+}
+
+pub const bias_rule = RuleBody { matching: ["binning"], count: 3, from_minutes: -720 }
+
+pub fn put_rule(client: TestClient, kind: Str, rule: RuleBody, instrument: Str = "FORS2") -> Reply {
+  client.put("/instruments/{instrument}/rules/{kind}", json.encode(rule))
+}
