@@ -145,52 +145,6 @@ fn observe(client: TestClient, name: Str, clock: Str, binning: Str = "2x2") -> R
   client.post("/instruments/FORS2/observations", body.finish())
 }
 
-test "an observation is owed what the rules say, until its time runs out" {
-  with_server(() => {
-    operator = open_observatory()
-    expect observe(operator, "m83", "03:00").text_at("night") == "2027-02-28"
-    expect operator.get("{tonight}/observations").json_at("observations.0.needs")
-      == `[{"kind":"bias","settings":{"binning":"2x2"},"twilight":false,`
-        + `"from":"2027-02-28T15:00:00.000Z","until":"2027-03-01T15:00:00.000Z",`
-        + `"required":3,"missing":3,"status":"open"}]`
-
-    wait(6h)
-    expect operator.get("{tonight}/observations").text_at("observations.0.needs.0.status")
-      == "expired"
-  })
-}
-
-test "an observation is logged once, not ahead of time, and can be withdrawn" {
-  with_server(() => {
-    operator = open_observatory()
-    expect observe(operator, "m83", "09:30").text_at("error") == "in_future"
-    expect observe(operator, "m83", "03:00").status() == 201
-    expect observe(operator, "m83", "04:00").text_at("error") == "already_logged"
-    expect operator.delete("/instruments/FORS2/observations/m83").status() == 204
-    expect operator.delete("/instruments/FORS2/observations/m83").status() == 404
-    expect operator.get("{tonight}/observations").int_at("observations.size") == 0
-
-    ancient = `{"name":"m1","at":"0000-01-01T00:00:00Z","settings":{}}`
-    expect operator.post("/instruments/FORS2/observations", ancient).status() == 400
-    expect operator.post("/instruments/UVES/observations", ancient.replace("0000", "2020")).status()
-      == 404
-  })
-}
-
-test "a client may stamp an observation with the time now, by a clock that's slightly ahead" {
-  with_server(() => {
-    operator = open_observatory()
-    now = time.parse(operator.get("/work-list").text_at("as_of")) else panic("that's a time")
-    for i, ahead in [500us, 4s] {
-      body = json.object()
-        .put("name", "m{i}")
-        .put("at", "{now + ahead}")
-        .object("settings", json.object())
-      expect operator.post("/instruments/FORS2/observations", body.finish()).status() == 201
-    }
-  })
-}
-
 test "a night's observations come in order of time, a page at a time" {
   with_server(() => {
     operator = open_observatory()
@@ -243,63 +197,6 @@ fn missing(client: TestClient, rule_number: Int = 0) -> List<Int> {
     listed.int_at("observations.size"),
     i => listed.int_at("observations.{i}.needs.{rule_number}.missing"),
   )
-}
-
-test "exposures are shared by the observations that they match, and close them at the full count" {
-  with_server(() => {
-    operator = open_observatory()
-    for (name, clock, binning) in [
-      ("a", "01:00", "2x2"),
-      ("b", "02:00", "1x1"),
-      ("c", "03:00", "2x2"),
-    ] {
-      expect observe(operator, name, clock, binning).status() == 201
-    }
-
-    for i in 1..=3 {
-      expect expose(operator, "bias{i}", "08:0{i}").status() == 201
-      expect missing(operator) == [3 - i, 3, 3 - i]
-    }
-
-    expect operator.get("{tonight}/observations").text_at("observations.0.needs.0.status")
-      == "closed"
-    expect operator.get("{tonight}/exposures").text_at("exposures.2.name") == "bias3"
-  })
-}
-
-test "an exposure doesn't count twice, ahead of time, or for another instrument" {
-  with_server(() => {
-    (operator, admin) = (open_observatory(), log_in("admin"))
-    expect observe(operator, "m83", "03:00").status() == 201
-    expect expose(operator, "bias1", "08:00").status() == 201
-    expect expose(operator, "bias1", "08:01").text_at("error") == "already_logged"
-    expect expose(operator, "bias2", "09:30").text_at("error") == "in_future"
-    expect expose(operator, "bias2", "08:00", kind: "bais").text_at("error") == "unknown_kind"
-    bare = `{"name":"bias2","kind":"bias","at":"2027-03-01T08:00:00Z","settings":{}}`
-    expect operator.post("/instruments/FORS2/exposures", bare).text_at("error") == "missing_setting"
-
-    expect admin.put("/instruments/UVES", "").status() == 201
-    expect admin.put("/instruments/UVES/rules/bias", bias_rule).status() == 201
-    alike = bare.replace(`{}`, `{"binning":"2x2"}`)
-    expect operator.post("/instruments/UVES/exposures", alike).status() == 201
-    expect missing(operator) == [2]
-  })
-}
-
-test "a sky flat counts only if it was taken in twilight" {
-  with_server(() => {
-    operator = open_observatory()
-    expect log_in("admin").put("/instruments/FORS2/rules/flat", flat_rule).status() == 201
-    expect observe(operator, "m83", "03:00").status() == 201
-    wait(2h)
-    for clock in ["09:46", "10:37"] {
-      expect expose(operator, "flat{clock}", clock, kind: "flat").json_at("in_twilight") == "false"
-    }
-
-    expect missing(operator, rule_number: 1) == [1]
-    expect expose(operator, "flat", "09:47", kind: "flat").json_at("in_twilight") == "true"
-    expect missing(operator, rule_number: 1) == [0]
-  })
 }
 
 // Logs an instrument change, and returns its id.
@@ -397,19 +294,6 @@ test "when two people reject spares at once, just one of them is told that the n
       simulate(only: [], () => tasks.map_index(2, i => reopened(reject(clients[i], "bias{i}"))))
     expect told[0] + told[1] == ["m83"]
     expect missing(clients[0]) == [1]
-  })
-}
-
-test "when two people log the same exposure at once, it counts once" {
-  with_server(() => {
-    clients = [open_observatory(), hire("sara", "scientist")]
-    expect observe(clients[0], "m83", "03:00").status() == 201
-    statuses = simulate(
-      only: [],
-      () => tasks.map_index(2, i => expose(clients[i], "bias", "08:00").status()),
-    )
-    expect statuses.sorted() == [201, 409]
-    expect missing(clients[0]) == [2]
   })
 }
 

@@ -1,6 +1,15 @@
 // The steps that scenes share. A scene runs the real server on a simulated network, disk and clock.
 import json
 import server/scenarios { Reply, TestClient, anonymous, as_user }
+import ../records { Settings }
+import ../samples { moment }
+
+// Times
+
+// A scene starts just after 09:00 UTC on 1 March 2027, late in the night of 28 February.
+pub const tonight = "/instruments/FORS2/nights/2027-02-28"
+
+pub fn utc(clock: Str) -> Moment { moment("2027-03-01T{clock}:00Z") }
 
 // Reading replies
 
@@ -57,4 +66,61 @@ pub const bias_rule = RuleBody { matching: ["binning"], count: 3, from_minutes: 
 
 pub fn put_rule(client: TestClient, kind: Str, rule: RuleBody, instrument: Str = "FORS2") -> Reply {
   client.put("/instruments/{instrument}/rules/{kind}", json.encode(rule))
+}
+
+pub const flat_rule = RuleBody {
+  matching: ["filter"],
+  from_minutes: -1_440,
+  until_minutes: 1_440,
+  twilight: true,
+}
+
+// Has the admin add an instrument that has just this rule.
+pub fn add_instrument(kind: Str, rule: RuleBody, instrument: Str = "FORS2") {
+  admin = log_in("admin")
+  expect admin.put("/instruments/{instrument}", "").status() == 201
+  expect put_rule(admin, kind, rule, instrument).status() == 201
+}
+
+// Adds FORS2, and returns an operator whose name is op.
+pub fn open_observatory(kind: Str = "bias", rule: RuleBody = bias_rule) -> TestClient {
+  add_instrument(kind, rule)
+  hire("op", "operator")
+}
+
+// Logging
+
+data Frame is json.Json { name: Text, kind: Text? = none, at: Moment, settings: Settings }
+
+// Has the settings that `bias_rule` and `flat_rule` match.
+pub fn binned(binning: Str) -> Settings { Map.of_pairs([("binning", binning), ("filter", "R")]) }
+
+pub fn observe(
+  client: TestClient,
+  name: Str,
+  at: Moment,
+  settings: Settings = binned("2x2"),
+  instrument: Str = "FORS2",
+) -> Reply {
+  client.post("/instruments/{instrument}/observations", json.encode(Frame { name, at, settings }))
+}
+
+pub fn expose(
+  client: TestClient,
+  name: Str,
+  at: Moment,
+  settings: Settings = binned("2x2"),
+  kind: Str = "bias",
+  instrument: Str = "FORS2",
+) -> Reply {
+  frame = Frame { name, kind, at, settings }
+  client.post("/instruments/{instrument}/exposures", json.encode(frame))
+}
+
+// Needs
+
+// How many exposures each of tonight's observations lacks, under one of the instrument's rules.
+pub fn missing(client: TestClient, rule_number: Int = 0) -> List<Int> {
+  listed = client.get("{tonight}/observations")
+  items(listed, "observations", item => listed.int_at("{item}.needs.{rule_number}.missing"))
 }
