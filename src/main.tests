@@ -13,7 +13,9 @@ import ./logbooks { Edit, Grid }
 import ./plan
 import ./records { Settings }
 import ./samples { moment }
-import ./scenes/steps { column, hire, log_in, member_path }
+import ./scenes/steps {
+  at_risk, column, first_need, hire, log_in, member_path, missing, reject, reopened,
+}
 import ./spans
 import ./state { Instrument, State }
 import ./views { ObservationView }
@@ -27,82 +29,10 @@ pub fn with_server(scene: fn()) {
   scenarios.run(main, settings: [admin_name, admin_password], scene)
 }
 
-test "an instrument is added once, and survives a crash" {
-  with_server(() => {
-    admin = log_in("admin")
-    expect anonymous().put("/instruments/FORS2", "").status() == 401
-    expect admin.put("/instruments/a%20b", "").status() == 404
-    expect admin.put("/instruments/FORS2", "").status() == 201
-
-    kill()
-    start([])
-    expect admin.put("/instruments/FORS2", "").status() == 200
-  })
-}
-
 const bias_rule = `{"matching":["binning"],"count":3,"from_minutes":-720,"until_minutes":720}`
-
-test "a scientist sets, replaces and removes a rule, and an operator only reads it" {
-  with_server(() => {
-    (scientist, operator) = (hire("sara", "scientist"), hire("omar", "operator"))
-    path = "/instruments/FORS2/rules/bias"
-    expect scientist.put(path, bias_rule).status() == 404
-    expect scientist.put("/instruments/FORS2", "").status() == 201
-    expect operator.put(path, bias_rule).status() == 403
-    expect scientist.put(path, bias_rule).status() == 201
-    expect scientist.put(path, bias_rule.replace(":3,", ":5,")).status() == 200
-    expect operator.get("/instruments").int_at("instruments.0.rules.bias.count") == 5
-
-    expect operator.delete(path).status() == 403
-    expect scientist.delete(path).status() == 204
-    expect scientist.delete(path).status() == 404
-    expect operator.get("/instruments").json_at("instruments.0.rules") == `{}`
-  })
-}
-
-test "a rule that asks for nothing, or leaves no time, is refused" {
-  with_server(() => {
-    admin = log_in("admin")
-    expect admin.put("/instruments/FORS2", "").status() == 201
-    for (good, bad) in [(":3,", ":0,"), ("-720", "720"), ("-720", "-44641"), ("binning", "")] {
-      expect admin.put("/instruments/FORS2/rules/bias", bias_rule.replace(good, bad)).status()
-        == 400
-    }
-  })
-}
 
 // The bias rule with more fields, which are in JSON.
 fn bias_rule_with(fields: Str) -> Text { bias_rule.replace("}", ",{fields}}") }
-
-test "a rule's lengths are 0 unless they're given, are kept in bounds, and outlast a restart" {
-  with_server(() => {
-    (admin, path) = (log_in("admin"), "/instruments/FORS2/rules/bias")
-    expect admin.put("/instruments/FORS2", "").status() == 201
-    expect admin.put(path, bias_rule).body.ends_with(`"exposure_seconds":0,"setup_seconds":0}`)
-    for lengths in [
-      `"exposure_seconds":0,"setup_seconds":86400`,
-      `"exposure_seconds":86400,"setup_seconds":0`,
-      `"exposure_seconds":40,"setup_seconds":60,"seconds_from":"binning"`,
-    ] {
-      expect admin.put(path, bias_rule_with(lengths)).status() == 200
-      expect admin.get("/instruments").json_at("instruments.0.rules.bias").ends_with("{lengths}}")
-    }
-
-    stored = admin.get("/instruments").body
-    for field in ["exposure_seconds", "setup_seconds"] {
-      for bad in ["-1", "1.5", "86401"] {
-        expect admin.put(path, bias_rule_with("\"{field}\":{bad}")).status() == 400
-      }
-    }
-
-    expect admin.put(path, bias_rule_with(`"seconds_from":"exptime"`)).status() == 400
-    expect admin.get("/instruments").body == stored
-
-    kill()
-    start([])
-    expect admin.get("/instruments").body == stored
-  })
-}
 
 test "a night's twilights are those of the site" {
   with_server(() => {
@@ -160,17 +90,6 @@ test "a night's observations come in order of time, a page at a time" {
   })
 }
 
-test "an edited rule applies to what's already logged, and shows a setting that's unknown" {
-  with_server(() => {
-    operator = open_observatory()
-    expect observe(operator, "m83", "03:00").status() == 201
-    by_speed = bias_rule.replace("binning", "speed")
-    expect log_in("admin").put("/instruments/FORS2/rules/bias", by_speed).status() == 200
-    expect operator.get("{tonight}/observations").json_at("observations.0.needs.0.settings")
-      == `{"speed":null}`
-  })
-}
-
 const flat_rule =
   `{"matching":["filter"],"count":1,"from_minutes":-1440,"until_minutes":1440,"twilight":true}`
 
@@ -188,15 +107,6 @@ fn expose(
     .put("at", utc(clock))
     .object("settings", setup)
   client.post("/instruments/FORS2/exposures", body.finish())
-}
-
-// How many exposures each of tonight's observations lacks, under one of the instrument's rules.
-fn missing(client: TestClient, rule_number: Int = 0) -> List<Int> {
-  listed = client.get("{tonight}/observations")
-  List.filled_by(
-    listed.int_at("observations.size"),
-    i => listed.int_at("observations.{i}.needs.{rule_number}.missing"),
-  )
 }
 
 // Logs an instrument change, and returns its id.
@@ -237,63 +147,6 @@ test "a planned change brings a deadline forward, and changes are listed latest 
       == utc("13:00")
     listed = operator.get("/instruments/FORS2/changes")
     expect [listed.text_at("changes.1.id"), listed.text_at("changes.0.id")] == ids
-  })
-}
-
-fn reject(client: TestClient, name: Str) -> Reply {
-  client.post("/instruments/FORS2/exposures/{name}/rejection", `{"reason":"light leak"}`)
-}
-
-fn reopened(reply: Reply) -> List<Text> {
-  List.filled_by(reply.int_at("reopened.size"), i => reply.text_at("reopened.{i}.observation"))
-}
-
-test "a rejection reopens only the needs that are left short" {
-  with_server(() => {
-    operator = open_observatory()
-    wait(6h)
-
-    // The first has three biases in time, the second has all four, and the third has none alike.
-    for (name, clock, binning) in [
-      ("a", "01:00", "2x2"),
-      ("b", "06:00", "2x2"),
-      ("c", "06:30", "1x1"),
-    ] {
-      expect observe(operator, name, clock, binning).status() == 201
-    }
-
-    for clock in ["11:00", "11:30", "12:00", "14:00"] {
-      expect expose(operator, clock, clock).status() == 201
-    }
-
-    expect missing(operator) == [0, 0, 3]
-
-    first = reject(operator, "11:00")
-    expect reopened(first) == ["a"] and first.text_at("reopened.0.status") == "expired"
-    expect first.text_at("exposure.rejected_for") == "light leak"
-    expect missing(operator) == [1, 0, 3]
-
-    second = reject(operator, "11:30")
-    expect reopened(second) == ["b"] and second.text_at("reopened.0.status") == "open"
-    expect reject(operator, "11:30").text_at("error") == "already_rejected"
-    expect reject(operator, "other").status() == 404
-    expect missing(operator) == [2, 1, 3]
-  })
-}
-
-// `simulate` runs this many times, with the server's tasks in different orders.
-test "when two people reject spares at once, just one of them is told that the need reopened" {
-  with_server(() => {
-    clients = [open_observatory(), hire("sara", "scientist")]
-    expect observe(clients[0], "m83", "03:00").status() == 201
-    for i in 0..4 {
-      expect expose(clients[0], "bias{i}", "08:00").status() == 201
-    }
-
-    told =
-      simulate(only: [], () => tasks.map_index(2, i => reopened(reject(clients[i], "bias{i}"))))
-    expect told[0] + told[1] == ["m83"]
-    expect missing(clients[0]) == [1]
   })
 }
 
@@ -363,14 +216,6 @@ test "what's still open from an earlier night stays on the work list" {
   })
 }
 
-// Returns each entry as the observation, the kind and the risk.
-fn at_risk(client: TestClient, query: Str = "") -> List<Text> {
-  list = client.get("/work-list{query}")
-  List.filled_by(list.int_at("at_risk.size"), i => {
-    ["observation", "kind", "risk"].map(field => list.text_at("at_risk.{i}.{field}")).join(" ")
-  })
-}
-
 test "an observation is at risk if its last chance is within the notice" {
   with_server(() => {
     operator = open_observatory()
@@ -406,71 +251,12 @@ test "a need that can't be planned is at risk whatever the notice, and says why"
   })
 }
 
-const arc_rule = `{"only_when":{"mode":"spec"},"matching":["grism"],"count":1,`
-  + `"from_minutes":-720,"until_minutes":720}`
-
 // Defines FORS2 with just this rule, and returns an operator whose name is op.
 fn open_with_rule(kind: Str, rule: Str) -> TestClient {
   admin = log_in("admin")
   expect admin.put("/instruments/FORS2", "").status() == 201
   expect admin.put("/instruments/FORS2/rules/{kind}", rule).status() == 201
   hire("op", "operator")
-}
-
-// Logs an observation an hour ago. `setup` is its settings, in JSON.
-fn observe_with(client: TestClient, name: Str, setup: Str) {
-  frame = Frame { name, at: moment(utc("08:00")), settings: json.decode<Settings>(setup) }
-  expect client.post("/instruments/FORS2/observations", json.encode(frame)).status() == 201
-}
-
-// A field of the first need of tonight's first observation.
-fn first_need(client: TestClient, field: Str) -> Text {
-  client.get("{tonight}/observations").text_at("observations.0.needs.0.{field}")
-}
-
-test "a spectrum that's logged without its mode is owed an arc like any other" {
-  with_server(() => {
-    operator = open_with_rule("arc", arc_rule)
-    observe_with(operator, "o1", `{"grism":"300V"}`)
-    expect first_need(operator, "kind") == "arc" and first_need(operator, "status") == "open"
-    expect missing(operator) == [1]
-    expect operator.get("/work-list").json_at("sessions.0.jobs")
-      == `[{"kind":"arc","settings":{"grism":"300V"},"count":1,"seconds":0,`
-        + `"deadline":"2027-03-01T20:00:00.000Z","observations":["o1"]}]`
-
-    arc = `{"name":"a1","kind":"arc","at":"2027-03-01T09:00:00Z","settings":{"grism":"300V"}}`
-    expect operator.post("/instruments/FORS2/exposures", arc).status() == 201
-    expect first_need(operator, "status") == "closed"
-    expect reopened(reject(operator, "a1")) == ["o1"]
-
-    wait(11h)
-    expect first_need(operator, "status") == "expired"
-  })
-}
-
-test "a frame without a mode or a grism is at risk, and one in another mode is owed no arc" {
-  with_server(() => {
-    operator = open_with_rule("arc", arc_rule)
-    observe_with(operator, "o2", `{"filter":"R"}`)
-    observe_with(operator, "o3", `{"mode":"img","grism":"300V"}`)
-    expect first_need(operator, "kind") == "arc" and first_need(operator, "status") == "open"
-    expect operator.get("{tonight}/observations").int_at("observations.1.needs.size") == 0
-    expect at_risk(operator) == ["o2 arc unknown_setting"]
-    expect operator.get("/work-list").int_at("sessions.size") == 0
-  })
-}
-
-test "any one setting that differs sets a rule aside, and one that's left out doesn't" {
-  with_server(() => {
-    operator = open_with_rule("arc", arc_rule.replace(`"spec"`, `"spec","slit":"1.0"`))
-    observe_with(operator, "a", `{"grism":"300V","mode":"spec"}`)
-    observe_with(operator, "b", `{"grism":"300V","slit":"1.0"}`)
-    observe_with(operator, "c", `{"grism":"300V","mode":"img"}`)
-    observe_with(operator, "d", `{"grism":"300V","slit":"0.7"}`)
-    observe_with(operator, "e", `{"grism":"300V","mode":"spec","slit":"none"}`)
-    listed = operator.get("{tonight}/observations")
-    expect List.filled_by(5, i => listed.int_at("observations.{i}.needs.size")) == [1, 1, 0, 0, 0]
-  })
 }
 
 test "the work list says what has no room, and plans the rest once part of it has been taken" {

@@ -49,7 +49,8 @@ pub fn member_path(admin: TestClient, name: Str) -> Text {
 
 // Instruments and rules
 
-// A rule as a client writes it. A field that's none is left out, and any value can be sent.
+// A rule as a client writes it. A field that's none is left out. Unlike a `Rule`, this can hold
+// values that the server has to refuse, such as a length that isn't whole.
 pub data RuleBody is json.Json {
   only_when: Map<Text, Text>? = none,
   matching: List<Text> = [],
@@ -57,8 +58,8 @@ pub data RuleBody is json.Json {
   from_minutes: Int = 0,
   until_minutes: Int = 720,
   twilight: Bool? = none,
-  exposure_seconds: Int? = none,
-  setup_seconds: Int? = none,
+  exposure_seconds: F64? = none,
+  setup_seconds: F64? = none,
   seconds_from: Text? = none,
 }
 
@@ -117,10 +118,29 @@ pub fn expose(
   client.post("/instruments/{instrument}/exposures", json.encode(frame))
 }
 
+pub fn reject(client: TestClient, name: Str) -> Reply {
+  client.post("/instruments/FORS2/exposures/{name}/rejection", `{"reason":"light leak"}`)
+}
+
+pub fn reopened(reply: Reply) -> List<Text> { column(reply, "reopened", "observation") }
+
 // Needs
 
 // How many exposures each of tonight's observations lacks, under one of the instrument's rules.
 pub fn missing(client: TestClient, rule_number: Int = 0) -> List<Int> {
   listed = client.get("{tonight}/observations")
   items(listed, "observations", item => listed.int_at("{item}.needs.{rule_number}.missing"))
+}
+
+// A field of the first need of tonight's first observation.
+pub fn first_need(client: TestClient, field: Str) -> Text {
+  client.get("{tonight}/observations").text_at("observations.0.needs.0.{field}")
+}
+
+// Returns each entry as the observation, the kind and the risk.
+pub fn at_risk(client: TestClient, query: Str = "") -> List<Text> {
+  list = client.get("/work-list{query}")
+  items(list, "at_risk", item => {
+    ["observation", "kind", "risk"].map(field => list.text_at("{item}.{field}")).join(" ")
+  })
 }
