@@ -5,16 +5,13 @@ import ./needs { Status }
 import ./plan { Job, Session, WorkList }
 import ./records { Change, Observation, Rule, Settings, Withdrawal }
 import ./rejections
-import ./samples { moment }
+import ./samples { jan }
 import ./sky
 import ./spans
 import ./state { Instrument, State }
 import ./views { ObservationView }
 
-// Daylight lasts until 23:36, and dusk until 00:32. The next dawn is from 09:06 to 10:01.
 const now = jan(7, "14:00")
-
-fn jan(day: Int, clock: Str) -> Moment { moment("2027-01-{day.zero_pad(2)}T{clock}:00Z") }
 
 const plain_rule = Rule { matching: [], count: 1, from_minutes: 0, until_minutes: 720 }
 

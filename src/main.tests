@@ -1,7 +1,6 @@
 // These tests run the real server on a simulated network, disk and clock.
 import json
 import random
-import runtime
 import tasks
 import time
 import server/access_test { Customer }
@@ -14,7 +13,8 @@ import ./plan
 import ./records { Settings }
 import ./samples { moment }
 import ./scenes/steps {
-  at_risk, column, first_need, hire, log_in, member_path, missing, reject, reopened,
+  at_risk, changes_path, column, cut_off, first_need, hire, log_in, member_path, missing, reject,
+  reopened,
 }
 import ./spans
 import ./state { Instrument, State }
@@ -113,41 +113,6 @@ fn expose(
 fn change_instrument(client: TestClient, at: Str) -> Text {
   body = json.object().put("at", at).put("description", "detector warm-up").finish()
   client.post("/instruments/FORS2/changes", body).text_at("id")
-}
-
-test "a change that's logged late cuts off the exposures beyond it, until it's withdrawn" {
-  with_server(() => {
-    operator = open_observatory()
-    expect observe(operator, "before", "02:00").status() == 201
-    expect observe(operator, "after", "06:00").status() == 201
-    for clock in ["01:00", "07:00", "08:00"] {
-      expect expose(operator, clock, clock).status() == 201
-    }
-
-    expect missing(operator) == [0, 0]
-
-    id = change_instrument(operator, utc("04:00"))
-    expect missing(operator) == [2, 1]
-    listed = operator.get("{tonight}/observations")
-    expect listed.text_at("observations.0.needs.0.status") == "expired"
-    expect listed.text_at("observations.1.needs.0.status") == "open"
-
-    expect operator.delete("/instruments/FORS2/changes/{id}").status() == 204
-    expect operator.delete("/instruments/FORS2/changes/{id}").status() == 409
-    expect missing(operator) == [0, 0]
-  })
-}
-
-test "a planned change brings a deadline forward, and changes are listed latest first" {
-  with_server(() => {
-    operator = open_observatory()
-    expect observe(operator, "m83", "06:00").status() == 201
-    ids = [utc("13:00"), "2199-01-01T00:00:00Z"].map(at => change_instrument(operator, at))
-    expect operator.get("{tonight}/observations").text_at("observations.0.needs.0.until")
-      == utc("13:00")
-    listed = operator.get("/instruments/FORS2/changes")
-    expect [listed.text_at("changes.1.id"), listed.text_at("changes.0.id")] == ids
-  })
 }
 
 test "the work list has flats in twilight and biases after it, and doing it closes every need" {
@@ -619,208 +584,9 @@ test "following `next` gives all of any list, from any other list's cursor or a 
   })
 }
 
-const changes_path = "/instruments/FORS2/changes"
-
-// Logs a bias, a change and an observation, an hour apart. Returns an operator and the change's id.
-fn open_with_change() -> (TestClient, Text) {
-  operator = open_with_rule("bias", bias_rule.replace(":3,", ":1,"))
-  expect expose(operator, "bias", "06:00").status() == 201
-  id = change_instrument(operator, utc("07:00"))
-  expect observe(operator, "m83", "08:00").status() == 201
-  (operator, id)
-}
-
-fn server_time(client: TestClient) -> Moment { moment(client.get("/work-list").text_at("as_of")) }
-
-test "a withdrawn change stays listed with when and by whom, even after they're removed" {
-  with_server(() => {
-    ((operator, id), admin) = (open_with_change(), log_in("admin"))
-    expect first_need(operator, "status") == "open"
-    wait(1m)
-    earliest = server_time(operator) - 1ms
-    expect operator.delete("{changes_path}/{id}").status() == 204
-    expect first_need(operator, "status") == "closed"
-    expect operator.get("/work-list").int_at("sessions.size") == 0
-
-    listed = operator.get(changes_path)
-    withdrawn_at = listed.text_at("changes.0.withdrawn_at")
-    expect earliest <= moment(withdrawn_at) <= server_time(operator)
-    withdrawn = json.object()
-      .put("id", id)
-      .put("at", utc("07:00"))
-      .put("description", "detector warm-up")
-      .put("withdrawn_at", withdrawn_at)
-      .put("withdrawn_by", "op")
-    expect listed.json_at("changes") == "[{withdrawn.finish()}]"
-
-    expect admin.delete(member_path(admin, "op")).status() == 204
-    start([])
-    expect admin.get(changes_path).body == listed.body
-    expect reopened(reject(admin, "bias")) == ["m83"]
-  })
-}
-
 fn post_change(client: TestClient, at: Str, instrument: Str = "FORS2") -> Reply {
   body = json.object().put("at", at).put("description", "warm-up").finish()
   client.post("/instruments/{instrument}/changes", body)
-}
-
-// Returns each need that a change cut off as its kind, its observation and what it lacks.
-fn cut_off(reply: Reply) -> List<Text> {
-  List.filled_by(reply.int_at("cut_off.size"), i => {
-    path = "cut_off.{i}"
-    names = ["kind", "observation"].map(field => reply.text_at("{path}.{field}"))
-    "{names.join(" ")} {reply.int_at("{path}.missing")}"
-  })
-}
-
-// Of two biases each, `a` has both, `b` has one and `c` has none.
-fn open_with_three_needs() -> TestClient {
-  operator = open_in_january("bias", `"matching":[],"count":2,"until_minutes":720`)
-  for (name, clock) in [("a", "03:00"), ("b", "05:00"), ("c", "07:30")] {
-    observe_on(operator, name, jan(7, clock))
-  }
-
-  for clock in ["03:30", "04:00", "05:30"] { expose_on(operator, clock, jan(7, clock)) }
-  operator
-}
-
-test "a change's reply names the needs that it cuts off, and the list of changes doesn't" {
-  with_server(() => {
-    operator = open_with_three_needs()
-    for (clock, needs) in [
-      ("12:00", ""),
-      ("07:00", "bias b 1"),
-      ("07:00", ""),
-      ("03:45", "bias a 1"),
-    ] {
-      reply = post_change(operator, jan(7, clock))
-      expect reply.status() == 201 and reply.text_at("at") == jan(7, clock)
-      expect cut_off(reply).join(", ") == needs
-      expect reply.int_at("cut_off_count") == Int(needs != "")
-    }
-
-    listed = operator.get(changes_path)
-    expect listed.int_at("changes.size") == 4 and not listed.contains("cut_off")
-  })
-}
-
-// `simulate` runs this many times, with the server's tasks in different orders.
-test "when two people log a change at once, just one of them is told what it cut off" {
-  with_server(() => {
-    clients = [open_with_three_needs(), log_in("admin")]
-    told = simulate(
-      only: [],
-      () => tasks.map_index(2, i => cut_off(post_change(clients[i], jan(7, "07:00")))),
-    )
-    expect told[0] + told[1] == ["bias b 1"]
-  })
-}
-
-// `simulate` runs this many times, with the server's tasks in different orders.
-test "when a rejection and a change come at once, one of them says that the need has expired" {
-  with_server(() => {
-    clients = [open_with_three_needs(), log_in("admin")]
-    replies = simulate(only: [], () => tasks.map_index(2, i => {
-      if i == 0 { reject(clients[0], "03:30") } else { post_change(clients[1], jan(7, "04:30")) }
-    }))
-
-    // If the rejection is first, `a` is still closed by the bias that's beyond the change.
-    expect (reopened(replies[0]).join(""), cut_off(replies[1]).join("")) is ("a", "")
-      | ("", "bias a 1")
-  })
-}
-
-test "a change that's repeated with its key gets its first reply, and is logged once" {
-  with_server(() => {
-    operator = open_with_three_needs().with_header("idempotency-key", "once")
-    first = post_change(operator, jan(7, "07:00"))
-    expect cut_off(first) == ["bias b 1"]
-      and post_change(operator, jan(7, "07:00")).body == first.body
-    expect operator.get(changes_path).int_at("changes.size") == 1
-  })
-}
-
-test "a change's reply lists the first 200 needs that it cuts off, and counts them all" {
-  with_server(() => {
-    operator = open_in_january("bias", `"matching":[],"count":1,"until_minutes":720`)
-    expect log_in("admin").put("/instruments/FORS2/rules/arc", one_bias).status() == 201
-    names = List.filled_by(150, i => "o{(i + 1).zero_pad(3)}")
-    for name in names { observe_on(operator, name, jan(7, "03:00")) }
-    reply = post_change(operator, jan(7, "07:00"))
-    expect reply.int_at("cut_off_count") == 300
-    expect cut_off(reply)
-      == names.map(name => "arc {name} 1") + names[..50].map(name => "bias {name} 1")
-  })
-}
-
-test "a withdrawal is final, and a change is restored by logging it again" {
-  with_server(() => {
-    (operator, id) = open_with_change()
-    expect operator.delete("{changes_path}/{id}").status() == 204
-    before = operator.get(changes_path)
-    wait(1m)
-    again = log_in("admin").delete("{changes_path}/{id}")
-    expect again.status() == 409 and again.text_at("error") == "already_withdrawn"
-    expect operator.delete("{changes_path}/unknown").status() == 404
-    expect operator.get(changes_path).body == before.body
-
-    new_id = change_instrument(operator, utc("07:00"))
-    expect new_id != id
-    in_force =
-      json.object().put("id", new_id).put("at", utc("07:00")).put("description", "detector warm-up")
-    expect operator.get(changes_path).json_at("changes")
-      == "[{in_force.finish()},{before.json_at("changes.0")}]"
-    expect first_need(operator, "status") == "open"
-  })
-}
-
-test "a planned change that's called off gives the time back, and keeps its place in the list" {
-  with_server(() => {
-    operator = open_with_rule("bias", bias_rule.replace(":3,", ":1,"))
-    expect observe(operator, "m83", "08:00").status() == 201
-    ids = ["23:00", "10:00", "01:00"].map(clock => change_instrument(operator, utc(clock)))
-    expect first_need(operator, "until") == utc("10:00")
-    expect operator.delete("{changes_path}/{ids[1]}").status() == 204
-    expect first_need(operator, "until") == utc("20:00")
-
-    listed = operator.get(changes_path)
-    expect List.filled_by(3, i => listed.text_at("changes.{i}.id")) == ids
-    expect listed.text_at("changes.1.withdrawn_by") == "op"
-  })
-}
-
-test "when two people withdraw a change at once, the one who gets 204 is on record" {
-  with_server(() => {
-    (operator, id) = open_with_change()
-    clients = [operator, log_in("admin")]
-    statuses = simulate(
-      only: [],
-      () => tasks.map_index(2, i => clients[i].delete("{changes_path}/{id}").status()),
-    )
-    expect statuses.sorted() == [204, 409]
-    expect operator.get(changes_path).text_at("changes.0.withdrawn_by")
-      == if statuses[0] == 204 { "op" } else { "admin" }
-  })
-}
-
-test "with memory full, a new frame gets 507, a repeat doesn't, and a change can be withdrawn" {
-  with_server(() => {
-    (operator, id) = open_with_change()
-    careful = operator.with_header("idempotency-key", "once")
-    expect observe(careful, "m84", "08:00").status() == 201
-
-    runtime.simulate_memory_shortage(true)
-    for refused in [observe(operator, "m85", "08:00"), expose(operator, "more", "08:00")] {
-      expect refused.status() == 507 and refused.text_at("error") == "memory"
-    }
-
-    // Whoever repeats a frame that was saved is told so.
-    expect observe(careful, "m84", "08:00").status() == 201
-    expect observe(operator, "m84", "08:00").status() == 409
-
-    expect operator.delete("{changes_path}/{id}").status() == 204
-  })
 }
 
 // This runs many times, with a crash, a power loss, a full disk or a failed sync at each write.

@@ -1,8 +1,10 @@
 // The steps that scenes share. A scene runs the real server on a simulated network, disk and clock.
 import json
-import server/scenarios { Reply, TestClient, anonymous, as_user }
+import time
+import server/scenarios { Reply, TestClient, anonymous, as_user, checkpoint, move_clock }
+import ../main { with_server }
 import ../records { Settings }
-import ../samples { moment }
+import ../samples { jan, moment }
 
 // Times
 
@@ -10,6 +12,14 @@ import ../samples { moment }
 pub const tonight = "/instruments/FORS2/nights/2027-02-28"
 
 pub fn utc(clock: Str) -> Moment { moment("2027-03-01T{clock}:00Z") }
+
+// Runs a scene with the clock set to 08:00 on 7 January 2027, an hour before dawn.
+pub fn in_january(scene: fn()) {
+  with_server(() => {
+    move_clock(jan(7, "08:00") - Moment.from_ms(checkpoint().at))
+    scene()
+  })
+}
 
 // Reading replies
 
@@ -21,6 +31,13 @@ pub fn items<T: Owned>(reply: Reply, list: Str, read_item: fn(Str) -> T) -> List
 // Returns one field of each item.
 pub fn column(reply: Reply, list: Str, field: Str) -> List<Text> {
   items(reply, list, item => reply.text_at("{item}.{field}"))
+}
+
+// The time has to be written in the usual way too.
+pub fn time_at(reply: Reply, path: Str) -> Moment {
+  at = moment(reply.text_at(path))
+  expect reply.text_at(path) == time.format(at)
+  at
 }
 
 // Members
@@ -123,6 +140,21 @@ pub fn reject(client: TestClient, name: Str) -> Reply {
 }
 
 pub fn reopened(reply: Reply) -> List<Text> { column(reply, "reopened", "observation") }
+
+pub const changes_path = "/instruments/FORS2/changes"
+
+pub fn log_change(client: TestClient, at: Moment, instrument: Str = "FORS2") -> Reply {
+  body = json.object().put("at", "{at}").put("description", "warm-up").finish()
+  client.post("/instruments/{instrument}/changes", body)
+}
+
+// Returns each need that a change cut off as its kind, its observation and what it lacks.
+pub fn cut_off(reply: Reply) -> List<Text> {
+  items(reply, "cut_off", item => {
+    names = ["kind", "observation"].map(field => reply.text_at("{item}.{field}"))
+    "{names.join(" ")} {reply.int_at("{item}.missing")}"
+  })
+}
 
 // Needs
 
