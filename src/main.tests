@@ -78,135 +78,12 @@ fn change_instrument(client: TestClient, at: Str) -> Text {
   client.post("/instruments/FORS2/changes", body).text_at("id")
 }
 
-test "the work list has flats in twilight and biases after it, and doing it closes every need" {
-  with_server(() => {
-    operator = open_observatory()
-    expect log_in("admin").put("/instruments/FORS2/rules/flat", flat_rule).status() == 201
-    for (name, clock, binning) in [
-      ("a", "03:00", "2x2"),
-      ("b", "01:00", "1x1"),
-      ("c", "05:00", "2x2"),
-    ] {
-      expect observe(operator, name, clock, binning).status() == 201
-    }
-
-    list = operator.get("/work-list")
-    expect list.text_at("night") == "2027-02-28" and list.text_at("dawn.from") == utc("09:47")
-    expect list.json_at("sessions")
-      == `[{"instrument":"FORS2","twilight":true,`
-        + `"from":"2027-03-01T09:47:00.000Z","until":"2027-03-01T10:37:00.000Z","seconds":0,"jobs":[`
-        + `{"kind":"flat","settings":{"filter":"R"},"count":1,"seconds":0,`
-        + `"deadline":"2027-03-02T01:00:00.000Z","observations":["b","a","c"]}]},`
-        + `{"instrument":"FORS2","twilight":false,`
-        + `"from":"2027-03-01T10:37:00.000Z","until":"2027-03-01T13:00:00.000Z","seconds":0,"jobs":[`
-        + `{"kind":"bias","settings":{"binning":"1x1"},"count":3,"seconds":0,`
-        + `"deadline":"2027-03-01T13:00:00.000Z","observations":["b"]},`
-        + `{"kind":"bias","settings":{"binning":"2x2"},"count":3,"seconds":0,`
-        + `"deadline":"2027-03-01T15:00:00.000Z","observations":["a","c"]}]}]`
-
-    wait(2h)
-    expect expose(operator, "flat", "10:00", kind: "flat").status() == 201
-    for binning in ["1x1", "2x2"] {
-      for i in 0..3 {
-        expect expose(operator, "{binning}-{i}", "10:4{i}", binning: binning).status() == 201
-      }
-    }
-
-    expect missing(operator) == [0, 0, 0] and missing(operator, rule_number: 1) == [0, 0, 0]
-    expect operator.get("/work-list").int_at("sessions.size") == 0
-
-    expect reopened(reject(operator, "1x1-0")) == ["b"]
-    expect operator.get("/work-list").int_at("sessions.0.jobs.0.count") == 1
-  })
-}
-
-test "a session moves into the dark when a planned change leaves no daylight" {
-  with_server(() => {
-    operator = open_observatory()
-    expect observe(operator, "m83", "03:00").status() == 201
-    _ = change_instrument(operator, utc("10:30"))
-    list = operator.get("/work-list")
-    expect list.text_at("sessions.0.from") == list.text_at("as_of")
-    expect list.text_at("sessions.0.until") == utc("09:47")
-  })
-}
-
-test "what's still open from an earlier night stays on the work list" {
-  with_server(() => {
-    operator = open_observatory()
-    weekly = bias_rule.replace("720", "10080")
-    expect log_in("admin").put("/instruments/FORS2/rules/bias", weekly).status() == 200
-    expect observe(operator, "m83", "03:00").status() == 201
-    wait(144h)
-    expect operator.get("/work-list").text_at("sessions.0.jobs.0.observations.0") == "m83"
-    wait(24h)
-    expect operator.get("/work-list").int_at("sessions.size") == 0
-  })
-}
-
-test "an observation is at risk if its last chance is within the notice" {
-  with_server(() => {
-    operator = open_observatory()
-    expect log_in("admin").put("/instruments/FORS2/rules/flat", flat_rule).status() == 201
-    expect observe(operator, "m83", "03:00").status() == 201
-    expect at_risk(operator) == ["m83 bias expires_soon", "m83 flat expires_soon"]
-    expect at_risk(operator, "?within_hours=5").is_empty()
-    expect at_risk(operator, "?within_hours=6") == ["m83 bias expires_soon"]
-
-    // The flat's window is open for 18 more hours, but its last twilight is over in about 15.
-    expect at_risk(operator, "?within_hours=16").has("m83 flat expires_soon")
-  })
-}
-
-test "a need that can't be planned is at risk whatever the notice, and says why" {
-  with_server(() => {
-    (operator, admin) = (open_observatory(), log_in("admin"))
-    expect observe(operator, "m83", "03:00").status() == 201
-    expect admin.put("/instruments/FORS2/rules/dark", bias_rule.replace("binning", "seconds"))
-        .status()
-      == 201
-    expect at_risk(operator, "?within_hours=0") == ["m83 dark unknown_setting"]
-    expect admin.delete("/instruments/FORS2/rules/dark").status() == 204
-
-    wait(1h)  // It's now twilight.
-    _ = change_instrument(operator, utc("10:30"))
-    expect at_risk(operator, "?within_hours=0") == ["m83 bias only_twilight_left"]
-    expect operator.get("/work-list").int_at("sessions.size") == 0
-
-    expect admin.put("/instruments/FORS2/rules/bias", bias_rule.replace("-720", "600")).status()
-      == 200
-    expect at_risk(operator, "?within_hours=0") == ["m83 bias no_time_left"]
-  })
-}
-
 // Defines FORS2 with just this rule, and returns an operator whose name is op.
 fn open_with_rule(kind: Str, rule: Str) -> TestClient {
   admin = log_in("admin")
   expect admin.put("/instruments/FORS2", "").status() == 201
   expect admin.put("/instruments/FORS2/rules/{kind}", rule).status() == 201
   hire("op", "operator")
-}
-
-test "the work list says what has no room, and plans the rest once part of it has been taken" {
-  with_server(() => {
-    // The next daylight is from 10:37, and the need's deadline is at 20:00.
-    operator = open_with_rule("bias", bias_rule_with(`"exposure_seconds":14400,"setup_seconds":60`))
-    expect observe(operator, "m83", "08:00").status() == 201
-    for query in ["", "?within_hours=0"] {
-      list = operator.get("/work-list{query}")
-      expect list.int_at("sessions.size") == 0
-      expect list.json_at("at_risk")
-        == `[{"instrument":"FORS2","observation":"m83","kind":"bias","missing":3,`
-          + `"risk":"no_room","deadline":"2027-03-01T20:00:00.000Z","seconds":43260}]`
-    }
-
-    expect expose(operator, "bias", "09:00").status() == 201
-    list = operator.get("/work-list")
-    expect list.int_at("sessions.0.seconds") == 28_860
-    expect list.int_at("sessions.0.jobs.0.seconds") == 28_860
-    expect list.json_at("at_risk.0")
-      .ends_with(`"expires_soon","deadline":"2027-03-01T20:00:00.000Z"}`)
-  })
 }
 
 fn jan(day: Int, clock: Str) -> Text { "2027-01-{day.zero_pad(2)}T{clock}:00.000Z" }
@@ -414,52 +291,6 @@ test "asking with a start changes nothing that's stored, and no other reply, eve
 fn observe_on(client: TestClient, name: Str, at: Str, instrument: Str = "FORS2") {
   body = json.encode(Frame { name, at: moment(at), settings: Map() })
   expect client.post("/instruments/{instrument}/observations", body).status() == 201
-}
-
-const three_long_darks = `"matching":[],"count":3,"exposure_seconds":3600`
-
-test "a need expires soon if the time left after the notice is too short, but an exact fit isn't" {
-  with_server(() => {
-    operator = open_in_january("dark", `"until_minutes":3600,` + three_long_darks)
-    observe_on(operator, "a", jan(7, "02:00"))
-    noon = "?starting={jan(8, "12:00")}"
-    list = operator.get("/work-list{noon}")
-    expect sessions_in(list) == [(jan(8, "12:00"), jan(8, "23:36"), 10_800)]
-    expect at_risk(operator, noon) == ["a dark expires_soon"]
-    expect list.text_at("at_risk.0.deadline") == jan(9, "14:00")
-    expect at_risk(operator, "?starting={jan(9, "12:00")}") == ["a dark no_room"]
-
-    expect at_risk(operator, "{noon}&within_hours=23").is_empty()
-    expect at_risk(operator, "?starting={jan(8, "12:01")}&within_hours=23")
-      == ["a dark expires_soon"]
-  })
-}
-
-test "a need expires soon if its time after the notice is split by a twilight" {
-  with_server(() => {
-    operator = open_in_january("dark", `"until_minutes":2160,` + three_long_darks)
-    observe_on(operator, "a", jan(6, "23:00"))
-    expect at_risk(operator, "?within_hours=23") == ["a dark expires_soon"]
-    expect at_risk(operator, "?within_hours=22").is_empty()
-    for hours in [22, 23] {
-      expect sessions_in(operator.get("/work-list?within_hours={hours}"))
-        == [(jan(7, "10:01"), jan(7, "23:36"), 10_800)]
-    }
-  })
-}
-
-test "two minutes of tomorrow's dawn are a chance only for flats that take no time" {
-  with_server(() => {
-    untimed = `"matching":[],"count":5,"until_minutes":2880,"twilight":true`
-    operator = open_in_january("flat", `"exposure_seconds":90,` + untimed)
-    observe_on(operator, "a", jan(6, "09:08"))
-    expect sessions_in(operator.get("/work-list")) == [(jan(7, "09:05"), jan(7, "10:01"), 450)]
-    expect at_risk(operator) == ["a flat expires_soon"]
-
-    rule = "\{\"from_minutes\":0,{untimed}}"
-    expect log_in("admin").put("/instruments/FORS2/rules/flat", rule).status() == 200
-    expect at_risk(operator).is_empty()
-  })
 }
 
 fn post_change(client: TestClient, at: Str, instrument: Str = "FORS2") -> Reply {

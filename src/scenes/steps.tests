@@ -176,3 +176,10 @@ pub fn at_risk(client: TestClient, query: Str = "") -> List<Text> {
     ["observation", "kind", "risk"].map(field => list.text_at("{item}.{field}")).join(" ")
   })
 }
+
+// Returns each session as its span and its seconds.
+pub fn sessions_in(list: Reply) -> List<(Moment, Moment, Int)> {
+  items(list, "sessions", item => {
+    (time_at(list, "{item}.from"), time_at(list, "{item}.until"), list.int_at("{item}.seconds"))
+  })
+}
