@@ -135,8 +135,8 @@ pub fn expose(
   client.post("/instruments/{instrument}/exposures", json.encode(frame))
 }
 
-pub fn reject(client: TestClient, name: Str) -> Reply {
-  client.post("/instruments/FORS2/exposures/{name}/rejection", `{"reason":"light leak"}`)
+pub fn reject(client: TestClient, name: Str, instrument: Str = "FORS2") -> Reply {
+  client.post("/instruments/{instrument}/exposures/{name}/rejection", `{"reason":"light leak"}`)
 }
 
 pub fn reopened(reply: Reply) -> List<Text> { column(reply, "reopened", "observation") }
