@@ -34,6 +34,14 @@ test "a member changes the password that the admin gave them" {
   })
 }
 
+test "logging out ends that login, and no other" {
+  with_server(() => {
+    (first, second) = (log_in("admin"), log_in("admin"))
+    expect first.post("/logout", "").status() == 204
+    expect first.get("/work-list").status() == 401 and second.get("/work-list").status() == 200
+  })
+}
+
 test "an admin removes another admin, whose rules stay, and nobody else can" {
   with_server(() => {
     (ann, bob, cy) = (hire("ann", "admin"), hire("bob", "admin"), hire("cy", "scientist"))

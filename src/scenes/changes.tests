@@ -5,8 +5,8 @@ import server/scenarios { TestClient, start, wait }
 import ../main { with_server }
 import ../samples { moment }
 import ./steps {
-  RuleBody, bias_rule, changes_path, column, expose, first_need, log_change, log_in, member_path,
-  missing, observe, open_observatory, reject, reopened, time_at, tonight, utc,
+  RuleBody, bias_rule, changes_path, column, expose, first_need, in_january, log_change, log_in,
+  member_path, missing, observe, open_observatory, reject, reopened, time_at, tonight, utc,
 }
 
 with scenarios
@@ -62,6 +62,20 @@ test "a planned change that's called off gives the time back, and keeps its plac
     listed = operator.get(changes_path)
     expect column(listed, "changes", "id") == ids
     expect listed.text_at("changes.1.withdrawn_by") == "op"
+  })
+}
+
+test "a change has to be in a night of the years 2000 to 2199" {
+  in_january(() => {
+    operator = open_observatory()
+    for (at, status) in [
+      ("2000-01-01T15:59:59Z", 400),
+      ("2000-01-01T16:00:00Z", 201),
+      ("2200-01-01T15:59:59Z", 201),
+      ("2200-01-01T16:00:00Z", 400),
+    ] {
+      expect log_change(operator, moment(at)).status() == status
+    }
   })
 }
 

@@ -3,8 +3,8 @@ import tasks
 import server/scenarios { TestClient }
 import ../samples { jan }
 import ./steps {
-  RuleBody, changes_path, cut_off, expose, in_january, log_change, log_in, observe,
-  open_observatory, put_rule, reject, reopened, time_at,
+  RuleBody, changes_path, cut_off, expose, first_need, in_january, january_night, log_change,
+  log_in, observe, open_observatory, put_rule, reject, reopened, time_at,
 }
 
 with scenarios
@@ -40,6 +40,21 @@ test "a change's reply names the needs that it cuts off, and the list of changes
 
     listed = operator.get(changes_path)
     expect listed.int_at("changes.size") == 4 and not listed.contains("cut_off")
+  })
+}
+
+test "a closed need that a change leaves short, but with time, is open again and isn't cut off" {
+  in_january(() => {
+    operator = open_observatory("bias", RuleBody { from_minutes: -720 })
+    expect expose(operator, "bias", jan(7, "02:00")).status() == 201
+    expect observe(operator, "a", jan(7, "05:00")).status() == 201
+    expect first_need(operator, "status", january_night) == "closed"
+
+    reply = log_change(operator, jan(7, "04:00"))
+    expect reply.json_at("cut_off") == "[]" and reply.int_at("cut_off_count") == 0
+    expect first_need(operator, "status", january_night) == "open"
+    expect first_need(operator, "missing", january_night) == "1"
+    expect operator.get("/work-list").json_at("sessions.0.jobs.0.observations") == `["a"]`
   })
 }
 

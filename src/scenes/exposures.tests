@@ -1,10 +1,11 @@
 // Logging exposures, and which needs they count toward.
 import tasks
-import server/scenarios { wait }
+import server/scenarios { start, wait }
 import ../main { with_server }
+import ../samples { jan }
 import ./steps {
-  add_instrument, bias_rule, binned, expose, flat_rule, hire, log_in, missing, observe,
-  open_observatory, put_rule, tonight, utc,
+  RuleBody, add_instrument, bias_rule, binned, expose, first_need, flat_rule, hire, in_january,
+  january_night, log_in, missing, observe, open_observatory, put_rule, time_at, tonight, utc,
 }
 
 with scenarios
@@ -60,6 +61,21 @@ test "when two people log the same exposure at once, it counts once" {
   })
 }
 
+test "an expired need leaves the work list, and closes if an exposure taken in time is logged late" {
+  in_january(() => {
+    operator = open_observatory("bias", RuleBody { until_minutes: 120 })
+    expect observe(operator, "a", jan(7, "03:00")).status() == 201
+    expect first_need(operator, "status", january_night) == "expired"
+    list = operator.get("/work-list")
+    expect list.json_at("sessions") == "[]" and list.json_at("at_risk") == "[]"
+
+    for (clock, status) in [("05:00", "expired"), ("04:59", "closed")] {
+      expect expose(operator, clock, jan(7, clock)).status() == 201
+      expect first_need(operator, "status", january_night) == status
+    }
+  })
+}
+
 test "a sky flat counts only if it was taken in twilight" {
   with_server(() => {
     operator = open_observatory()
@@ -74,5 +90,21 @@ test "a sky flat counts only if it was taken in twilight" {
     expect missing(operator, rule_number: 1) == [1]
     expect expose(operator, "flat", utc("09:47"), kind: "flat").json_at("in_twilight") == "true"
     expect missing(operator, rule_number: 1) == [0]
+  })
+}
+
+test "an exposure that was in twilight stays so when the site is moved" {
+  in_january(() => {
+    operator = open_observatory("flat", RuleBody { twilight: true })
+    night = "/instruments/FORS2/nights/2027-01-05"
+    expect observe(operator, "a", jan(6, "03:00")).status() == 201
+    expect expose(operator, "first", jan(6, "09:50"), kind: "flat").json_at("in_twilight") == "true"
+
+    start(["LATITUDE=-33.45", "LONGITUDE=-70.67"])
+    expect time_at(operator.get("/nights/2027-01-05"), "dawn.until") == jan(6, "09:41")
+    expect operator.get("{night}/exposures").json_at("exposures.0.in_twilight") == "true"
+    expect first_need(operator, "status", night) == "closed"
+    second = expose(operator, "second", jan(6, "09:50"), kind: "flat")
+    expect second.json_at("in_twilight") == "false"
   })
 }

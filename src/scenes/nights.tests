@@ -3,8 +3,8 @@ import server/scenarios { TestClient, start, wait }
 import ../main { with_server }
 import ../samples { jan }
 import ./steps {
-  RuleBody, add_instrument, column, expose, log_change, log_in, observe, open_observatory, tonight,
-  utc,
+  RuleBody, add_instrument, column, expose, in_january, january_night, log_change, log_in, observe,
+  open_observatory, tonight, utc,
 }
 
 with scenarios
@@ -40,6 +40,27 @@ test "a night's observations come in order of time, a page at a time" {
     expect first.text_at("observations.0.name") == "b"
     rest = operator.get("{tonight}/observations?cursor={first.text_at("next")}")
     expect rest.int_at("observations.size") == 1 and rest.text_at("observations.0.name") == "a"
+  })
+}
+
+test "a page has 200 rows, unless its limit is from 1 to 200" {
+  in_january(() => {
+    operator = open_observatory()
+    names = List.filled_by(201, i => "o{i.zero_pad(3)}")
+    for name in names {
+      expect observe(operator, name, jan(7, "07:00")).status() == 201
+    }
+
+    path = "{january_night}/observations"
+    for query in ["", "?limit=200"] {
+      first = operator.get("{path}{query}")
+      expect column(first, "observations", "name") == names[..200]
+      rest = operator.get("{path}?cursor={first.text_at("next")}")
+      expect column(rest, "observations", "name") == names[200..]
+        and not rest.body.contains(`"next":`)
+    }
+
+    for limit in [0, 201] { expect operator.get("{path}?limit={limit}").status() == 400 }
   })
 }
 

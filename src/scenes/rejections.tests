@@ -2,7 +2,11 @@
 import tasks
 import server/scenarios { wait }
 import ../main { with_server }
-import ./steps { binned, expose, hire, missing, observe, open_observatory, reject, reopened, utc }
+import ../samples { jan }
+import ./steps {
+  RuleBody, binned, expose, first_need, hire, in_january, january_night, log_in, missing, observe,
+  open_observatory, put_rule, reject, reopened, utc,
+}
 
 with scenarios
 
@@ -36,6 +40,23 @@ test "a rejection reopens only the needs that are left short" {
     expect reject(operator, "11:30").text_at("error") == "already_rejected"
     expect reject(operator, "other").status() == 404
     expect missing(operator) == [2, 1, 3]
+  })
+}
+
+test "a rejection reopens nothing while its rule is removed, but counts once the rule is back" {
+  in_january(() => {
+    (operator, admin) = (open_observatory("bias", RuleBody {}), log_in("admin"))
+    expect observe(operator, "a", jan(7, "03:00")).status() == 201
+    expect expose(operator, "bias", jan(7, "04:00")).status() == 201
+    expect admin.delete("/instruments/FORS2/rules/bias").status() == 204
+    expect operator.get("{january_night}/observations").json_at("observations.0.needs") == "[]"
+    reply = reject(operator, "bias")
+    expect reply.status() == 200 and reply.json_at("reopened") == "[]"
+
+    expect put_rule(admin, "bias", RuleBody {}).status() == 201
+    expect first_need(operator, "status", january_night) == "open"
+    expect first_need(operator, "missing", january_night) == "1"
+    expect operator.get("/work-list").json_at("sessions.0.jobs.0.observations") == `["a"]`
   })
 }
 

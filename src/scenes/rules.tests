@@ -4,8 +4,8 @@ import ../main { with_server }
 import ../records { Settings }
 import ../samples { with_filter }
 import ./steps {
-  RuleBody, at_risk, bias_rule, expose, first_need, hire, items, log_in, missing, observe,
-  open_observatory, put_rule, reject, reopened, tonight, utc,
+  RuleBody, add_instrument, at_risk, bias_rule, expose, first_need, hire, items, log_in, missing,
+  observe, open_observatory, put_rule, reject, reopened, tonight, utc,
 }
 
 with scenarios
@@ -169,5 +169,23 @@ test "any one setting that differs sets a rule aside, and one that's left out do
     listed = operator.get("{tonight}/observations")
     expect items(listed, "observations", item => listed.int_at("{item}.needs.size"))
       == [1, 1, 0, 0, 0]
+  })
+}
+
+test "putting a rule again resets the fields that are left out" {
+  with_server(() => {
+    add_instrument("arc", RuleBody {
+      ..arc_rule,
+      twilight: true,
+      exposure_seconds: 40,
+      setup_seconds: 60,
+      seconds_from: "grism",
+    })
+
+    admin = log_in("admin")
+    expect put_rule(admin, "arc", RuleBody {}).status() == 200
+    expect admin.get("/instruments").json_at("instruments.0.rules.arc")
+      == `{"only_when":{},"matching":[],"count":1,"from_minutes":0,"until_minutes":720,`
+        + `"twilight":false,"exposure_seconds":0,"setup_seconds":0}`
   })
 }

@@ -3,8 +3,8 @@ import tasks
 import server/scenarios { Reply, anonymous, stored_rows, wait }
 import ../samples { jan }
 import ./steps {
-  RuleBody, at_risk, binned, changes_path, in_january, observe, open_observatory, sessions_in,
-  time_at, tonight,
+  RuleBody, at_risk, binned, changes_path, in_january, january_night, observe, open_observatory,
+  sessions_in, time_at, tonight,
 }
 
 with scenarios
@@ -116,7 +116,7 @@ test "asking with a start changes nothing that's stored, and no other reply, eve
   in_january(() => {
     operator = open_observatory("bias", five_biases)
     expect observe(operator, "a", jan(7, "07:00")).status() == 201
-    (rows, page) = (stored_rows(), "/instruments/FORS2/nights/2027-01-06/observations")
+    (rows, page) = (stored_rows(), "{january_night}/observations")
     paths = ["", starting("12:00"), starting("20:00")].map(query => "/work-list{query}")
     needs = operator.get(page).body
     alone = paths.map(path => without_clock(operator.get(path)))

@@ -13,6 +13,9 @@ pub const tonight = "/instruments/FORS2/nights/2027-02-28"
 
 pub fn utc(clock: Str) -> Moment { moment("2027-03-01T{clock}:00Z") }
 
+// The night that ends on the morning of `in_january`.
+pub const january_night = "/instruments/FORS2/nights/2027-01-06"
+
 // Runs a scene with the clock set to 08:00 on 7 January 2027, an hour before dawn.
 pub fn in_january(scene: fn()) {
   with_server(() => {
@@ -164,9 +167,9 @@ pub fn missing(client: TestClient, rule_number: Int = 0) -> List<Int> {
   items(listed, "observations", item => listed.int_at("{item}.needs.{rule_number}.missing"))
 }
 
-// A field of the first need of tonight's first observation.
-pub fn first_need(client: TestClient, field: Str) -> Text {
-  client.get("{tonight}/observations").text_at("observations.0.needs.0.{field}")
+// A field of the first need of a night's first observation.
+pub fn first_need(client: TestClient, field: Str, night: Str = tonight) -> Text {
+  client.get("{night}/observations").text_at("observations.0.needs.0.{field}")
 }
 
 // Returns each entry as the observation, the kind and the risk.

@@ -23,6 +23,15 @@ test "an observation is at risk if its last chance is within the notice" {
   })
 }
 
+test "the notice is from 0 to 1,000 hours" {
+  in_january(() => {
+    operator = open_observatory()
+    for (hours, status) in [(-1, 400), (0, 200), (1_000, 200), (1_001, 400)] {
+      expect operator.get("/work-list?within_hours={hours}").status() == status
+    }
+  })
+}
+
 test "a need that can't be planned is at risk whatever the notice, and says why" {
   with_server(() => {
     (operator, admin) = (open_observatory(), log_in("admin"))
