@@ -7,7 +7,7 @@ import ./needs { Need }
 import ./records { Exposure, Observation, Rule, SettingList, Settings }
 import ./room { Request }
 import ./sessions { Schedule }
-import ./sky { Periods, Site }
+import ./sky { Stretches, Site }
 import ./spans { holds, Span }
 import ./state { found_need_is_owed, NeedId, State }
 
@@ -203,10 +203,11 @@ fn plan_part(
   owed = open_needs(state, instrument, twilight, now)
   latest = owed.last()?.need.window.until else return Part {}
   ahead = Span { from: start, until: latest }
-  periods = site.periods(ahead)
-  slots = slots_for(twilight, periods)
-  layout = plan_sessions(instrument, twilight, owed, slots)
-  prove is_crowded(instrument, twilight, state, site, now, start) or layout.is_fewest(owed, slots)
+  sky_ahead = site.stretches(ahead)
+  stretches = stretches_for(twilight, sky_ahead)
+  layout = plan_sessions(instrument, twilight, owed, stretches)
+  prove is_crowded(instrument, twilight, state, site, now, start)
+    or layout.is_fewest(owed, stretches)
 
   var at_risk = List<AtRisk>()
   for done, item in owed {
@@ -216,10 +217,10 @@ fn plan_part(
 
     has_session = layout.session_of[done] is not none
     proof risk_is_true(
-      item, has_session, state, site, instrument, twilight, now, ahead, slots, periods.twilight,
-      soon,
+      item, has_session, state, site, instrument, twilight, now, ahead, stretches,
+      sky_ahead.twilight, soon,
     )
-    risk = risk_of(item, has_session, slots, periods.twilight, soon) else continue
+    risk = risk_of(item, has_session, stretches, sky_ahead.twilight, soon) else continue
     Owed { observation, kind, need, seconds, .. } = item
     at_risk.push(AtRisk {
       instrument,
@@ -233,15 +234,15 @@ fn plan_part(
   }
 
   prove every session in layout.sessions { is_worth_doing(session, state, site, start) } by {
-    session_is_worth_doing(session, owed, state, site, now, ahead, slots)
+    session_is_worth_doing(session, owed, state, site, now, ahead, stretches)
   }
 
   prove every rival: List<Visit> {
-    if layout.is_fewest(owed, slots) and meets_all(rival, state, site, start) {
+    if layout.is_fewest(owed, stretches) and meets_all(rival, state, site, start) {
       layout.sessions.size <= visits_under(twilight, instrument, rival, site)
     }
   } by {
-    rival_is_enough(rival, owed, state, site, instrument, twilight, now, ahead, slots)
+    rival_is_enough(rival, owed, state, site, instrument, twilight, now, ahead, stretches)
   }
 
   Part { sessions: layout.sessions, at_risk }
@@ -249,8 +250,8 @@ fn plan_part(
 
 // Twilight is only for what requires it. The rest would rather be in daylight, since the dark is
 // for observing.
-fn slots_for(twilight: Bool, periods: Periods) -> List<Span> {
-  if twilight { periods.twilight } else { periods.daylight + periods.dark }
+fn stretches_for(twilight: Bool, all: Stretches) -> List<Span> {
+  if twilight { all.twilight } else { all.daylight + all.dark }
 }
 
 // Returns those that require twilight, or else the others, from every night. The earliest deadline
@@ -338,13 +339,20 @@ fn open_under_rule(
   owed
 }
 
-fn risk_of(owed: Owed, has_session: Bool, slots: [Span], twilights: [Span], soon: Moment) -> Risk? {
+fn risk_of(
+  owed: Owed,
+  has_session: Bool,
+  stretches: [Span],
+  twilights: [Span],
+  soon: Moment,
+) -> Risk? {
   // A need is only left off the list if it has a session, and would still fit at `soon` or later.
-  claim (result is none) == (has_session and owed.is_plannable() and owed.fits_from(soon, slots))
-  claim (result is none | some(:expires_soon)) == (has_session and owed.has_time_in(slots))
-  claim (result is some(:no_room)) == (not has_session and owed.has_time_in(slots))
+  claim (result is none)
+    == (has_session and owed.is_plannable() and owed.fits_from(soon, stretches))
+  claim (result is none | some(:expires_soon)) == (has_session and owed.has_time_in(stretches))
+  claim (result is some(:no_room)) == (not has_session and owed.has_time_in(stretches))
   claim (result is some(:only_twilight_left))
-    == (not owed.has_time_in(slots) and owed.has_time_in(twilights))
+    == (not owed.has_time_in(stretches) and owed.has_time_in(twilights))
   claim (result is some(:unknown_setting)) == not owed.is_known
   claim (result is some(:unknown_length)) == (owed.is_known and owed.seconds is none)
 
@@ -353,10 +361,10 @@ fn risk_of(owed: Owed, has_session: Bool, slots: [Span], twilights: [Span], soon
   window = owed.need.window
   if has_session {
     later = Span { ..window, from: max(window.from, soon) }
-    if slots.any(slot => later.overlap(slot).has_room_for(seconds)) { return none }
+    if stretches.any(stretch => later.overlap(stretch).has_room_for(seconds)) { return none }
   }
 
-  if sessions.last_chance(window, slots) is not none {
+  if sessions.last_chance(window, stretches) is not none {
     return if has_session { :expires_soon } else { :no_room }
   }
 
@@ -369,33 +377,39 @@ data Layout {
 }
 
 // The fewest sessions stand if they all have room. Otherwise needs get room one at a time.
-fn plan_sessions(instrument: Str, twilight: Bool, owed: [Owed], slots: [Span]) -> Layout {
-  claim result.is_good(instrument, twilight, owed, slots)
-  claim result.is_fewest(owed, slots)
-    or (not take_no_time(owed) and fewest_with_room(instrument, twilight, owed, slots) is none)
+fn plan_sessions(instrument: Str, twilight: Bool, owed: [Owed], stretches: [Span]) -> Layout {
+  claim result.is_good(instrument, twilight, owed, stretches)
+  claim result.is_fewest(owed, stretches)
+    or (not take_no_time(owed) and fewest_with_room(instrument, twilight, owed, stretches) is none)
 
-  if fewest_with_room(instrument, twilight, owed, slots) is some(fewest) { return fewest }
+  if fewest_with_room(instrument, twilight, owed, stretches) is some(fewest) { return fewest }
 
   // The search for room isn't proved, so its answer is checked.
-  schedule = by_urgency(owed, slots)
-  if not schedule.is_sound(windows_of(owed), slots) { panic("a session is out of place") }
-  lay_out(instrument, twilight, owed, schedule, proof_only(slots))
+  schedule = by_urgency(owed, stretches)
+  if not schedule.is_sound(windows_of(owed), stretches) { panic("a session is out of place") }
+  lay_out(instrument, twilight, owed, schedule, proof_only(stretches))
     else panic("a session has no room")
 }
 
 fn windows_of(owed: [Owed]) -> List<Span> { owed.map(item => item.plannable_window()) }
 
-fn fewest_with_room(instrument: Str, twilight: Bool, owed: [Owed], slots: [Span]) -> Layout? {
+fn fewest_with_room(instrument: Str, twilight: Bool, owed: [Owed], stretches: [Span]) -> Layout? {
   claim if result is some(layout) {
-    layout.is_good(instrument, twilight, owed, slots) and layout.is_fewest(owed, slots)
+    layout.is_good(instrument, twilight, owed, stretches) and layout.is_fewest(owed, stretches)
   }
 
   claim if take_no_time(owed) { result is not none }
 
-  lay_out(instrument, twilight, owed, sessions.schedule(windows_of(owed), slots), proof_only(slots))
+  lay_out(
+    instrument,
+    twilight,
+    owed,
+    sessions.schedule(windows_of(owed), stretches),
+    proof_only(stretches),
+  )
 }
 
-fn by_urgency(owed: [Owed], slots: [Span]) -> Schedule {
+fn by_urgency(owed: [Owed], stretches: [Span]) -> Schedule {
   // Every need may be unlike the others, so these keys borrow their text.
   var job_numbers = Map<(Str, List<Str>), Size>()
   var requests = List<Request?>.filled(owed.size, none)
@@ -410,7 +424,7 @@ fn by_urgency(owed: [Owed], slots: [Span]) -> Schedule {
 
   var turns: List<Size> = List.filled_by(owed.size, i => i)
   turns.sort_by(i => (owed[i].need.window.until, owed[i].kind[..], owed[i].observation[..]))
-  room.allot(requests, turns, slots)
+  room.allot(requests, turns, stretches)
 }
 
 // Puts each need in a job of the session that the schedule gives it. Returns none as soon as one
@@ -420,11 +434,11 @@ fn lay_out(
   twilight: Bool,
   owed: [Owed],
   schedule: Schedule,
-  slots: ProofOnly<[Span]>,
+  stretches: ProofOnly<[Span]>,
 ) -> Layout? {
-  proved require schedule.keeps_to(owed.map(item => item.plannable_window()), slots)
+  proved require schedule.keeps_to(owed.map(item => item.plannable_window()), stretches)
   claim if result is some(layout) {
-    layout.is_good(instrument, twilight, owed, slots)
+    layout.is_good(instrument, twilight, owed, stretches)
       and layout.sessions.size == schedule.sessions.size
       and layout.session_of == schedule.session_of
   }
@@ -462,7 +476,7 @@ fn lay_out(
     invariant every session in planned {
       session.instrument == instrument
         and session.twilight == twilight
-        and is_within(session, slots)
+        and is_within(session, stretches)
         and serves_only(session, owed)
         and has_room(session)
     }

@@ -144,8 +144,8 @@ spec fn is_crowded(
   opaque
   owed = open_needs(state, instrument, twilight, now)
   latest = owed.last()?.need.window.until else return false
-  slots = slots_for(twilight, site.periods(Span { from: start, until: latest }))
-  fewest_with_room(instrument, twilight, owed, slots) is none and any id: NeedId {
+  stretches = stretches_for(twilight, site.stretches(Span { from: start, until: latest }))
+  fewest_with_room(instrument, twilight, owed, stretches) is none and any id: NeedId {
     id.instrument == instrument
       and state.is_open(id, now)
       and state.requires_twilight(id) == twilight
@@ -244,8 +244,8 @@ spec fn is_planned(id: NeedId, planned: [Session]) -> Bool {
   any session in planned { has_job_for(session, id) }
 }
 
-spec fn is_within(session: Session, slots: [Span]) -> Bool {
-  session.from < session.until and any slot in slots { slot.contains(session.span()) }
+spec fn is_within(session: Session, stretches: [Span]) -> Bool {
+  session.from < session.until and any stretch in stretches { stretch.contains(session.span()) }
 }
 
 // A job takes the exposures that a need lacks, and has the time for them.
@@ -268,12 +268,19 @@ spec fn serves_only(session: Session, owed: [Owed]) -> Bool {
   }
 }
 
-// Its sessions keep to the slots and don't overlap, and are for the needs that it says have one.
-spec fn Layout.is_good(self, instrument: Str, twilight: Bool, owed: [Owed], slots: [Span]) -> Bool {
+// Its sessions keep to the stretches and don't overlap, and are for the needs that it says have
+// one.
+spec fn Layout.is_good(
+  self,
+  instrument: Str,
+  twilight: Bool,
+  owed: [Owed],
+  stretches: [Span],
+) -> Bool {
   (every session in @sessions {
     session.instrument == instrument
       and session.twilight == twilight
-      and is_within(session, slots)
+      and is_within(session, stretches)
       and serves_only(session, owed)
       and has_room(session)
   })
@@ -285,18 +292,18 @@ spec fn Layout.is_good(self, instrument: Str, twilight: Bool, owed: [Owed], slot
 }
 
 // It leaves out no need that has any time, and no other plan that does so has fewer sessions.
-spec fn Layout.is_fewest(self, owed: [Owed], slots: [Span]) -> Bool {
+spec fn Layout.is_fewest(self, owed: [Owed], stretches: [Span]) -> Bool {
   @session_of.size == owed.size
     and (every i, item in owed {
-      if item.has_time_in(slots) { @session_of[i] is not none }
+      if item.has_time_in(stretches) { @session_of[i] is not none }
     })
     and every times: List<Moment> {
-      if is_enough_for(times, owed, slots) { @sessions.size <= times.size }
+      if is_enough_for(times, owed, stretches) { @sessions.size <= times.size }
     }
 }
 
-spec fn Owed.has_time_in(self, slots: [Span]) -> Bool {
-  @is_plannable() and sessions.can_be_met(@need.window, slots)
+spec fn Owed.has_time_in(self, stretches: [Span]) -> Bool {
+  @is_plannable() and sessions.can_be_met(@need.window, stretches)
 }
 
 spec fn take_no_time(owed: [Owed]) -> Bool {
@@ -322,34 +329,34 @@ proof fn open_need_is_owed(
   claim is_owed(item, state, instrument, rule.twilight, now)
 }
 
-// The slots are just the times of `ahead` that have this sky.
-spec fn are_slots(slots: [Span], site: Site, twilight: Bool, ahead: Span) -> Bool {
+// The stretches are just the times of `ahead` that have this sky.
+spec fn are_stretches(stretches: [Span], site: Site, twilight: Bool, ahead: Span) -> Bool {
   opaque
   every time: Moment {
-    holds(slots, time) == (ahead.has(time) and site.is_twilight(time) == twilight)
+    holds(stretches, time) == (ahead.has(time) and site.is_twilight(time) == twilight)
   }
 }
 
-spec fn Owed.fits_from(self, soon: Moment, slots: [Span]) -> Bool {
-  any slot in slots {
-    from = max(max(slot.from, @need.window.from), soon)
-    until = min(slot.until, @need.window.until)
+spec fn Owed.fits_from(self, soon: Moment, stretches: [Span]) -> Bool {
+  any stretch in stretches {
+    from = max(max(stretch.from, @need.window.from), soon)
+    until = min(stretch.until, @need.window.until)
     from < until and 1s * (@seconds else 0) <= until - from
   }
 }
 
-// No slot ends partway through a stretch of sky, unless `ahead` does.
-spec fn are_whole(slots: [Span], site: Site, ahead: Span) -> Bool {
+// None is cut short, unless by the end of `ahead`.
+spec fn are_whole(stretches: [Span], site: Site, ahead: Span) -> Bool {
   opaque
-  every slot in slots { slot.until == ahead.until or site.is_edge(slot.until) }
+  every stretch in stretches { stretch.until == ahead.until or site.is_edge(stretch.until) }
 }
 
-proof fn met_at_some_time(window: Span, slots: [Span]) {
-  claim sessions.can_be_met(window, slots)
-    == any time: Moment { window.has(time) and holds(slots, time) }
+proof fn met_at_some_time(window: Span, stretches: [Span]) {
+  claim sessions.can_be_met(window, stretches)
+    == any time: Moment { window.has(time) and holds(stretches, time) }
 }
 
-proof fn chances_are_slots(
+proof fn chances_are_stretches(
   item: Owed,
   state: State,
   site: Site,
@@ -357,19 +364,20 @@ proof fn chances_are_slots(
   twilight: Bool,
   now: Moment,
   ahead: Span,
-  slots: [Span],
+  stretches: [Span],
 ) {
-  require is_owed(item, state, instrument, twilight, now), are_slots(slots, site, twilight, ahead)
+  require is_owed(item, state, instrument, twilight, now),
+    are_stretches(stretches, site, twilight, ahead)
   require item.need.window.until <= ahead.until
   claim every time: Moment {
     is_chance(time, item.id(instrument), state, site, ahead.from)
-      == (item.is_plannable() and item.need.window.has(time) and holds(slots, time))
+      == (item.is_plannable() and item.need.window.has(time) and holds(stretches, time))
   }
 
-  claim has_chance(item.id(instrument), state, site, ahead.from) == item.has_time_in(slots)
+  claim has_chance(item.id(instrument), state, site, ahead.from) == item.has_time_in(stretches)
 }
 
-proof fn room_is_in_a_slot(
+proof fn room_is_in_a_stretch(
   item: Owed,
   state: State,
   site: Site,
@@ -377,12 +385,13 @@ proof fn room_is_in_a_slot(
   twilight: Bool,
   now: Moment,
   ahead: Span,
-  slots: [Span],
+  stretches: [Span],
   soon: Moment,
 ) {
-  require is_owed(item, state, instrument, twilight, now), are_slots(slots, site, twilight, ahead)
-  require are_whole(slots, site, ahead), item.need.window.until <= ahead.until
-  claim if item.is_plannable() and item.fits_from(soon, slots) {
+  require is_owed(item, state, instrument, twilight, now),
+    are_stretches(stretches, site, twilight, ahead)
+  require are_whole(stretches, site, ahead), item.need.window.until <= ahead.until
+  claim if item.is_plannable() and item.fits_from(soon, stretches) {
     can_wait(item.id(instrument), state, site, ahead.from, soon)
   } else {
     is_pressing(item.id(instrument), state, site, ahead.from, soon)
@@ -390,11 +399,11 @@ proof fn room_is_in_a_slot(
 
   spec id = item.id(instrument)
   spec window = item.need.window
-  chances_are_slots(item, state, site, instrument, twilight, now, ahead, slots)
-  prove every slot in slots {
+  chances_are_stretches(item, state, site, instrument, twilight, now, ahead, stretches)
+  prove every stretch in stretches {
     part = Span {
-      from: max(max(slot.from, window.from), soon),
-      until: min(slot.until, window.until),
+      from: max(max(stretch.from, window.from), soon),
+      until: min(stretch.until, window.until),
     }
 
     if item.is_plannable()
@@ -408,13 +417,13 @@ proof fn room_is_in_a_slot(
     if soon <= span.from
         and site.is_one_stretch(span)
         and is_room(span, id, state, site, ahead.from) {
-      item.is_plannable() and item.fits_from(soon, slots)
+      item.is_plannable() and item.fits_from(soon, stretches)
     }
   } by {
     prove is_chance(span.from, id, state, site, ahead.from)
 
-    // The slot that it begins in can't end before it does.
-    prove any slot in slots { slot.has(span.from) and span.until <= slot.until }
+    // The stretch that it begins in can't end before it does.
+    prove any stretch in stretches { stretch.has(span.from) and span.until <= stretch.until }
   }
 }
 
@@ -427,14 +436,15 @@ proof fn risk_is_true(
   twilight: Bool,
   now: Moment,
   ahead: Span,
-  slots: [Span],
+  stretches: [Span],
   twilights: [Span],
   soon: Moment,
 ) {
-  require is_owed(item, state, instrument, twilight, now), are_slots(slots, site, twilight, ahead)
-  require are_slots(twilights, site, true, ahead), are_whole(slots, site, ahead)
+  require is_owed(item, state, instrument, twilight, now),
+    are_stretches(stretches, site, twilight, ahead)
+  require are_stretches(twilights, site, true, ahead), are_whole(stretches, site, ahead)
   require item.need.window.until <= ahead.until
-  claim if risk_of(item, has_session, slots, twilights, soon) returns found {
+  claim if risk_of(item, has_session, stretches, twilights, soon) returns found {
     if found is some(risk) {
       is_true(
         AtRisk {
@@ -457,8 +467,8 @@ proof fn risk_is_true(
     }
   }
 
-  chances_are_slots(item, state, site, instrument, twilight, now, ahead, slots)
-  room_is_in_a_slot(item, state, site, instrument, twilight, now, ahead, slots, soon)
+  chances_are_stretches(item, state, site, instrument, twilight, now, ahead, stretches)
+  room_is_in_a_stretch(item, state, site, instrument, twilight, now, ahead, stretches, soon)
   met_at_some_time(item.need.window, twilights)
 }
 
@@ -469,14 +479,14 @@ proof fn session_is_worth_doing(
   site: Site,
   now: Moment,
   ahead: Span,
-  slots: [Span],
+  stretches: [Span],
 ) {
   require every item in owed {
     is_owed(item, state, session.instrument, session.twilight, now)
   }
 
-  require are_slots(slots, site, session.twilight, ahead),
-    is_within(session, slots),
+  require are_stretches(stretches, site, session.twilight, ahead),
+    is_within(session, stretches),
     serves_only(session, owed)
   claim is_worth_doing(session, state, site, ahead.from)
 
@@ -499,9 +509,9 @@ spec fn visits_under(twilight: Bool, instrument: Str, plan: [Visit], site: Site)
   plan.count(visit => visit.instrument == instrument and site.is_twilight(visit.at) == twilight)
 }
 
-spec fn is_enough_for(times: [Moment], owed: [Owed], slots: [Span]) -> Bool {
-  (every time in times { holds(slots, time) }) and every item in owed {
-    if item.has_time_in(slots) {
+spec fn is_enough_for(times: [Moment], owed: [Owed], stretches: [Span]) -> Bool {
+  (every time in times { holds(stretches, time) }) and every item in owed {
+    if item.has_time_in(stretches) {
       any time in times { item.need.window.has(time) }
     }
   }
@@ -516,28 +526,28 @@ proof fn rival_is_enough(
   twilight: Bool,
   now: Moment,
   ahead: Span,
-  slots: [Span],
+  stretches: [Span],
 ) {
   require every item in owed {
     is_owed(item, state, instrument, twilight, now) and item.need.window.until <= ahead.until
   }
 
-  require are_slots(slots, site, twilight, ahead), meets_all(rival, state, site, ahead.from)
+  require are_stretches(stretches, site, twilight, ahead), meets_all(rival, state, site, ahead.from)
   claim any times: List<Moment> {
-    is_enough_for(times, owed, slots)
+    is_enough_for(times, owed, stretches)
       and times.size <= visits_under(twilight, instrument, rival, site)
   }
 
   spec times = rival
-    .filter(visit => visit.instrument == instrument and holds(slots, visit.at))
+    .filter(visit => visit.instrument == instrument and holds(stretches, visit.at))
     .map(visit => visit.at)
   prove every item in owed {
-    if item.has_time_in(slots) {
+    if item.has_time_in(stretches) {
       any time in times { item.need.window.has(time) }
     }
   } by {
-    // The rival visits at one of this need's chances, and those are all in the slots.
-    chances_are_slots(item, state, site, instrument, twilight, now, ahead, slots)
+    // The rival visits at one of this need's chances, and those are all in the stretches.
+    chances_are_stretches(item, state, site, instrument, twilight, now, ahead, stretches)
     prove any visit in rival {
       visit.instrument == instrument
         and is_chance(visit.at, item.id(instrument), state, site, ahead.from)

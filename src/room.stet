@@ -11,9 +11,9 @@ pub data Request {
 }
 
 // `turns` has the requests' positions, in order of deadline. A request is none if its need can't be
-// planned. The slots are in order of preference, and mustn't overlap.
-pub fn allot(requests: [Request?], turns: [Size], slots: [Span]) -> Schedule {
-  var diary = Diary(slots), places = List<Place?>.filled(requests.size, none)
+// planned. The stretches are in order of preference, and mustn't overlap.
+pub fn allot(requests: [Request?], turns: [Size], stretches: [Span]) -> Schedule {
+  var diary = Diary(stretches), places = List<Place?>.filled(requests.size, none)
   for i in turns {
     request = requests[i] else continue
     places[i] = diary.share_job(request) else diary.add_job(request)
@@ -34,11 +34,13 @@ type Diary {
   runs: Map<Size, List<Run>> = Map(),  // by their job's number, and then in order of time
 }
 
-fn Diary.new(slots: [Span]) -> Diary {
-  stretches = slots.sorted_by(slot => slot.from)
+fn Diary.new(stretches: [Span]) -> Diary {
+  in_order = stretches.sorted_by(stretch => stretch.from)
   Diary {
-    timetables: stretches.map(stretch => Timetable(stretch)),
-    preferred: slots.map(slot => stretches.partition_point(stretch => stretch.from < slot.from)),
+    timetables: in_order.map(stretch => Timetable(stretch)),
+    preferred: stretches.map(
+      stretch => in_order.partition_point(other => other.from < stretch.from)
+    ),
   }
 }
 

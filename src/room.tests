@@ -6,11 +6,11 @@ fn request(from: Int, until: Int, minutes: Int, job: Size) -> Request {
   Request { window: between(from, until), seconds: 60 * minutes, job }
 }
 
-fn allot_in_order(requests: [Request], slots: [Span]) -> Schedule {
-  allot(requests.map(each => some(each)), List.filled_by(requests.size, i => i), slots)
+fn allot_in_order(requests: [Request], stretches: [Span]) -> Schedule {
+  allot(requests.map(each => some(each)), List.filled_by(requests.size, i => i), stretches)
 }
 
-test "a need takes the first slot with room, and later needs get their turn if it finds none" {
+test "a need takes the first stretch with room, and later needs get their turn if it finds none" {
   requests = [
     request(0, 900, 80, 0),
     request(0, 900, 45, 1),
@@ -56,9 +56,9 @@ fn random_wishes(edit rng: Rng) -> List<Wish> {
 test "needs get just the room that a slow model gives them" (seed: u64) {
   var rng = random.new(seed)
   wishes = random_wishes(edit rng)
-  var slots = List.filled_by(3, i => between(25 * i, 25 * i + 1 + rng.below(25)))
-  rng.shuffle(edit slots)
-  if rng.below(2) == 0 { slots = [between(0, 75)] }
+  var stretches = List.filled_by(3, i => between(25 * i, 25 * i + 1 + rng.below(25)))
+  rng.shuffle(edit stretches)
+  if rng.below(2) == 0 { stretches = [between(0, 75)] }
 
   requests = wishes.map(wish => Request {
     window: wish.window,
@@ -66,8 +66,8 @@ test "needs get just the room that a slow model gives them" (seed: u64) {
     job: wish.job.to_int() else panic("it's a number"),
   })
 
-  found = allot_in_order(requests, slots)
-  expected = room_model.give_room(wishes, slots)
+  found = allot_in_order(requests, stretches)
+  expected = room_model.give_room(wishes, stretches)
   expect found.sessions == expected.map(listing => listing.span)
   for i in 0..wishes.size {
     expect found.session_of[i] == expected.find_where(listing => listing.wishes.has(i))

@@ -1,42 +1,40 @@
-// Groups windows into the fewest sessions. A window is when a need can be met, and the slots are
-// the stretches of time in which a session may be held.
-import ./spans { Span }
+// Groups windows into the fewest sessions. A window is when a need can be met, and the
+// stretches are the spans of suitable sky in which a session may be held.
+import ./spans { holds, Span }
 
-pub spec fn is_in_slot(slots: [Span], time: Moment) -> Bool {
-  any slot in slots { slot.has(time) }
+pub spec fn can_be_met(window: Span, stretches: [Span]) -> Bool {
+  any stretch in stretches {
+    max(stretch.from, window.from) < min(stretch.until, window.until)
+  }
 }
 
-pub spec fn can_be_met(window: Span, slots: [Span]) -> Bool {
-  any slot in slots { max(slot.from, window.from) < min(slot.until, window.until) }
-}
-
-// Sessions at these times keep to the slots, and meet every window that can be met.
-pub spec fn is_enough(times: [Moment], windows: [Span], slots: [Span]) -> Bool {
-  (every time in times { is_in_slot(slots, time) }) and every window in windows {
-    if can_be_met(window, slots) {
+// Sessions at these times keep to the stretches, and meet every window that can be met.
+pub spec fn is_enough(times: [Moment], windows: [Span], stretches: [Span]) -> Bool {
+  (every time in times { holds(stretches, time) }) and every window in windows {
+    if can_be_met(window, stretches) {
       any time in times { window.has(time) }
     }
   }
 }
 
-// Returns the last instant of a window that's in a slot.
-pub fn last_chance(window: Span, slots: [Span]) -> Moment? {
-  claim (result is not none) == can_be_met(window, slots)
-  claim if result is some(last) { window.has(last) and is_in_slot(slots, last) }
+// Returns the last instant of a window that's in a stretch.
+pub fn last_chance(window: Span, stretches: [Span]) -> Moment? {
+  claim (result is not none) == can_be_met(window, stretches)
+  claim if result is some(last) { window.has(last) and holds(stretches, last) }
   claim if result is some(last) {
-    every slot in slots {
-      window.overlap(slot).is_empty() or window.overlap(slot).until <= last + 1us
+    every stretch in stretches {
+      window.overlap(stretch).is_empty() or window.overlap(stretch).until <= last + 1us
     }
   }
 
   var latest: Moment? = none
-  for done, slot in slots {
-    invariant every earlier in slots[..done] {
+  for done, stretch in stretches {
+    invariant every earlier in stretches[..done] {
       window.overlap(earlier).is_empty()
         or (latest is some(last) and window.overlap(earlier).until <= last + 1us)
     }
 
-    usable = window.overlap(slot)
+    usable = window.overlap(stretch)
     if usable.is_empty() { continue }
     last = usable.until - 1us
     latest = max(latest else last, last)
@@ -48,30 +46,30 @@ pub fn last_chance(window: Span, slots: [Span]) -> Moment? {
 data Chance { window: Span, last: Moment }
 
 // A window has the time at position k, but not the one before it, and has no chance after it.
-spec fn calls_for(window: Span, times: [Moment], k: Int, slots: [Span]) -> Bool {
-  window.has(times[k]) and (k == 0 or times[k - 1] < window.from) and every slot in slots {
-    window.overlap(slot).is_empty() or window.overlap(slot).until <= times[k] + 1us
+spec fn calls_for(window: Span, times: [Moment], k: Int, stretches: [Span]) -> Bool {
+  window.has(times[k]) and (k == 0 or times[k - 1] < window.from) and every stretch in stretches {
+    window.overlap(stretch).is_empty() or window.overlap(stretch).until <= times[k] + 1us
   }
 }
 
 // Whichever window's last chance comes first needs a session by then, and holding it at that very
 // instant lets the most other windows join.
-fn fewest_times(windows: [Span], slots: [Span]) -> List<Moment> {
-  claim result.is_sorted() and is_enough(result, windows, slots)
+fn fewest_times(windows: [Span], stretches: [Span]) -> List<Moment> {
+  claim result.is_sorted() and is_enough(result, windows, stretches)
   claim every k in 0..result.size {
-    any window in windows { calls_for(window, result, k, slots) }
+    any window in windows { calls_for(window, result, k, stretches) }
   }
 
   claim every rival: List<Moment> {
-    if is_enough(rival, windows, slots) { result.size <= rival.size }
+    if is_enough(rival, windows, stretches) { result.size <= rival.size }
   }
 
   chances = windows
-    .filter_map(window => Chance { window, last: try last_chance(window, slots) })
+    .filter_map(window => Chance { window, last: try last_chance(window, stretches) })
     .sorted_by(chance => chance.last)
   var times = List<Moment>()
   for done, chance in chances {
-    invariant times.is_sorted() and every time in times { is_in_slot(slots, time) }
+    invariant times.is_sorted() and every time in times { holds(stretches, time) }
     invariant every time in times {
       every later in chances[done..] { time <= later.last }
     }
@@ -82,14 +80,14 @@ fn fewest_times(windows: [Span], slots: [Span]) -> List<Moment> {
 
     // No other plan can have had fewer sessions by the time of our latest.
     invariant every rival: List<Moment> {
-      if is_enough(rival, windows, slots) and times.last() is some(latest) {
+      if is_enough(rival, windows, stretches) and times.last() is some(latest) {
         times.size <= held_by(rival, latest)
       }
     }
 
     if times.last() is some(latest) and chance.window.from <= latest { continue }
     prove every rival: List<Moment> {
-      if is_enough(rival, windows, slots) { times.size < held_by(rival, chance.last) }
+      if is_enough(rival, windows, stretches) { times.size < held_by(rival, chance.last) }
     } by {
       // It needs a session in this window too, which opens after our latest.
       prove any time in rival { chance.window.from <= time <= chance.last }
@@ -108,22 +106,22 @@ pub data Schedule {
   session_of: List<Size?>,  // For each window, the position of its session.
 }
 
-// Each session is a real stretch of time in one slot, ends before the next begins, and lies wholly
-// inside its windows.
-pub spec fn Schedule.keeps_to(self, windows: [Span], slots: [Span]) -> Bool {
+// Each session is a real stretch of time in one stretch, ends before the next begins, and lies
+// wholly inside its windows.
+pub spec fn Schedule.keeps_to(self, windows: [Span], stretches: [Span]) -> Bool {
   @session_of.size == windows.size
     and (every i, window in windows {
       if @session_of[i] is some(k) { k < @sessions.size and window.contains(@sessions[k]) }
     })
     and (every session in @sessions {
-      not session.is_empty() and any slot in slots { slot.contains(session) }
+      not session.is_empty() and any stretch in stretches { stretch.contains(session) }
     })
     and every k in 1..@sessions.size { @sessions[k - 1].until <= @sessions[k].from }
 }
 
 // This is for a schedule that was made by code which isn't proved.
-pub fn Schedule.is_sound(self, windows: [Span], slots: [Span]) -> Bool {
-  claim result == @keeps_to(windows, slots)
+pub fn Schedule.is_sound(self, windows: [Span], stretches: [Span]) -> Bool {
+  claim result == @keeps_to(windows, stretches)
 
   if @session_of.size != windows.size { return false }
   for i, window in windows {
@@ -132,28 +130,31 @@ pub fn Schedule.is_sound(self, windows: [Span], slots: [Span]) -> Bool {
   }
 
   for k, session in @sessions {
-    if session.is_empty() or not slots.any(slot => slot.contains(session)) { return false }
+    if session.is_empty() or not stretches.any(stretch => stretch.contains(session)) {
+      return false
+    }
+
     if k > 0 and session.from < @sessions[k - 1].until { return false }
   }
 
   true
 }
 
-// The slots are in order of preference.
-pub fn schedule(windows: [Span], slots: [Span]) -> Schedule {
-  claim result.keeps_to(windows, slots)
+// The stretches are in order of preference.
+pub fn schedule(windows: [Span], stretches: [Span]) -> Schedule {
+  claim result.keeps_to(windows, stretches)
 
   // Every window that can be met has a session.
   claim every i, window in windows {
-    (result.session_of[i] is not none) == can_be_met(window, slots)
+    (result.session_of[i] is not none) == can_be_met(window, stretches)
   }
 
   // There's no way to do with fewer.
   claim every rival: List<Moment> {
-    if is_enough(rival, windows, slots) { result.sessions.size <= rival.size }
+    if is_enough(rival, windows, stretches) { result.sessions.size <= rival.size }
   }
 
-  times = fewest_times(windows, slots)
+  times = fewest_times(windows, stretches)
   session_of = windows.map(window => first_during(window, times))
 
   // Each session can be at any time that all of its windows share.
@@ -167,17 +168,17 @@ pub fn schedule(windows: [Span], slots: [Span]) -> Schedule {
     if session_of[done] is some(k) { common[k] = common[k].overlap(window) }
   }
 
-  placed = common.map(span => place(span, slots))
+  placed = common.map(span => place(span, stretches))
   prove every k in 0..times.size {
     placed[k].until <= times[k] + 1us and (k == 0 or times[k - 1] < placed[k].from)
   } by {
     // It lies inside the window that called for it.
     prove any i in 0..windows.size {
-      calls_for(windows[i], times, k, slots) and session_of[i] == k
+      calls_for(windows[i], times, k, stretches) and session_of[i] == k
     }
 
     prove any window in windows {
-      calls_for(window, times, k, slots) and window.contains(placed[k])
+      calls_for(window, times, k, stretches) and window.contains(placed[k])
     }
   }
 
@@ -198,16 +199,17 @@ fn first_during(window: Span, times: [Moment]) -> Size? {
   if times.get(k) is some(time) and time < window.until { k } else { none }
 }
 
-// A session is moved from a preferred slot if it would be shorter than this there.
+// A session is moved from a preferred stretch if it would be shorter than this there.
 const workable = 15m
 
-// Returns the part of `span` that's in the first slot to leave a workable length, or else the most.
-fn place(span: Span, slots: [Span]) -> Span {
-  proved require can_be_met(span, slots)
+// Returns the part of `span` that's in the first stretch to leave a workable length, or else the
+// most.
+fn place(span: Span, stretches: [Span]) -> Span {
+  proved require can_be_met(span, stretches)
   claim not result.is_empty()
     and span.contains(result)
-    and any slot in slots { slot.contains(result) }
+    and any stretch in stretches { stretch.contains(result) }
 
-  span.parts_in(slots).min_by(part => -min(part.until - part.from, workable))
-    else panic("the span overlaps a slot")
+  span.parts_in(stretches).min_by(part => -min(part.until - part.from, workable))
+    else panic("the span overlaps a stretch")
 }

@@ -73,11 +73,11 @@ pub spec fn Site.is_one_stretch(self, span: Span) -> Bool {
   }
 }
 
-// Each list is in order of time.
-pub data Periods { daylight: List<Span>, twilight: List<Span>, dark: List<Span> }
+// A stretch is a span of unbroken daylight, twilight or darkness. Each list is in order of time.
+pub data Stretches { daylight: List<Span>, twilight: List<Span>, dark: List<Span> }
 
 // Divides up a span of time.
-pub fn Site.periods(self, span: Span) -> Periods {
+pub fn Site.stretches(self, span: Span) -> Stretches {
   claim every time: Moment {
     holds(result.twilight, time) == (span.has(time) and @is_twilight(time))
   }
@@ -87,8 +87,8 @@ pub fn Site.periods(self, span: Span) -> Periods {
       == (span.has(time) and not @is_twilight(time))
   }
 
-  claim every period in result.daylight + result.twilight + result.dark {
-    period.until == span.until or @is_edge(period.until)
+  claim every stretch in result.daylight + result.twilight + result.dark {
+    stretch.until == span.until or @is_edge(stretch.until)
   }
 
   var daylight = List<Span>(), twilight = List<Span>(), dark = List<Span>(), sunrise = span.from
@@ -108,7 +108,7 @@ pub fn Site.periods(self, span: Span) -> Periods {
       }
     }
 
-    invariant every period in daylight + twilight + dark { @is_edge(period.until) }
+    invariant every stretch in daylight + twilight + dark { @is_edge(stretch.until) }
 
     // No twilight lies between `sunrise` and this night.
     invariant every time: Moment {
@@ -141,7 +141,7 @@ pub fn Site.periods(self, span: Span) -> Periods {
   }
 
   daylight.push(Span { from: sunrise, until: span.until })
-  Periods {
+  Stretches {
     daylight: span.parts_in(daylight),
     twilight: span.parts_in(twilight),
     dark: span.parts_in(dark),

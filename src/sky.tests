@@ -37,23 +37,23 @@ test "a night runs from noon to noon in Chile" {
 
 type Minutes = Int where 0 <= it <= 5_000
 
-test "each instant of a span is in just one period, which is twilight only when the sky is" (
+test "each instant of a span is in just one stretch, which is twilight only when the sky is" (
   start: Minutes,
   length: Minutes,
 ) {
   from = moment("2027-03-01T00:00:00Z") + 1m * start
   span = Span { from, until: from + 1m * length }
-  Periods { daylight, twilight, dark } = paranal.periods(span)
+  Stretches { daylight, twilight, dark } = paranal.stretches(span)
   all = daylight + twilight + dark
-  expect all.sum(period => (period.until - period.from).micros()) == (1m * length).micros()
-  for period in all {
-    for edge in [period.from, period.until - 1us] {
+  expect all.sum(stretch => (stretch.until - stretch.from).micros()) == (1m * length).micros()
+  for stretch in all {
+    for edge in [stretch.from, stretch.until - 1us] {
       expect span.has(edge) and all.count(other => other.has(edge)) == 1
-      expect twilight.has(period) == paranal.is_twilight(edge)
+      expect twilight.has(stretch) == paranal.is_twilight(edge)
     }
 
-    altitude = paranal.sun_altitude(period.from)
-    if daylight.has(period) { expect altitude > -1.0 }
-    if dark.has(period) { expect altitude < -11.0 }
+    altitude = paranal.sun_altitude(stretch.from)
+    if daylight.has(stretch) { expect altitude > -1.0 }
+    if dark.has(stretch) { expect altitude < -11.0 }
   }
 }

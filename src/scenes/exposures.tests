@@ -61,7 +61,7 @@ test "when two people log the same exposure at once, it counts once" {
   })
 }
 
-test "an expired need leaves the work list, and closes if an exposure taken in time is logged late" {
+test "an expired need leaves the work list, but an exposure that was in time still closes it" {
   in_january(() => {
     operator = open_observatory("bias", RuleBody { until_minutes: 120 })
     expect observe(operator, "a", jan(7, "03:00")).status() == 201
