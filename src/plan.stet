@@ -467,7 +467,7 @@ fn lay_out(
 
     position = schedule.session_of[done] else continue
     jobs[position].add(item)
-    if 1s * jobs[position].seconds > schedule.sessions[position].length() { return none }
+    if not schedule.sessions[position].has_room_for(jobs[position].seconds) { return none }
   }
 
   var planned = List<Session>()

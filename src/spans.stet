@@ -11,10 +11,12 @@ pub fn Span.is_empty(self) -> Bool { @until <= @from }
 // This is negative if it ends before it begins.
 pub fn Span.length(self) -> Duration { @until - @from }
 
-// An exact fit is room. Even what takes no seconds needs an instant.
-pub fn Span.has_room_for(self, seconds: Int) -> Bool {
-  not @is_empty() and 1s * seconds <= @length()
-}
+// The least time in which to do work that takes these seconds. Even work that takes none needs an
+// instant, since no exposure could be taken in an empty span.
+pub fn time_for(seconds: Int) -> Duration { max(1s * seconds, 1us) }
+
+// An exact fit is room.
+pub fn Span.has_room_for(self, seconds: Int) -> Bool { time_for(seconds) <= @length() }
 
 pub fn Span.overlap(self, other: Span) -> Span {
   claim every time: Moment { result.has(time) == (@has(time) and other.has(time)) }

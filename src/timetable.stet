@@ -2,7 +2,7 @@
 // time. Sessions keep their order, and shrink and shift to make room. Needs have to come in order
 // of deadline.
 import ./peaks { Peaks }
-import ./spans { Span }
+import ./spans { Span, time_for }
 
 pub data Booking {
   id: Size,  // Unlike its position, this stays the same when a session is started before it.
@@ -13,18 +13,13 @@ pub data Booking {
   range: Span,
 }
 
-// A session can't shrink to nothing, since then no exposure could be taken during it.
-fn shortest(seconds: Int) -> Duration { max(1s * seconds, 1us) }
+fn Booking.earliest_end(self) -> Moment { @range.from + time_for(@seconds) }
 
-fn holds_session(span: Span, seconds: Int) -> Bool { span.length() >= shortest(seconds) }
-
-fn Booking.earliest_end(self) -> Moment { @range.from + shortest(@seconds) }
-
-pub fn Booking.latest_start(self) -> Moment { @range.until - shortest(@seconds) }
+pub fn Booking.latest_start(self) -> Moment { @range.until - time_for(@seconds) }
 
 // Whether it has room for a need with this window, which adds this many seconds to it.
 pub fn Booking.can_take(self, window: Span, added: Int) -> Bool {
-  holds_session(@range.overlap(window), @seconds + added)
+  @range.overlap(window).has_room_for(@seconds + added)
 }
 
 pub type Timetable {
@@ -57,12 +52,12 @@ fn Timetable.gap(self, position: Size) -> Span {
 
 // Adds a need to the earliest session that has room for it, and returns that session's id.
 pub fn Timetable.join(edit self, window: Span, added: Int) -> Size? {
-  if not holds_session(@stretch.overlap(window), added) { return none }
+  if not @stretch.overlap(window).has_room_for(added) { return none }
   if not @spare.has_at_least(1s * added) { return none }
 
   // A window ends after every session so far, so only its start can rule one out.
   first = @bookings.partition_point(
-    booking => booking.range.until - shortest(booking.seconds + added) < window.from
+    booking => booking.range.until - time_for(booking.seconds + added) < window.from
   )
   id = @bookings[try @spare.first_at_least(first, 1s * added)].id
   @extend(id, window, added)
@@ -83,14 +78,14 @@ pub fn Timetable.extend(edit self, id: Size, window: Span, added: Int) {
 
 // Starts a session for a need as early as there's room, and returns its id.
 pub fn Timetable.start(edit self, window: Span, seconds: Int) -> Size? {
-  if not holds_session(@stretch.overlap(window), seconds) { return none }
-  if not @gaps.has_at_least(shortest(seconds)) { return none }
+  if not @stretch.overlap(window).has_room_for(seconds) { return none }
+  if not @gaps.has_at_least(time_for(seconds)) { return none }
 
   first =
-    @bookings.partition_point(booking => booking.latest_start() - shortest(seconds) < window.from)
-  position = try @gaps.first_at_least(first, shortest(seconds))
+    @bookings.partition_point(booking => booking.latest_start() - time_for(seconds) < window.from)
+  position = try @gaps.first_at_least(first, time_for(seconds))
   range = @gap(position).overlap(window)
-  if not holds_session(range, seconds) { return none }  // Any later gap is too late as well.
+  if not range.has_room_for(seconds) { return none }  // Any later gap is too late as well.
 
   id = @bookings.size
   @bookings.insert(position, Booking { id, seconds, range })
