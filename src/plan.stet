@@ -73,7 +73,7 @@ data Owed {
 
 fn Owed.is_plannable(self) -> Bool { @is_known and @seconds is not none }
 
-// When it may be planned, which may be never.
+// When it may be planned. If it can't be, this is empty, and so both planners leave it out.
 fn Owed.plannable_window(self) -> Span {
   window = @need.window
   if @is_plannable() { window } else { Span { ..window, from: window.until } }
@@ -385,8 +385,9 @@ fn plan_sessions(instrument: Str, twilight: Bool, owed: [Owed], stretches: [Span
   if fewest_with_room(instrument, twilight, owed, stretches) is some(fewest) { return fewest }
 
   // The search for room isn't proved, so its answer is checked.
-  schedule = by_urgency(owed, stretches)
-  if not schedule.is_sound(windows_of(owed), stretches) { panic("a session is out of place") }
+  windows = windows_of(owed)
+  schedule = by_urgency(owed, windows, stretches)
+  if not schedule.is_sound(windows, stretches) { panic("a session is out of place") }
   lay_out(instrument, twilight, owed, schedule, proof_only(stretches))
     else panic("a session has no room")
 }
@@ -409,22 +410,31 @@ fn fewest_with_room(instrument: Str, twilight: Bool, owed: [Owed], stretches: [S
   )
 }
 
-fn by_urgency(owed: [Owed], stretches: [Span]) -> Schedule {
+fn by_urgency(owed: [Owed], windows: [Span], stretches: [Span]) -> Schedule {
+  var turns: List<Size> = List.filled_by(owed.size, i => i)
+  turns.retain(i => not windows[i].is_empty())
+  turns.sort_by(i => (owed[i].need.window.until, owed[i].kind[..], owed[i].observation[..]))
+  allotted = room.allot(requests_for(owed, turns), stretches)
+
+  var session_of = List<Size?>.filled(owed.size, none)
+  for turn, i in turns { session_of[i] = allotted.session_of[turn] }
+  Schedule { sessions: allotted.sessions, session_of }
+}
+
+fn requests_for(owed: [Owed], turns: [Size]) -> List<Request> {
   // Every need may be unlike the others, so these keys borrow their text.
-  var job_numbers = Map<(Str, List<Str>), Size>()
-  var requests = List<Request?>.filled(owed.size, none)
-  for i, item in owed {
-    seconds = item.seconds else continue
-    if not item.is_known { continue }
+  var job_numbers = Map<(Str, List<Str>), Size>(), requests = List<Request>()
+  requests.reserve(turns.size)
+  for i in turns {
+    item = owed[i]
+    seconds = item.seconds else panic("a need only has a turn if its length is known")
     var values = List<Str>()
     for name in item.rule.matching { values.push(item.logged.settings[name]) }
     job = job_numbers.get_or_insert((item.kind[..], values), job_numbers.size)
-    requests[i] = Request { window: item.need.window, seconds, job }
+    requests.push(Request { window: item.need.window, seconds, job })
   }
 
-  var turns: List<Size> = List.filled_by(owed.size, i => i)
-  turns.sort_by(i => (owed[i].need.window.until, owed[i].kind[..], owed[i].observation[..]))
-  room.allot(requests, turns, stretches)
+  requests
 }
 
 // Puts each need in a job of the session that the schedule gives it. Returns none as soon as one

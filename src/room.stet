@@ -10,15 +10,11 @@ pub data Request {
   job: Size,     // Needs that are alike have the same number, and the same length of exposure.
 }
 
-// `turns` has the requests' positions, in order of deadline. A request is none if its need can't be
-// planned. The stretches are in order of preference, and mustn't overlap.
-pub fn allot(requests: [Request?], turns: [Size], stretches: [Span]) -> Schedule {
-  var diary = Diary(stretches), places = List<Place?>.filled(requests.size, none)
-  for i in turns {
-    request = requests[i] else continue
-    places[i] = diary.share_job(request) else diary.add_job(request)
-  }
-
+// The requests are in order of deadline. The stretches are in order of preference, and mustn't
+// overlap.
+pub fn allot(requests: [Request], stretches: [Span]) -> Schedule {
+  var diary = Diary(stretches)
+  places = requests.map(request => diary.share_job(request) else diary.add_job(request))
   diary.schedule(places)
 }
 

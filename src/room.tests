@@ -6,10 +6,6 @@ fn request(from: Int, until: Int, minutes: Int, job: Size) -> Request {
   Request { window: between(from, until), seconds: 60 * minutes, job }
 }
 
-fn allot_in_order(requests: [Request], stretches: [Span]) -> Schedule {
-  allot(requests.map(each => some(each)), List.filled_by(requests.size, i => i), stretches)
-}
-
 test "a need takes the first stretch with room, and later needs get their turn if it finds none" {
   requests = [
     request(0, 900, 80, 0),
@@ -17,19 +13,19 @@ test "a need takes the first stretch with room, and later needs get their turn i
     request(0, 900, 21, 2),
     request(0, 900, 5, 3),
   ]
-  expect allot_in_order(requests, [between(100, 200), between(0, 50)])
+  expect allot(requests, [between(100, 200), between(0, 50)])
     == Schedule { sessions: [between(0, 50), between(100, 200)], session_of: [1, 0, none, 0] }
 }
 
 test "a need would rather lengthen a job like it than add its own to an earlier session" {
   requests = [request(0, 50, 10, 0), request(60, 100, 10, 1), request(0, 900, 20, 1)]
-  expect allot_in_order(requests, [between(0, 900)]).session_of == [0, 1, 1]
+  expect allot(requests, [between(0, 900)]).session_of == [0, 1, 1]
 }
 
 test "of two jobs like it, a need takes the one that grows less, or else the earlier" {
   for (later_minutes, chosen) in [(9, 0), (10, 0), (11, 1)] {
     requests = [request(0, 50, 10, 0), request(60, 100, later_minutes, 0), request(0, 900, 20, 0)]
-    expect allot_in_order(requests, [between(0, 900)]).session_of[2] == chosen
+    expect allot(requests, [between(0, 900)]).session_of[2] == chosen
   }
 }
 
@@ -66,7 +62,7 @@ test "needs get just the room that a slow model gives them" (seed: u64) {
     job: wish.job.to_int() else panic("it's a number"),
   })
 
-  found = allot_in_order(requests, stretches)
+  found = allot(requests, stretches)
   expected = room_model.give_room(wishes, stretches)
   expect found.sessions == expected.map(listing => listing.span)
   for i in 0..wishes.size {
