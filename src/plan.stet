@@ -1,5 +1,5 @@
 // The dawn work list: the sessions that cover every open need, on every instrument.
-part plan_claims
+part plan/reply, plan/open_needs, plan/layout, plan/jobs, plan/risks, plan/claims, plan/lemmas
 
 import json { Json }
 import time { Date }
@@ -10,74 +10,6 @@ import ./sessions { Schedule }
 import ./sky { Stretches, Site }
 import ./spans { holds, Span }
 import ./state { found_need_is_owed, NeedId, State }
-
-pub data WorkList is Json {
-  as_of: Moment,
-  starting: Moment?,  // The time that it's planned from, if one was asked for.
-  night: Date,
-  dawn: Span,
-  sessions: List<Session>,
-  at_risk: List<AtRisk>,
-}
-
-// All of its jobs can be done at any time from `from` to `until`. The most urgent is first.
-pub data Session is Json {
-  instrument: Text,
-  twilight: Bool,
-  from: Moment,
-  until: Moment,
-  seconds: Int,  // How long its jobs take in all.
-  jobs: List<Job>,
-}
-
-// One run of exposures, which closes a need of each of these observations.
-pub data Job is Json {
-  kind: Text,
-  settings: Settings,
-  count: Int,
-  seconds: Int,
-  deadline: Moment,
-  observations: List<Text>,
-}
-
-// Only a need that `expires_soon` has a session. The others take a decision by a person.
-pub type Risk =
-  | expires_soon
-  | only_twilight_left
-  | no_time_left
-  | no_room
-  | unknown_setting
-  | unknown_length
-
-// An observation that's about to lose its chance of one kind of calibration.
-pub data AtRisk is Json {
-  instrument: Text,
-  observation: Text,
-  kind: Text,
-  missing: Int,
-  risk: Risk,
-  deadline: Moment,
-  seconds: Int?,  // For `no_room`, how long it would take alone.
-}
-
-// A need that's open. There may be a million of these, so they share their rules and settings.
-data Owed {
-  observation: Text,
-  kind: Text,
-  rule: Frozen<Rule>,
-  logged: Observation,
-  is_known: Bool,  // Whether it was logged with every setting that the rule matches.
-  need: Need,
-  seconds: Int?,  // How long it would take alone, if that's known.
-}
-
-fn Owed.is_plannable(self) -> Bool { @is_known and @seconds is not none }
-
-// When it may be planned. If it can't be, this is empty, and so both planners leave it out.
-fn Owed.plannable_window(self) -> Span {
-  window = @need.window
-  if @is_plannable() { window } else { Span { ..window, from: window.until } }
-}
 
 // Plans from `starting`, or from now if that's none or has passed. A need is at risk if it can't be
 // planned, or can't wait for as long as `notice` from then. That includes one which is open now but
@@ -252,319 +184,4 @@ fn plan_part(
 // for observing.
 fn stretches_for(twilight: Bool, all: Stretches) -> List<Span> {
   if twilight { all.twilight } else { all.daylight + all.dark }
-}
-
-// Returns those that require twilight, or else the others, from every night. The earliest deadline
-// is first.
-fn open_needs(state: State, instrument: Str, twilight: Bool, now: Moment) -> List<Owed> {
-  claim every item in result { is_owed(item, state, instrument, twilight, now) }
-  claim every id: NeedId {
-    if id.instrument == instrument
-        and state.is_open(id, now)
-        and state.requires_twilight(id) == twilight {
-      is_listed(id, result)
-    }
-  }
-
-  claim every item in result {
-    item.need.window.until <= result[result.size - 1].need.window.until
-  }
-
-  var owed = List<Owed>()
-  rules = state.rules_of(instrument)
-  for kind, rule in rules {
-    invariant every id: NeedId {
-      if id.instrument == instrument
-          and state.is_open(id, now)
-          and state.requires_twilight(id) == twilight
-          and not _rest.has(id.kind) {
-        is_listed(id, owed)
-      }
-    }
-
-    if rule.twilight == twilight {
-      owed.append(open_under_rule(state, instrument, kind, rule, now))
-    }
-  }
-
-  owed.sort_by(item => item.need.window.until)
-  owed
-}
-
-fn open_under_rule(
-  state: State,
-  instrument: Str,
-  kind: Str,
-  rule: Rule,
-  now: Moment,
-) -> List<Owed> {
-  proved require identical(state.calibration_rules.row((instrument, kind)), some(rule))
-  claim every item in result { is_owed(item, state, instrument, rule.twilight, now) }
-  claim every id: NeedId {
-    if id.instrument == instrument and id.kind == kind and state.is_open(id, now) {
-      is_listed(id, result)
-    }
-  }
-
-  // This doesn't end at `now`, in case the clock has been set back.
-  recent = Span { from: now - 1m * rule.until_minutes, until: spans.all_time.until }
-  coverage = state.coverage(instrument, kind, rule, recent)
-  rows = state.observed_during(instrument, recent)
-  shared_rule = Frozen.of(rule)
-
-  var owed = List<Owed>()
-  for done, (name, observation) in rows {
-    invariant every (earlier, _) in rows[..done] {
-      id = NeedId { instrument, kind, observation: earlier }
-      if state.is_open(id, now) { is_listed(id, owed) }
-    }
-
-    proof found_need_is_owed(state, coverage, instrument, observation)
-    need = coverage.need_of(observation) else continue
-    if need.status(now) is not :open { continue }
-    item = Owed {
-      observation: name,
-      kind,
-      rule: shared_rule,
-      logged: observation,
-      is_known: rule.can_match(observation.settings),
-      need,
-      seconds: rule.seconds_for(observation, need.missing),
-    }
-
-    proof open_need_is_owed(item, state, instrument, rule, observation, now)
-    owed.push(item)
-  }
-
-  owed
-}
-
-fn risk_of(
-  owed: Owed,
-  has_session: Bool,
-  stretches: [Span],
-  twilights: [Span],
-  soon: Moment,
-) -> Risk? {
-  // A need is only left off the list if it has a session, and would still fit at `soon` or later.
-  claim (result is none)
-    == (has_session and owed.is_plannable() and owed.fits_from(soon, stretches))
-  claim (result is none | some(:expires_soon)) == (has_session and owed.has_time_in(stretches))
-  claim (result is some(:no_room)) == (not has_session and owed.has_time_in(stretches))
-  claim (result is some(:only_twilight_left))
-    == (not owed.has_time_in(stretches) and owed.has_time_in(twilights))
-  claim (result is some(:unknown_setting)) == not owed.is_known
-  claim (result is some(:unknown_length)) == (owed.is_known and owed.seconds is none)
-
-  if not owed.is_known { return :unknown_setting }
-  seconds = owed.seconds else return :unknown_length
-  window = owed.need.window
-  if has_session {
-    later = Span { ..window, from: max(window.from, soon) }
-    if stretches.any(stretch => later.overlap(stretch).has_room_for(seconds)) { return none }
-  }
-
-  if sessions.last_chance(window, stretches) is not none {
-    return if has_session { :expires_soon } else { :no_room }
-  }
-
-  if sessions.last_chance(window, twilights) is none { :no_time_left } else { :only_twilight_left }
-}
-
-data Layout {
-  sessions: List<Session>,
-  session_of: List<Size?>,  // For each need, the position of its session.
-}
-
-// The fewest sessions stand if they all have room. Otherwise needs get room one at a time.
-fn plan_sessions(instrument: Str, twilight: Bool, owed: [Owed], stretches: [Span]) -> Layout {
-  claim result.is_good(instrument, twilight, owed, stretches)
-  claim result.is_fewest(owed, stretches)
-    or (not take_no_time(owed) and fewest_with_room(instrument, twilight, owed, stretches) is none)
-
-  if fewest_with_room(instrument, twilight, owed, stretches) is some(fewest) { return fewest }
-
-  // The search for room isn't proved, so its answer is checked.
-  windows = windows_of(owed)
-  schedule = by_urgency(owed, windows, stretches)
-  if not schedule.is_sound(windows, stretches) { panic("a session is out of place") }
-  lay_out(instrument, twilight, owed, schedule, proof_only(stretches))
-    else panic("a session has no room")
-}
-
-fn windows_of(owed: [Owed]) -> List<Span> { owed.map(item => item.plannable_window()) }
-
-fn fewest_with_room(instrument: Str, twilight: Bool, owed: [Owed], stretches: [Span]) -> Layout? {
-  claim if result is some(layout) {
-    layout.is_good(instrument, twilight, owed, stretches) and layout.is_fewest(owed, stretches)
-  }
-
-  claim if take_no_time(owed) { result is not none }
-
-  lay_out(
-    instrument,
-    twilight,
-    owed,
-    sessions.schedule(windows_of(owed), stretches),
-    proof_only(stretches),
-  )
-}
-
-fn by_urgency(owed: [Owed], windows: [Span], stretches: [Span]) -> Schedule {
-  var turns: List<Size> = List.filled_by(owed.size, i => i)
-  turns.retain(i => not windows[i].is_empty())
-  turns.sort_by(i => (owed[i].need.window.until, owed[i].kind[..], owed[i].observation[..]))
-  allotted = room.allot(requests_for(owed, turns), stretches)
-
-  var session_of = List<Size?>.filled(owed.size, none)
-  for turn, i in turns { session_of[i] = allotted.session_of[turn] }
-  Schedule { sessions: allotted.sessions, session_of }
-}
-
-fn requests_for(owed: [Owed], turns: [Size]) -> List<Request> {
-  // Every need may be unlike the others, so these keys borrow their text.
-  var job_numbers = Map<(Str, List<Str>), Size>(), requests = List<Request>()
-  requests.reserve(turns.size)
-  for i in turns {
-    item = owed[i]
-    seconds = item.seconds else panic("a need only has a turn if its length is known")
-    var values = List<Str>()
-    for name in item.rule.matching { values.push(item.logged.settings[name]) }
-    job = job_numbers.get_or_insert((item.kind[..], values), job_numbers.size)
-    requests.push(Request { window: item.need.window, seconds, job })
-  }
-
-  requests
-}
-
-// Puts each need in a job of the session that the schedule gives it. Returns none as soon as one
-// runs out of room, since the rest of a backlog's jobs may take more memory than there is.
-fn lay_out(
-  instrument: Str,
-  twilight: Bool,
-  owed: [Owed],
-  schedule: Schedule,
-  stretches: ProofOnly<[Span]>,
-) -> Layout? {
-  proved require schedule.keeps_to(owed.map(item => item.plannable_window()), stretches)
-  claim if result is some(layout) {
-    layout.is_good(instrument, twilight, owed, stretches)
-      and layout.sessions.size == schedule.sessions.size
-      and layout.session_of == schedule.session_of
-  }
-
-  claim if take_no_time(owed) { result is not none }
-
-  var jobs = List.filled(schedule.sessions.size, Jobs {})
-  for done, item in owed {
-    invariant every position, held in jobs {
-      every added in held.added {
-        added.need.window.contains(schedule.sessions[position])
-          and any original in owed { identical(original, added) }
-      }
-    }
-
-    invariant every position, held in jobs {
-      1s * held.seconds <= schedule.sessions[position].length()
-        and (held.seconds == 0 or not take_no_time(owed))
-    }
-
-    invariant every i in 0..done {
-      if schedule.session_of[i] is some(position) {
-        any added in jobs[position].added { identical(added, owed[i]) }
-      }
-    }
-
-    position = schedule.session_of[done] else continue
-    jobs[position].add(item)
-    if not schedule.sessions[position].has_room_for(jobs[position].seconds) { return none }
-  }
-
-  var planned = List<Session>()
-  for done, span in schedule.sessions {
-    invariant planned.size == done
-    invariant every session in planned {
-      session.instrument == instrument
-        and session.twilight == twilight
-        and is_within(session, stretches)
-        and serves_only(session, owed)
-        and has_room(session)
-    }
-
-    invariant every time: Moment {
-      under_way(planned, instrument, time)
-        <= Int(done > 0 and time < schedule.sessions[done - 1].until)
-    }
-
-    invariant every position in 0..done {
-      every added in jobs[position].added { has_job_for(planned[position], added.id(instrument)) }
-    }
-
-    planned.push(jobs[done].session(instrument, twilight, span))
-  }
-
-  Layout { sessions: planned, session_of: schedule.session_of }
-}
-
-// One session's jobs, by their kind and their settings.
-type Jobs {
-  by_setup: Map<(Text, SettingList), Job> = Map(),
-  seconds: Int = 0,
-  added: ProofOnly<List<Owed>> = proof_only([]),
-}
-  claim @seconds == @by_setup.values().sum(job => job.seconds)
-  claim every setup, job in @by_setup {
-    job.seconds >= 0 and setup.0 == job.kind and setup.1 == job.settings.entry_list()
-  }
-  claim every _, job in @by_setup {
-    every name in job.observations {
-      any item in @added { item.observation == name and closes(job, item) }
-    }
-  }
-  claim every item in @added {
-    any _, job in @by_setup {
-      job.kind == item.kind and job.observations.has(item.observation)
-    }
-  }
-
-// Needs that are alike share their exposures, so a job takes as many as the shortest of them lacks,
-// and lasts as long as that one would alone. Needs have to be added in order of deadline.
-fn Jobs.add(edit self, owed: Owed) {
-  claim identical(@added, old @added + [owed])
-  claim old @seconds <= @seconds <= old @seconds + max(owed.seconds else 0, 0)
-
-  settings = owed.rule.settings_for(owed.logged)
-    else panic("a need is only planned if its settings are known")
-  seconds = owed.seconds else panic("a need is only planned if its length is known")
-  edit job = @by_setup.get_or_insert_by((owed.kind, settings.entry_list()), () => {
-    Job {
-      kind: owed.kind,
-      settings,
-      count: 0,
-      seconds: 0,
-      deadline: owed.need.window.until,
-      observations: [],
-    }
-  })
-
-  job.count = max(job.count, owed.need.missing)
-  longer_by = max(seconds - job.seconds, 0)
-  job.seconds += longer_by
-  job.observations.push(owed.observation)
-  @seconds += longer_by
-  @added = proof_only(@added + [owed])
-}
-
-fn Jobs.session(self, instrument: Str, twilight: Bool, span: Span) -> Session {
-  claim result.instrument == instrument and result.twilight == twilight and result.span() == span
-  claim result.seconds == @seconds and result.seconds == result.jobs.sum(job => job.seconds)
-  claim every item in @added { has_job_for(result, item.id(instrument)) }
-  claim every job in result.jobs {
-    every name in job.observations {
-      any item in @added { item.observation == name and closes(job, item) }
-    }
-  }
-
-  jobs = @by_setup.values()
-  Session { instrument, twilight, from: span.from, until: span.until, seconds: @seconds, jobs }
 }
