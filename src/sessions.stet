@@ -193,7 +193,9 @@ fn first_during(window: Span, times: [Moment]) -> Size? {
     not times.any(time => window.has(time))
   }
 
-  claim if result is some(k) and k > 0 { times[k - 1] < window.from }
+  claim every k in 0..times.size {
+    (result == k) == (window.has(times[k]) and (k == 0 or times[k - 1] < window.from))
+  }
 
   k = times.partition_point(time => time < window.from)
   if times.get(k) is some(time) and time < window.until { k } else { none }

@@ -50,16 +50,17 @@ fn Jobs.add(edit self, owed: Owed) {
   @added = proof_only(@added + [owed])
 }
 
-fn Jobs.session(self, instrument: Str, twilight: Bool, span: Span) -> Session {
-  claim result.instrument == instrument and result.twilight == twilight and result.span() == span
+fn Jobs.session(self, group: Group, span: Span) -> Session {
+  claim result.group() == group and result.span() == span
   claim result.seconds == @seconds and result.seconds == result.jobs.sum(job => job.seconds)
-  claim every item in @added { has_job_for(result, item.id(instrument)) }
+  claim every item in @added { has_job_for(result, item.id(group.instrument)) }
   claim every job in result.jobs {
     every name in job.observations {
       any item in @added { item.observation == name and closes(job, item) }
     }
   }
 
+  Group { instrument, twilight } = group
   jobs = @by_setup.values()
   Session { instrument, twilight, from: span.from, until: span.until, seconds: @seconds, jobs }
 }

@@ -7,37 +7,30 @@ data Layout {
 }
 
 // The fewest sessions stand if they all have room. Otherwise needs get room one at a time.
-fn plan_sessions(instrument: Str, twilight: Bool, owed: [Owed], stretches: [Span]) -> Layout {
-  claim result.is_good(instrument, twilight, owed, stretches)
+fn plan_sessions(group: Group, owed: [Owed], stretches: [Span]) -> Layout {
+  claim result.is_good(group, owed, stretches)
   claim result.is_fewest(owed, stretches)
-    or (not take_no_time(owed) and fewest_with_room(instrument, twilight, owed, stretches) is none)
+    or (not take_no_time(owed) and fewest_with_room(group, owed, stretches) is none)
 
-  if fewest_with_room(instrument, twilight, owed, stretches) is some(fewest) { return fewest }
+  if fewest_with_room(group, owed, stretches) is some(fewest) { return fewest }
 
   // The search for room isn't proved, so its answer is checked.
   windows = windows_of(owed)
   schedule = by_urgency(owed, windows, stretches)
   if not schedule.is_sound(windows, stretches) { panic("a session is out of place") }
-  lay_out(instrument, twilight, owed, schedule, proof_only(stretches))
-    else panic("a session has no room")
+  lay_out(group, owed, schedule, proof_only(stretches)) else panic("a session has no room")
 }
 
 fn windows_of(owed: [Owed]) -> List<Span> { owed.map(item => item.plannable_window()) }
 
-fn fewest_with_room(instrument: Str, twilight: Bool, owed: [Owed], stretches: [Span]) -> Layout? {
+fn fewest_with_room(group: Group, owed: [Owed], stretches: [Span]) -> Layout? {
   claim if result is some(layout) {
-    layout.is_good(instrument, twilight, owed, stretches) and layout.is_fewest(owed, stretches)
+    layout.is_good(group, owed, stretches) and layout.is_fewest(owed, stretches)
   }
 
   claim if take_no_time(owed) { result is not none }
 
-  lay_out(
-    instrument,
-    twilight,
-    owed,
-    sessions.schedule(windows_of(owed), stretches),
-    proof_only(stretches),
-  )
+  lay_out(group, owed, sessions.schedule(windows_of(owed), stretches), proof_only(stretches))
 }
 
 fn by_urgency(owed: [Owed], windows: [Span], stretches: [Span]) -> Schedule {
@@ -70,15 +63,14 @@ fn requests_for(owed: [Owed], turns: [Size]) -> List<Request> {
 // Puts each need in a job of the session that the schedule gives it. Returns none as soon as one
 // runs out of room, since the rest of a backlog's jobs may take more memory than there is.
 fn lay_out(
-  instrument: Str,
-  twilight: Bool,
+  group: Group,
   owed: [Owed],
   schedule: Schedule,
   stretches: ProofOnly<[Span]>,
 ) -> Layout? {
   proved require schedule.keeps_to(owed.map(item => item.plannable_window()), stretches)
   claim if result is some(layout) {
-    layout.is_good(instrument, twilight, owed, stretches)
+    layout.is_good(group, owed, stretches)
       and layout.sessions.size == schedule.sessions.size
       and layout.session_of == schedule.session_of
   }
@@ -114,23 +106,24 @@ fn lay_out(
   for done, span in schedule.sessions {
     invariant planned.size == done
     invariant every session in planned {
-      session.instrument == instrument
-        and session.twilight == twilight
+      session.group() == group
         and is_within(session, stretches)
         and serves_only(session, owed)
         and has_room(session)
     }
 
     invariant every time: Moment {
-      under_way(planned, instrument, time)
+      under_way(planned, group.instrument, time)
         <= Int(done > 0 and time < schedule.sessions[done - 1].until)
     }
 
     invariant every position in 0..done {
-      every added in jobs[position].added { has_job_for(planned[position], added.id(instrument)) }
+      every added in jobs[position].added {
+        has_job_for(planned[position], added.id(group.instrument))
+      }
     }
 
-    planned.push(jobs[done].session(instrument, twilight, span))
+    planned.push(jobs[done].session(group, span))
   }
 
   Layout { sessions: planned, session_of: schedule.session_of }
@@ -138,24 +131,17 @@ fn lay_out(
 
 // Its sessions keep to the stretches and don't overlap, and are for the needs that it says have
 // one.
-spec fn Layout.is_good(
-  self,
-  instrument: Str,
-  twilight: Bool,
-  owed: [Owed],
-  stretches: [Span],
-) -> Bool {
+spec fn Layout.is_good(self, group: Group, owed: [Owed], stretches: [Span]) -> Bool {
   (every session in @sessions {
-    session.instrument == instrument
-      and session.twilight == twilight
+    session.group() == group
       and is_within(session, stretches)
       and serves_only(session, owed)
       and has_room(session)
   })
-    and (every time: Moment { under_way(@sessions, instrument, time) <= 1 })
+    and (every time: Moment { under_way(@sessions, group.instrument, time) <= 1 })
     and @session_of.size == owed.size
     and every i, item in owed {
-      if @session_of[i] is not none { is_planned(item.id(instrument), @sessions) }
+      if @session_of[i] is not none { is_planned(item.id(group.instrument), @sessions) }
     }
 }
 
@@ -165,18 +151,20 @@ spec fn Layout.is_fewest(self, owed: [Owed], stretches: [Span]) -> Bool {
     and (every i, item in owed {
       if item.has_time_in(stretches) { @session_of[i] is not none }
     })
-    and every times: List<Moment> {
-      if is_enough_for(times, owed, stretches) { @sessions.size <= times.size }
+    and every chosen: List<Moment> {
+      if is_enough_for(chosen, owed, stretches) { @sessions.size <= chosen.size }
     }
 }
 
-spec fn is_enough_for(times: [Moment], owed: [Owed], stretches: [Span]) -> Bool {
-  (every time in times { holds(stretches, time) }) and every item in owed {
+spec fn is_enough_for(chosen: [Moment], owed: [Owed], stretches: [Span]) -> Bool {
+  (every time in chosen { holds(stretches, time) }) and every item in owed {
     if item.has_time_in(stretches) {
-      any time in times { item.need.window.has(time) }
+      any time in chosen { item.need.window.has(time) }
     }
   }
 }
+
+spec fn Session.group(self) -> Group { Group { instrument: @instrument, twilight: @twilight } }
 
 spec fn is_within(session: Session, stretches: [Span]) -> Bool {
   session.from < session.until and any stretch in stretches { stretch.contains(session.span()) }

@@ -2,20 +2,6 @@
 // built into the program, and none of it has to be read to know what's promised.
 part of plan
 
-// The stretches are just the times of `ahead` that have this sky.
-spec fn are_stretches(stretches: [Span], site: Site, twilight: Bool, ahead: Span) -> Bool {
-  opaque
-  every time: Moment {
-    holds(stretches, time) == (ahead.has(time) and site.is_twilight(time) == twilight)
-  }
-}
-
-// None is cut short, unless by the end of `ahead`.
-spec fn are_whole(stretches: [Span], site: Site, ahead: Span) -> Bool {
-  opaque
-  every stretch in stretches { stretch.until == ahead.until or site.is_edge(stretch.until) }
-}
-
 proof fn met_at_some_time(window: Span, stretches: [Span]) {
   claim sessions.can_be_met(window, stretches)
     == any time: Moment { window.has(time) and holds(stretches, time) }
@@ -25,116 +11,89 @@ proof fn chances_are_stretches(
   item: Owed,
   state: State,
   site: Site,
-  instrument: Str,
-  twilight: Bool,
-  now: Moment,
-  ahead: Span,
-  stretches: [Span],
+  group: Group,
+  times: Times,
+  ahead: SkyAhead,
 ) {
-  require is_owed(item, state, instrument, twilight, now),
-    are_stretches(stretches, site, twilight, ahead)
+  require is_owed(item, state, group, times.now), ahead.follows(site, group, times)
   require item.need.window.until <= ahead.until
   claim every time: Moment {
-    is_chance(time, item.id(instrument), state, site, ahead.from)
-      == (item.is_plannable() and item.need.window.has(time) and holds(stretches, time))
+    is_chance(time, item.id(group.instrument), state, site, times)
+      == (item.is_plannable() and item.need.window.has(time) and holds(ahead.suitable, time))
   }
 
-  claim has_chance(item.id(instrument), state, site, ahead.from) == item.has_time_in(stretches)
+  claim has_chance(item.id(group.instrument), state, site, times)
+    == item.has_time_in(ahead.suitable)
 }
 
 proof fn room_is_in_a_stretch(
   item: Owed,
   state: State,
   site: Site,
-  instrument: Str,
-  twilight: Bool,
-  now: Moment,
-  ahead: Span,
-  stretches: [Span],
-  soon: Moment,
+  group: Group,
+  times: Times,
+  ahead: SkyAhead,
 ) {
-  require is_owed(item, state, instrument, twilight, now),
-    are_stretches(stretches, site, twilight, ahead)
-  require are_whole(stretches, site, ahead), item.need.window.until <= ahead.until
-  claim if item.is_plannable() and item.fits_from(soon, stretches) {
-    can_wait(item.id(instrument), state, site, ahead.from, soon)
+  require is_owed(item, state, group, times.now), ahead.follows(site, group, times)
+  require item.need.window.until <= ahead.until
+  claim if item.is_plannable() and item.fits_from(times.notice_end, ahead.suitable) {
+    can_wait(item.id(group.instrument), state, site, times)
   } else {
-    is_pressing(item.id(instrument), state, site, ahead.from, soon)
+    is_pressing(item.id(group.instrument), state, site, times)
   }
 
-  spec id = item.id(instrument)
+  spec id = item.id(group.instrument)
   spec window = item.need.window
-  chances_are_stretches(item, state, site, instrument, twilight, now, ahead, stretches)
-  prove every stretch in stretches {
+  chances_are_stretches(item, state, site, group, times, ahead)
+  prove every stretch in ahead.suitable {
     part = Span {
-      from: max(max(stretch.from, window.from), soon),
+      from: max(max(stretch.from, window.from), times.notice_end),
       until: min(stretch.until, window.until),
     }
 
     if item.is_plannable()
         and part.from < part.until
         and 1s * state.takes(id) <= part.until - part.from {
-      is_room(part, id, state, site, ahead.from)
+      is_room(part, id, state, site, times)
     }
   }
 
   prove every span: Span {
-    if soon <= span.from
+    if times.notice_end <= span.from
         and site.is_one_stretch(span)
-        and is_room(span, id, state, site, ahead.from) {
-      item.is_plannable() and item.fits_from(soon, stretches)
+        and is_room(span, id, state, site, times) {
+      item.is_plannable() and item.fits_from(times.notice_end, ahead.suitable)
     }
   } by {
-    prove is_chance(span.from, id, state, site, ahead.from)
+    prove is_chance(span.from, id, state, site, times)
 
     // The stretch that it begins in can't end before it does.
-    prove any stretch in stretches { stretch.has(span.from) and span.until <= stretch.until }
+    prove any stretch in ahead.suitable { stretch.has(span.from) and span.until <= stretch.until }
   }
 }
 
-proof fn risk_is_true(
+proof fn warning_agrees_with_rows(
   item: Owed,
   has_session: Bool,
   state: State,
   site: Site,
-  instrument: Str,
-  twilight: Bool,
-  now: Moment,
-  ahead: Span,
-  stretches: [Span],
-  twilights: [Span],
-  soon: Moment,
+  group: Group,
+  times: Times,
+  ahead: SkyAhead,
 ) {
-  require is_owed(item, state, instrument, twilight, now),
-    are_stretches(stretches, site, twilight, ahead)
-  require are_stretches(twilights, site, true, ahead), are_whole(stretches, site, ahead)
+  require is_owed(item, state, group, times.now), ahead.follows(site, group, times)
   require item.need.window.until <= ahead.until
-  claim if risk_of(item, has_session, stretches, twilights, soon) returns found {
-    if found is some(risk) {
-      is_true(
-        AtRisk {
-          instrument,
-          observation: item.observation,
-          kind: item.kind,
-          missing: item.need.missing,
-          risk,
-          deadline: item.need.window.until,
-          seconds: if risk is :no_room { item.seconds } else { none },
-        },
-        state,
-        site,
-        now,
-        ahead.from,
-        soon,
-      )
+  claim if item.warning(has_session, group.instrument, times, ahead) returns found {
+    if found is some(warning) {
+      is_true(warning, state, site, times)
     } else {
-      can_wait(item.id(instrument), state, site, ahead.from, soon)
+      can_wait(item.id(group.instrument), state, site, times)
     }
   }
 
-  chances_are_stretches(item, state, site, instrument, twilight, now, ahead, stretches)
-  room_is_in_a_stretch(item, state, site, instrument, twilight, now, ahead, stretches, soon)
-  met_at_some_time(item.need.window, twilights)
+  chances_are_stretches(item, state, site, group, times, ahead)
+  room_is_in_a_stretch(item, state, site, group, times, ahead)
+  met_at_some_time(item.need.window, ahead.twilights)
 }
 
 proof fn session_is_worth_doing(
@@ -142,18 +101,16 @@ proof fn session_is_worth_doing(
   owed: [Owed],
   state: State,
   site: Site,
-  now: Moment,
-  ahead: Span,
-  stretches: [Span],
+  group: Group,
+  times: Times,
+  ahead: SkyAhead,
 ) {
-  require every item in owed {
-    is_owed(item, state, session.instrument, session.twilight, now)
-  }
-
-  require are_stretches(stretches, site, session.twilight, ahead),
-    is_within(session, stretches),
+  require every item in owed { is_owed(item, state, group, times.now) }
+  require ahead.follows(site, group, times),
+    session.group() == group,
+    is_within(session, ahead.suitable),
     serves_only(session, owed)
-  claim is_worth_doing(session, state, site, ahead.from)
+  claim is_worth_doing(session, state, site, times)
 
   prove every job in session.jobs {
     every item in owed {
@@ -170,8 +127,10 @@ spec fn visits_to(instruments: [Text], plan: [Visit]) -> Int {
   plan.count(visit => instruments.has(visit.instrument))
 }
 
-spec fn visits_under(twilight: Bool, instrument: Str, plan: [Visit], site: Site) -> Int {
-  plan.count(visit => visit.instrument == instrument and site.is_twilight(visit.at) == twilight)
+spec fn visits_for(group: Group, plan: [Visit], site: Site) -> Int {
+  plan.count(
+    visit => visit.instrument == group.instrument and site.is_twilight(visit.at) == group.twilight
+  )
 }
 
 proof fn rival_is_enough(
@@ -179,35 +138,32 @@ proof fn rival_is_enough(
   owed: [Owed],
   state: State,
   site: Site,
-  instrument: Str,
-  twilight: Bool,
-  now: Moment,
-  ahead: Span,
-  stretches: [Span],
+  group: Group,
+  times: Times,
+  ahead: SkyAhead,
 ) {
   require every item in owed {
-    is_owed(item, state, instrument, twilight, now) and item.need.window.until <= ahead.until
+    is_owed(item, state, group, times.now) and item.need.window.until <= ahead.until
   }
 
-  require are_stretches(stretches, site, twilight, ahead), meets_all(rival, state, site, ahead.from)
-  claim any times: List<Moment> {
-    is_enough_for(times, owed, stretches)
-      and times.size <= visits_under(twilight, instrument, rival, site)
+  require ahead.follows(site, group, times), meets_all(rival, state, site, times)
+  claim any chosen: List<Moment> {
+    is_enough_for(chosen, owed, ahead.suitable) and chosen.size <= visits_for(group, rival, site)
   }
 
-  spec times = rival
-    .filter(visit => visit.instrument == instrument and holds(stretches, visit.at))
+  spec chosen = rival
+    .filter(visit => visit.instrument == group.instrument and holds(ahead.suitable, visit.at))
     .map(visit => visit.at)
   prove every item in owed {
-    if item.has_time_in(stretches) {
-      any time in times { item.need.window.has(time) }
+    if item.has_time_in(ahead.suitable) {
+      any time in chosen { item.need.window.has(time) }
     }
   } by {
-    // The rival visits at one of this need's chances, and those are all in the stretches.
-    chances_are_stretches(item, state, site, instrument, twilight, now, ahead, stretches)
+    // The rival visits at one of this need's chances, and those are all in suitable stretches.
+    chances_are_stretches(item, state, site, group, times, ahead)
     prove any visit in rival {
-      visit.instrument == instrument
-        and is_chance(visit.at, item.id(instrument), state, site, ahead.from)
+      visit.instrument == group.instrument
+        and is_chance(visit.at, item.id(group.instrument), state, site, times)
     }
   }
 }

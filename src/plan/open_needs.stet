@@ -20,16 +20,11 @@ fn Owed.plannable_window(self) -> Span {
   if @is_plannable() { window } else { Span { ..window, from: window.until } }
 }
 
-// Returns those that require twilight, or else the others, from every night. The earliest deadline
-// is first.
-fn open_needs(state: State, instrument: Str, twilight: Bool, now: Moment) -> List<Owed> {
-  claim every item in result { is_owed(item, state, instrument, twilight, now) }
+// Returns a group's open needs, from every night. The earliest deadline is first.
+fn open_needs(state: State, group: Group, now: Moment) -> List<Owed> {
+  claim every item in result { is_owed(item, state, group, now) }
   claim every id: NeedId {
-    if id.instrument == instrument
-        and state.is_open(id, now)
-        and state.requires_twilight(id) == twilight {
-      is_listed(id, result)
-    }
+    if group.has_open(id, state, now) { is_listed(id, result) }
   }
 
   claim every item in result {
@@ -37,19 +32,14 @@ fn open_needs(state: State, instrument: Str, twilight: Bool, now: Moment) -> Lis
   }
 
   var owed = List<Owed>()
-  rules = state.rules_of(instrument)
+  rules = state.rules_of(group.instrument)
   for kind, rule in rules {
     invariant every id: NeedId {
-      if id.instrument == instrument
-          and state.is_open(id, now)
-          and state.requires_twilight(id) == twilight
-          and not _rest.has(id.kind) {
-        is_listed(id, owed)
-      }
+      if group.has_open(id, state, now) and not _rest.has(id.kind) { is_listed(id, owed) }
     }
 
-    if rule.twilight == twilight {
-      owed.append(open_under_rule(state, instrument, kind, rule, now))
+    if rule.twilight == group.twilight {
+      owed.append(open_under_rule(state, group.instrument, kind, rule, now))
     }
   }
 
@@ -65,7 +55,10 @@ fn open_under_rule(
   now: Moment,
 ) -> List<Owed> {
   proved require identical(state.calibration_rules.row((instrument, kind)), some(rule))
-  claim every item in result { is_owed(item, state, instrument, rule.twilight, now) }
+  claim every item in result {
+    is_owed(item, state, Group { instrument, twilight: rule.twilight }, now)
+  }
+
   claim every id: NeedId {
     if id.instrument == instrument and id.kind == kind and state.is_open(id, now) {
       is_listed(id, result)
@@ -125,11 +118,10 @@ spec fn is_listed(id: NeedId, owed: [Owed]) -> Bool {
 }
 
 // Whether this is a need that's open, just as the stored rows have it.
-spec fn is_owed(item: Owed, state: State, instrument: Str, twilight: Bool, now: Moment) -> Bool {
+spec fn is_owed(item: Owed, state: State, group: Group, now: Moment) -> Bool {
   opaque
-  id = item.id(instrument)
-  state.is_open(id, now)
-    and state.requires_twilight(id) == twilight
+  id = item.id(group.instrument)
+  group.has_open(id, state, now)
     and state.lacks(id) == item.need.missing
     and state.has_settings(id) == item.is_known
     and state.has_length(id) == (item.seconds is not none)
@@ -143,7 +135,7 @@ spec fn is_owed(item: Owed, state: State, instrument: Str, twilight: Bool, now: 
           and exposure.rejected_for is none
           and item.is_matched_by(exposure.settings)
           and item.need.window.has(exposure.at)
-          and exposure.in_twilight == twilight {
+          and exposure.in_twilight == group.twilight {
         state.counts_toward(exposure, id)
       }
     }
@@ -165,5 +157,5 @@ proof fn open_need_is_owed(
   require identical(item.rule.value, rule), identical(item.logged, observation)
   require item.is_known == rule.can_match(observation.settings)
   require item.seconds == rule.seconds_for(observation, item.need.missing)
-  claim is_owed(item, state, instrument, rule.twilight, now)
+  claim is_owed(item, state, Group { instrument, twilight: rule.twilight }, now)
 }
