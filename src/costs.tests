@@ -59,7 +59,7 @@ fn ask(state: State, question: Question) {
       var draft = copy state
       _ = rejections.reject(edit draft, "UVES", "e0", "noisy", minute(0))
     }
-    :change => _ = cutoffs.losses(state, "UVES", minute(0) - 1us, minute(0))
+    :change => _ = cutoffs.find(state, "UVES", minute(0) - 1us, minute(0))
     :work_list => _ = plan.work_list(state, sky.paranal, minute(0), 1h)
   }
 }

@@ -10,10 +10,10 @@ const max_listed = 200
 pub data CutOff is Json { observation: Text, kind: Text, missing: Int }
 
 // The first that a change cuts off, by kind and then observation's name, and how many there are.
-pub data Losses { listed: List<CutOff> = [], count: Int = 0 }
+pub data CutOffs { listed: List<CutOff> = [], count: Int = 0 }
 
 // Returns what a change at this time would cut off, if it were logged now.
-pub fn losses(before: State, instrument: Str, at: Moment, now: Moment) -> Losses {
+pub fn find(before: State, instrument: Str, at: Moment, now: Moment) -> CutOffs {
   claim result.listed.size == min(result.count, 200)
   claim if with_change(before, instrument, at) returns after {
     every item in result.listed { is_right(item, before, after, instrument, now) }
@@ -29,7 +29,7 @@ pub fn losses(before: State, instrument: Str, at: Moment, now: Moment) -> Losses
   }
 
   after = with_change(before, instrument, at)
-  var found = Losses {}
+  var found = CutOffs {}
   rules = before.rules_of(instrument)
   for kind, rule in rules {
     invariant found.listed.size == min(found.count, 200)
@@ -42,11 +42,11 @@ pub fn losses(before: State, instrument: Str, at: Moment, now: Moment) -> Losses
       }
     }
 
-    var lost = cut_off_under_rule(before, after, instrument, kind, rule, at, now)
-    found.count += lost.size
+    var under_rule = cut_off_under_rule(before, after, instrument, kind, rule, at, now)
+    found.count += under_rule.size
     if found.listed.size < max_listed {
-      lost.sort_by(item => item.observation[..])
-      found.listed.extend(lost.first_items(max_listed - found.listed.size))
+      under_rule.sort_by(item => item.observation[..])
+      found.listed.extend(under_rule.first_items(max_listed - found.listed.size))
     }
   }
 
@@ -122,12 +122,12 @@ fn cut_off_under_rule(
   old_coverage = before.coverage(instrument, kind, rule, in_reach)
   new_coverage = after.coverage(instrument, kind, rule, in_reach)
 
-  var lost = List<CutOff>()
+  var found = List<CutOff>()
   for done, (name, observation) in rows {
-    invariant every item in lost { is_right(item, before, after, instrument, now) }
+    invariant every item in found { is_right(item, before, after, instrument, now) }
     invariant every (earlier, _) in rows[..done] {
       id = NeedId { instrument, kind, observation: earlier }
-      if is_cut_off(id, before, after, now) { is_listed(id, lost) }
+      if is_cut_off(id, before, after, now) { is_listed(id, found) }
     }
 
     proof found_need_is_owed(before, old_coverage, instrument, observation)
@@ -137,10 +137,10 @@ fn cut_off_under_rule(
     need = new_coverage.need_of(observation) else continue
     if need.status(now) is not :expired { continue }
     if old_coverage.need_of(observation) is some(was) and was.status(now) is :expired { continue }
-    lost.push(CutOff { observation: name, kind, missing: need.missing })
+    found.push(CutOff { observation: name, kind, missing: need.missing })
   }
 
-  lost
+  found
 }
 
 // Returns when an observation must have been made for a change to cut its need off. One from after

@@ -15,12 +15,12 @@ test "needs are listed by kind and then name, byte by byte, and the first 200 ar
     state.observations.insert(("UVES", name), observation)
   }
 
-  found = losses(state, "UVES", minute(1), minute(1))
+  found = find(state, "UVES", minute(1), minute(1))
   all = ["Bias", "a10", "a2"].flat_map(kind => {
     names.sorted().map(name => CutOff { observation: name, kind, missing: 1 })
   })
 
-  expect found == Losses { listed: all[..200], count: 280 }
+  expect found == CutOffs { listed: all[..200], count: 280 }
   expect found.listed[..3].map(item => item.observation) == ["P1", "P11", "P13"]
-  expect losses(state, "UVES", minute(1) + 1us, minute(1)) == Losses {}
+  expect find(state, "UVES", minute(1) + 1us, minute(1)) == CutOffs {}
 }

@@ -1,34 +1,22 @@
-// The routes by which operators log what happened.
+// The routes by which operators log observations and exposures.
 import error
-import format
 import json { Json }
-import runtime
 import settings
-import tasks
 import time { Date }
 import server/http { Created, Reply, Request, Response }
 import server/verbs { Verbs }
 import ./access { Operator }
 import ./capacity
-import ./cutoffs { CutOff, Losses }
 import ./names { Name }
-import ./records { Change, Exposure, Observation, Remark, Settings, Withdrawal }
+import ./records { Exposure, Observation, Settings }
 import ./sky { Site, Time }
-import ./state { database, State }
-import ./views { ChangeView, ExposureView }
+import ./state { database }
+import ./views { ExposureView }
 
 pub fn add_routes(edit router: http.Router<Text>) {
   router.write("POST /instruments/:instrument/observations", log_observation)
   router.write("DELETE /instruments/:instrument/observations/:name", withdraw_observation)
   router.write("POST /instruments/:instrument/exposures", log_exposure)
-  router.write("DELETE /instruments/:instrument/changes/:id", withdraw_change)
-
-  // These are well above `trial_limits`, so that it's the trial that's stopped, and not the
-  // request.
-  roomy = http.Options { memory: 1 << 30, cpu: 20s }
-  router.with(roomy, group => {
-    group.write("POST /instruments/:instrument/changes", log_change)
-  })
 }
 
 fn check_not_in_future(at: Moment, now: Moment) {
@@ -110,75 +98,5 @@ fn log_exposure(
 
     state.exposures.insert((instrument, new.name), exposure)
     Created(ExposureView.of(new.name, exposure)).respond()
-  })
-}
-
-data NewChange is Json { at: Time, description: Remark }
-
-data LoggedChange is Json {
-  change: format.Flat<ChangeView>,
-  cut_off: List<CutOff>?,
-  cut_off_count: Int?,
-}
-
-// A change has to be logged whatever the backlog, but a write that runs out of time or memory is
-// lost. So what it cuts off is worked out first, where that can be stopped without harm.
-data Trial { losses: Losses, version: [Int; 4], was_quick: Bool }
-
-const trial_limits = tasks.Limits { cpu: :total(5s), memory: 256 << 20 }
-
-// Other writers wait for a write, and it gets about a second.
-const quick = 250ms
-
-// Returns none if it was stopped, as it is when the backlog is too large.
-fn try_change(request: Request, instrument: Str, at: Moment) -> Trial? {
-  (state, now) = (database.state(), Clock.now())
-  tasks.isolated(limits: trial_limits, () => {
-    started = cpu_time()
-    losses = request.compute(() => cutoffs.losses(state, instrument, at, now))
-    Trial { losses, version: state.version(), was_quick: cpu_time() - started <= quick }
-  }) catch _ {
-    none
-  }
-}
-
-fn cpu_time() -> Duration { 1us * (runtime.read(:cpu_micros) else 0) }
-
-// If another write has come since, it's worked out again, unless that would take too long.
-fn Trial.brought_up_to(self, state: State, instrument: Str, at: Moment) -> Losses? {
-  if @version == state.version() { return @losses }
-  if @was_quick { cutoffs.losses(state, instrument, at, Clock.now()) } else { none }
-}
-
-fn log_change(caller: Operator, request: Request, instrument: Name, new: NewChange) -> Response {
-  trial = try_change(request, instrument, new.at)
-  is_full = capacity.is_full_for(:change)
-  database.write(request, caller, (state, tx) => {
-    state.check_instrument(instrument)
-    if is_full { fail capacity.full() }
-    losses = trial?.brought_up_to(state, instrument, new.at)
-    (id, change) = (tx.new_id(), Change { at: new.at, description: new.description })
-    state.changes.insert((instrument, id), change)
-    Created(LoggedChange {
-      change: format.Flat(ChangeView.of(id, change)),
-      cut_off: losses?.listed,
-      cut_off_count: losses?.count,
-    }).respond()
-  })
-}
-
-// This is for one that was logged wrongly, or was planned and then called off.
-fn withdraw_change(caller: Operator, request: Request, instrument: Name, id: Str) -> Response {
-  database.write(request, caller, (state, tx) => {
-    change = error.found(state.changes.get((instrument, id)))
-    if change.withdrawal is not none {
-      fail error.conflict("that change has already been withdrawn", code: "already_withdrawn")
-    }
-
-    tx.allow_when_full()  // A wrong change has to be undone before dawn, even with no room to log.
-    member = tx.members.get(tx.user_id) else panic("a removed member's write is refused")
-    withdrawal = Withdrawal { at: tx.now, member: member.name }
-    state.changes.put((instrument, id), Change { ..change, withdrawal })
-    http.empty(204)
   })
 }

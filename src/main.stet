@@ -10,6 +10,7 @@ import server/members
 import server/saved_state
 import ./access
 import ./accounts
+import ./changes
 import ./instruments
 import ./logbook
 import ./nights
@@ -22,6 +23,7 @@ fn add_routes(edit router: http.Router<Text>) {
   accounts.add_routes(edit router)
   instruments.add_routes(edit router)
   logbook.add_routes(edit router)
+  changes.add_routes(edit router)
   rejections.add_routes(edit router)
   nights.add_routes(edit router)
   work_list.add_routes(edit router)

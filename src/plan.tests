@@ -144,7 +144,7 @@ test "each change cuts off just the needs that weren't expired and now are" (see
   var state = grid.state(edit rng)
   for i in 0..4 {
     at = now + grid.ticks(rng.below(24) - 20) + 1us * (rng.below(3) - 1)
-    found = cutoffs.losses(state, instrument, at, now)
+    found = cutoffs.find(state, instrument, at, now)
     was_expired = model_needs(state).map(need => need.status(state, now) is :expired)
     state.changes.insert((instrument, "new{i}"), Change { at, description: "warm-up" })
     var lost = List<CutOff>()

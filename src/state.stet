@@ -65,15 +65,16 @@ pub fn State.check_instrument(self, instrument: Str) {
   if not @instruments.has(instrument) { fail error.not_found("there's no such instrument") }
 }
 
-// This changes with every edit that could affect a need. It's why those tables have a
-// `max_history`.
-pub fn State.version(self) -> [Int; 4] {
-  [
-    @calibration_rules.watch_position(),
-    @observations.watch_position(),
-    @exposures.watch_position(),
-    @changes.watch_position(),
-  ]
+// Counts the edits to each table that a need depends on, which is why those have a `max_history`.
+pub data Version { rules: Int, observations: Int, exposures: Int, changes: Int }
+
+pub fn State.version(self) -> Version {
+  Version {
+    rules: @calibration_rules.watch_position(),
+    observations: @observations.watch_position(),
+    exposures: @exposures.watch_position(),
+    changes: @changes.watch_position(),
+  }
 }
 
 pub State is saved_state.Stored {

@@ -5,14 +5,13 @@ import url
 import server/http { Request }
 import server/verbs { Verbs }
 import ./access { Operator }
+import ./budgets
 import ./plan { WorkList }
 import ./sky { Site }
 import ./state { database }
 
 pub fn add_routes(edit router: http.Router<Text>) {
-  // The list is needed most when it's longest, as after a month with nothing calibrated.
-  roomy = http.Options { memory: 1 << 30, cpu: 20s }
-  router.with(roomy, group => { group.read("GET /work-list", show) })
+  router.with(budgets.backlog_request, group => { group.read("GET /work-list", show) })
 }
 
 type Hours = Int where 0 <= it <= 1_000
