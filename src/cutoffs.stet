@@ -16,7 +16,7 @@ pub data CutOffs { listed: List<CutOff> = [], count: Int = 0 }
 pub fn find(before: State, instrument: Str, at: Moment, now: Moment) -> CutOffs {
   claim result.listed.size == min(result.count, 200)
   claim if with_change(before, instrument, at) returns after {
-    every item in result.listed { is_right(item, before, after, instrument, now) }
+    every item in result.listed { is_cut_off_as_shown(item, before, after, instrument, now) }
   }
 
   // Unless there are too many to list, no need is lost without a word.
@@ -78,7 +78,13 @@ spec fn is_cut_off(id: NeedId, before: State, after: State, now: Moment) -> Bool
   is_expired(id, after, now) and not is_expired(id, before, now)
 }
 
-spec fn is_right(item: CutOff, before: State, after: State, instrument: Str, now: Moment) -> Bool {
+spec fn is_cut_off_as_shown(
+  item: CutOff,
+  before: State,
+  after: State,
+  instrument: Str,
+  now: Moment,
+) -> Bool {
   id = NeedId { instrument, kind: item.kind, observation: item.observation }
   is_cut_off(id, before, after, now) and item.missing == after.lacks(id)
 }
@@ -98,7 +104,7 @@ fn cut_off_under_rule(
 ) -> List<CutOff> {
   proved require is_changed_at(before, after, instrument, at)
   proved require identical(before.calibration_rules.row((instrument, kind)), some(rule))
-  claim every item in result { is_right(item, before, after, instrument, now) }
+  claim every item in result { is_cut_off_as_shown(item, before, after, instrument, now) }
   claim every id: NeedId {
     if id.instrument == instrument and id.kind == kind and is_cut_off(id, before, after, now) {
       is_listed(id, result)
@@ -124,7 +130,7 @@ fn cut_off_under_rule(
 
   var found = List<CutOff>()
   for done, (name, observation) in rows {
-    invariant every item in found { is_right(item, before, after, instrument, now) }
+    invariant every item in found { is_cut_off_as_shown(item, before, after, instrument, now) }
     invariant every (earlier, _) in rows[..done] {
       id = NeedId { instrument, kind, observation: earlier }
       if is_cut_off(id, before, after, now) { is_listed(id, found) }

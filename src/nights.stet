@@ -55,7 +55,7 @@ fn list_observations(
 }
 
 // This is about each row of that page. A proof doesn't know which rows those are.
-pub proof fn listed_needs_are_right(
+pub proof fn page_shows_what_is_owed(
   state: State,
   instrument: Str,
   span: Span,
@@ -67,7 +67,7 @@ pub proof fn listed_needs_are_right(
     span.has(observation.at)
   claim if state.coverages(instrument, span) returns coverages
       and ObservationView.of(name, observation, coverages, now) returns view {
-    is_right(view, state, instrument, now)
+    shows_what_is_owed(view, state, instrument, now)
   } by {
     if state.coverages(instrument, span) returns coverages {
       prove every coverage in coverages {
@@ -82,7 +82,12 @@ pub proof fn listed_needs_are_right(
 }
 
 // Each need is shown as the stored rows have it, and none that's short is left out.
-spec fn is_right(view: ObservationView, state: State, instrument: Str, now: Moment) -> Bool {
+spec fn shows_what_is_owed(
+  view: ObservationView,
+  state: State,
+  instrument: Str,
+  now: Moment,
+) -> Bool {
   (every need in view.needs {
     id = NeedId { instrument, kind: need.kind, observation: view.name }
     need.missing == state.lacks(id) and state.stands(id, now, need.status, need.until)

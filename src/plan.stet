@@ -40,8 +40,8 @@ pub fn work_list(
   }
 
   claim every session in result.sessions { is_worth_doing(session, state, site, asked) }
-  claim every warning in result.at_risk { is_true(warning, state, site, asked) }
-  claim every warning in result.at_risk { is_explained(warning, state, site, asked) }
+  claim every warning in result.at_risk { names_a_real_risk(warning, state, site, asked) }
+  claim every warning in result.at_risk { lacks_room_only_if_crowded(warning, state, site, asked) }
 
   // There's time for all that's planned, and an instrument is never wanted twice at once.
   claim every session in result.sessions { has_room(session) }
@@ -49,7 +49,7 @@ pub fn work_list(
 
   // Unless room is short, there's no way to meet every need that can be met with fewer sessions.
   claim every rival: List<Visit> {
-    if is_roomy(state, site, asked) and meets_all(rival, state, site, asked) {
+    if nothing_is_crowded(state, site, asked) and meets_all(rival, state, site, asked) {
       result.sessions.size <= rival.size
     }
   }
@@ -71,7 +71,7 @@ pub fn work_list(
     }
 
     invariant every rival: List<Visit> {
-      if is_roomy(state, site, times) and meets_all(rival, state, site, times) {
+      if nothing_is_crowded(state, site, times) and meets_all(rival, state, site, times) {
         all_sessions.size <= visits_to(instruments[..done], rival)
       }
     }
@@ -108,8 +108,8 @@ fn plan_group(state: State, site: Site, group: Group, times: Times) -> GroupPlan
   }
 
   claim every session in result.sessions { is_worth_doing(session, state, site, times) }
-  claim every warning in result.at_risk { is_true(warning, state, site, times) }
-  claim every warning in result.at_risk { is_explained(warning, state, site, times) }
+  claim every warning in result.at_risk { names_a_real_risk(warning, state, site, times) }
+  claim every warning in result.at_risk { lacks_room_only_if_crowded(warning, state, site, times) }
   claim every session in result.sessions { has_room(session) }
   claim every name: Text, time: Moment {
     under_way(result.sessions, name, time)
@@ -135,7 +135,7 @@ fn plan_group(state: State, site: Site, group: Group, times: Times) -> GroupPlan
     }
 
     has_session = layout.session_of[done] is not none
-    proof warning_agrees_with_rows(item, has_session, state, site, group, times, ahead)
+    proof warning_names_a_real_risk(item, has_session, state, site, group, times, ahead)
     warning = item.warning(has_session, group.instrument, times, ahead) else continue
     at_risk.push(warning)
   }

@@ -63,7 +63,9 @@ pub fn reject(
   }
 
   claim if succeeds {
-    every item in result.reopened { is_right(item, state, instrument, result.exposure.kind, now) }
+    every item in result.reopened {
+      is_one_short_as_shown(item, state, instrument, result.exposure.kind, now)
+    }
   }
 
   spec before = state
@@ -104,7 +106,13 @@ spec fn is_left_short(state: State, id: NeedId, lost: Exposure) -> Bool {
 }
 
 // A reopened need is one short, and has the status and the deadline that the stored rows give it.
-spec fn is_right(item: Reopened, state: State, instrument: Str, kind: Str, now: Moment) -> Bool {
+spec fn is_one_short_as_shown(
+  item: Reopened,
+  state: State,
+  instrument: Str,
+  kind: Str,
+  now: Moment,
+) -> Bool {
   id = NeedId { instrument, kind, observation: item.observation }
   state.lacks(id) == 1 and state.stands(id, now, item.status, item.deadline)
 }
@@ -112,7 +120,7 @@ spec fn is_right(item: Reopened, state: State, instrument: Str, kind: Str, now: 
 // `state` is from after the rejection, and `lost` is the exposure from before it.
 fn reopened_by(state: State, instrument: Str, lost: Exposure, now: Moment) -> List<Reopened> {
   claim every item in result {
-    is_right(item, state, instrument, lost.kind, now)
+    is_one_short_as_shown(item, state, instrument, lost.kind, now)
       and is_left_short(
         state,
         NeedId { instrument, kind: lost.kind, observation: item.observation },

@@ -130,7 +130,7 @@ spec fn under_way(planned: [Session], instrument: Str, time: Moment) -> Int {
 
 // A warning is about an open need that has no room or can't wait. It says rightly whether the need
 // has any time left, and what isn't known of it.
-spec fn is_true(warning: AtRisk, state: State, site: Site, times: Times) -> Bool {
+spec fn names_a_real_risk(warning: AtRisk, state: State, site: Site, times: Times) -> Bool {
   opaque
   id = warning.id()
   has_time = has_chance(id, state, site, times)
@@ -151,7 +151,12 @@ spec fn is_true(warning: AtRisk, state: State, site: Site, times: Times) -> Bool
 }
 
 // A need only lacks room where the fewest sessions do.
-spec fn is_explained(warning: AtRisk, state: State, site: Site, times: Times) -> Bool {
+spec fn lacks_room_only_if_crowded(
+  warning: AtRisk,
+  state: State,
+  site: Site,
+  times: Times,
+) -> Bool {
   if warning.risk is :no_room {
     group = Group {
       instrument: warning.instrument,
@@ -178,7 +183,7 @@ spec fn is_crowded(group: Group, state: State, site: Site, times: Times) -> Bool
     and any id: NeedId { group.has_open(id, state, times.now) and state.takes(id) > 0 }
 }
 
-spec fn is_roomy(state: State, site: Site, times: Times) -> Bool {
+spec fn nothing_is_crowded(state: State, site: Site, times: Times) -> Bool {
   every group: Group { not is_crowded(group, state, site, times) }
 }
 

@@ -8,7 +8,7 @@ data Layout {
 
 // The fewest sessions stand if they all have room. Otherwise needs get room one at a time.
 fn plan_sessions(group: Group, owed: [Owed], stretches: [Span]) -> Layout {
-  claim result.is_good(group, owed, stretches)
+  claim result.is_workable(group, owed, stretches)
   claim result.is_fewest(owed, stretches)
     or (not take_no_time(owed) and fewest_with_room(group, owed, stretches) is none)
 
@@ -25,7 +25,7 @@ fn windows_of(owed: [Owed]) -> List<Span> { owed.map(item => item.plannable_wind
 
 fn fewest_with_room(group: Group, owed: [Owed], stretches: [Span]) -> Layout? {
   claim if result is some(layout) {
-    layout.is_good(group, owed, stretches) and layout.is_fewest(owed, stretches)
+    layout.is_workable(group, owed, stretches) and layout.is_fewest(owed, stretches)
   }
 
   claim if take_no_time(owed) { result is not none }
@@ -70,7 +70,7 @@ fn lay_out(
 ) -> Layout? {
   proved require schedule.keeps_to(owed.map(item => item.plannable_window()), stretches)
   claim if result is some(layout) {
-    layout.is_good(group, owed, stretches)
+    layout.is_workable(group, owed, stretches)
       and layout.sessions.size == schedule.sessions.size
       and layout.session_of == schedule.session_of
   }
@@ -131,7 +131,7 @@ fn lay_out(
 
 // Its sessions keep to the stretches and don't overlap, and are for the needs that it says have
 // one.
-spec fn Layout.is_good(self, group: Group, owed: [Owed], stretches: [Span]) -> Bool {
+spec fn Layout.is_workable(self, group: Group, owed: [Owed], stretches: [Span]) -> Bool {
   (every session in @sessions {
     session.group() == group
       and is_within(session, stretches)

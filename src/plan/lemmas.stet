@@ -72,7 +72,7 @@ proof fn room_is_in_a_stretch(
   }
 }
 
-proof fn warning_agrees_with_rows(
+proof fn warning_names_a_real_risk(
   item: Owed,
   has_session: Bool,
   state: State,
@@ -85,7 +85,7 @@ proof fn warning_agrees_with_rows(
   require item.need.window.until <= ahead.until
   claim if item.warning(has_session, group.instrument, times, ahead) returns found {
     if found is some(warning) {
-      is_true(warning, state, site, times)
+      names_a_real_risk(warning, state, site, times)
     } else {
       can_wait(item.id(group.instrument), state, site, times)
     }
