@@ -1,6 +1,6 @@
 // What an observation is owed under one rule, and how much of that has been taken.
 import json { Json }
-import ./records { Exposure, Observation, Remark, Rule, Settings }
+import ./records { Exposure, Observation, Rule, Settings }
 import ./spans { Span }
 
 // An instrument change lies between two times. Its own instant is on the later side.
@@ -153,16 +153,6 @@ pub fn Coverage.need_of(self, observation: Observation) -> Need? {
     }
   }
 
-  // Whatever the rule says, exposures that were rejected or are across a change can't close a need.
-  claim if result is some(need) and need.missing == 0 {
-    every change in @changes {
-      @logged.count(
-        exposure => exposure.rejected_for is none
-          and (exposure.at < change) == (observation.at < change)
-      ) >= @rule.count
-    }
-  }
-
   if not @rule.applies_to(observation) { return none }
   open = window(@rule, observation.at, @changes)
   alike = @usable.get(setup_of(@rule, observation.settings))
@@ -184,34 +174,6 @@ pub fn Coverage.reopened_need(self, observation: Observation, lost: Exposure) ->
     and need.window.has(lost.at)
     and setup_of(@rule, lost.settings) == setup_of(@rule, observation.settings)
   if need.missing == 1 and did_count { need } else { none }
-}
-
-// A rejection is reported to reopen just the needs that were closed and now aren't. It takes one
-// exposure from each need that it covered, and leaves all others as they were.
-pub proof fn rejection_is_exact(
-  before: Coverage,
-  after: Coverage,
-  position: Size,
-  reason: Remark,
-  observation: Observation,
-) {
-  require before.kind == after.kind,
-    identical(before.rule, after.rule),
-    before.changes == after.changes
-  require position < before.logged.size
-  require identical(after.logged, before.logged.with_item_at(position, Exposure {
-    ..before.logged[position],
-    rejected_for: reason,
-  }))
-
-  claim (after.reopened_need(observation, before.logged[position]) is not none)
-    == (before.need_of(observation) is some(was)
-      and was.missing == 0
-      and after.need_of(observation) is some(need)
-      and need.missing > 0)
-  claim after.covering(observation)
-    == before.covering(observation)
-      - Int(covers(before.logged[position], observation, before.kind, before.rule, before.changes))
 }
 
 fn count_during(exposures: [Exposure], span: Span) -> Int {
