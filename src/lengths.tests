@@ -1,6 +1,6 @@
 // Examples of how lengths shape the work list. They need the clock to the microsecond, so they
 // don't go through the server.
-import ./logbooks { exposure_at }
+import ./random_logbooks { exposure_at }
 import ./needs { Status }
 import ./plan { Job, Session, WorkList }
 import ./records { Change, Observation, Rule, Settings, Withdrawal }

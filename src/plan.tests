@@ -1,199 +1,9 @@
-// Compares what's derived from a random logbook with a slow model that's written from SPEC.md. The
-// model shares nothing with the code but the times of twilight, which sky.tests checks.
+// Compares the work list for a random logbook with the slow models in need_model.tests and
+// room_model.tests. lengths.tests has examples.
 import random
-import ./cutoffs { CutOff }
-import ./logbooks { exposure_at, Grid, random_grid }
-import ./needs { Status }
-import ./records { Change, Observation, Rule }
-import ./rejections { Reopened }
+import ./need_model { model_needs, model_stretches, ModelNeed, probes }
+import ./random_logbooks { exposure_at, Grid, random_grid }
 import ./room_model { Listing, Wish }
-import ./views { ObservationView }
-
-data ModelNeed {
-  instrument: Text,
-  name: Text,
-  kind: Text,
-  observation: Observation,
-  rule: Rule,
-  changes: List<Moment>,
-}
-
-fn model_needs(state: State) -> List<ModelNeed> {
-  var all = List<ModelNeed>()
-  for ((instrument, name), observation) in state.observations.all().to_list() {
-    changes = state.changes.all()
-      .under(instrument)
-      .values()
-      .filter(change => change.withdrawal is none)
-      .map(change => change.at)
-    for ((owner, kind), rule) in state.calibration_rules.all().to_list() {
-      is_set_aside = observation.settings.any((key, logged) => {
-        rule.only_when.get(key) is some(wanted) and wanted != logged
-      })
-
-      if owner == instrument and not is_set_aside {
-        all.push(ModelNeed { instrument, name, kind, observation, rule, changes })
-      }
-    }
-  }
-
-  all
-}
-
-fn ModelNeed.is_in_time(self, at: Moment) -> Bool {
-  @changes.count(change => change <= at) == @changes.count(change => change <= @observation.at)
-    and 1m * @rule.from_minutes <= at - @observation.at < 1m * @rule.until_minutes
-}
-
-fn ModelNeed.is_known(self) -> Bool { @rule.matching.all(key => @observation.settings.has(key)) }
-
-// Of the values in a random logbook, only one is a length.
-fn ModelNeed.exposure_seconds(self) -> Int? {
-  name = @rule.seconds_from else return @rule.exposure_seconds
-  if @observation.settings.get(name) == "299.5" { @rule.exposure_seconds + 300 } else { none }
-}
-
-fn ModelNeed.wish(self, state: State) -> Wish? {
-  if not @is_known() { return none }
-  Wish {
-    window: Span { from: @start(), until: @deadline() },
-    job: "{@kind} {@rule.matching.filter_map(key => @observation.settings.get(key))}",
-    missing: @missing(state),
-    exposure_seconds: try @exposure_seconds(),
-    setup_seconds: @rule.setup_seconds,
-  }
-}
-
-fn ModelNeed.missing(self, state: State) -> Int {
-  taken = state.exposures.all().under(@instrument).values().count(exposure => {
-    exposure.kind == @kind
-      and exposure.rejected_for is none
-      and (exposure.in_twilight or not @rule.twilight)
-      and @is_in_time(exposure.at)
-      and @is_known()
-      and @rule.matching.all(key => exposure.settings.get(key) == @observation.settings.get(key))
-  })
-
-  max(@rule.count - taken, 0)
-}
-
-fn ModelNeed.start(self) -> Moment {
-  limit = @observation.at + 1m * @rule.from_minutes
-  @changes.filter(change => limit < change <= @observation.at).max() else limit
-}
-
-fn ModelNeed.deadline(self) -> Moment {
-  limit = @observation.at + 1m * @rule.until_minutes
-  @changes.filter(change => @observation.at < change < limit).min() else limit
-}
-
-fn ModelNeed.status(self, state: State, now: Moment) -> Status {
-  if @missing(state) == 0 { :closed } else if @deadline() <= now { :expired } else { :open }
-}
-
-test "every need has the shortfall, the status and the deadline that the model says" (seed: u64) {
-  var rng = random.new(seed)
-  grid = Grid { ..random_grid(edit rng), has_lengths: each(false, true) }
-  now = grid.now
-  state = grid.state(edit rng)
-  expected = model_needs(state)
-  for ((instrument, name), observation) in state.observations.all().to_list() {
-    // The narrowest span leaves out the most rows.
-    coverages =
-      state.coverages(instrument, Span { from: observation.at, until: observation.at + 1us })
-    found = ObservationView.of(name, observation, coverages, now).needs
-    own = expected.filter(need => need.instrument == instrument and need.name == name)
-    expect found.map(need => (need.kind, need.missing, need.status, need.until))
-      == own.map(need => (need.kind, need.missing(state), need.status(state, now), need.deadline()))
-
-    // No claim covers the rest of what's shown, though an operator goes by it too.
-    for i, shown in found {
-      rule = own[i].rule
-      expect (shown.from, shown.required, shown.twilight)
-        == (own[i].start(), rule.count, rule.twilight)
-      expect Set.of(shown.settings.keys()) == Set.of(rule.matching)
-      expect shown.settings.all((key, value) => value == observation.settings.get(key))
-    }
-  }
-}
-
-test "each rejection reports just the needs that were closed and now aren't" (seed: u64) {
-  var rng = random.new(seed)
-  grid = Grid { ..random_grid(edit rng), has_lengths: each(false, true) }
-  now = grid.now
-  var state = grid.state(edit rng)
-  all = model_needs(state)
-  for ((instrument, name), exposure) in state.exposures.all().to_list() {
-    if exposure.rejected_for is not none { continue }
-    closed = all.filter(need => need.missing(state) == 0)
-    found = rejections.reject(edit state, instrument, name, "noisy", now).reopened
-    short = closed.filter(need => need.missing(state) > 0)
-    expect short.all(need => need.instrument == instrument and need.kind == exposure.kind)
-    expect found.sorted_by(item => item.observation[..]) == short.map(need => Reopened {
-      observation: need.name,
-      status: need.status(state, now),
-      deadline: need.deadline(),
-    })
-  }
-}
-
-test "each change cuts off just the needs that weren't expired and now are" (seed: u64) {
-  var rng = random.new(seed)
-  grid = random_grid(edit rng)
-  (instrument, now) = (logbooks.instruments[rng.below(2)], grid.now)
-  var state = grid.state(edit rng)
-  for i in 0..4 {
-    at = now + grid.ticks(rng.below(24) - 20) + 1us * (rng.below(3) - 1)
-    found = cutoffs.find(state, instrument, at, now)
-    was_expired = model_needs(state).map(need => need.status(state, now) is :expired)
-    state.changes.insert((instrument, "new{i}"), Change { at, description: "warm-up" })
-    var lost = List<CutOff>()
-    for j, need in model_needs(state) {
-      if need.status(state, now) is :expired and not was_expired[j] {
-        lost.push(CutOff { observation: need.name, kind: need.kind, missing: need.missing(state) })
-      }
-    }
-
-    expect found.listed == lost.sorted_by(item => (item.kind[..], item.observation[..]))
-    expect found.count == lost.size
-  }
-}
-
-// Times from `now` on, with whether each is in twilight. They're the two sides of every edge of a
-// window or a twilight, so any other time is just like one of them.
-fn probes(state: State, now: Moment) -> List<(Moment, Bool)> {
-  var edges: List<Moment> = [now]
-  for need in model_needs(state) {
-    edges.extend([need.observation.at + 1m * need.rule.from_minutes, need.deadline()])
-    edges.extend(need.changes)
-  }
-
-  for night in sky.night_of(now).through(sky.night_of(edges.max() else now)) {
-    sky.Twilights { dusk, dawn } = sky.paranal.twilights(night)
-    edges.extend([dusk.from, dusk.until, dawn.from, dawn.until])
-  }
-
-  var times = (edges + edges.map(edge => edge - 1us)).filter(at => at >= now).sorted()
-  times.dedup()
-  times.map(at => (at, sky.paranal.is_twilight(at)))
-}
-
-fn ModelNeed.chances(self, times: [(Moment, Bool)]) -> List<Moment> {
-  if @exposure_seconds() is none { return [] }
-  times
-    .filter(
-      ((at, in_twilight)) => @is_known() and in_twilight == @rule.twilight and @is_in_time(at)
-    )
-    .map(((at, _)) => at)
-}
-
-fn ModelNeed.fits_from(self, time: Moment, state: State) -> Bool {
-  wish = @wish(state) else return false
-  model_stretches(@rule.twilight, time).any(stretch => {
-    (from, until) = (max(stretch.from, @start()), min(stretch.until, @deadline()))
-    from < until and from + 1s * room_model.seconds_of([wish]) <= until
-  })
-}
 
 fn ModelNeed.is_in(self, session: Session) -> Bool {
   session.instrument == @instrument
@@ -224,7 +34,7 @@ test "every open need is planned in time and under the right sky, or is at risk"
     if need.missing(state) == 0 {
       expect own.is_empty() and risks.is_empty()
     } else if risks == [:no_room] {
-      // The last test in this file says which needs these are.
+      // "the fewest sessions stand if they have room" says which needs these are.
       expect grid.has_lengths and own.is_empty() and not need.chances(times).is_empty()
       expect warnings[0].seconds == need.wish(state).map(wish => room_model.seconds_of([wish]))
     } else if not need.chances(times).is_empty() {
@@ -344,21 +154,10 @@ test "every session has time for its jobs, and none overlaps another on its inst
   }
 }
 
-// The stretches that a need may be planned in, in order of preference. No window outlasts them.
-fn model_stretches(twilight: Bool, now: Moment) -> List<Span> {
-  nights = List.filled_by(35, i => sky.paranal.twilights(sky.night_of(now + 24h * (i - 1))))
-  stretches = if twilight {
-    nights.flat_map(night => [night.dusk, night.dawn])
-  } else {
-    List.filled_by(34, i => Span { from: nights[i].dawn.until, until: nights[i + 1].dusk.from })
-      + nights.map(night => Span { from: night.dusk.until, until: night.dawn.from })
-  }
-
-  stretches.filter(it => now < it.until).map(it => Span { ..it, from: max(it.from, now) })
-}
-
-// The tests above, and sessions.tests, check that `schedule` gives the fewest sessions.
-fn model_sessions(wishes: [Wish], stretches: [Span]) -> List<Listing> {
+// Several plans may have the fewest sessions, so this takes the program's choice, and is no model
+// of that. "doing the work list closes every need" and sessions.tests check that they're the
+// fewest.
+fn expected_sessions(wishes: [Wish], stretches: [Span]) -> List<Listing> {
   schedule = sessions.schedule(wishes.map(wish => wish.window), stretches)
   fewest = List.filled_by(schedule.sessions.size, k => {
     own: List<Size> = List.filled_by(wishes.size, i => i)
@@ -378,13 +177,13 @@ test "the fewest sessions stand if they have room, and otherwise needs get it by
   grid = Grid { ..random_grid(edit rng), has_lengths: true }
   state = grid.state(edit rng)
   list = work_list(state, sky.paranal, grid.now, 0s)
-  for instrument in logbooks.instruments {
+  for instrument in random_logbooks.instruments {
     for twilight in [false, true] {
       open = model_needs(state)
         .filter(need => need.instrument == instrument and need.rule.twilight == twilight)
         .filter(need => need.status(state, grid.now) is :open and need.wish(state) is not none)
         .sorted_by(need => (need.deadline(), need.kind[..], need.name[..]))
-      expected = model_sessions(
+      expected = expected_sessions(
         open.filter_map(need => need.wish(state)),
         model_stretches(twilight, grid.now),
       )

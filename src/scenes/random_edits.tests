@@ -4,7 +4,7 @@ import random
 import time
 import server/scenarios { TestClient, kill, start }
 import ../main { with_server }
-import ../logbooks { Edit, Grid }
+import ../random_logbooks { Edit, Grid }
 import ../plan
 import ../sky
 import ../spans
@@ -93,7 +93,7 @@ test "after any edits and withdrawals, and a crash, the replies follow from what
     }
 
     admin = log_in("admin")
-    for instrument in logbooks.instruments {
+    for instrument in random_logbooks.instruments {
       expect admin.put("/instruments/{instrument}", "").status() == 201
       state.instruments.insert(instrument, Instrument {})
     }
@@ -137,7 +137,8 @@ test "no change leaves a need expired without its reply saying so" (seed: u64) {
   with_server(() => {
     var rng = random.new(seed), ids = Map<Text, Text>()
     grid = Grid { now: utc("09:00"), tick_minutes: [30, 360][rng.below(2)] }
-    (state, admin, instrument) = (grid.state(edit rng), log_in("admin"), logbooks.instruments[0])
+    (state, admin, instrument) =
+      (grid.state(edit rng), log_in("admin"), random_logbooks.instruments[0])
     expect admin.put("/instruments/{instrument}", "").status() == 201
     for kind, rule in state.rules_of(instrument) {
       _ = send(admin, Edit { instrument, name: kind, action: :set_rule(rule) }, edit ids)
