@@ -4,14 +4,15 @@ import random
 import runtime
 import tasks
 import ./cutoffs
+import ./example_logbooks { expose, observe, plain_rule, set_change, set_rule, setting, with_rule }
 import ./names { Name }
 import ./plan
-import ./records { Change, Exposure, Observation, Rule, Settings }
+import ./records { Rule, Settings }
 import ./rejections
-import ./samples { minute, with_filter }
+import ./samples { between, minute }
 import ./sky
 import ./spans
-import ./state { Instrument, State }
+import ./state { State }
 import ./views { ObservationView }
 
 const frames = 1_000
@@ -19,8 +20,6 @@ const kinds = ["arc", "bias"]
 
 // Has a frame each minute up to minute 0. The arcs have been taken, and the biases haven't.
 fn logbook(matching: [Name], settings: Frozen<Settings>, seconds: Int) -> State {
-  var state = State {}
-  state.instruments.insert("UVES", Instrument {})
   rule = Rule {
     matching: copy matching,
     count: 1,
@@ -29,16 +28,10 @@ fn logbook(matching: [Name], settings: Frozen<Settings>, seconds: Int) -> State 
     exposure_seconds: seconds,
   }
 
-  for kind in kinds { state.calibration_rules.insert(("UVES", kind), rule) }
+  var state = with_rule(kinds, rule)
   for i in 0..frames {
-    at = minute(-i)
-    state.observations.insert(("UVES", "o{i}"), Observation { at, settings })
-    state.exposures.insert(("UVES", "e{i}"), Exposure {
-      kind: "arc",
-      at,
-      settings,
-      in_twilight: false,
-    })
+    observe(edit state, "o{i}", minute(-i), settings)
+    expose(edit state, "e{i}", "arc", minute(-i), settings)
   }
 
   state
@@ -90,26 +83,19 @@ data Shape {
 
 // Has this many observations, exposures and changes, at random times before minute 0.
 fn Shape.logbook(self, rows: Int, edit rng: random.Rng) -> State {
-  var state = State {}
-  state.instruments.insert("UVES", Instrument {})
   (from_minutes, until_minutes) = if @opens_later { (1_999, 2_000) } else { (-2_000, 2_000) }
   rule = Rule { matching: ["filter"], count: 1, from_minutes, until_minutes }
-  for kind in kinds { state.calibration_rules.insert(("UVES", kind), rule) }
+  var state = with_rule(kinds, rule)
   for i in 0..rows {
-    settings = Frozen.of(with_filter(if @has_many_setups { "{i}" } else { "R" }))
+    settings = setting("filter", if @has_many_setups { "{i}" } else { "R" })
 
     // The rejected exposure is the latest, so that it reaches the same share of any logbook.
     at = if i == 0 { minute(0) } else { minute(0) - 1s * rng.below(60_000) }
-    state.observations.insert(("UVES", "o{i}"), Observation { at, settings })
-    state.exposures.insert(("UVES", "e{i}"), Exposure {
-      kind: "arc",
-      at,
-      settings,
-      in_twilight: false,
-    })
+    observe(edit state, "o{i}", at, settings)
+    expose(edit state, "e{i}", "arc", at, settings)
 
     changed = minute(if @changes_cut { 0 } else { -1_000 }) - 1s * rng.below(60_000)
-    state.changes.insert(("UVES", "c{i}"), Change { at: changed, description: "new mask" })
+    set_change(edit state, "c{i}", changed)
   }
 
   state
@@ -136,13 +122,9 @@ test "eight times the rows take at most twice the work for each" (shape: Shape, 
 
 // Adds darks that can't all fit. They're shorter if there are more, so the sessions grow in number.
 fn with_backlog(take state: State, rows: Int) -> State {
-  rule = Rule { matching: ["filter"], count: 1, from_minutes: 0, until_minutes: 2_000 }
-  state.calibration_rules.insert(("UVES", "dark"), Rule {
-    ..rule,
-    exposure_seconds: 160_000 / rows,
-  })
-
-  state.calibration_rules.insert(("UVES", "long"), Rule { ..rule, exposure_seconds: 86_400 })
+  rule = Rule { ..plain_rule, matching: ["filter"], until_minutes: 2_000 }
+  set_rule(edit state, "dark", Rule { ..rule, exposure_seconds: 160_000 / rows })
+  set_rule(edit state, "long", Rule { ..rule, exposure_seconds: 86_400 })
   state
 }
 
@@ -157,10 +139,8 @@ test "eight times the needs take at most twice the work for each, even if room i
 }
 
 fn with_withdrawn_changes(take state: State, instrument: Str) -> State {
-  withdrawal = records.Withdrawal { at: minute(0), member: "op" }
   for i in 0..1_000 {
-    change = Change { at: minute(-i), description: "new mask", withdrawal }
-    state.changes.insert((instrument, "w{i}"), change)
+    set_change(edit state, "w{i}", minute(-i), instrument, is_withdrawn: true)
   }
 
   state
@@ -185,12 +165,10 @@ test "the rows beyond an observation's nearest changes cost it next to nothing" 
   shape = Shape { opens_later: false, has_many_setups: false, changes_cut: true }
   [small, large] = [100, 1_600].map(rows => {
     var state = shape.logbook(rows, edit rng)
-    for i in 0..2 {
-      state.changes.insert(("UVES", "near{i}"), Change { at: minute(i - 500), description: "mask" })
-    }
+    for i in 0..2 { set_change(edit state, "near{i}", minute(i - 500)) }
 
     before = steps_so_far()
-    _ = state.coverages("UVES", samples.between(-500, -499))
+    _ = state.coverages("UVES", between(-500, -499))
     steps_so_far() - before
   }) else panic("there are two")
 

@@ -1,22 +1,13 @@
 import random
+import ./example_logbooks { observe, plain_rule, set_change, with_rule }
 import ./need_model { model_needs }
 import ./random_logbooks { random_grid }
 import ./samples { minute }
-import ./state { Instrument }
 
 test "needs are listed by kind and then name, byte by byte, and the first 200 aren't the oldest" {
-  var state = State {}
-  state.instruments.insert("UVES", Instrument {})
-  for kind in ["arc", "a2", "Bias", "a10"] {
-    rule = Rule { matching: [], count: 1, from_minutes: 0, until_minutes: 1_000 }
-    state.calibration_rules.insert(("UVES", kind), rule)
-  }
-
+  var state = with_rule(["arc", "a2", "Bias", "a10"], Rule { ..plain_rule, until_minutes: 1_000 })
   names = List.filled_by(70, i => if i % 2 == 0 { "o{i}" } else { "P{i}" })
-  for i, name in names {
-    observation = Observation { at: minute(-i), settings: Frozen.of(Map()) }
-    state.observations.insert(("UVES", name), observation)
-  }
+  for i, name in names { observe(edit state, name, minute(-i)) }
 
   found = find(state, "UVES", minute(1), minute(1))
   all = ["Bias", "a10", "a2"].flat_map(kind => {
@@ -37,7 +28,7 @@ test "each change cuts off just the needs that weren't expired and now are" (see
     at = now + grid.ticks(rng.below(24) - 20) + 1us * (rng.below(3) - 1)
     found = find(state, instrument, at, now)
     was_expired = model_needs(state).map(need => need.status(state, now) is :expired)
-    state.changes.insert((instrument, "new{i}"), Change { at, description: "warm-up" })
+    set_change(edit state, "new{i}", at, instrument)
     var lost = List<CutOff>()
     for j, need in model_needs(state) {
       if need.status(state, now) is :expired and not was_expired[j] {

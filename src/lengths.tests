@@ -1,42 +1,21 @@
 // Examples of how lengths shape the work list. They need the clock to the microsecond, so they
 // don't go through the server.
-import ./random_logbooks { exposure_at }
+import ./example_logbooks { expose, observe, plain_rule, set_change, set_rule, setting, with_rule }
 import ./needs { Status }
-import ./plan { Job, Session, WorkList }
-import ./records { Change, Observation, Rule, Settings, Withdrawal }
+import ./plan { WorkList }
+import ./records { Rule, Settings }
 import ./rejections
 import ./samples { jan }
 import ./sky
 import ./spans
-import ./state { Instrument, State }
+import ./state { State }
 import ./views { ObservationView }
 
 const now = jan(7, "14:00")
 
-const plain_rule = Rule { matching: [], count: 1, from_minutes: 0, until_minutes: 720 }
-
-fn with_rule(kind: Str, rule: Rule) -> State {
-  var state = State {}
-  state.instruments.insert("UVES", Instrument {})
-  set_rule(edit state, kind, rule)
-  state
-}
-
-fn set_rule(edit state: State, kind: Str, rule: Rule) {
-  state.calibration_rules.put(("UVES", kind), rule)
-}
-
-fn setting(name: Str, value: Str) -> Settings { Map.of_pairs([(name, value)]) }
-
-fn observe(edit state: State, name: Str, at: Moment, settings: Settings = Map()) {
-  state.observations.insert(("UVES", name), Observation { at, settings: Frozen.of(settings) })
-}
-
 // The exposures are named for their kind and a number, as in bias0.
-fn expose(edit state: State, kind: Str, count: Int, at: Moment, settings: Settings) {
-  for i in 0..count {
-    state.exposures.insert(("UVES", "{kind}{i}"), exposure_at(at, kind, settings))
-  }
+fn take_run(edit state: State, kind: Str, count: Int, at: Moment, settings: Frozen<Settings>) {
+  for i in 0..count { expose(edit state, "{kind}{i}", kind, at, settings) }
 }
 
 fn list_of(state: State) -> WorkList { plan.work_list(state, sky.paranal, now, 0s) }
@@ -69,7 +48,7 @@ fn status_of(state: State, name: Str) -> Status {
 
 test "a job takes its setup, and the length of each exposure that's still missing" {
   untimed = Rule { ..plain_rule, matching: ["binning"], count: 5 }
-  var state = with_rule("bias", Rule { ..untimed, exposure_seconds: 40, setup_seconds: 60 })
+  var state = with_rule(["bias"], Rule { ..untimed, exposure_seconds: 40, setup_seconds: 60 })
   for (name, binning) in [("a", "2x2"), ("b", "2x2"), ("c", "1x1")] {
     observe(edit state, name, jan(7, "13:00"), setting("binning", binning))
   }
@@ -77,7 +56,7 @@ test "a job takes its setup, and the length of each exposure that's still missin
   sunset = jan(7, "23:36")
   expect sessions_of(state) == [(now, sunset, 520)] and first_jobs(state) == [(5, 260), (5, 260)]
 
-  expose(edit state, "bias", 2, now, setting("binning", "2x2"))
+  take_run(edit state, "bias", 2, now, setting("binning", "2x2"))
   expect sessions_of(state) == [(now, sunset, 440)] and first_jobs(state) == [(3, 180), (5, 260)]
 
   _ = rejections.reject(edit state, "UVES", "bias0", "noisy", now)
@@ -96,7 +75,7 @@ const dark_rule = Rule {
 }
 
 test "a dark is as long as its observation says, and isn't planned if that isn't a length" {
-  var state = with_rule("dark", dark_rule)
+  var state = with_rule(["dark"], dark_rule)
   for i, length in ["600", "0.5", "long", "-5", "1e3", "86401"] {
     observe(edit state, "o{i}", jan(7, "13:00"), setting("exptime", length))
   }
@@ -107,12 +86,12 @@ test "a dark is as long as its observation says, and isn't planned if that isn't
   expect risks(state)
     == List.filled_by(4, i => "o{i + 2} dark unknown_length") + ["o6 dark unknown_setting"]
 
-  expose(edit state, "dark", 3, now, setting("exptime", "long"))
+  take_run(edit state, "dark", 3, now, setting("exptime", "long"))
   expect status_of(state, "o2") == :closed and risks(state)[0] == "o3 dark unknown_length"
 }
 
 test "an unknown length outranks having no time left, and doesn't cut another's session short" {
-  var state = with_rule("dark", dark_rule)
+  var state = with_rule(["dark"], dark_rule)
   observe(edit state, "early", jan(7, "03:00"), setting("exptime", "long"))
   observe(edit state, "late", jan(7, "13:00"), setting("exptime", "1"))
   expect sessions_of(state) == [(now, jan(7, "23:36"), 93)]
@@ -123,7 +102,7 @@ test "an unknown length outranks having no time left, and doesn't cut another's 
 
 // Eleven observations are owed 75 minutes of flats, and have four days for them.
 fn with_flats_owed() -> State {
-  var state = with_rule("flat", Rule {
+  var state = with_rule(["flat"], Rule {
     ..plain_rule,
     matching: ["filter"],
     count: 5,
@@ -151,26 +130,24 @@ test "flats that don't fit in tonight's dusk go on to the dawn" {
 
 test "flats have no room if a change takes their dawn, and get any that's freed" {
   var state = with_flats_owed()
-  change = Change { at: jan(8, "05:00"), description: "warm-up" }
-  state.changes.put(("UVES", "c"), change)
+  set_change(edit state, "c", jan(8, "05:00"))
   expect sessions_of(state) == [full_dusk] and served(state) == ["a+k b c d e f g"]
   expect risks(state) == ["h flat no_room", "i flat no_room", "j flat no_room"]
   for item in list_of(state).at_risk {
     expect item.missing == 5 and item.seconds == 450 and status_of(state, item.observation) == :open
   }
 
-  expose(edit state, "flat", 5, jan(7, "09:30"), setting("filter", "b"))
+  take_run(edit state, "flat", 5, jan(7, "09:30"), setting("filter", "b"))
   expect served(state) == ["a+k c d e f g h"]
     and risks(state) == ["i flat no_room", "j flat no_room"]
 
-  withdrawal = Withdrawal { at: now, member: "op" }
-  state.changes.put(("UVES", "c"), Change { ..change, withdrawal })
+  set_change(edit state, "c", jan(8, "05:00"), is_withdrawn: true)
   expect sessions_of(state) == [full_dusk, (jan(8, "09:06"), jan(8, "10:01"), 900)]
   expect served(state)[1] == "i j" and risks(state).is_empty()
 }
 
 fn with_arc_and_bias(bias_minutes: Int, bias_seconds: Int) -> State {
-  var state = with_rule("arc", Rule { ..plain_rule, until_minutes: 120, exposure_seconds: 2_400 })
+  var state = with_rule(["arc"], Rule { ..plain_rule, until_minutes: 120, exposure_seconds: 2_400 })
   bias = Rule { ..plain_rule, until_minutes: bias_minutes, exposure_seconds: bias_seconds }
   set_rule(edit state, "bias", bias)
   observe(edit state, "o", jan(7, "13:00"))
@@ -189,7 +166,7 @@ test "an urgent session shrinks for a later one, down to its own seconds" {
 
 test "a shared session stops taking needs before it gets too short for its job" {
   rule = Rule { ..plain_rule, from_minutes: 600, until_minutes: 840 }
-  var state = with_rule("dark", Rule { ..rule, exposure_seconds: 1_800 })
+  var state = with_rule(["dark"], Rule { ..rule, exposure_seconds: 1_800 })
   names = List.filled_by(150, i => "o{i}")
   for i, name in names { observe(edit state, name, jan(7, "04:00") + 2m * i) }
   expect sessions_of(state)
@@ -211,7 +188,7 @@ test "darks fill the daylight and then the darkness, on each instrument separate
     exposure_seconds: 3_600,
   }
 
-  var state = with_rule("dark", rule)
+  var state = with_rule(["dark"], rule)
 
   // They have the same deadline, so it's their names that decide.
   for name in ["c", "a", "b"] {
@@ -223,26 +200,23 @@ test "darks fill the daylight and then the darkness, on each instrument separate
   expect sessions_of(state) == [day, night] and served(state) == ["a", "b"]
   expect risks(state) == ["c dark no_room"] and list_of(state).at_risk[0].seconds == 21_600
 
-  state.instruments.insert("VISIR", Instrument {})
-  state.calibration_rules.insert(("VISIR", "dark"), rule)
-  other = Observation { at: jan(7, "13:00"), settings: Frozen.of(setting("binning", "d")) }
-  state.observations.insert(("VISIR", "d"), other)
+  set_rule(edit state, "dark", rule, "VISIR")
+  observe(edit state, "d", jan(7, "13:00"), setting("binning", "d"), "VISIR")
   expect sessions_of(state) == [day, day, night] and served(state) == ["a", "d", "b"]
 }
 
 test "when a change gives needs one deadline, room goes by kind and then by name, not by age" {
   rule = Rule { ..plain_rule, matching: ["filter"], exposure_seconds: 1_200 }
-  var state = with_rule("bias", rule)
-  set_rule(edit state, "arc", rule)
+  var state = with_rule(["bias", "arc"], rule)
   observe(edit state, "o2", jan(7, "12:00"), setting("filter", "R"))
   observe(edit state, "o10", jan(7, "13:00"), setting("filter", "V"))
-  state.changes.put(("UVES", "c"), Change { at: jan(7, "15:00"), description: "warm-up" })
+  set_change(edit state, "c", jan(7, "15:00"))
   expect risks(state) == ["o2 bias no_room"]
 }
 
 test "once any need makes room short, all are planned again, and one may lose to a more urgent one" {
   evening = Rule { ..plain_rule, from_minutes: 626 }  // from 23:26
-  var state = with_rule("a", Rule { ..evening, until_minutes: 720, exposure_seconds: 600 })
+  var state = with_rule(["a"], Rule { ..evening, until_minutes: 720, exposure_seconds: 600 })
   set_rule(edit state, "b", Rule { ..evening, until_minutes: 1_290, exposure_seconds: 900 })
   morning = Rule { ..plain_rule, from_minutes: 1_261, until_minutes: 1_300 }  // 10:01 to 10:40
   set_rule(edit state, "c", Rule { ..morning, exposure_seconds: 1_800 })

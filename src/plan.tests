@@ -1,8 +1,9 @@
 // Compares the work list for a random logbook with the slow models in need_model.tests and
 // room_model.tests. lengths.tests has examples.
 import random
+import ./example_logbooks { expose }
 import ./need_model { model_needs, model_stretches, ModelNeed, probes }
-import ./random_logbooks { exposure_at, Grid, random_grid }
+import ./random_logbooks { Grid, random_grid }
 import ./room_model { Listing, Wish }
 
 fn ModelNeed.is_in(self, session: Session) -> Bool {
@@ -113,10 +114,7 @@ test "doing the work list closes every need that could be, with no session to sp
     for j, job in session.jobs {
       at = if rng.below(2) == 0 { session.from } else { session.until - 1us }
       for k in 0..job.count {
-        state.exposures.insert(
-          (session.instrument, "{i}-{j}-{k}"),
-          exposure_at(at, job.kind, job.settings),
-        )
+        expose(edit state, "{i}-{j}-{k}", job.kind, at, Frozen.of(job.settings), session.instrument)
       }
     }
   }

@@ -1,6 +1,7 @@
 // Random logbooks. Each has a grid of times, so that ties are common, and many of its times are a
 // microsecond off that grid.
 import random { Rng }
+import ./example_logbooks { exposure_at }
 import ./records { Change, Exposure, Observation, Rule, Settings, Withdrawal }
 import ./samples { moment, with_filter }
 import ./sky
@@ -96,11 +97,7 @@ fn Grid.exposure(self, edit rng: Rng) -> Exposure {
   var at = @time(edit rng, -age)
   if rng.below(4) == 0 { at = min(beside_twilight(edit rng, at), @now) }
   kind = pick(edit rng, kinds)
-  exposure_at(at, kind, some_settings(edit rng))
-}
-
-pub fn exposure_at(at: Moment, kind: Str, settings: Settings) -> Exposure {
-  Exposure { kind, at, settings: Frozen.of(settings), in_twilight: sky.paranal.is_twilight(at) }
+  exposure_at(at, kind, Frozen.of(some_settings(edit rng)))
 }
 
 fn Grid.change(self, edit rng: Rng) -> Change {
