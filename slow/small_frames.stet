@@ -3,11 +3,11 @@
 //     stet build slow/small_frames.stet -o tmp/small_frames
 //     (export PROGRAM=$PWD/tmp/main PORT=8099 URL=http://127.0.0.1:8099
 //       script=$PWD/tmp/small_frames; cd "$(mktemp -d)" && "$script")
-import settings
+import /test/client { server_url }
 import /test/filling { try_filling_with }
 
 fn main() {
-  url = settings.url("URL") else panic("URL isn't set")
+  url = server_url()
   try_filling_with(url, "64M", none, Map())
   try_filling_with(url, "64M", "bias", Map.of_pairs([("binning", "2x2")]))
 }

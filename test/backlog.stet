@@ -1,31 +1,28 @@
 // Logs a change on the built server that cuts off a huge backlog, and then one that's too large.
-import exec
 import json
-import settings
 import tasks
 import time
-import ./client { call, Change, expect_size, Frame, log_in, Rule, start }
-import ./filling { largest_settings, remove }
+import ./client {
+  call, Change, expect_size, Frame, kill, largest_settings, log_frame, log_in, put_rule, remove,
+  Rule, server_url, start,
+}
 
 const base: Url = "/instruments/behind"
 const frames = 40_000
 
 fn main() {
-  url = settings.url("URL") else panic("URL isn't set")
   server = start()
-  (api, now, setup) = (log_in(url, "admin"), Clock.now(), largest_settings())
+  (api, now, setup) = (log_in(server_url(), "admin"), Clock.now(), largest_settings())
   _ = call(api, "PUT", base)
   _ = tasks.map_index(40, task => {
     for i in 0..frames / 40 {
       frame = Frame { name: "{task}-{i}", at: now - 2h - 10m * i, settings: copy setup }
-      _ = call(api, "POST", "{base}/observations", json.encode(frame))
+      log_frame(api, base, frame)
     }
   })
 
   rule = Rule { matching: [], count: 1, from_minutes: 0, until_minutes: 31 * 24 * 60 }
-  for kind in 0..5 {
-    _ = call(api, "PUT", "{base}/rules/{kind}", json.encode(rule))
-  }
+  for kind in 0..5 { put_rule(api, base, "{kind}", rule) }
 
   change = json.encode(Change { at: now - 1h, description: "warm-up" })
   counted = call(api, "POST", "{base}/changes", change)
@@ -34,13 +31,13 @@ fn main() {
   remove(api, "{base}/changes/{counted.at("id").text()}")
 
   // This would take several times as long as is allowed.
-  widest = json.encode(Rule { ..rule, matching: setup.keys() })
-  for kind in 0..50 { _ = call(api, "PUT", "{base}/rules/{kind}", widest) }
+  widest = Rule { ..rule, matching: setup.keys() }
+  for kind in 0..50 { put_rule(api, base, "{kind}", widest) }
   uncounted = call(api, "POST", "{base}/changes", change, timeout: 30s)
   if uncounted.root().json().contains("cut_off") { panic("the backlog wasn't too large") }
   expect_size("changes", call(api, "GET", "{base}/changes").at("changes"), 2)
   page = call(api, "GET", "{base}/nights/{time.date(now - 48h)}/observations?limit=1")
   need = page.at("observations").item(0).at("needs").item(0)
   if need.at("status").text() != "expired" { panic("the change isn't in force") }
-  _ = exec.stop(server, :kill, 0s)
+  kill(server)
 }

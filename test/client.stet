@@ -20,6 +20,13 @@ pub data Rule is Json {
 pub data Change is Json { at: Moment, description: Text }
 pub data Frame is Json { name: Text, kind: Text? = none, at: Moment, settings: Map<Text, Text> }
 
+// As many settings as a frame may have, with each name and value at its longest.
+pub fn largest_settings() -> Map<Text, Text> {
+  Map.of(List.filled_by(32, i => i.zero_pad(100)), name => (name, name))
+}
+
+pub fn server_url() -> Url { settings.url("URL") else panic("URL isn't set") }
+
 // Starts the server, and waits until it says that it's ready.
 pub fn start(variables: [exec.Variable] = [], admin_name: Str = "admin") -> exec.Child {
   program = settings.program("PROGRAM") else panic("PROGRAM isn't set")
@@ -32,6 +39,8 @@ pub fn start(variables: [exec.Variable] = [], admin_name: Str = "admin") -> exec
   if Exec.stream(server, :output)?.next() is none { panic("the server didn't start") }
   server
 }
+
+pub fn kill(server: exec.Child) { _ = exec.stop(server, :kill, 0s) }
 
 pub fn log_in(url: Url, name: Str) -> web.Client {
   var api = web.Client { site: web.site(url) }
@@ -55,6 +64,25 @@ pub fn call(
   }
 
   json.parse(api.request(path, request).body)
+}
+
+pub fn remove(api: web.Client, path: Url) {
+  _ = api.request(path, web.Request { method: "DELETE" })
+}
+
+// In these steps, `base` is an instrument's path.
+pub fn put_rule(api: web.Client, base: Url, kind: Str, rule: Rule) {
+  _ = call(api, "PUT", "{base}/rules/{kind}", json.encode(rule))
+}
+
+// A frame that has a kind is an exposure.
+pub fn log_frame(api: web.Client, base: Url, frame: Frame) {
+  path: Url = if frame.kind is none { "{base}/observations" } else { "{base}/exposures" }
+  _ = call(api, "POST", path, json.encode(frame))
+}
+
+pub fn reject(api: web.Client, base: Url, name: Str) -> json.Doc {
+  call(api, "POST", "{base}/exposures/{name}/rejection", `{"reason":"noisy"}`)
 }
 
 pub fn expect_size(what: Str, list: json.Node, size: Int) {

@@ -3,7 +3,10 @@ import exec
 import json
 import tasks
 import web
-import ./client { call, Change, Frame, log_in, Rule, start }
+import ./client {
+  call, Change, Frame, kill, largest_settings, log_frame, log_in, put_rule, reject, remove, Rule,
+  start,
+}
 
 pub const base: Url = "/instruments/full"
 
@@ -29,10 +32,10 @@ pub fn set_up(url: Url) -> Text {
   admin = log_in(url, "admin")
   rule = Rule { matching: [], count: 1, from_minutes: 0, until_minutes: 720 }
   _ = call(admin, "PUT", base)
-  _ = call(admin, "PUT", "{base}/rules/bias", json.encode(rule))
+  put_rule(admin, base, "bias", rule)
   for name in ["b0", "b1", "b2", "b3"] {
     bias = Frame { name, kind: "bias", at: Clock.now(), settings: Map() }
-    _ = call(admin, "POST", "{base}/exposures", json.encode(bias))
+    log_frame(admin, base, bias)
   }
 
   add_member(admin, "op")
@@ -58,10 +61,6 @@ pub fn fill(api: web.Client, path: Url, body: concurrent fn(Text) -> Text) -> In
   counts.sum()
 }
 
-pub fn remove(api: web.Client, path: Url) {
-  _ = api.request(path, web.Request { method: "DELETE" })
-}
-
 pub fn log_change(api: web.Client) -> Text {
   change = Change { at: Clock.now(), description: "x".repeat(1_000) }
   call(api, "POST", "{base}/changes", json.encode(change)).at("id").text()
@@ -71,12 +70,19 @@ pub fn log_change(api: web.Client) -> Text {
 pub fn do_urgent_work(url: Url, bias: Str, change_id: Str) {
   operator = log_in(url, "op")
   _ = call(operator, "GET", "/work-list")
-  _ = call(operator, "POST", "{base}/exposures/{bias}/rejection", `{"reason":"noisy"}`)
+  _ = reject(operator, base, bias)
   remove(operator, "{base}/changes/{change_id}")
 }
 
-pub fn largest_settings() -> Map<Text, Text> {
-  Map.of(List.filled_by(32, i => i.zero_pad(100)), name => (name, name))
+// `operator` is op.
+fn withdraw_and_check(operator: web.Client, change_id: Str) {
+  remove(operator, "{base}/changes/{change_id}")
+  listed = call(operator, "GET", "{base}/changes")
+  for change in listed.at("changes").items() {
+    if change.at("id").text() == change_id and change.at("withdrawn_by").text() == "op" { return }
+  }
+
+  panic("it isn't listed as withdrawn")
 }
 
 // Uses each route that writes, other than the two that log frames. `bias` is yet to be rejected.
@@ -84,9 +90,10 @@ fn make_every_other_write(url: Url, bias: Str) {
   admin = log_in(url, "admin")
   do_urgent_work(url, bias, log_change(admin))
   rule = Rule { matching: largest_settings().keys(), count: 1, from_minutes: 0, until_minutes: 1 }
-  _ = call(admin, "PUT", "/instruments/{bias}")
-  _ = call(admin, "PUT", "/instruments/{bias}/rules/arc", json.encode(rule))
-  remove(admin, "/instruments/{bias}/rules/arc")
+  added: Url = "/instruments/{bias}"
+  _ = call(admin, "PUT", added)
+  put_rule(admin, added, "arc", rule)
+  remove(admin, "{added}/rules/arc")
   remove(admin, "{base}/observations/{bias}")
 
   id = add_member(admin, bias)
@@ -103,21 +110,19 @@ pub fn try_filling_with(url: Url, memory: Str, kind: Text?, setup: Map<Text, Tex
   _ = set_up(url)
   (operator, at) = (log_in(url, "op"), Clock.now() - 365 * 24h)
   for name in ["b0", "b1"] {
-    _ = call(operator, "POST", "{base}/observations", json.encode(Frame {
-      name,
-      at,
-      settings: Map(),
-    }))
+    log_frame(operator, base, Frame { name, at, settings: Map() })
   }
 
   path: Url = if kind is none { "{base}/observations" } else { "{base}/exposures" }
-  for bias in ["b0", "b1"] {
+  early_ids = [log_change(operator), log_change(operator)]
+  for i, bias in ["b0", "b1"] {
     _ = fill(operator, path, name => {
       json.encode(Frame { name: "{bias}-{name}", kind: copy kind, at, settings: copy setup })
     })
 
+    withdraw_and_check(operator, early_ids[i])
     make_every_other_write(url, bias)
-    _ = exec.stop(server, :kill, 0s)
+    kill(server)
     server = start_small(data, memory)
   }
 
@@ -127,9 +132,9 @@ pub fn try_filling_with(url: Url, memory: Str, kind: Text?, setup: Map<Text, Tex
   _ = fill(operator, "{base}/changes", _ => copy planned)
   for i, id in ids {
     do_urgent_work(url, "b{i + 2}", id)
-    _ = exec.stop(server, :kill, 0s)
+    kill(server)
     server = start_small(data, memory)
   }
 
-  _ = exec.stop(server, :kill, 0s)
+  kill(server)
 }

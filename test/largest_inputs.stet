@@ -1,26 +1,28 @@
 // Runs the built server on the largest records, and on a month of observations, across a kill.
 import exec
-import json { Json }
-import settings
+import json
 import tasks
 import time
 import web
-import ./client { call, Change, expect_size, Frame, log_in, Rule, start }
+import ./client {
+  call, Change, expect_size, Frame, kill, largest_settings, log_frame, log_in, put_rule, reject,
+  remove, Rule, server_url, start,
+}
 
 const month = 31 * 24 * 60  // in minutes
 const observations_in_month = 31 * 300
 
 // 50 rules that each match 32 settings, with every name and value at its longest.
 fn try_largest_records(api: web.Client) {
-  names = List.filled_by(32, i => i.zero_pad(100))
+  base: Url = "/instruments/wide"
+  names = largest_settings().keys()
   rule = Rule { matching: names, count: 1_000, from_minutes: -month, until_minutes: month }
-  _ = call(api, "PUT", "/instruments/wide")
-  for i in 0..50 {
-    _ = call(api, "PUT", "/instruments/wide/rules/{i.zero_pad(100)}", json.encode(rule))
-  }
+  _ = call(api, "PUT", base)
+  for i in 0..50 { put_rule(api, base, i.zero_pad(100), rule) }
 
   at = Clock.now() - 1h
   var night = ""
+
   for i in 0..200 {
     frame = Frame {
       name: i.zero_pad(100),
@@ -28,35 +30,28 @@ fn try_largest_records(api: web.Client) {
       settings: Map.of(names, name => (name, i.zero_pad(100))),
     }
 
-    night =
-      call(api, "POST", "/instruments/wide/observations", json.encode(frame)).at("night").text()
+    night = call(api, "POST", "{base}/observations", json.encode(frame)).at("night").text()
   }
 
-  page = call(api, "GET", "/instruments/wide/nights/{night}/observations")
+  page = call(api, "GET", "{base}/nights/{night}/observations")
   expect_size("needs", page.at("observations").item(0).at("needs"), 50)
   expect_size("jobs", call(api, "GET", "/work-list").at("sessions").item(0).at("jobs"), 200 * 50)
 
   longest = Rule { ..rule, exposure_seconds: 86_400, setup_seconds: 86_400, seconds_from: names[0] }
-  for i in 0..50 {
-    _ = call(api, "PUT", "/instruments/wide/rules/{i.zero_pad(100)}", json.encode(longest))
-  }
+  for i in 0..50 { put_rule(api, base, i.zero_pad(100), longest) }
 
   expect_size("needs with no room", call(api, "GET", "/work-list").at("at_risk"), 200 * 50)
-  for i in 0..50 {
-    _ = api.request("/instruments/wide/rules/{i.zero_pad(100)}", web.Request { method: "DELETE" })
-  }
+  for i in 0..50 { remove(api, "{base}/rules/{i.zero_pad(100)}") }
 }
 
 // A month of frames that each have 32 settings at their longest, which 12 rules match.
 fn try_month_of_largest_frames(api: web.Client) {
   base: Url = "/instruments/detailed"
   (kinds, frames) = (12, 31 * 400)
-  names = List.filled_by(32, i => i.zero_pad(100))
+  names = largest_settings().keys()
   rule = Rule { matching: names, count: 1, from_minutes: -month, until_minutes: month }
   _ = call(api, "PUT", base)
-  for kind in 0..kinds {
-    _ = call(api, "PUT", "{base}/rules/{kind}", json.encode(rule))
-  }
+  for kind in 0..kinds { put_rule(api, base, "{kind}", rule) }
 
   now = Clock.now()
   setups = ["a", "b"].map(value => Map.of(names, name => (name, value.repeat(100))))
@@ -65,24 +60,22 @@ fn try_month_of_largest_frames(api: web.Client) {
       (name, at) = ("{day}-{i}", now - 24h * day - 2m * i)
       observation = Frame { name, at, settings: setups[0] }
       unlike = Frame { name, kind: "0", at, settings: setups[1] }
-      _ = call(api, "POST", "{base}/observations", json.encode(observation))
-      _ = call(api, "POST", "{base}/exposures", json.encode(unlike))
+      log_frame(api, base, observation)
+      log_frame(api, base, unlike)
     }
   })
 
   alike = Frame { name: "only", kind: "0", at: now, settings: setups[0] }
-  _ = call(api, "POST", "{base}/exposures", json.encode(alike))
+  log_frame(api, base, alike)
   page = call(api, "GET", "{base}/nights/{time.date(now - 48h)}/observations")
   expect_size("needs", page.at("observations").item(0).at("needs"), kinds)
-  rejection = call(api, "POST", "{base}/exposures/only/rejection", `{"reason":"noisy"}`)
+  rejection = reject(api, base, "only")
   expect_size("reopened needs", rejection.at("reopened"), frames)
   list = call(api, "GET", "/work-list")
   jobs = list.at("sessions").item(0).at("jobs")
   expect_size("jobs", jobs, kinds)
   for job in jobs.items() { expect_size("planned needs", job.at("observations"), frames) }
-  for kind in 0..kinds {
-    _ = api.request("{base}/rules/{kind}", web.Request { method: "DELETE" })
-  }
+  for kind in 0..kinds { remove(api, "{base}/rules/{kind}") }
 }
 
 // A month in which the instrument is changed for every observation, as a mask might be.
@@ -90,27 +83,23 @@ fn try_month_of_changes(api: web.Client) {
   base: Url = "/instruments/restless"
   rule = Rule { matching: [], count: 1, from_minutes: -month, until_minutes: month }
   _ = call(api, "PUT", base)
-  _ = call(api, "PUT", "{base}/rules/arc", json.encode(rule))
+  put_rule(api, base, "arc", rule)
   now = Clock.now()
   _ = tasks.map_index(31, day => {
     for i in 0..800 {
       at = now - 24h * day - 1m * i
       _ = call(api, "POST", "{base}/changes", json.encode(Change { at, description: "new mask" }))
-      _ = call(api, "POST", "{base}/observations", json.encode(Frame {
-        name: "{day}-{i}",
-        at,
-        settings: Map(),
-      }))
+      log_frame(api, base, Frame { name: "{day}-{i}", at, settings: Map() })
     }
   })
 
   arc = Frame { name: "only", kind: "arc", at: now, settings: Map() }
-  _ = call(api, "POST", "{base}/exposures", json.encode(arc))
-  rejection = call(api, "POST", "{base}/exposures/only/rejection", `{"reason":"noisy"}`)
+  log_frame(api, base, arc)
+  rejection = reject(api, base, "only")
   expect_size("reopened needs", rejection.at("reopened"), 1)
   jobs = call(api, "GET", "/work-list").at("sessions").item(0).at("jobs")
   expect_size("planned needs", jobs.item(0).at("observations"), 1)
-  _ = api.request("{base}/rules/arc", web.Request { method: "DELETE" })
+  remove(api, "{base}/rules/arc")
 }
 
 // A month of frames that are all unlike, and are owed several times what there's room for. The
@@ -128,10 +117,10 @@ fn try_month_without_room(api: web.Client) {
 
   _ = call(api, "PUT", base)
   arc = Rule { ..dark, from_minutes: month - 1, exposure_seconds: 5, seconds_from: none }
-  _ = call(api, "PUT", "{base}/rules/0", json.encode(arc))
+  put_rule(api, base, "0", arc)
   for kind in 1..kinds {
     dark.setup_seconds = kind
-    _ = call(api, "PUT", "{base}/rules/{kind}", json.encode(dark))
+    put_rule(api, base, "{kind}", dark)
   }
 
   now = Clock.now()
@@ -139,7 +128,7 @@ fn try_month_without_room(api: web.Client) {
     for i in 0..frames / 31 {
       (name, at) = ("{day}-{i}", now - 24h * day - 3m * i)
       setup = Map.of_pairs<Text, Text>([("mask", name), ("exptime", "{i * 37 % 200}.5")])
-      _ = call(api, "POST", "{base}/observations", json.encode(Frame { name, at, settings: setup }))
+      log_frame(api, base, Frame { name, at, settings: setup })
     }
   })
 
@@ -161,42 +150,40 @@ fn try_month_without_room(api: web.Client) {
     expect_size("needs at risk", list.at("at_risk"), kinds * frames - planned)
   }
 
-  for kind in 0..kinds {
-    _ = api.request("{base}/rules/{kind}", web.Request { method: "DELETE" })
-  }
+  for kind in 0..kinds { remove(api, "{base}/rules/{kind}") }
 }
 
 // One bias closes a whole month's needs.
-fn log_month(api: web.Client) {
+fn log_month(api: web.Client, base: Url) {
   rule = Rule { matching: ["binning"], count: 1, from_minutes: -month, until_minutes: month }
-  _ = call(api, "PUT", "/instruments/busy")
-  _ = call(api, "PUT", "/instruments/busy/rules/bias", json.encode(rule))
+  _ = call(api, "PUT", base)
+  put_rule(api, base, "bias", rule)
   (now, setup) = (Clock.now(), Map.of_pairs<Text, Text>([("binning", "2x2")]))
   _ = tasks.map_index(31, day => {
     for i in 0..observations_in_month / 31 {
       frame = Frame { name: "{day}-{i}", at: now - 24h * day - 2m * i, settings: copy setup }
-      _ = call(api, "POST", "/instruments/busy/observations", json.encode(frame))
+      log_frame(api, base, frame)
     }
   })
 
   bias = Frame { name: "only", kind: "bias", at: now, settings: setup }
-  _ = call(api, "POST", "/instruments/busy/exposures", json.encode(bias))
+  log_frame(api, base, bias)
 }
 
 fn main() {
-  url = settings.url("URL") else panic("URL isn't set")
   var server = start()
-  api = log_in(url, "admin")
+  api = log_in(server_url(), "admin")
   try_largest_records(api)
   try_month_of_largest_frames(api)
   try_month_of_changes(api)
   try_month_without_room(api)
-  log_month(api)
+  busy: Url = "/instruments/busy"
+  log_month(api, busy)
 
-  _ = exec.stop(server, :kill, 0s)
+  kill(server)
   server = start()
   expect_size("sessions", call(api, "GET", "/work-list").at("sessions"), 0)
-  rejection = call(api, "POST", "/instruments/busy/exposures/only/rejection", `{"reason":"noisy"}`)
+  rejection = reject(api, busy, "only")
   expect_size("reopened needs", rejection.at("reopened"), observations_in_month)
   list = call(api, "GET", "/work-list")
   expect_size(
