@@ -63,11 +63,9 @@
   rule, or it lacks a setting that the rule matches.
 - A frame that's refused for another reason, or repeats an `Idempotency-Key`, gets the same reply
   whether or not the logbook is full.
-- A backlog is too large for a change's `cut_off` if working it out takes over 5 seconds of CPU time
-  or 256 MiB, or more memory than the server has free. If anything is logged or edited meanwhile, on
-  any instrument, it's too large from a quarter of a second.
 - What a removed member logged stays, as does their name on a change that they withdrew. An admin
   who tries to remove their own account gets 403.
+- An observation or an exposure may be stamped up to 5 seconds ahead of the server's clock.
 - A logged time has to be in a night of the years 2000 to 2199, so from 2000-01-01T16:00:00Z up to
   2200-01-01T16:00:00Z. A `starting` may be earlier than that.
 - A name has up to 100 letters, digits and `._:+-`, a setting's value 100 bytes, and a reason or a
