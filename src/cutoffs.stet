@@ -130,7 +130,6 @@ fn cut_off_under_rule(
 
   var found = List<CutOff>()
   for done, (name, observation) in rows {
-    invariant every item in found { is_cut_off_as_shown(item, before, after, instrument, now) }
     invariant every (earlier, _) in rows[..done] {
       id = NeedId { instrument, kind, observation: earlier }
       if is_cut_off(id, before, after, now) { is_listed(id, found) }

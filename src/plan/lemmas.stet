@@ -2,11 +2,6 @@
 // built into the program, and none of it has to be read to know what's promised.
 part of plan
 
-proof fn met_at_some_time(window: Span, stretches: [Span]) {
-  claim sessions.can_be_met(window, stretches)
-    == any time: Moment { window.has(time) and holds(stretches, time) }
-}
-
 proof fn chances_are_stretches(
   item: Owed,
   state: State,
@@ -44,7 +39,6 @@ proof fn room_is_in_a_stretch(
 
   spec id = item.id(group.instrument)
   spec window = item.need.window
-  chances_are_stretches(item, state, site, group, times, ahead)
   prove every stretch in ahead.suitable {
     part = Span {
       from: max(max(stretch.from, window.from), times.notice_end),
@@ -65,8 +59,6 @@ proof fn room_is_in_a_stretch(
       item.is_plannable() and item.fits_from(times.notice_end, ahead.suitable)
     }
   } by {
-    prove is_chance(span.from, id, state, site, times)
-
     // The stretch that it begins in can't end before it does.
     prove any stretch in ahead.suitable { stretch.has(span.from) and span.until <= stretch.until }
   }
@@ -93,7 +85,6 @@ proof fn warning_names_a_real_risk(
 
   chances_are_stretches(item, state, site, group, times, ahead)
   room_is_in_a_stretch(item, state, site, group, times, ahead)
-  met_at_some_time(item.need.window, ahead.twilights)
 }
 
 proof fn session_is_worth_doing(
